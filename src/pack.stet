@@ -1,0 +1,30 @@
+// A pack: the list of mods that players share, as pack.json.
+import io
+import json { Json }
+
+const file_name: Str = "pack.json"
+
+type Name = Text where not it.is_blank(), "can't be blank"
+
+// `source` is the mod's folder, inside the pack's.
+pub data Mod { name: Name, source: Name, optional: Bool = false }
+
+// The mods are in priority order, and a later one wins.
+pub data Pack { name: Name, mods: List<Mod> }
+
+pub Pack is Json
+
+pub data InvalidPack { reason: Text }
+
+pub fn parse(text: [u8]) -> Pack {
+  pack = json.decode_strict<Pack>(text) catch e { fail InvalidPack { reason: "{e}" } }
+
+  var names = Set<Text>()
+  for mod in pack.mods {
+    if not names.add(mod.name) { fail InvalidPack { reason: "two mods are named {mod.name}" } }
+  }
+
+  pack
+}
+
+pub fn load(folder: io.Folder) -> Pack { parse(folder.read(file_name)) }

@@ -7,4 +7,11 @@ pub type Digest = Text where it.size == 64, "must be a SHA-256 digest in hex"
 
 pub fn of(content: [u8]) -> Digest { codec.hex(sha256.sha256(content)) }
 
+// Works out the digest of a content that comes in pieces.
+pub type Hasher { state: sha256.Sha256 }
+
+pub fn Hasher.new() -> Hasher { Hasher { state: sha256.Sha256.new() } }
+pub fn Hasher.add(edit self, piece: [u8]) { @state.add(piece) }
+pub fn Hasher.finish(self) -> Digest { codec.hex(@state.digest()) }
+
 expect of("abc") == "ba7816bf8f01cfea414140de5dae2223b00361a396177a9cb410ff61f20015ad"

@@ -1,0 +1,124 @@
+// A stand-in for the server that a mod comes from. It's a folder inside the pack's, which holds:
+//
+//   files/PATH          a file that the mod supplies
+//   patches/PATH.patch  a patch to the file at PATH
+//   source.json         how slow or unreliable the server is, if at all
+import io
+import json { Json }
+import tasks
+import ./game_path { PathKey }
+import ./index { Entry, Index, ModFailure }
+import ./store { Content }
+
+const patch_suffix: Str = ".patch"
+
+data Behavior is Json {
+  index_ms: Size = 0,
+  download_ms: Size = 0,
+  breaks_after_files: Size? = none,
+}
+
+pub data Interrupted {}
+
+pub fn fetch_index(pack: io.Folder, source: Str) -> Index {
+  names = from_source(() => pack.list_names(source))
+  pause(read_behavior(pack, source).index_ms)
+  if not names.has("files") and not names.has("patches") {
+    fail ModFailure { reason: "{source} has no folder named files or patches" }
+  }
+
+  var entries = List<Entry>()
+  if names.has("files") {
+    for path in files_below(pack, "{source}/files") {
+      entries.push(Entry { path, action: :supply })
+    }
+  }
+
+  if names.has("patches") {
+    for name in files_below(pack, "{source}/patches") {
+      some(path) = name.strip_suffix(patch_suffix) else fail not_a_patch(name)
+      if game_path.name(path) is "" | "." | ".." { fail not_a_patch(name) }
+      entries.push(Entry { path, action: :patch })
+    }
+  }
+
+  Index.new(entries)
+}
+
+fn not_a_patch(name: Str) -> ModFailure {
+  ModFailure { reason: "patches/{name} isn't a file's name followed by {patch_suffix}" }
+}
+
+// Copies a mod's files and patches into the store, in slots whose names begin with `slot_prefix`.
+pub fn download(
+  pack: io.Folder,
+  source: Str,
+  index: Index,
+  game: io.Folder,
+  slot_prefix: Str,
+) -> Map<PathKey, Content> {
+  behavior = read_behavior(pack, source)
+  pause(behavior.download_ms)
+
+  var contents = Map<PathKey, Content>()
+  for key, entry in index.entries {
+    if behavior.breaks_after_files == contents.size { break }
+    path = match entry.action {
+      :supply => "{source}/files/{entry.path}"
+      :patch => "{source}/patches/{entry.path}{patch_suffix}"
+    }
+
+    contents[key] = copy_to_store(pack, path, game, "{slot_prefix}-{contents.size}")
+  }
+
+  if behavior.breaks_after_files == contents.size {
+    fail ModFailure { reason: "the download broke off" }
+  }
+
+  contents
+}
+
+fn copy_to_store(pack: io.Folder, path: Str, game: io.Folder, slot: Str) -> Content {
+  file = from_source(() => pack.open(path))
+  store.write(game, slot, add => {
+    var at: Size = 0
+    while from_source(() => file.next_at(edit at)) is some(piece) {
+      add(piece)
+      if not tasks.yield_now() { fail Interrupted {} }
+    }
+  })
+}
+
+fn files_below(pack: io.Folder, folder: Str) -> List<Text> {
+  var paths = List<Text>()
+  for entry in from_source(() => pack.walk(folder, _ => true)) {
+    if entry.stat.kind is :folder { continue }
+    if entry.stat.kind is not :file {
+      fail ModFailure { reason: "{folder}/{entry.name} isn't a regular file" }
+    }
+
+    paths.push(entry.name)
+  }
+
+  paths
+}
+
+fn read_behavior(pack: io.Folder, source: Str) -> Behavior {
+  path = "{source}/source.json"
+  if not from_source(() => pack.exists(path)) { return Behavior {} }
+  text = from_source(() => pack.read(path))
+  json.decode_strict<Behavior>(text) catch e { fail ModFailure { reason: "{path}: {e}" } }
+}
+
+fn pause(milliseconds: Size) {
+  if tasks.sleep(Duration.from_ms(milliseconds)) is not :woke { fail Interrupted {} }
+}
+
+// Makes a failure to read a source into its mod's, unless the cause is in this process.
+fn from_source<T>(read_it: fn() -> T fails io.Error) -> T {
+  read_it() catch e {
+    if tasks.is_canceled() { fail Interrupted {} }
+    if e.reason is :too_many { fail e }
+    fail ModFailure { reason: e.unquoted() }
+  }
+}

@@ -1,0 +1,71 @@
+import file_details
+import sim
+import system { FakeDisk }
+import ./digest
+
+with Fs, Disk, FileInfo, FileControl = FakeDisk.new()
+
+fn set_up(files: [(Str, Str)]) {
+  io.make_folders("pack")
+  io.make_folders("game/.modpack/store")
+  for (path, text) in files { Fs.files["pack/{path}"] = copy text.bytes }
+}
+
+fn fetch(source: Str) -> List<Content> {
+  pack = io.Folder.open_to_read("pack")
+  download(pack, source, fetch_index(pack, source), io.Folder.open_to_edit("game"), "s").values()
+}
+
+test "a source's files and patches are indexed and stored" {
+  set_up([("m/files/Data/a", "A"), ("m/patches/b.ini.patch", "B"), ("m/readme", "")])
+  expect fetch_index(io.Folder.open_to_read("pack"), "m").entries.values()
+    == [Entry { path: "Data/a", action: :supply }, Entry { path: "b.ini", action: :patch }]
+  expect fetch("m") == [
+    Content { slot: "s-0", digest: digest.of("A") },
+    Content { slot: "s-1", digest: digest.of("B") },
+  ]
+  expect io.read_text("game/.modpack/store/s-1") == "B"
+}
+
+test "a source can be slow" {
+  sim.set_max_delay(0ms)
+  set_up([("m/files/a", "A"), ("m/source.json", `{"index_ms": 2000, "download_ms": 3000}`)])
+  start = Clock.monotonic()
+  _ = fetch("m")
+  expect Clock.monotonic() - start == 5s
+}
+
+test "a download can break off" {
+  count = each(0, 1, 2)
+  set_up([
+    ("m/files/a", "A"),
+    ("m/files/b", "B"),
+    ("m/source.json", "\{\"breaks_after_files\": {count}}"),
+  ])
+  expect fetch("m") fails ModFailure { reason: "the download broke off" }
+  expect io.list_names("game/.modpack/store").size == count
+}
+
+test "a source that's missing or malformed fails its mod" {
+  set_up([(each("other/files/a", "m/a", "m/files", "m/source.json", "m/patches/a"), "")])
+  expect fetch("m") fails ModFailure { .. }
+}
+
+test "a patch's name can't lead out of the game" {
+  set_up([(each("m/patches/.patch", "m/patches/..patch", "m/patches/a/...patch"), "")])
+  expect fetch("m") fails ModFailure { .. }
+}
+
+test "a source can't lead out of the pack" {
+  set_up([("m/files/a", "A")])
+  Fs.files["secret/files/key"] = copy "key".bytes
+  file_details.make_symlink("/here/secret", "pack/link")
+  file_details.make_symlink("/here/secret/files/key", "pack/m/files/key")
+  expect fetch(each("../secret", "/here/secret", "link", "m")) fails ModFailure { .. }
+}
+
+test "a full disk isn't the mod's failure" {
+  set_up([("m/files/a", "A")])
+  Fs.free_bytes = 0
+  expect fetch("m") fails io.Error { reason: :full, .. }
+}

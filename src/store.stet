@@ -1,0 +1,32 @@
+// The store holds every file that isn't in the game right now: downloads, backups and the files of
+// earlier packs. It's inside the game's folder, so that a file moves in or out by one rename.
+import io
+import ./digest { Digest }
+import ./game_path
+
+pub const folder: Text = "{game_path.own_folder}/store"
+
+// A file's name in the store. Each run makes its own, and none is ever used for a second file.
+pub type Slot = Text
+
+// A file in the store, and its digest.
+pub data Content { slot: Slot, digest: Digest }
+
+pub fn path_of(slot: Slot) -> Text { "{folder}/{slot}" }
+
+// Stores the pieces that `fill` passes on. They aren't durable until the journal syncs them.
+pub fn write<E>(
+  game: io.Folder,
+  slot: Slot,
+  fill: fn(fn([u8]) fails io.Error) fails E | io.Error,
+) -> Content {
+  file = game.create_new(path_of(slot), none)
+  var hasher = digest.Hasher.new()
+  fill(piece => {
+    file.add(piece)
+    hasher.add(piece)
+  })
+
+  file.close()
+  Content { slot, digest: hasher.finish() }
+}

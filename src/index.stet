@@ -9,8 +9,10 @@ pub type Index { pub readonly entries: Map<PathKey, Entry> = Map() }
 // would quietly change what gets installed.
 pub data ModFailure { reason: Text }
 
+pub fn Index.empty() -> Index { Index {} }
+
 pub fn Index.new(take entries: List<Entry>) -> Index {
-  var index = Index {}
+  var index = Index.empty()
   for entry in take entries {
     if game_path.is_reserved(entry.path) {
       fail ModFailure { reason: "{entry.path} is reserved for the installer" }

@@ -1,0 +1,62 @@
+// A setup is what a pack comes to: the winner of each path, and the mods that were left out.
+import ./digest { Digest }
+import ./game_path { PathKey }
+import ./pack { Pack }
+import ./progress { Progress }
+import ./store { Slot }
+
+pub data Setup { pack: Text, mods: List<Text>, left_out: List<LeftOut>, files: List<File> }
+pub data LeftOut { mod: Text, reason: Text }
+
+pub data File {
+  path: Text,
+  digest: Digest,
+  slot: Slot? = none,  // none while it's in the game, or if the player deleted it from there
+  credit: Credit,
+}
+
+pub data Credit {
+  supplier: Text? = none,  // none if it's the game's own file, with patches
+  patched_by: List<Text> = [],
+  overridden: List<Text> = [],  // the mods whose files or patches lost to the supplier
+}
+
+// Returns the credit for a file that `mod` supplies in place of this one.
+fn Credit.replaced_by(self, mod: Str) -> Credit {
+  var overridden = @overridden
+  if @supplier is some(supplier) { overridden.push(supplier) }
+  Credit { supplier: mod, overridden: overridden + @patched_by }
+}
+
+// The files come in the order of the first mod that has each, and are spelled as it spells them.
+pub fn of(pack: Pack, mods: [Progress]) -> Setup {
+  require mods.size == pack.mods.size and mods.all(mod => mod.is_settled())
+
+  var installed = List<Text>(), left_out = List<LeftOut>(), files = Map<PathKey, File>()
+  for at, mod in mods {
+    name = pack.mods[at].name
+    if mod.stage is :left_out(reason) {
+      left_out.push(LeftOut { mod: name, reason })
+      continue
+    }
+
+    installed.push(name)
+    for key, entry in mod.index.entries {
+      content = mod.contents.get(key) else panic("a mod that's ready has all of its files")
+      edit file = files.get_or_insert(key, File {
+        path: entry.path,
+        digest: content.digest,
+        credit: Credit {},
+      })
+
+      file.digest = content.digest
+      file.slot = content.slot
+      match entry.action {
+        :supply => file.credit = file.credit.replaced_by(name)
+        :patch => file.credit.patched_by.push(name)
+      }
+    }
+  }
+
+  Setup { pack: pack.name, mods: installed, left_out, files: files.values() }
+}

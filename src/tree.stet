@@ -1,0 +1,112 @@
+// A picture of a game's files and folders, in which letter case is irrelevant.
+import io
+import ./game_path { PathKey }
+import ./store { Slot }
+
+pub type Kind =
+  | file
+  | stored(Slot)  // a file that belongs here, but is in the store for now
+  | folder
+  | special     // a link, a pipe or a device
+  | twin(Text)  // the game also has this other spelling, so neither can be chosen
+
+pub data Node { path: Text, kind: Kind }
+pub type Tree { pub readonly nodes: Map<PathKey, Node> }
+
+// Something is in the way of a path that's needed.
+pub data Conflict { reason: Text }
+
+// Of two folders with the same key, the first gives its spelling to new files.
+pub fn Tree.new(take nodes: List<Node>) -> Tree {
+  var tree = Tree { nodes: Map() }
+  for node in take nodes {
+    key = game_path.key(node.path)
+    if edit tree.nodes.get(key) is some(first) {
+      if first.kind is not :folder or node.kind is not :folder { first.kind = :twin(node.path) }
+    } else {
+      tree.nodes[key] = node
+    }
+  }
+
+  tree
+}
+
+pub fn scan(game: io.Folder) -> Tree {
+  entries = game.walk("", folder => not game_path.is_reserved(folder))
+  Tree.new(entries.filter(entry => not game_path.is_reserved(entry.name)).map(entry => Node {
+    path: entry.name,
+    kind: match entry.stat.kind {
+      :file => :file
+      :folder => :folder
+      else => :special
+    },
+  }))
+}
+
+// Fails if there's no telling what's at the path.
+pub fn Tree.find(self, path: Str) -> Node? {
+  for folder in game_path.folders_above(path) {
+    if @node_at(folder) is some(node) and node.kind is :special {
+      fail Conflict { reason: "{path} is behind {node.path}, which isn't a real folder" }
+    }
+  }
+
+  @node_at(path)
+}
+
+fn Tree.node_at(self, path: Str) -> Node? {
+  node = try @nodes.get(game_path.key(path))
+  if node.kind is :twin(other) {
+    fail Conflict { reason: "the game has both {node.path} and {other}" }
+  }
+
+  node
+}
+
+// Adds a stored file at a free path, spelled to match the folders that are there. Returns that
+// spelling, and adds any folders that it needs to `new_folders`, outermost first.
+pub fn Tree.add(edit self, path: Str, slot: Slot, edit new_folders: List<Text>) -> Text {
+  if @find(path) is some(node) {
+    fail Conflict { reason: "{path} has to be a file, but {node.path} is in its way" }
+  }
+
+  var above = ""
+  for folder in game_path.folders_above(path) {
+    if @node_at(folder) is some(node) {
+      if node.kind is not :folder {
+        fail Conflict { reason: "{path} needs a folder, but {node.path} is a file" }
+      }
+
+      above = "{node.path}/"
+    } else {
+      spelled = "{above}{game_path.name(folder)}"
+      @nodes[game_path.key(folder)] = Node { path: spelled, kind: :folder }
+      new_folders.push(spelled)
+      above = "{spelled}/"
+    }
+  }
+
+  spelled = "{above}{game_path.name(path)}"
+  @nodes[game_path.key(path)] = Node { path: spelled, kind: :stored(slot) }
+  spelled
+}
+
+pub fn Tree.remove(edit self, path: Str) { _ = @nodes.swap_remove(game_path.key(path)) }
+
+// Removes those of the folders that hold nothing but each other. Returns them, outermost first.
+pub fn Tree.remove_empty(edit self, folders: [Text]) -> List<Text> {
+  candidates = Set.of(folders.map(folder => game_path.key(folder)))
+  var in_use = Set<Text>(), empty = List<Text>()
+  for key, node in @nodes {
+    if node.kind is not :folder or not candidates.has(key) {
+      in_use.extend(game_path.folders_above(node.path))
+    } else {
+      empty.push(node.path)
+    }
+  }
+
+  used_keys = Set.of(in_use.map(folder => game_path.key(folder)))
+  empty.retain(folder => not used_keys.has(game_path.key(folder)))
+  for folder in empty { @remove(folder) }
+  empty.sorted()
+}

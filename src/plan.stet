@@ -1,0 +1,115 @@
+// Plans a switch from the setup that's in the game to another.
+//
+// Installing and rolling back are planned alike. On a picture of the game, the present setup is
+// first taken off, which leaves the plain game, and then the other setup is laid over that.
+import ./game_path { PathKey }
+import ./setup { Setup }
+import ./state { Journal, Move, State }
+import ./store { Slot }
+import ./tree { Conflict, Tree }
+
+pub data Plan { journal: Journal, after: State }
+
+pub type Draft {
+  pub readonly game: Tree,
+  journal: Journal,
+  setups: List<Setup>,
+  made_folders: List<Text>,
+  uncovered: Map<PathKey, Move> = Map(),  // backups that go back into the game
+  covered: List<Move> = [],               // backups that stay in the store, or go there
+}
+
+// Returns a draft whose `game` is the plain game, as it would be with no pack.
+pub fn Draft.new(take game: Tree, state: State) -> Draft {
+  var draft = Draft {
+    game,
+    journal: Journal { run: state.next_run() },
+    setups: state.setups,
+    made_folders: state.made_folders,
+  }
+
+  if draft.setups.pop() is some(present) { draft.setups.push(draft.take_off(present)) }
+  draft.journal.removed_folders = draft.game.remove_empty(state.made_folders)
+  draft.made_folders.retain(folder => draft.game.nodes.has(game_path.key(folder)))
+  for backup in state.backups {
+    path = draft.game.add(backup.path, backup.slot, edit draft.journal.made_folders)
+    draft.uncovered[game_path.key(path)] = Move { path, slot: backup.slot }
+  }
+
+  draft
+}
+
+// Returns the setup with the slots that its files go to.
+fn Draft.take_off(edit self, take present: Setup) -> Setup {
+  for edit file in present.files {
+    if @game.find(file.path) is some(node) and node.kind is not :folder {
+      file.slot = @move_out(node.path)
+    }
+  }
+
+  present
+}
+
+fn Draft.move_out(edit self, path: Str) -> Slot {
+  slot = "{@journal.run}-out-{@journal.outs.size}"
+  @journal.outs.push(Move { path, slot })
+  @game.remove(path)
+  slot
+}
+
+// Lays a setup over the plain game, and makes it the present one. `is_new` says that its files are
+// thrown away if the switch is undone.
+fn Draft.lay(edit self, take target: Setup, is_new: Bool) {
+  for edit file in target.files {
+    slot = file.slot.take() else continue
+    file.path = @game.add(@clear(file.path), slot, edit @journal.made_folders)
+    @journal.ins.push(Move {
+      path: file.path,
+      slot,
+      digest: if is_new { file.digest } else { none },
+    })
+  }
+
+  @setups.push(target)
+}
+
+// Backs up the game's own file at a path, if it has one. Returns the spelling to use in its place.
+fn Draft.clear(edit self, path: Str) -> Text {
+  node = @game.find(path) else return path
+  if node.kind is :file {
+    @covered.push(Move { path: node.path, slot: @move_out(node.path) })
+  } else if @uncovered.swap_remove(game_path.key(path)) is some(backup) {
+    @covered.push(backup)
+    @game.remove(path)
+  }
+
+  node.path
+}
+
+pub fn Draft.install(take self, take target: Setup) -> Plan {
+  @lay(target, true)
+  @finish([])
+}
+
+pub fn Draft.roll_back(take self) -> Plan {
+  present = @setups.pop() else panic("only a game with a pack is rolled back")
+  if @setups.pop() is some(previous) { @lay(previous, false) }
+  @finish(present.files.filter_map(file => Move {
+    path: file.path,
+    slot: try file.slot,
+    digest: file.digest,
+  }))
+}
+
+fn Draft.finish(take self, take discarded: List<Move>) -> Plan {
+  @journal.ins += @uncovered.values()
+  after = State {
+    run: @journal.run,
+    setups: @setups,
+    backups: @covered,
+    made_folders: @made_folders + @journal.made_folders,
+    discarded,
+  }
+
+  Plan { journal: @journal, after }
+}

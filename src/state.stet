@@ -1,0 +1,39 @@
+// What the installer remembers about a game between runs.
+import json { Json }
+import ./digest { Digest }
+import ./setup { Setup }
+import ./store { Slot }
+
+// A path in the game, and a slot that its file moves to or from. A file that's about to be thrown
+// away has the digest that it was installed with, so that a player's edit can be rescued.
+pub data Move { path: Text, slot: Slot, digest: Digest? = none }
+
+pub data State {
+  run: Size = 0,  // the number of the last switch that was completed
+  setups: List<Setup> = [],  // the last is in the game, and a rollback returns to the one before
+  backups: List<Move> = [],  // the game's own files that the last setup covers
+  made_folders: List<Text> = [],  // the folders that the game has only because of a pack
+  discarded: List<Move> = [],  // the files of the setup that the last switch rolled back
+}
+
+pub State is Json { is_saved = true }
+
+pub fn State.next_run(self) -> Size { @run + 1 }
+
+// Returns the slots that a later rollback will need.
+pub fn State.slots_in_use(self) -> Set<Slot> {
+  var slots = Set.of(@backups.map(backup => backup.slot))
+  for setup in @setups { slots.extend(setup.files.filter_map(file => file.slot)) }
+  slots
+}
+
+// The steps of one switch, in order. Every change to the game is one of them.
+pub data Journal {
+  run: Size,
+  outs: List<Move> = [],             // from the game to slots that are free
+  removed_folders: List<Text> = [],  // outermost first, as are the next
+  made_folders: List<Text> = [],
+  ins: List<Move> = [],  // from slots to paths that are free by then
+}
+
+pub Journal is Json { is_saved = true }

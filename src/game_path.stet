@@ -16,6 +16,11 @@ pub fn is_reserved(path: Str) -> Bool { key(path.cut('/').0) == key(own_folder) 
 
 pub fn name(path: Str) -> Str { path.cut_last('/').1 else path }
 
+pub fn parent(path: Str) -> Str? {
+  (folder, some(_)) = path.cut_last('/') else return none
+  folder
+}
+
 // Returns the folders that lead to a path, outermost first.
 pub fn folders_above(path: Str) -> List<Text> {
   var folders = List<Text>()
@@ -32,4 +37,5 @@ expect key("ete") != key("été")
 expect is_reserved(".ModPack/state.json") and is_reserved(".modpack")
 expect not is_reserved("data/.modpack") and not is_reserved(".modpacks")
 expect name("a/b/c") == "c" and name("c") == "c"
+expect parent("a/b/c") == "a/b" and parent("c") is none
 expect folders_above("a/b/c") == ["a", "a/b"] and folders_above("c").is_empty()

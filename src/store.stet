@@ -14,6 +14,8 @@ pub data Content { slot: Slot, digest: Digest }
 
 pub fn path_of(slot: Slot) -> Text { "{folder}/{slot}" }
 
+pub fn has(game: io.Folder, slot: Slot) -> Bool { game.stat(path_of(slot)) is not none }
+
 // Stores the pieces that `fill` passes on. They aren't durable until the journal syncs them.
 pub fn write<E>(
   game: io.Folder,

@@ -1,0 +1,94 @@
+// Carries out a journal's steps, or undoes however many of them were done.
+//
+// Files only ever move, and no move replaces anything. Each slot is in just one step, so whether it
+// holds a file tells whether that step was done. Each kind of step is made durable before the next
+// kind begins, so a power cut can't reorder them.
+import io
+import ./game_path
+import ./kept
+import ./state { Journal, Move }
+import ./store
+
+pub fn carry_out(game: io.Folder, journal: Journal) {
+  for move in journal.outs { move_out(game, move) }
+  sync_moves_out(game, journal.outs)
+  remove_folders(game, journal.removed_folders)
+  make_folders(game, journal.made_folders)
+  for move in journal.ins { move_in(game, move) }
+  sync_moves_in(game, journal.ins)
+}
+
+// It's safe to run this again if it's interrupted.
+pub fn undo(game: io.Folder, journal: Journal) {
+  // Unless all of the outs are in the store, the later steps never began or have been undone. Their
+  // paths may then hold the previous setup's files, which have to be left alone.
+  if journal.outs.all(move => store.has(game, move.slot)) {
+    for move in journal.ins { undo_move_in(game, move) }
+    sync_moves_out(game, journal.ins)
+    remove_folders(game, journal.made_folders)
+    make_folders(game, journal.removed_folders)
+  }
+
+  for move in journal.outs { undo_move_out(game, move) }
+  sync_moves_in(game, journal.outs)
+}
+
+// After a power cut, a file that was being moved can have both of its names. Here and below, the
+// extra name is removed.
+fn undo_move_in(game: io.Folder, move: Move) {
+  in_game = game.stat(move.path) else return
+  if game.stat(store.path_of(move.slot)) is some(in_store) {
+    if in_store.is_same_file(in_game) { game.remove(move.path, durable: false) }
+  } else if in_game.kind is not :folder {
+    move_out(game, move)
+  }
+}
+
+fn undo_move_out(game: io.Folder, move: Move) {
+  in_store = game.stat(store.path_of(move.slot)) else return
+  if game.stat(move.path) is some(in_game) {
+    if in_store.is_same_file(in_game) {
+      return game.remove(store.path_of(move.slot), durable: false)
+    }
+
+    // The player or the game's launcher has put this here since the interruption.
+    kept.rescue(game, move.path, move.path)
+  } else if game_path.parent(move.path) is some(folder) and not game.exists(folder) {
+    game.make_folders(folder)
+  }
+
+  move_in(game, move)
+}
+
+fn move_out(game: io.Folder, move: Move) {
+  game.rename_new(move.path, store.path_of(move.slot), durable: false)
+}
+
+fn move_in(game: io.Folder, move: Move) {
+  game.rename_new(store.path_of(move.slot), move.path, durable: false)
+}
+
+fn remove_folders(game: io.Folder, folders: [Text]) {
+  for _, folder in reverse folders { _ = game.remove_folder_if_empty(folder, durable: false) }
+  game.sync_all(parents(folders))
+}
+
+fn make_folders(game: io.Folder, folders: [Text]) {
+  for folder in folders { game.make_folders(folder, durable: false) }
+  game.sync_all(parents(folders))
+}
+
+// A file's new name is made durable before the loss of its old one is.
+fn sync_moves_out(game: io.Folder, moves: [Move]) {
+  game.sync(store.folder)
+  game.sync_all(parents(moves.map(move => move.path)))
+}
+
+fn sync_moves_in(game: io.Folder, moves: [Move]) {
+  game.sync_all(parents(moves.map(move => move.path)))
+  game.sync(store.folder)
+}
+
+fn parents(paths: [Text]) -> List<Text> {
+  Set.of(paths.map(path => copy (game_path.parent(path) else ""))).keys()
+}

@@ -1,0 +1,152 @@
+// A game's folder, held for one run, and the records that make a switch all or nothing.
+//
+// A switch saves its journal, carries it out, and then saves the new state. That last save is the
+// moment when it counts. A journal that's ahead of the state is undone.
+import file_trees
+import io
+import json
+import system
+import tasks
+import ./game_path { own_folder }
+import ./journal
+import ./kept
+import ./plan { Plan }
+import ./state { Journal, State }
+import ./store
+
+const state_file: Text = "{own_folder}/state.json"
+const journal_file: Text = "{own_folder}/journal.json"
+
+pub type Game { pub readonly folder: io.Folder, pub readonly state: State }
+
+pub type Trouble = in_use | damaged(Text)
+
+// Calls `work` with a game that no other run is using, and that has one whole setup in it.
+pub fn with_game<T: Owned, E>(path: Path, work: fn(Game) -> T fails E) -> T {
+  folder = io.Folder.open_to_edit(path)
+  _lock = folder.lock(wait: 0s) catch io.Error { reason: :busy, .. } { fail Trouble.in_use }
+  game = Game { state: settle(folder), folder }
+  outcome = work(game) catch failure {
+    settle_or_warn(path)
+    fail failure
+  }
+
+  settle_or_warn(path)
+  outcome
+}
+
+// The state goes first, so that a store without one is known to have lost it.
+pub fn Game.make_store(self) {
+  @folder.make_folders(own_folder)
+  if not @folder.exists(state_file) { save_state(@folder, @state) }
+  @folder.make_folders(store.folder)
+}
+
+// Once it has begun, Ctrl-C doesn't stop it. If it fails, `with_game` undoes it.
+pub fn Game.switch(self, plan: Plan) {
+  for move in plan.journal.ins {
+    if not store.has(@folder, move.slot) {
+      fail Trouble.damaged("{store.path_of(move.slot)} is missing, and should hold {move.path}")
+    }
+  }
+
+  tasks.uncanceled(forever, () => commit(@folder, plan))
+}
+
+fn commit(folder: io.Folder, plan: Plan) {
+  // The game isn't touched until the journal is saved, nor the switch recorded until it's complete.
+  claim before journal.carry_out(_, steps) { save_journal(_, steps) returned _ }
+  claim before save_state(_, _) { journal.carry_out returned _ }
+
+  new_files = plan.journal.ins.filter(move => move.digest is not none)
+  folder.sync_all(new_files.map(move => store.path_of(move.slot)) + [store.folder])
+  save_journal(folder, plan.journal)
+  journal.carry_out(folder, plan.journal)
+
+  // A save that fails may still have happened.
+  save_state(folder, plan.after) catch e {
+    if load_state(folder).run != plan.after.run { fail e }
+  }
+}
+
+fn save_journal(folder: io.Folder, steps: Journal) {
+  claim if succeeds { io.Folder.save returned _ }
+
+  folder.save(journal_file, json.encode(steps))
+}
+
+fn save_state(folder: io.Folder, state: State) { folder.save(state_file, json.encode(state)) }
+
+fn load_state(folder: io.Folder) -> State {
+  // A run that was killed may have left its last save visible, but not yet durable.
+  folder.sync(own_folder)
+  if not folder.exists(state_file) {
+    if folder.exists(store.folder) { fail Trouble.damaged("{state_file} is missing") }
+    return State {}
+  }
+
+  saved = folder.read(state_file)
+  json.decode_saved<State>(saved) catch e { fail Trouble.damaged("{state_file}: {e}") }
+}
+
+// Undoes a switch that didn't complete, and removes whatever is no longer needed.
+fn settle(folder: io.Folder) -> State {
+  if not folder.exists(own_folder) { return State {} }
+  state = load_state(folder)
+  if folder.exists(journal_file) {
+    saved = folder.read(journal_file)
+    steps = json.decode_saved<Journal>(saved) catch e {
+      fail Trouble.damaged("{journal_file}: {e}")
+    }
+
+    if steps.run > state.run {
+      journal.undo(folder, steps)
+      kept.rescue_edited(folder, steps.ins)
+      Log.line("modpack: an unfinished switch was undone, and the previous setup is back")
+    }
+
+    folder.remove(journal_file)
+  }
+
+  tidy(folder, state)
+  if state.setups.is_empty() { State {} } else { state }
+}
+
+// This doesn't fail, since the command has already succeeded or has its own failure to report.
+fn settle_or_warn(path: Path) {
+  // The folder is opened afresh, because once a handle has failed to sync, it keeps failing.
+  _ = tasks.uncanceled(forever, () => settle(io.Folder.open_to_edit(path))) catch e {
+    Log.line("modpack: couldn't clean up, so run `modpack status` before you play: {e}")
+  }
+}
+
+fn tidy(folder: io.Folder, state: State) {
+  kept.rescue_edited(folder, state.discarded)
+  for name in folder.list_names(own_folder) {
+    if file_trees.is_unfinished(name) { folder.remove("{own_folder}/{name}") }
+  }
+
+  if state.setups.is_empty() {
+    folder.remove_tree(store.folder)
+    folder.remove(state_file)
+    _ = folder.remove_folder_if_empty(own_folder)
+    return
+  }
+
+  // The next run reuses the names of a failed run's slots, so their removal has to be durable.
+  in_use = state.slots_in_use()
+  for slot in folder.list_names(store.folder) {
+    if not in_use.has(slot) { folder.remove(store.path_of(slot), durable: false) }
+  }
+
+  folder.sync(store.folder)
+}
+
+pub Trouble is Shown {
+  fn text(self) -> LogLine {
+    match self {
+      :in_use => "another run is working on this game"
+      :damaged(what) => "the installer's records are damaged: {system.unquoted_line(what)}"
+    }
+  }
+}

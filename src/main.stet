@@ -1,24 +1,45 @@
 // The command line. README.md describes the commands.
 import cli
 import io
+import ./commands
 import ./patch
 
 // Installs packs of game mods, and rolls them back.
 type Command =
+  | install(pack: cli.File, Install)               // switch a pack in, in place of any other
   | make_patch(before: cli.File, after: cli.File)  // print a patch that turns one file into another
+
+type Jobs = Int where it >= 1
+
+data Install {
+  game: cli.File,  // the game's folder
+  jobs: Jobs = 8,  // how many fetches may run at once
+  verbose: Bool,   // say what happens to each mod, as it happens
+}
 
 Command is cli.Cli
 
-fn run(command: Command) {
+Install is cli.Cli {
+  game as "--game DIR", jobs as "-j --jobs N", verbose as "-v --verbose"
+}
+
+fn run(command: Command) -> Text {
   match command {
+    :install(pack, options) => {
+      commands.install(pack.path(), options.game.path(), options.jobs, options.verbose)
+    }
     :make_patch(before, after) => {
-      io.write_stdout(patch.between(io.read(before.path()), io.read(after.path())).encode())
+      patch.between(io.read(before.path()), io.read(after.path())).encode()
     }
   }
 }
 
 fn main() -> u8 {
   command = cli.read<Command>("modpack") catch e { return cli.report(e) }
-  run(command) catch e { return io.report(1, "modpack: {e}") }
+  output = run(command) catch e { return io.report(1, "modpack: {e}") }
+  io.write_stdout(output) catch e {
+    return io.report(3, "modpack: the work is done, but its output was lost: {e}")
+  }
+
   0
 }

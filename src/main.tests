@@ -1,11 +1,171 @@
 // These tests run the real main on a simulated machine.
-import server/scenarios { CommandResult, run_command }
+import server/scenarios { CommandResult, run_command, write_file }
+import ./model { Sketch }
+import ./scene { game_contents, has_own_folder, write_delays, write_pack, write_patch }
+
+const plain: List<Text> = ["Config.ini=own config", "Data/", "Data/Sky=own sky"]
+
+fn with_plain_game(test_it: fn()) {
+  files: [(Str, [u8])] = [("game/Config.ini", "own config"), ("game/Data/Sky", "own sky")]
+  scenarios.run(main, autostart: false, files: files, test_it)
+}
+
+fn install(pack: Str) -> CommandResult { run_command("install {pack} --game game") }
+
+fn refusal(message: Str) -> CommandResult {
+  CommandResult { exit_code: 1, stderr: "modpack: {message}\n" }
+}
+
+test "a pack is installed, and the report says who supplied each file" with scenarios {
+  with_plain_game(() => {
+    write_pack("p", ["base", "hd", "night?", "tweak"])
+    write_file("p/base/files/data/sky", "base sky")
+    write_file("p/base/files/Maps/isle", "isle")
+    write_file("p/hd/files/DATA/SKY", "hd sky")
+    write_file("p/hd/files/MAPS/bay", "bay")
+    write_file("p/night/files/data/sky", "night sky")
+    write_file("p/night/files/stars", "stars")
+    write_patch("p/night", "config.ini", "old config", "night config")
+    write_patch("p/tweak", "data/sky", "hd sky", "tweaked sky")
+    write_patch("p/tweak", "CONFIG.INI", "own config", "tweaked config")
+
+    expect install("p") == CommandResult {
+      stdout: """
+        p: 3 of 4 mods, 4 files
+        left out night: its patch to config.ini was made for another version of the file
+        Config.ini  (game), patched by tweak
+        Data/Sky    hd, patched by tweak (wins over base)
+        Maps/bay    hd
+        Maps/isle   base
+
+        """,
+    }
+
+    expect game_contents() == [
+      "Config.ini=tweaked config",
+      "Data/",
+      "Data/Sky=tweaked sky",
+      "Maps/",
+      "Maps/bay=bay",
+      "Maps/isle=isle",
+    ]
+  })
+}
+
+test "whatever the sources' speeds, the game ends up as the model says" (
+  sketch: Sketch,
+  delays: [u8; 12],
+  jobs: u8,
+) with scenarios {
+  world = model.world_of(sketch)
+  with_plain_game(() => {
+    names = world.mods.map(mod => if mod.is_optional { "{mod.name}?" } else { mod.name })
+    write_pack("p", names.map(name => name[..]))
+    for at, mod in world.mods {
+      if mod.outage is :no_index { continue }
+      source = "p/{mod.name}"
+      write_delays(source, delays[2 * at], delays[2 * at + 1], mod.outage is :no_files)
+      scene.make_folder("{source}/files")
+      for item in mod.items {
+        if item.expects is some(before) {
+          write_patch(source, item.path, before, item.leaves)
+        } else {
+          write_file("{source}/files/{item.path}", item.leaves)
+        }
+      }
+    }
+
+    ran = run_command("install p --game game --jobs {1 + jobs % 6}")
+    if not world.succeeds {
+      expect ran.exit_code == 1 and ran.stderr.starts_with("modpack: the required mod")
+      expect game_contents() == plain and not has_own_folder()
+      return
+    }
+
+    expect ran.exit_code == 0
+    expect game_contents() == world.contents()
+  })
+}
+
+test "a patch waits for the mods that could change its file, and for no others" with scenarios {
+  with_plain_game(() => {
+    write_pack("p", ["huge", "flaky?", "tweak", "later"])
+    write_file("p/huge/files/music", "music")
+    write_delays("p/huge", 10_000, 60_000)
+    write_file("p/flaky/files/data/sky", "flaky sky")
+    write_delays("p/flaky", 0, 30_000, breaks: true)
+    write_patch("p/tweak", "config.ini", "own config", "tweaked config")
+    write_patch("p/tweak", "data/sky", "own sky", "tweaked sky")
+    write_file("p/later/files/config.ini", "later config")
+    write_delays("p/later", 50_000, 0)
+
+    start = Clock.monotonic()
+    expect run_command("install p --game game -v").stderr.lines() == [
+      "tweak: fetched",
+      "tweak: patched config.ini",
+      "flaky: left out, since the download broke off",
+      "tweak: patched data/sky",
+      "later: fetched",
+      "huge: fetched",
+    ]
+    expect 70s <= Clock.monotonic() - start < 75s
+  })
+}
+
+test "no more fetches run at once than --jobs allows" with scenarios {
+  with_plain_game(() => {
+    write_pack("p", ["a", "b", "c", "d"])
+    for mod in ["a", "b", "c", "d"] {
+      write_file("p/{mod}/files/{mod}", mod)
+      write_delays("p/{mod}", 0, 100_000)
+    }
+
+    (jobs, time) = each((1, 400s), (2, 200s), (1_000_000_000, 100s))
+    start = Clock.monotonic()
+    expect run_command("install p --game game --jobs {jobs}").exit_code == 0
+    expect time <= Clock.monotonic() - start < time + 5s
+  })
+}
+
+test "a required mod's failure stops the other downloads, and changes nothing" with scenarios {
+  with_plain_game(() => {
+    write_pack("p", ["tweak", "huge"])
+    write_patch("p/tweak", "nothing", "a", "b")
+    write_file("p/huge/files/music", "music")
+    write_delays("p/huge", 0, 60_000)
+
+    start = Clock.monotonic()
+    expect install("p")
+      == refusal("the required mod tweak failed: it patches nothing, but there's no such file")
+    expect Clock.monotonic() - start < 5s
+    expect game_contents() == plain and not has_own_folder()
+  })
+}
+
+test "a pack that can't be laid over the game is refused" with scenarios {
+  with_plain_game(() => {
+    write_pack("p", ["a"])
+    write_file("p/a/files/data", "a file")
+    expect install("p") == refusal("Data has to be a file, but Data is in its way")
+    write_pack("p", ["a", "a"])
+    expect install("p") == refusal("pack.json: two mods are named a")
+    expect install("q") == refusal("\"q\": no such file or folder")
+    expect game_contents() == plain and not has_own_folder()
+  })
+}
+
+test "a name can't forge a line of the report" with scenarios {
+  with_plain_game(() => {
+    write_pack("p", ["a\nb?", "c"])
+    write_file("p/c/files/d\ne", "")
+    expect install("p").stdout.lines().size == 3
+  })
+}
 
 test "make-patch prints a patch that applies" with scenarios {
   scenarios.run(main, autostart: false, files: [("a", "x\ny\n"), ("b", "x\nz\n")], () => {
     expect patch.decode(run_command("make-patch a b").stdout).apply("x\ny\n") == "x\nz\n".bytes
-    expect run_command("make-patch a c")
-      == CommandResult { exit_code: 1, stderr: "modpack: \"c\": no such file or folder\n" }
+    expect run_command("make-patch a c") == refusal("\"c\": no such file or folder")
     expect run_command("make-patch a").exit_code == 2
   })
 }

@@ -88,3 +88,21 @@ fn World.add(edit self, mod: Mod) {
     }
   }
 }
+
+// Returns the game's files and folders. The game's spelling wins, and then the first mod's.
+pub fn World.contents(self) -> List<Text> {
+  var lines: List<Text> = [
+    "Config.ini={@text_at(:config) else ""}",
+    "Data/",
+    "Data/Sky={@text_at(:sky) else ""}",
+  ]
+
+  installed = @mods.filter(mod => not @left_out.has(mod.name))
+  if installed.flat_map(mod => mod.items).first_where(item => item.place is :map) is some(first) {
+    lines.push("{first.path[..4]}/")
+    lines.push("{first.path[..8]}/")
+    lines.push("{first.path}={@text_at(:map) else ""}")
+  }
+
+  lines
+}

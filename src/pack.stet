@@ -1,6 +1,7 @@
 // A pack: the list of mods that players share, as pack.json.
 import io
 import json { Json }
+import system
 
 const file_name: Str = "pack.json"
 
@@ -15,6 +16,10 @@ pub data Pack { name: Name, mods: List<Mod> }
 pub Pack is Json
 
 pub data InvalidPack { reason: Text }
+
+pub InvalidPack is Shown {
+  fn text(self) -> LogLine { "pack.json: {system.unquoted_line(@reason)}" }
+}
 
 pub fn parse(text: [u8]) -> Pack {
   pack = json.decode_strict<Pack>(text) catch e { fail InvalidPack { reason: "{e}" } }

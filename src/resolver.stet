@@ -15,7 +15,7 @@ pub data Pending { mod: Size, key: PathKey, path: Text, patch: Content }
 pub data PatchJob { pending: Pending, base: Base }
 
 pub type Resolver {
-  pub readonly mods: List<Progress>,
+  mods: List<Progress>,
   fetches: Deque<Fetch>,
   runnable: Deque<PatchJob> = Deque(),
   parked: List<Map<PathKey, List<Pending>>>,  // for each mod, the patches that wait for it
@@ -31,6 +31,8 @@ pub fn Resolver.new(pack: Pack) -> Resolver {
     parked: List.filled(pack.mods.size, Map<PathKey, List<Pending>>()),
   }
 }
+
+pub fn Resolver.progress(self) -> List<Progress> { @mods }
 
 pub fn Resolver.is_done(self) -> Bool { @mods.all(mod => mod.is_settled()) }
 

@@ -21,11 +21,10 @@ pub data Credit {
   overridden: List<Text> = [],  // the mods whose files or patches lost to the supplier
 }
 
-// Returns the credit for a file that `mod` supplies in place of this one.
-fn Credit.replaced_by(self, mod: Str) -> Credit {
-  var overridden = @overridden
-  if @supplier is some(supplier) { overridden.push(supplier) }
-  Credit { supplier: mod, overridden: overridden + @patched_by }
+fn Credit.change_supplier(edit self, mod: Str) {
+  if @supplier is some(supplier) { @overridden.push(supplier) }
+  @overridden += replace(edit @patched_by, [])
+  @supplier = mod
 }
 
 // The files come in the order of the first mod that has each, and are spelled as it spells them.
@@ -52,7 +51,7 @@ pub fn of(pack: Pack, mods: [Progress]) -> Setup {
       file.digest = content.digest
       file.slot = content.slot
       match entry.action {
-        :supply => file.credit = file.credit.replaced_by(name)
+        :supply => file.credit.change_supplier(name)
         :patch => file.credit.patched_by.push(name)
       }
     }

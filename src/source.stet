@@ -20,6 +20,10 @@ data Behavior is Json {
 
 pub data Interrupted {}
 
+pub Interrupted is Shown {
+  fn text(self) -> LogLine { "interrupted" }
+}
+
 pub fn fetch_index(pack: io.Folder, source: Str) -> Index {
   names = from_source(() => pack.list_names(source))
   pause(read_behavior(pack, source).index_ms)

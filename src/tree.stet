@@ -1,5 +1,6 @@
 // A picture of a game's files and folders, in which letter case is irrelevant.
 import io
+import system
 import ./game_path { PathKey }
 import ./store { Slot }
 
@@ -15,6 +16,10 @@ pub type Tree { pub readonly nodes: Map<PathKey, Node> }
 
 // Something is in the way of a path that's needed.
 pub data Conflict { reason: Text }
+
+pub Conflict is Shown {
+  fn text(self) -> LogLine { system.unquoted_line(@reason) }
+}
 
 // Of two folders with the same key, the first gives its spelling to new files.
 pub fn Tree.new(take nodes: List<Node>) -> Tree {

@@ -1,0 +1,131 @@
+// Fetches and patches a pack's mods, several at once, without touching the game's own files.
+//
+// Two pools of tasks take their work from one resolver. They're separate so that a patch never has
+// to wait for a slow download to give up its place.
+import cores
+import io
+import system
+import tasks
+import ./game { Game }
+import ./index { ModFailure }
+import ./pack { Pack }
+import ./patch
+import ./resolver { Fetch, PatchJob, Resolver }
+import ./setup { Setup }
+import ./source { Interrupted }
+import ./store
+import ./tree { Node, Tree }
+
+pub data Job {
+  pack: read Pack,
+  sources: read io.Folder,
+  game: read Game,
+  plain_game: read Tree,
+  max_fetches: Int,
+  is_verbose: Bool,
+}
+
+pub data RequiredModFailed { mod: Text, reason: Text }
+
+pub RequiredModFailed is Shown {
+  fn text(self) -> LogLine {
+    "the required mod {@mod} failed: {system.unquoted_line(@reason)}"
+  }
+}
+
+shared port Board = Resolver {
+  next_fetch,
+  next_patch,
+  index_arrived,
+  files_arrived,
+  patch_applied,
+  leave_out,
+  is_done,
+  progress,
+}
+
+const news = tasks.Notify.new()
+
+pub fn Job.run(self) -> Setup {
+  @game.make_store()
+  with Board = Resolver.new(@pack) {
+    _ = tasks.all(
+      () => tasks.each_index(min(@max_fetches, @pack.mods.size), _ => {
+        while wait_for_work(() => Board.next_fetch()) is some(fetch) { @fetch(fetch) }
+      }),
+      () => tasks.each_index(cores.count(), _ => {
+        while wait_for_work(() => Board.next_patch()) is some(job) { @patch(job) }
+      }),
+    )
+
+    setup.of(@pack, Board.progress())
+  }
+}
+
+// Returns none once every mod is ready or left out.
+fn wait_for_work<T: Owned>(next: nonblocking fn() -> T?) -> T? {
+  var work: T? = none
+  _ = news.wait_until(() => {
+    work = next()
+    work is not none or Board.is_done()
+  })
+
+  if tasks.is_canceled() { fail Interrupted {} }
+  work
+}
+
+fn Job.fetch(self, fetch: Fetch) {
+  match fetch {
+    :index(mod) => @for_mod(mod, () => {
+      Board.index_arrived(mod, source.fetch_index(@sources, @pack.mods[mod].source))
+    })
+    :files(mod, index) => @for_mod(mod, () => {
+      prefix = "{@game.state.next_run()}-{mod}"
+      contents = source.download(@sources, @pack.mods[mod].source, index, @game.folder, prefix)
+      @tell(mod, "fetched")
+      Board.files_arrived(mod, contents)
+    })
+  }
+}
+
+fn Job.patch(self, job: PatchJob) {
+  pending = job.pending
+  @for_mod(pending.mod, () => {
+    base = @game.folder.read(@locate_base(job))
+    saved = @game.folder.read(store.path_of(pending.patch.slot))
+    computed = cores.compute(() => Frozen.of(patch.decode(saved).apply(base))) catch refusal {
+      fail ModFailure { reason: "its patch to {pending.path} {refusal.message}" }
+    }
+
+    patched = computed else fail Interrupted {}
+    content = store.write(@game.folder, "{pending.patch.slot}-patched", add => add(patched))
+    @tell(pending.mod, "patched {pending.path}")
+    Board.patch_applied(pending, content)
+  })
+}
+
+// Returns where the file that a patch applies to is now, within the game's folder.
+fn Job.locate_base(self, job: PatchJob) -> Text {
+  if job.base is :from_mod(content) { return store.path_of(content.slot) }
+  match @plain_game.find(job.pending.path) {
+    some(Node { kind: :stored(slot), .. }) => store.path_of(slot)
+    some(Node { kind: :file, path }) => path
+    else => fail ModFailure { reason: "it patches {job.pending.path}, but there's no such file" }
+  }
+}
+
+// Does one piece of a mod's work, and deals with the mod's failure.
+fn Job.for_mod<E>(self, mod: Size, work: fn() fails E | ModFailure) {
+  work() catch ModFailure { reason } {
+    if not @pack.mods[mod].optional { fail RequiredModFailed { mod: @pack.mods[mod].name, reason } }
+    if Board.leave_out(mod, reason) { @tell(mod, "left out, since {reason}") }
+  }
+
+  news.wake_all()
+}
+
+fn Job.tell(self, mod: Size, what: Str) {
+  if @is_verbose {
+    Log.line(system.unquoted_line("{@pack.mods[mod].name}: {what}"))
+  }
+}

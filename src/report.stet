@@ -1,0 +1,28 @@
+// The report of who supplied every file.
+import printf
+import unicode
+import ./setup { Credit, Setup }
+
+pub fn of(setup: Setup) -> Text {
+  mod_count = setup.mods.size + setup.left_out.size
+  var lines: List<Text> = [
+    "{setup.pack}: {setup.mods.size} of {mod_count.with_noun("mod", "mods")}, "
+      + setup.files.size.with_noun("file", "files"),
+  ]
+
+  for left_out in setup.left_out { lines.push("left out {left_out.mod}: {left_out.reason}") }
+
+  // Names come from strangers, and mustn't be able to forge a line. The table sees to its own.
+  heading = lines.map(line => printf.replace_control_chars(line) + "\n").join("")
+  rows: List<List<Text>> = setup.files
+    .sorted_by(file => unicode.fold_simple(file.path))
+    .map(file => [file.path, describe(file.credit)])
+  heading + unicode.format_table(rows, [])
+}
+
+fn describe(credit: Credit) -> Text {
+  var text: Text = credit.supplier else "(game)"
+  if not credit.patched_by.is_empty() { text += ", patched by {credit.patched_by.join(", ")}" }
+  if not credit.overridden.is_empty() { text += " (wins over {credit.overridden.join(", ")})" }
+  text
+}

@@ -1,0 +1,50 @@
+// Helpers for tests that run the real main on a simulated machine.
+import io
+import json
+import server/scenarios { main_host, write_file }
+import ./game_path
+import ./pack { Mod, Pack }
+import ./patch
+
+// A name that ends with ? is an optional mod. Each mod's source is the folder with its name.
+pub fn write_pack(folder: Str, names: [Str]) {
+  mods = names.map(name => Mod {
+    name: name.trim_suffix("?"),
+    source: name.trim_suffix("?"),
+    optional: name.ends_with("?"),
+  })
+
+  write_file("{folder}/pack.json", json.encode(Pack { name: folder, mods }))
+}
+
+pub fn write_patch(source: Str, path: Str, before: Str, after: Str) {
+  write_file("{source}/patches/{path}.patch", patch.between(before, after).encode())
+}
+
+pub fn write_delays(source: Str, index_ms: Int, download_ms: Int, breaks: Bool = false) {
+  breaking = if breaks { `, "breaks_after_files": 0` } else { "" }
+  write_file(
+    "{source}/source.json",
+    "\{\"index_ms\": {index_ms}, \"download_ms\": {download_ms}{breaking}}",
+  )
+}
+
+// Returns a line for each file and folder in the game, outside the installer's own folder.
+pub fn game_contents() -> List<Text> {
+  main_host().run_function(() => {
+    game = io.Folder.open_to_read("game")
+    entries = game.walk("", _ => true).filter(entry => not game_path.is_reserved(entry.name))
+    entries
+      .map(entry => match entry.stat.kind {
+        :file => "{entry.name}={game.read_text(entry.name)}"
+        else => "{entry.name}/"
+      })
+      .sorted()
+  })
+}
+
+pub fn has_own_folder() -> Bool { main_host().run_function(() => io.exists("game/.modpack")) }
+
+pub fn make_folder(path: Str) {
+  main_host().run_function(() => io.Folder.open_to_edit(".").make_folders(path))
+}

@@ -7,6 +7,8 @@ import ./patch
 // Installs packs of game mods, and rolls them back.
 type Command =
   | install(pack: cli.File, Install)               // switch a pack in, in place of any other
+  | rollback(Target)                               // go back to the setup before the last install
+  | status(Target)                                 // report who supplied each installed file
   | make_patch(before: cli.File, after: cli.File)  // print a patch that turns one file into another
 
 type Jobs = Int where it >= 1
@@ -17,7 +19,12 @@ data Install {
   verbose: Bool,   // say what happens to each mod, as it happens
 }
 
+data Target {
+  game: cli.File,  // the game's folder
+}
+
 Command is cli.Cli
+Target is cli.Cli { game as "--game DIR" }
 
 Install is cli.Cli {
   game as "--game DIR", jobs as "-j --jobs N", verbose as "-v --verbose"
@@ -28,6 +35,8 @@ fn run(command: Command) -> Text {
     :install(pack, options) => {
       commands.install(pack.path(), options.game.path(), options.jobs, options.verbose)
     }
+    :rollback(target) => commands.roll_back(target.game.path())
+    :status(target) => commands.status(target.game.path())
     :make_patch(before, after) => {
       patch.between(io.read(before.path()), io.read(after.path())).encode()
     }

@@ -1,5 +1,7 @@
 // These tests run the real main on a simulated machine.
-import server/scenarios { CommandResult, run_command, write_file }
+import server/scenarios {
+  CommandResult, main_host, read_file, remove_file, run_command, write_file,
+}
 import ./model { Sketch }
 import ./scene { game_contents, has_own_folder, write_delays, write_pack, write_patch }
 
@@ -11,6 +13,9 @@ fn with_plain_game(test_it: fn()) {
 }
 
 fn install(pack: Str) -> CommandResult { run_command("install {pack} --game game") }
+
+fn roll_back() -> CommandResult { run_command("rollback --game game") }
+fn status() -> CommandResult { run_command("status --game game") }
 
 fn refusal(message: Str) -> CommandResult {
   CommandResult { exit_code: 1, stderr: "modpack: {message}\n" }
@@ -84,6 +89,9 @@ test "whatever the sources' speeds, the game ends up as the model says" (
 
     expect ran.exit_code == 0
     expect game_contents() == world.contents()
+    expect status().stdout == ran.stdout
+    expect roll_back() == CommandResult { stdout: "no pack is installed\n" }
+    expect game_contents() == plain and not has_own_folder()
   })
 }
 
@@ -159,6 +167,92 @@ test "a name can't forge a line of the report" with scenarios {
     write_pack("p", ["a\nb?", "c"])
     write_file("p/c/files/d\ne", "")
     expect install("p").stdout.lines().size == 3
+  })
+}
+
+// Both packs patch the game's own config. Between them, they also replace a file, spell a folder in
+// two ways, and have a file where the other has a folder.
+fn with_two_packs(test_it: fn()) {
+  with_plain_game(() => {
+    write_pack("a", ["m"])
+    write_patch("a/m", "config.ini", "own config", "a config")
+    write_file("a/m/files/data/sky", "a sky")
+    write_file("a/m/files/Maps/Isle/hut", "a hut")
+    write_pack("b", ["m", "gone?"])
+    write_patch("b/m", "config.ini", "own config", "b config")
+    write_file("b/m/files/maps/isle", "b isle")
+    test_it()
+  })
+}
+
+const with_a: List<Text> = [
+  "Config.ini=a config",
+  "Data/",
+  "Data/Sky=a sky",
+  "Maps/",
+  "Maps/Isle/",
+  "Maps/Isle/hut=a hut",
+]
+
+const with_b: List<Text> = [
+  "Config.ini=b config",
+  "Data/",
+  "Data/Sky=own sky",
+  "maps/",
+  "maps/isle=b isle",
+]
+
+test "a second pack takes the place of the first, and rollbacks go back through both"
+    with scenarios {
+  with_two_packs(() => {
+    ignores_case = each(false, true)
+    main_host().edit_disk(disk => disk.ignores_case = ignores_case)
+    first = install("a")
+    expect game_contents() == with_a
+    expect install("b").exit_code == 0 and game_contents() == with_b
+    expect roll_back() == first and game_contents() == with_a
+    expect roll_back().exit_code == 0 and game_contents() == plain and not has_own_folder()
+    expect roll_back() == refusal("no pack is installed, so there's nothing to roll back")
+  })
+}
+
+test "a pack that fails leaves the previous one in place" with scenarios {
+  with_two_packs(() => {
+    first = install("a")
+    write_pack("b", ["m", "gone"])
+    expect install("b").exit_code == 1
+    expect game_contents() == with_a and status() == first
+  })
+}
+
+test "a rollback restores every file, and destroys nothing of the player's" with scenarios {
+  with_two_packs(() => {
+    _ = install("a")
+    write_file("game/Config.ini", "my config")
+    write_file("game/Maps/save", "my save")
+    remove_file("game/Data/Sky")
+    expect status().stdout.lines()[1..] == [
+      "Config.ini     (game), patched by m [changed or deleted since]",
+      "Data/Sky       m [changed or deleted since]",
+      "Maps/Isle/hut  m",
+    ]
+
+    expect roll_back().stderr
+      == "modpack: Config.ini had been changed, so it's kept as game/.modpack/kept/1-Config.ini\n"
+    expect game_contents() == plain + ["Maps/", "Maps/save=my save"]
+    expect read_file("game/.modpack/kept/1-Config.ini") == "my config"
+  })
+}
+
+test "the previous pack comes back just as the player left it" with scenarios {
+  with_two_packs(() => {
+    _ = install("a")
+    write_file("game/Config.ini", "my config")
+    remove_file("game/Data/Sky")
+    as_left = game_contents()
+    expect install("b").exit_code == 0 and game_contents() == with_b
+    expect roll_back().exit_code == 0 and game_contents() == as_left
+    expect roll_back().exit_code == 0 and game_contents() == plain
   })
 }
 

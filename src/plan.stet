@@ -61,8 +61,9 @@ fn Draft.move_out(edit self, path: Str) -> Slot {
 // thrown away if the switch is undone.
 fn Draft.lay(edit self, take target: Setup, is_new: Bool) {
   for edit file in target.files {
-    slot = file.slot.take() else continue
-    file.path = @game.add(@clear(file.path), slot, edit @journal.made_folders)
+    path = @clear(file.path)
+    slot = file.slot.take() else continue  // The player had deleted it, so the path stays empty.
+    file.path = @game.add(path, slot, edit @journal.made_folders)
     @journal.ins.push(Move {
       path: file.path,
       slot,

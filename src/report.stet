@@ -1,9 +1,12 @@
 // The report of who supplied every file.
 import printf
 import unicode
-import ./setup { Credit, Setup }
+import ./setup { Credit }
+import ./state { State }
 
-pub fn of(setup: Setup) -> Text {
+// `altered` has the paths of the files that are no longer what was installed.
+pub fn of(state: State, altered: Set<Text> = Set()) -> Text {
+  setup = state.setups.last() else return "no pack is installed\n"
   mod_count = setup.mods.size + setup.left_out.size
   var lines: List<Text> = [
     "{setup.pack}: {setup.mods.size} of {mod_count.with_noun("mod", "mods")}, "
@@ -16,7 +19,11 @@ pub fn of(setup: Setup) -> Text {
   heading = lines.map(line => printf.replace_control_chars(line) + "\n").join("")
   rows: List<List<Text>> = setup.files
     .sorted_by(file => unicode.fold_simple(file.path))
-    .map(file => [file.path, describe(file.credit)])
+    .map(file => {
+      mark = if altered.has(file.path) { " [changed or deleted since]" } else { "" }
+      [file.path, describe(file.credit) + mark]
+    })
+
   heading + unicode.format_table(rows, [])
 }
 

@@ -1,5 +1,6 @@
 // Rescues files that the installer would otherwise destroy, but didn't put there itself.
 import io
+import system
 import ./digest
 import ./game_path
 import ./state { Move }
@@ -18,7 +19,8 @@ pub fn rescue(game: io.Folder, location: Str, path: Str) {
   while game.stat("{folder}/{number}-{name}") is not none { number += 1 }
   new_place = "{folder}/{number}-{name}"
   game.rename_new(location, new_place)
-  Log.line("modpack: {path} had been changed, so it's kept as {game.name_of(new_place)}")
+  notice = "{path} had been changed, so it's kept as {game.name_of(new_place)}"
+  Log.line("modpack: {system.unquoted_line(notice)}")
 }
 
 // Rescues each stored file that no longer has the digest that it was installed with.

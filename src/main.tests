@@ -154,7 +154,7 @@ test "a pack that can't be laid over the game is refused" with scenarios {
   with_plain_game(() => {
     write_pack("p", ["a"])
     write_file("p/a/files/data", "a file")
-    expect install("p") == refusal("Data has to be a file, but Data is in its way")
+    expect install("p") == refusal("a file has to go at Data, but a folder is in its way")
     write_pack("p", ["a", "a"])
     expect install("p") == refusal("pack.json: two mods are named a")
     expect install("q") == refusal("\"q\": no such file or folder")

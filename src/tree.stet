@@ -72,7 +72,13 @@ fn Tree.node_at(self, path: Str) -> Node? {
 // spelling, and adds any folders that it needs to `new_folders`, outermost first.
 pub fn Tree.add(edit self, path: Str, slot: Slot, edit new_folders: List<Text>) -> Text {
   if @find(path) is some(node) {
-    fail Conflict { reason: "{path} has to be a file, but {node.path} is in its way" }
+    obstacle = match node.kind {
+      :folder => "a folder"
+      :special => "a link or a special file"
+      :file | :stored(_) | :twin(_) => "another file"
+    }
+
+    fail Conflict { reason: "a file has to go at {path}, but {obstacle} is in its way" }
   }
 
   var above = ""

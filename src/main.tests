@@ -1,6 +1,7 @@
 // These tests run the real main on a simulated machine.
 import server/scenarios {
-  CommandResult, main_host, read_file, remove_file, run_command, write_file,
+  CommandResult, check_all_or_nothing, check_concurrent, power_loss, main_host, read_file,
+  remove_file, run_command, write_file,
 }
 import ./model { Sketch }
 import ./scene { game_contents, has_own_folder, write_delays, write_pack, write_patch }
@@ -253,6 +254,51 @@ test "the previous pack comes back just as the player left it" with scenarios {
     expect install("b").exit_code == 0 and game_contents() == with_b
     expect roll_back().exit_code == 0 and game_contents() == as_left
     expect roll_back().exit_code == 0 and game_contents() == plain
+  })
+}
+
+// Each way of switching, with the command that leads up to it and the game before and after.
+table Switch     | earlier: List<Text> | command: Str            | before: List<Text> | after: List<Text> {
+  first_install  | []                  | "install a --game game" | plain              | with_a
+  second_install | ["a"]               | "install b --game game" | with_a             | with_b
+  back_to_pack   | ["a", "b"]          | "rollback --game game"  | with_b             | with_a
+  back_to_plain  | ["a"]               | "rollback --game game"  | with_a             | plain
+}
+
+test "after a kill, a power cut or a failing disk, the game has one whole setup" with scenarios {
+  switch = each(Switch.all)
+  with_two_packs(() => {
+    write_pack("b", ["m"])
+    for pack in switch.earlier { expect install(pack).exit_code == 0 }
+    ran = simulate(() => run_command(switch.command))
+
+    expect status().exit_code == 0
+    contents = game_contents()
+    expect contents == switch.after or (contents == switch.before and ran.exit_code != 0)
+    power_loss()
+    expect game_contents() == contents
+
+    // No backup has been lost or mixed up on the way.
+    while status().stdout != "no pack is installed\n" { expect roll_back().exit_code == 0 }
+    expect game_contents() == plain and not has_own_folder()
+  })
+}
+
+test "a switch survives a second failure during its recovery" with scenarios {
+  switch = each(Switch.all)
+  with_two_packs(() => {
+    write_pack("b", ["m"])
+    for pack in switch.earlier { expect install(pack).exit_code == 0 }
+    check_all_or_nothing(switch.command, reads: ["status --game game"])
+  })
+}
+
+test "two commands at once act as if one ran after the other" with scenarios {
+  commands = ["install b --game game", "rollback --game game", "status --game game"]
+  (first, second) = (each(commands), each(commands))
+  with_two_packs(() => {
+    _ = install("a")
+    check_concurrent(first, second, reads: ["status --game game"], busy: ["another run"])
   })
 }
 

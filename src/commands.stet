@@ -1,12 +1,15 @@
 // What each command does to a game. Each returns the text to print.
+import file_details
 import io
+import system
 import ./digest
 import ./game { Game }
 import ./pack
-import ./plan { Draft }
+import ./plan { Draft, Plan }
 import ./prepare
 import ./report
-import ./tree
+import ./store
+import ./tree { Tree }
 
 pub data NothingToRollBack {}
 
@@ -18,7 +21,9 @@ pub fn install(pack_path: Path, game_path: Path, max_fetches: Int, is_verbose: B
   sources = io.Folder.open_to_read(pack_path)
   wanted = pack.load(sources)
   game.with_game(game_path, held => {
-    draft = Draft.new(tree.scan(held.folder), held.state)
+    on_disk = tree.scan(held.folder)
+    altered = altered_files(held, on_disk)
+    draft = Draft.new(on_disk, held.state)
     job = prepare.Job {
       pack: wanted,
       sources,
@@ -30,9 +35,37 @@ pub fn install(pack_path: Path, game_path: Path, max_fetches: Int, is_verbose: B
 
     prepared = job.run()
     plan = draft.install(prepared)
+
+    // Installing the same again would only make the next rollback seem to do nothing.
+    if altered.is_empty() and plan.after.setups.last() == held.state.setups.last() {
+      return report.of(held.state)
+    }
+
+    inherit_permissions(held, plan)
     held.switch(plan)
+    for path in altered {
+      Log.line(
+        "modpack: {system.unquoted_line(path)} had been changed, and a rollback brings that back"
+      )
+    }
+
     report.of(plan.after)
   })
+}
+
+// Gives each new file the permissions of the game's own that it covers, so that a program still
+// runs.
+fn inherit_permissions(held: Game, plan: Plan) {
+  leaving = Map.of(plan.journal.outs, move => (move.slot, move.path))
+  backups = Map.of(plan.after.backups, backup => (backup.path, backup.slot))
+  for move in plan.journal.ins {
+    slot = backups.get(move.path) else continue
+    own = held.folder.open(leaving.get(slot) else store.path_of(slot))
+    _ = file_details.copy_permissions(
+      own,
+      held.folder.open_to_write(store.path_of(move.slot), create: false, durable: false),
+    )
+  }
 }
 
 pub fn roll_back(game_path: Path) -> Text {
@@ -45,14 +78,16 @@ pub fn roll_back(game_path: Path) -> Text {
 }
 
 pub fn status(game_path: Path) -> Text {
-  game.with_game(game_path, held => report.of(held.state, altered_files(held)))
+  game.with_game(
+    game_path,
+    held => report.of(held.state, altered_files(held, tree.scan(held.folder))),
+  )
 }
 
 // Returns the installed files that something else has changed or deleted since.
-fn altered_files(held: Game) -> Set<Text> {
+fn altered_files(held: Game, on_disk: Tree) -> Set<Text> {
   var altered = Set<Text>()
   present = held.state.setups.last() else return altered
-  on_disk = tree.scan(held.folder)
   for file in present.files {
     is_intact = on_disk.find(file.path) is some(node)
       and digest.of_file(held.folder, node.path) == file.digest

@@ -1,4 +1,5 @@
 // These tests run the real main on a simulated machine.
+import file_details
 import server/scenarios {
   CommandResult, check_all_or_nothing, check_concurrent, power_loss, main_host, read_file,
   remove_file, run_command, write_file,
@@ -254,6 +255,33 @@ test "the previous pack comes back just as the player left it" with scenarios {
     expect install("b").exit_code == 0 and game_contents() == with_b
     expect roll_back().exit_code == 0 and game_contents() == as_left
     expect roll_back().exit_code == 0 and game_contents() == plain
+  })
+}
+
+test "installing the same again adds no rollback, unless it has something to repair"
+    with scenarios {
+  with_two_packs(() => {
+    first = install("a")
+    expect install("a") == first
+    expect roll_back().exit_code == 0 and game_contents() == plain
+
+    _ = install("a")
+    write_file("game/Data/Sky", "my sky")
+    expect install("a").stderr
+      == "modpack: Data/Sky had been changed, and a rollback brings that back\n"
+    expect game_contents() == with_a
+    expect roll_back().exit_code == 0 and read_file("game/Data/Sky") == "my sky"
+  })
+}
+
+test "a file has the permissions of the one that it covers" with scenarios {
+  with_two_packs(() => {
+    main_host().run_function(() => file_details.chmod("game/Config.ini", 0o500))
+    for command in ["install a", "install b", "rollback", "rollback"] {
+      expect run_command("{command} --game game").exit_code == 0
+      mode = main_host().run_function(() => file_details.metadata("game/Config.ini", false)?.mode)
+      expect mode is some(bits) and (bits & 0o777) == 0o500
+    }
   })
 }
 

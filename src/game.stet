@@ -25,7 +25,7 @@ pub type Trouble = in_use | damaged(Text)
 pub fn with_game<T: Owned, E>(path: Path, work: fn(Game) -> T fails E) -> T {
   folder = io.Folder.open_to_edit(path)
   _lock = folder.lock(wait: 0s) catch io.Error { reason: :busy, .. } { fail Trouble.in_use }
-  game = Game { state: settle(folder), folder }
+  game = Game { state: tasks.uncanceled(forever, () => settle(folder)), folder }
   outcome = work(game) catch failure {
     settle_or_warn(path)
     fail failure

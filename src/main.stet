@@ -1,6 +1,8 @@
 // The command line. README.md describes the commands.
 import cli
 import io
+import sockets
+import tasks
 import ./commands
 import ./patch
 
@@ -43,12 +45,23 @@ fn run(command: Command) -> Text {
   }
 }
 
-fn main() -> u8 {
-  command = cli.read<Command>("modpack") catch e { return cli.report(e) }
+// Runs the command, prints its output or its failure, and returns the exit code.
+fn respond(command: Command) -> u8 {
   output = run(command) catch e { return io.report(1, "modpack: {e}") }
-  io.write_stdout(output) catch e {
+
+  // The work may have taken long after a signal, and the player still has to hear that it's done.
+  tasks.uncanceled(forever, () => io.write_stdout(output)) catch e {
     return io.report(3, "modpack: the work is done, but its output was lost: {e}")
   }
 
   0
+}
+
+fn main() -> u8 {
+  command = cli.read<Command>("modpack") catch e { return cli.report(e) }
+
+  // A signal stops the downloads, but a switch that has begun is finished. A second Ctrl-C kills.
+  (exit_code, received) = sockets.until_signal([:int, :term, :hup], forever, () => respond(command))
+  if received is some(signal) and exit_code != 0 { Signals.exit_with_signal(signal) }
+  exit_code
 }

@@ -1,8 +1,9 @@
 // These tests run the real main on a simulated machine.
 import file_details
+import tasks
 import server/scenarios {
   CommandResult, check_all_or_nothing, check_concurrent, power_loss, main_host, read_file,
-  remove_file, run_command, write_file,
+  remove_file, run_command, start_command, wait, write_file,
 }
 import ./model { Sketch }
 import ./scene { game_contents, has_own_folder, write_delays, write_pack, write_patch }
@@ -281,6 +282,31 @@ test "a file has the permissions of the one that it covers" with scenarios {
       expect run_command("{command} --game game").exit_code == 0
       mode = main_host().run_function(() => file_details.metadata("game/Config.ini", false)?.mode)
       expect mode is some(bits) and (bits & 0o777) == 0o500
+    }
+  })
+}
+
+test "Ctrl-C stops the downloads, and leaves no trace" with scenarios {
+  with_two_packs(() => {
+    write_delays("a/m", 0, 60_000)
+    process = start_command("install a --game game")
+    wait(10s)
+    process.signal(:int)
+    expect process.wait_for_exit(1s) == 130 and process.stderr() == "modpack: interrupted\n"
+    expect game_contents() == plain and not has_own_folder()
+  })
+}
+
+test "Ctrl-C at any moment leaves one whole setup, and the exit code says which" with scenarios {
+  with_two_packs(() => {
+    _ = install("a")
+    process = start_command("install b --game game")
+    _ = tasks.sleep(1ms * each(0..200))
+    process.signal(:int)
+    if process.wait_for_exit(1m) == 0 {
+      expect game_contents() == with_b
+    } else {
+      expect process.exit_code() == 130 and game_contents() == with_a
     }
   })
 }

@@ -1,0 +1,1 @@
+a plain blue sky

@@ -1,0 +1,2 @@
+season = summer
+wolves = 2

@@ -1,0 +1,1 @@
+green lights in the sky

@@ -1,0 +1,1 @@
+a heavy grey sky

@@ -1,0 +1,1 @@
+trees under snow

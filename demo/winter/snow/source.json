@@ -1,0 +1,1 @@
+{"index_ms": 50, "download_ms": 300}

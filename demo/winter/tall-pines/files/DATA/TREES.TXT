@@ -1,0 +1,1 @@
+tall pines under snow

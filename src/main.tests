@@ -219,6 +219,15 @@ test "a second pack takes the place of the first, and rollbacks go back through 
   })
 }
 
+test "a file stays in its own folder when the game spells that folder in two ways" with scenarios {
+  with_two_packs(() => {
+    write_file("game/DATA/other", "other")
+    before = game_contents()
+    expect install("a").exit_code == 0 and read_file("game/Data/Sky") == "a sky"
+    expect roll_back().exit_code == 0 and game_contents() == before
+  })
+}
+
 test "a pack that fails leaves the previous one in place" with scenarios {
   with_two_packs(() => {
     first = install("a")

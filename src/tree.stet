@@ -12,7 +12,11 @@ pub type Kind =
   | twin(Text)  // the game also has this other spelling, so neither can be chosen
 
 pub data Node { path: Text, kind: Kind }
-pub type Tree { pub readonly nodes: Map<PathKey, Node> }
+
+pub type Tree {
+  pub readonly nodes: Map<PathKey, Node> = Map(),
+  folders: Set<Text> = Set(),  // as the game spells them, which may be in more than one way
+}
 
 // Something is in the way of a path that's needed.
 pub data Conflict { reason: Text }
@@ -21,10 +25,10 @@ pub Conflict is Shown {
   fn text(self) -> LogLine { system.unquoted_line(@reason) }
 }
 
-// Of two folders with the same key, the first gives its spelling to new files.
 pub fn Tree.new(take nodes: List<Node>) -> Tree {
-  var tree = Tree { nodes: Map() }
+  var tree = Tree {}
   for node in take nodes {
+    if node.kind is :folder { tree.folders.add(node.path) }
     key = game_path.key(node.path)
     if edit tree.nodes.get(key) is some(first) {
       if first.kind is not :folder or node.kind is not :folder { first.kind = :twin(node.path) }
@@ -88,7 +92,8 @@ pub fn Tree.add(edit self, path: Str, slot: Slot, edit new_folders: List<Text>) 
         fail Conflict { reason: "{path} needs a folder, but {node.path} is a file" }
       }
 
-      above = "{node.path}/"
+      // Where the game has two spellings, a file that comes from one has to go back to that one.
+      above = if @folders.has(folder) { "{folder}/" } else { "{node.path}/" }
     } else {
       spelled = "{above}{game_path.name(folder)}"
       @nodes[game_path.key(folder)] = Node { path: spelled, kind: :folder }
@@ -102,7 +107,10 @@ pub fn Tree.add(edit self, path: Str, slot: Slot, edit new_folders: List<Text>) 
   spelled
 }
 
-pub fn Tree.remove(edit self, path: Str) { _ = @nodes.swap_remove(game_path.key(path)) }
+pub fn Tree.remove(edit self, path: Str) {
+  _ = @nodes.swap_remove(game_path.key(path))
+  _ = @folders.swap_remove(path)
+}
 
 // Removes those of the folders that hold nothing but each other. Returns them, outermost first.
 pub fn Tree.remove_empty(edit self, folders: [Text]) -> List<Text> {

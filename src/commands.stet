@@ -9,7 +9,7 @@ import ./plan { Draft, Plan }
 import ./prepare
 import ./report
 import ./store
-import ./tree { Tree }
+import ./tree { Conflict, Tree }
 
 pub data NothingToRollBack {}
 
@@ -89,8 +89,8 @@ fn altered_files(held: Game, on_disk: Tree) -> Set<Text> {
   var altered = Set<Text>()
   present = held.state.setups.last() else return altered
   for file in present.files {
-    is_intact = on_disk.find(file.path) is some(node)
-      and digest.of_file(held.folder, node.path) == file.digest
+    found = on_disk.find(file.path) catch Conflict(_) { none }
+    is_intact = found is some(node) and digest.of_file(held.folder, node.path) == file.digest
     if not is_intact { altered.add(file.path) }
   }
 

@@ -5,7 +5,7 @@ pub type Action = supply | patch
 pub data Entry { path: Text, action: Action }
 pub type Index { pub readonly entries: Map<PathKey, Entry> = Map() }
 
-// A failure that is one mod's own. Trouble with the player's disk is never one of these, or it
+// A failure that is one mod's own. Trouble in the game's folder is never one of these, or it
 // would quietly change what gets installed.
 pub data ModFailure { reason: Text }
 

@@ -1,5 +1,6 @@
 // These tests run the real main on a simulated machine.
 import file_details
+import io
 import tasks
 import server/scenarios {
   CommandResult, check_all_or_nothing, check_concurrent, power_loss, main_host, read_file,
@@ -225,6 +226,34 @@ test "a file stays in its own folder when the game spells that folder in two way
     before = game_contents()
     expect install("a").exit_code == 0 and read_file("game/Data/Sky") == "a sky"
     expect roll_back().exit_code == 0 and game_contents() == before
+  })
+}
+
+test "a file that the game spells in two ways is neither patched nor replaced" with scenarios {
+  with_two_packs(() => {
+    write_file("game/CONFIG.INI", "own config")
+    before = game_contents()
+    write_pack("b", ["m?"])
+    expect install("b").stdout.lines()[1]
+      == "left out m: the game has both CONFIG.INI and Config.ini"
+    write_pack("c", ["m"])
+    write_file("c/m/files/config.ini", "c config")
+    expect install("c") == refusal("the game has both CONFIG.INI and Config.ini")
+    expect game_contents() == before
+  })
+}
+
+test "nothing is moved through a link, and status still reports" with scenarios {
+  with_two_packs(() => {
+    _ = install("a")
+    main_host().run_function(() => {
+      io.rename("game/Maps", "elsewhere")
+      file_details.make_symlink("/here/elsewhere", "game/Maps")
+    })
+
+    expect status().stdout.lines().last() == "Maps/Isle/hut  m [changed or deleted since]"
+    expect roll_back() == refusal("Maps/Isle/hut is behind Maps, which isn't a real folder")
+    expect read_file("elsewhere/Isle/hut") == "a hut" and read_file("game/Data/Sky") == "a sky"
   })
 }
 

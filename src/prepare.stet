@@ -107,7 +107,13 @@ fn Job.patch(self, job: PatchJob) {
 // Returns where the file that a patch applies to is now, within the game's folder.
 fn Job.locate_base(self, job: PatchJob) -> Text {
   if job.base is :from_mod(content) { return store.path_of(content.slot) }
-  match @plain_game.find(job.pending.path) {
+
+  // Were this to stop the install, it would race with any other failure that leaves the mod out.
+  found = @plain_game.find(job.pending.path) catch conflict {
+    fail ModFailure { reason: conflict.reason }
+  }
+
+  match found {
     some(Node { kind: :stored(slot), .. }) => store.path_of(slot)
     some(Node { kind: :file, path }) => path
     else => fail ModFailure { reason: "it patches {job.pending.path}, but there's no such file" }

@@ -26,6 +26,16 @@ pub fn Progress.new(is_optional: Bool) -> Progress { Progress { is_optional } }
 pub fn Progress.effect_on(self, key: PathKey) -> Effect {
   // Nothing is built on a mod that may still be left out, or that has been.
   claim if result is :leaves(_) and @is_optional { @stage is :ready }
+  claim if result is :leaves(content) { @contents.get(key) == content }
+
+  // A mod is passed over exactly when it's been left out, or its index doesn't have the path.
+  claim (result is :nothing)
+    == (@stage is :left_out(_) or (@stage is not :unlisted and not @index.entries.has(key)))
+
+  // A file that's there isn't held back, unless its mod could still be left out.
+  claim if @contents.has(key) and (@stage is :ready or (@stage is :patching and not @is_optional)) {
+    result is not :unknown
+  }
 
   if @stage is :unlisted { return :unknown }
   if @stage is :left_out(_) or not @index.entries.has(key) { return :nothing }
@@ -46,7 +56,7 @@ pub fn Progress.is_settled(self) -> Bool { @stage is :ready | :left_out(_) }
 
 pub fn Progress.add_index(edit self, take index: Index) {
   require @stage is :unlisted
-  claim keeps_known(old self, self)
+  claim keeps_known(old self, self) and @stage is :listed and identical(@index, old index)
 
   @index = index
   @stage = :listed
@@ -55,7 +65,7 @@ pub fn Progress.add_index(edit self, take index: Index) {
 // Takes the contents of the files that the mod supplies whole.
 pub fn Progress.add_files(edit self, take contents: Map<PathKey, Content>) {
   require @stage is :listed and @contents.is_empty()
-  claim keeps_known(old self, self)
+  claim keeps_known(old self, self) and identical(@contents, old contents)
 
   @contents = contents
   @stage = if @contents.size == @index.entries.size { :ready } else { :patching }
@@ -63,7 +73,7 @@ pub fn Progress.add_files(edit self, take contents: Map<PathKey, Content>) {
 
 pub fn Progress.add_patched(edit self, key: PathKey, take content: Content) {
   require @stage is :patching and not @contents.has(key)
-  claim keeps_known(old self, self)
+  claim keeps_known(old self, self) and @contents.get(key) == old content
 
   @contents[key] = content
   if @contents.size == @index.entries.size { @stage = :ready }
@@ -71,7 +81,7 @@ pub fn Progress.add_patched(edit self, key: PathKey, take content: Content) {
 
 pub fn Progress.leave_out(edit self, reason: Str) {
   require @is_optional and not @is_settled()
-  claim keeps_known(old self, self)
+  claim keeps_known(old self, self) and @stage is :left_out(_)
 
   @stage = :left_out(reason)
 }

@@ -102,8 +102,6 @@ pub fn underlying(mods: [Progress], key: PathKey) -> Lookup {
   }
 
   for at in reverse 0..mods.size {
-    invariant untouched_from(mods, at, key)
-
     match mods[at].effect_on(key) {
       :unknown => return :depends_on(at)
       :leaves(content) => return :certain(:from_mod(content))

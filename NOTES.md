@@ -19,3 +19,30 @@
 5. Paths that differ only in letter case are one file.
 6. The report names the mod that really supplied each file.
 7. A pack from a stranger can't read outside its own folder, write outside my game or touch my backups.
+
+## Other rules
+- A mod fails if its source is missing, malformed, unreadable or breaks off, or if a patch of its is
+  damaged, has no file or finds other content. If it has several faults, any one may be reported.
+- A mod also fails if it has a link, a path in .modpack, or two entries for one path, such as a file
+  and a patch. Empty folders in a mod are ignored.
+- Trouble in the game's folder, such as a full disk, stops the install. It never leaves a mod out.
+- If the mods that succeeded need one path as both a file and a folder, or need a path where the game
+  has a link, the whole pack is refused, even if those mods are optional.
+- A path keeps the game's spelling, or else takes that of the first mod that succeeded and has it.
+  An accented letter is the same whether it's written as one character or two.
+- If the game has two files that differ only in case, a patch to them fails its mod, and a switch
+  that would move either is refused.
+- A file takes the permissions of the game's own that it covers. An added file gets the usual ones.
+- Installing the setup that's already there, intact, changes nothing and adds no step to roll back.
+- Every earlier pack's files stay in .modpack until that pack is rolled back. The last rollback
+  removes that folder, unless something was kept.
+- If the player or an update changes an installed file, `status` marks it. A rollback still restores
+  the backup, and moves the changed file to .modpack/kept. A new install sets it aside with the
+  previous pack, and works from the backup. So roll back before updating the game.
+- A folder that a pack added stays if the player has put something in it.
+- A rollback is refused if a backup is missing, or something else is in a restored file's way.
+- A second run on the same game is refused, and doesn't wait. The game itself isn't locked out, so it
+  shouldn't be running or updating during a command.
+- Ctrl-C stops the downloads, but a switch that has begun is finished.
+- A source has no time limit. A file that's patched is held in memory, about three times over.
+- The whole game has to be on one disk, and all of its folders have to be readable.

@@ -6,7 +6,7 @@ import server/scenarios {
   CommandResult, check_all_or_nothing, check_concurrent, power_loss, main_host, read_file,
   remove_file, run_command, start_command, wait, write_file,
 }
-import ./model { Sketch }
+import ./model { Change, ModSketch, Sketch, Touch }
 import ./scene { game_contents, has_own_folder, write_delays, write_pack, write_patch }
 
 const plain: List<Text> = ["Config.ini=own config", "Data/", "Data/Sky=own sky"]
@@ -61,11 +61,7 @@ test "a pack is installed, and the report says who supplied each file" with scen
   })
 }
 
-test "whatever the sources' speeds, the game ends up as the model says" (
-  sketch: Sketch,
-  delays: [u8; 12],
-  jobs: u8,
-) with scenarios {
+fn compare_with_model(sketch: Sketch, delays: [u8; 12], jobs: u8) {
   world = model.world_of(sketch)
   with_plain_game(() => {
     names = world.mods.map(mod => if mod.is_optional { "{mod.name}?" } else { mod.name })
@@ -93,10 +89,36 @@ test "whatever the sources' speeds, the game ends up as the model says" (
 
     expect ran.exit_code == 0
     expect game_contents() == world.contents()
+    (printed, expected) = (ran.stdout.lines(), world.report())
+    expect printed.size == expected.size
+    for at, line in printed { expect expected[at].has(line) }
+
     expect status().stdout == ran.stdout
     expect roll_back() == CommandResult { stdout: "no pack is installed\n" }
     expect game_contents() == plain and not has_own_folder()
   })
+}
+
+test "whatever the sources' speeds, the game and the report are as the model says" (
+  sketch: Sketch,
+  delays: [u8; 12],
+  jobs: u8,
+) with scenarios {
+  compare_with_model(sketch, delays, jobs)
+}
+
+// A generated pack seldom gets so many mods through on one path.
+test "every pile of four mods on a path is credited as the model says" with scenarios {
+  sketch = List.filled_by(4, at => ModSketch {
+    is_optional: true,
+    config: none,
+    sky: Touch { change: each(Change.all), is_mixed_case: at % 2 == 0 },
+    map: none,
+    luck: 0,
+  })
+
+  // The last mod arrives first.
+  compare_with_model(sketch, [0, 240, 0, 160, 0, 80, 0, 0, 0, 0, 0, 0], 5)
 }
 
 test "a patch waits for the mods that could change its file, and for no others" with scenarios {

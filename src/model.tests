@@ -21,13 +21,19 @@ pub type Sketch = List<ModSketch> where it.size <= 6
 // `expects` is none for a file that's supplied whole.
 pub data Item { place: Place, path: Text, expects: Text?, leaves: Text }
 pub data Mod { name: Text, is_optional: Bool, outage: Outage, items: List<Item> }
-pub data Outcome { text: Text, supplier: Text? = none, patched_by: List<Text> = [] }
+
+pub data Outcome {
+  text: Text,
+  supplier: Text? = none,
+  patched_by: List<Text> = [],
+  wins_over: List<Text> = [],
+}
 
 pub data World {
   mods: List<Mod>,
   succeeds: Bool,
-  left_out: List<Text>,
-  files: Map<Place, Outcome>,  // those that the pack touches
+  left_out: Map<Text, List<Text>>,  // with all of its faults, since any one may be reported
+  files: Map<Place, Outcome>,       // those that the pack touches
 }
 
 pub fn games_own(place: Place) -> Text? {
@@ -35,10 +41,11 @@ pub fn games_own(place: Place) -> Text? {
 }
 
 pub fn world_of(sketch: [ModSketch]) -> World {
-  var world = World { mods: [], succeeds: true, left_out: [], files: Map() }
+  var world = World { mods: [], succeeds: true, left_out: Map(), files: Map() }
   for number, each_sketch in sketch {
     mod = world.fill_in("m{number}", each_sketch)
-    world.add(mod)
+    world.install(mod)
+    world.mods.push(mod)
   }
 
   world
@@ -70,17 +77,36 @@ fn World.fill_in(self, name: Str, sketch: ModSketch) -> Mod {
   Mod { name, is_optional: sketch.is_optional, outage, items }
 }
 
-fn World.add(edit self, mod: Mod) {
-  @mods.push(mod)
-  fits = mod.items.all(item => item.expects is none or item.expects == @text_at(item.place))
-  if mod.outage is not :reliable or not fits {
-    if mod.is_optional { @left_out.push(mod.name) } else { @succeeds = false }
+fn World.faults_of(self, mod: Mod) -> List<Text> {
+  match mod.outage {
+    :no_index => ["p/{mod.name}: no such file or folder"]
+    :no_files => ["the download broke off"]
+    :reliable => mod.items.filter_map(item => @misfit(item))
+  }
+}
+
+fn World.misfit(self, item: Item) -> Text? {
+  expected = try item.expects
+  found = @text_at(item.place) else return "it patches {item.path}, but there's no such file"
+  if found == expected { return none }
+  "its patch to {item.path} was made for another version of the file"
+}
+
+fn World.installed_with(self, place: Place) -> List<Mod> {
+  @mods.filter(mod => not @left_out.has(mod.name) and mod.items.any(item => item.place == place))
+}
+
+fn World.install(edit self, mod: Mod) {
+  faults = @faults_of(mod)
+  if not faults.is_empty() {
+    if mod.is_optional { @left_out[mod.name] = faults } else { @succeeds = false }
     return
   }
 
   for item in mod.items {
     if item.expects is none {
-      @files[item.place] = Outcome { text: item.leaves, supplier: mod.name }
+      wins_over = @installed_with(item.place).map(earlier => earlier.name)
+      @files[item.place] = Outcome { text: item.leaves, supplier: mod.name, wins_over }
     } else {
       edit file = @files.get_or_insert(item.place, Outcome { text: "" })
       file.text = item.leaves
@@ -89,7 +115,16 @@ fn World.add(edit self, mod: Mod) {
   }
 }
 
-// Returns the game's files and folders. The game's spelling wins, and then the first mod's.
+// The game's spelling wins, and then the first mod's.
+fn World.spelling(self, place: Place) -> Text {
+  match place {
+    :config => "Config.ini"
+    :sky => "Data/Sky"
+    :map => @installed_with(:map)[0].items.filter(item => item.place is :map)[0].path
+  }
+}
+
+// Returns the game's files and folders.
 pub fn World.contents(self) -> List<Text> {
   var lines: List<Text> = [
     "Config.ini={@text_at(:config) else ""}",
@@ -97,11 +132,28 @@ pub fn World.contents(self) -> List<Text> {
     "Data/Sky={@text_at(:sky) else ""}",
   ]
 
-  installed = @mods.filter(mod => not @left_out.has(mod.name))
-  if installed.flat_map(mod => mod.items).first_where(item => item.place is :map) is some(first) {
-    lines.push("{first.path[..4]}/")
-    lines.push("{first.path[..8]}/")
-    lines.push("{first.path}={@text_at(:map) else ""}")
+  if @text_at(:map) is some(text) {
+    path = @spelling(:map)
+    lines += ["{path[..4]}/", "{path[..8]}/", "{path}={text}"]
+  }
+
+  lines
+}
+
+// Returns each line of the report on a pack named p, as the wordings that it may have.
+pub fn World.report(self) -> List<List<Text>> {
+  mods = if @mods.size == 1 { "1 mod" } else { "{@mods.size} mods" }
+  files = if @files.size == 1 { "1 file" } else { "{@files.size} files" }
+  var lines: List<List<Text>> = [["p: {@mods.size - @left_out.size} of {mods}, {files}"]]
+  for mod, faults in @left_out { lines.push(faults.map(fault => "left out {mod}: {fault}")) }
+
+  width = @files.map((place, _) => @spelling(place).size).max() else 0
+  for place in Place.all {
+    file = @files.get(place) else continue
+    var line = "{@spelling(place).pad_end(width)}  {file.supplier else "(game)"}"
+    if file.patched_by.size > 0 { line += ", patched by {file.patched_by.join(", ")}" }
+    if file.wins_over.size > 0 { line += " (wins over {file.wins_over.join(", ")})" }
+    lines.push([line])
   }
 
   lines

@@ -70,13 +70,14 @@ test "work that ends in any order gives what the model does" (sketch: Sketch, pi
 
   expect world.succeeds and resolver.is_done()
   chosen = setup.of(the_pack, resolver.mods)
-  expect chosen.left_out.map(left_out => left_out.mod) == world.left_out
+  expect chosen.left_out.map(left_out => left_out.mod) == world.left_out.keys()
   expect chosen.files.size == world.files.size
   for file in chosen.files {
     expected = Outcome {
       text: file.slot else "",
       supplier: file.credit.supplier,
       patched_by: file.credit.patched_by,
+      wins_over: file.credit.overridden,
     }
 
     expect file.digest == digest.of(expected.text)

@@ -8,8 +8,17 @@ pub const own_folder: Str = ".modpack"
 pub type PathKey { folded: Text }
 
 pub fn key(path: Str) -> PathKey {
-  // macOS writes an accented letter as two characters, where other systems write one.
-  PathKey { folded: unicode.fold_simple(unicode.nfc(path)) }
+  folded = unicode.fold_simple(path)
+  if folded.is_ascii() { return PathKey { folded } }
+
+  // macOS writes an accented letter as two characters, where other systems write one. They're taken
+  // apart and not joined, since some letters, such as ǰ, have a joined form in only one case.
+  // That can uncover a capital, as in İ.
+  PathKey { folded: unicode.fold_simple(unicode.nfd(folded)) }
+}
+
+pub proof fn case_is_ignored(a: Str, b: Str) {
+  claim if unicode.equals_no_case(a, b) { key(a) == key(b) }
 }
 
 pub fn is_reserved(path: Str) -> Bool { key(path.cut('/').0) == key(own_folder) }
@@ -33,6 +42,7 @@ pub fn folders_above(path: Str) -> List<Text> {
 
 expect key("Data/ÉTÉ.png") == key("data/e\u{301}té.PNG")
 expect key("ΟΔΟΣ") == key("οδος")
+expect key("J\u{30c}") == key("j\u{30c}") and key("J\u{30c}") == key("\u{1f0}")
 expect key("ete") != key("été")
 expect is_reserved(".ModPack/state.json") and is_reserved(".modpack")
 expect not is_reserved("data/.modpack") and not is_reserved(".modpacks")

@@ -7,6 +7,7 @@ import server/scenarios {
   remove_file, run_command, start_command, wait, write_file,
 }
 import ./model { Change, ModSketch, Sketch, Touch }
+import ./player { Spot, Step, Steps }
 import ./scene { game_contents, has_own_folder, write_delays, write_pack, write_patch }
 
 const plain: List<Text> = ["Config.ini=own config", "Data/", "Data/Sky=own sky"]
@@ -317,6 +318,48 @@ test "the previous pack comes back just as the player left it" with scenarios {
     expect roll_back().exit_code == 0 and game_contents() == as_left
     expect roll_back().exit_code == 0 and game_contents() == plain
   })
+}
+
+test "installs, rollbacks and a player's changes in any order go as the model says" (steps: Steps)
+    with scenarios {
+  scenarios.run(main, autostart: false, () => player.play(steps))
+}
+
+fn each_change() -> Step {
+  spot = each(Spot.all)
+  each(Step.write(spot), Step.delete(spot))
+}
+
+test "any change under one pack, and any under the next, go as the model says" with scenarios {
+  steps: List<Step> = [
+    :install(Set.of([Spot.config, :sky, :beside_own, :deep])),
+    each_change(),
+    :install(Set.of([Spot.sky, :sea, :maps_file])),
+    each_change(),
+  ]
+
+  scenarios.run(main, autostart: false, () => player.play(steps))
+}
+
+test "a file that the player puts in place of a folder, or the reverse, is safe" with scenarios {
+  (installed, gone, added) = each(
+    (Spot.sky, Spot.data_file, Spot.data_file),
+    (Spot.deep, Spot.maps_file, Spot.maps_file),
+    (Spot.maps_file, Spot.maps_file, Spot.deep),
+  )
+
+  // In the end, the player has an empty folder of their own where a pack once added one.
+  steps: List<Step> = [
+    :install(Set.of([installed])),
+    :delete(gone),
+    :write(added),
+    each(Step.roll_back, Step.install_again, Step.install(Set.of([Spot.config]))),
+    :delete(gone),
+    :write(:shallow),
+    :delete(:shallow),
+  ]
+
+  scenarios.run(main, autostart: false, () => player.play(steps))
 }
 
 test "installing the same again adds no rollback, unless it has something to repair"

@@ -30,7 +30,7 @@ pub fn Draft.new(take game: Tree, state: State) -> Draft {
 
   if draft.setups.pop() is some(present) { draft.setups.push(draft.take_off(present)) }
   draft.journal.removed_folders = draft.game.remove_empty(state.made_folders)
-  draft.made_folders.retain(folder => draft.game.nodes.has(game_path.key(folder)))
+  draft.made_folders.retain(folder => draft.game.nodes.get(game_path.key(folder))?.kind == :folder)
   for backup in state.backups {
     path = draft.game.add(backup.path, backup.slot, edit draft.journal.made_folders)
     draft.uncovered[game_path.key(path)] = Move { path, slot: backup.slot }

@@ -1,0 +1,104 @@
+// A model of a game over time: its own files, under a stack of packs of which only the last shows.
+// It has no backups or journal, and calls nothing of the program's. Its paths are in lower case.
+
+// `now` is what the player has made of the file, and is none if they deleted it.
+pub data PackFile { installed: Text, now: Text? }
+pub data Layer { pack: Text, files: Map<Text, PackFile> }
+
+pub data Layers {
+  own: Map<Text, Text> = Map(),
+  stack: List<Layer> = [],
+  folders: Set<Text> = Set(),
+  added_folders: Set<Text> = Set(),
+  kept: List<Text> = [],
+}
+
+fn is_below(path: Str, folder: Str) -> Bool { path.starts_with("{folder}/") }
+
+fn folders_of(path: Str) -> List<Text> {
+  (folder, some(_)) = path.cut_last('/') else return []
+  folders_of(folder) + [copy folder]
+}
+
+pub fn Layer.new(pack: Str, paths: [Text]) -> Layer {
+  files =
+    Map.of(paths, path => (path, PackFile { installed: "{pack} {path}", now: "{pack} {path}" }))
+  Layer { pack, files }
+}
+
+pub fn Layer.altered(self) -> List<Text> {
+  @files.filter((_, file) => file.now != file.installed).keys().sorted()
+}
+
+fn Layers.uncovered(self) -> Map<Text, Text> {
+  top = @stack.last() else return @own
+  @own.filter((path, _) => not top.files.has(path))
+}
+
+pub fn Layers.files(self) -> Map<Text, Text> {
+  var files = @uncovered()
+  top = @stack.last() else return files
+  for path, file in top.files {
+    if file.now is some(text) { files[path] = text }
+  }
+
+  files
+}
+
+pub fn Layers.contents(self) -> List<Text> {
+  (@files().map((path, text) => "{path}={text}") + @folders.map(folder => "{folder}/")).sorted()
+}
+
+// The player saves a file. Returns false if the disk wouldn't let them.
+pub fn Layers.write(edit self, path: Str, text: Str) -> Bool {
+  if @folders.has(path) or @files().any((other, _) => is_below(path, other)) { return false }
+  @folders.extend(folders_of(path))
+  @set(path, text)
+  true
+}
+
+// The player deletes a file or a whole folder.
+pub fn Layers.delete(edit self, path: Str) {
+  @folders.retain(folder => folder != path and not is_below(folder, path))
+  for other in @files().keys() {
+    if other == path or is_below(other, path) { @set(other, none) }
+  }
+}
+
+fn Layers.set(edit self, path: Str, take text: Text?) {
+  if edit @stack.last() is some(top) and top.files.has(path) {
+    top.files[path].now = text
+  } else if text is some(new_text) {
+    @own[path] = new_text
+  } else {
+    @own.swap_remove(path)
+  }
+}
+
+// Here and below, false means that the switch is refused, and nothing has changed.
+pub fn Layers.install(edit self, layer: Layer) -> Bool {
+  if @stack.last() == layer { return true }
+  if not @make_room_for(layer.files.keys()) { return false }
+  @stack.push(layer)
+  true
+}
+
+pub fn Layers.roll_back(edit self) -> Bool {
+  top = copy @stack.last() else return false
+  returning = @stack.get(@stack.size - 2)?.files else Map()
+  if not @make_room_for(returning.filter((_, file) => file.now is not none).keys()) { return false }
+  @kept += top.altered().filter_map(path => top.files[path].now)
+  _ = @stack.pop()
+  true
+}
+
+// Leaves the folders that the game needs for its own files and these, and those that no pack added.
+fn Layers.make_room_for(edit self, paths: [Text]) -> Bool {
+  files = @own.keys() + paths
+  own_folders = @folders.difference(@added_folders).keys()
+  needed = Set.of(own_folders + (files + own_folders).flat_map(path => folders_of(path)))
+  if files.any(path => needed.has(path)) { return false }
+  @added_folders = needed.difference(Set.of(own_folders))
+  @folders = needed
+  true
+}

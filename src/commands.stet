@@ -8,6 +8,7 @@ import ./pack
 import ./plan { Draft, Plan }
 import ./prepare
 import ./report
+import ./setup { Setup }
 import ./store
 import ./tree { Conflict, Tree }
 
@@ -34,13 +35,15 @@ pub fn install(pack_path: Path, game_path: Path, max_fetches: Int, is_verbose: B
     }
 
     prepared = job.run()
-    plan = draft.install(prepared)
 
     // Installing the same again would only make the next rollback seem to do nothing.
-    if altered.is_empty() and plan.after.setups.last() == held.state.setups.last() {
-      return report.of(held.state)
+    if altered.is_empty()
+        and held.state.setups.last() is some(present)
+        and prepared.is_same_as(present) {
+      return report.of(Setup { ..present, left_out: prepared.left_out })
     }
 
+    plan = draft.install(prepared)
     inherit_permissions(held, plan)
     held.switch(plan)
     for path in altered {
@@ -49,7 +52,7 @@ pub fn install(pack_path: Path, game_path: Path, max_fetches: Int, is_verbose: B
       )
     }
 
-    report.of(plan.after)
+    report.of(plan.after.setups.last())
   })
 }
 
@@ -73,14 +76,14 @@ pub fn roll_back(game_path: Path) -> Text {
     if held.state.setups.is_empty() { fail NothingToRollBack {} }
     plan = Draft.new(tree.scan(held.folder), held.state).roll_back()
     held.switch(plan)
-    report.of(plan.after)
+    report.of(plan.after.setups.last())
   })
 }
 
 pub fn status(game_path: Path) -> Text {
   game.with_game(
     game_path,
-    held => report.of(held.state, altered_files(held, tree.scan(held.folder))),
+    held => report.of(held.state.setups.last(), altered_files(held, tree.scan(held.folder))),
   )
 }
 

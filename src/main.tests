@@ -378,6 +378,59 @@ test "installing the same again adds no rollback, unless it has something to rep
   })
 }
 
+test "installing the same again adds no rollback, though a folder would now be spelled otherwise"
+    with scenarios {
+  steps: List<Step> = [
+    :install(Set.of([Spot.sea])),
+    :delete(:data_file),
+    :install(Set.of([Spot.sky])),
+    :delete(:sea),
+    :install_again,
+  ]
+
+  scenarios.run(main, autostart: false, () => player.play(steps))
+}
+
+// Which of a mod's faults is found first can depend on the order of downloads.
+test "installing the same again adds no rollback, though a mod fails for another reason"
+    with scenarios {
+  with_plain_game(() => {
+    write_pack("p", ["a", "b", "bad?"])
+    for mod in ["a", "b"] {
+      write_file("p/{mod}/files/{mod}", mod)
+      write_patch("p/bad", mod, "other", "patched")
+    }
+
+    for (fast, slow) in [("a", "b"), ("b", "a")] {
+      write_delays("p/{fast}", 0, 0)
+      write_delays("p/{slow}", 0, 10_000)
+      expect install("p").stdout.lines()[1]
+        == "left out bad: its patch to {fast} was made for another version of the file"
+    }
+
+    expect roll_back().exit_code == 0 and game_contents() == plain
+  })
+}
+
+test "a pack that has changed in any one way is installed again" with scenarios {
+  with_plain_game(() => {
+    write_pack("p", ["a", "b", "gone?"])
+    write_file("p/a/files/x", "same")
+    scene.make_folder("p/b/files")
+    first = install("p")
+    match each(0..6) {
+      0 => write_file("p/a/files/x", "new")
+      1 => write_file("p/a/files/y", "same")
+      2 => write_file("p/b/files/x", "same")
+      3 => main_host().run_function(() => io.rename("p/a/files/x", "p/a/files/y"))
+      4 => write_pack("p", ["a", "gone?"])
+      else => write_pack("p", ["a", "b"])
+    }
+
+    expect install("p").exit_code == 0 and roll_back() == first
+  })
+}
+
 test "a file has the permissions of the one that it covers" with scenarios {
   with_two_packs(() => {
     main_host().run_function(() => file_details.chmod("game/Config.ini", 0o500))

@@ -1,12 +1,11 @@
 // The report of who supplied every file.
 import printf
 import unicode
-import ./setup { Credit }
-import ./state { State }
+import ./setup { Credit, Setup }
 
 // `altered` has the paths of the files that are no longer what was installed.
-pub fn of(state: State, altered: Set<Text> = Set()) -> Text {
-  setup = state.setups.last() else return "no pack is installed\n"
+pub fn of(present: read Setup?, altered: Set<Text> = Set()) -> Text {
+  setup = present else return "no pack is installed\n"
   mod_count = setup.mods.size + setup.left_out.size
   var lines: List<Text> = [
     "{setup.pack}: {setup.mods.size} of {mod_count.with_noun("mod", "mods")}, "

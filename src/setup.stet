@@ -21,6 +21,18 @@ pub data Credit {
   overridden: List<Text> = [],  // the mods whose files or patches lost to the supplier
 }
 
+// Spellings don't count, and nor does why a mod was left out, which can depend on timing.
+pub fn Setup.is_same_as(self, other: Setup) -> Bool {
+  @pack == other.pack
+    and @mods == other.mods
+    and @left_out.map(each => each.mod) == other.left_out.map(each => each.mod)
+    and @files.map(identity) == other.files.map(identity)
+}
+
+fn identity(file: File) -> (PathKey, Digest, Credit) {
+  (game_path.key(file.path), file.digest, file.credit)
+}
+
 fn Credit.change_supplier(edit self, mod: Str) {
   if @supplier is some(supplier) { @overridden.push(supplier) }
   @overridden += replace(edit @patched_by, [])

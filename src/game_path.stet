@@ -21,7 +21,14 @@ pub proof fn case_is_ignored(a: Str, b: Str) {
   claim if unicode.equals_no_case(a, b) { key(a) == key(b) }
 }
 
-pub fn is_reserved(path: Str) -> Bool { key(path.cut('/').0) == key(own_folder) }
+pub fn PathKey.is_reserved(self) -> Bool {
+  // It's the installer's folder, or anything below that.
+  claim result == (@folded == ".modpack" or @folded.starts_with(".modpack/"))
+
+  @folded.cut('/').0 == own_folder
+}
+
+pub fn is_reserved(path: Str) -> Bool { key(path).is_reserved() }
 
 pub fn name(path: Str) -> Str { path.cut_last('/').1 else path }
 

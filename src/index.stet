@@ -3,7 +3,10 @@ import ./game_path { PathKey }
 
 pub type Action = supply | patch
 pub data Entry { path: Text, action: Action }
+
 pub type Index { pub readonly entries: Map<PathKey, Entry> = Map() }
+  // No mod has a path in the installer's folder, where the backups are.
+  claim every key, entry in @entries { key == game_path.key(entry.path) and not key.is_reserved() }
 
 // A failure that is one mod's own. Trouble in the game's folder is never one of these, or it
 // would quietly change what gets installed.
@@ -12,13 +15,19 @@ pub data ModFailure { reason: Text }
 pub fn Index.empty() -> Index { Index {} }
 
 pub fn Index.new(take entries: List<Entry>) -> Index {
+  // It has exactly these entries, so none has pushed out another.
+  claim if succeeds {
+    result.entries.size == (old entries).size
+      and every entry in old entries { result.entries.get(game_path.key(entry.path)) == entry }
+  }
+
   var index = Index.empty()
   for entry in take entries {
-    if game_path.is_reserved(entry.path) {
+    key = game_path.key(entry.path)
+    if key.is_reserved() {
       fail ModFailure { reason: "{entry.path} is reserved for the installer" }
     }
 
-    key = game_path.key(entry.path)
     if index.entries.has(key) { fail ModFailure { reason: "it has {entry.path} twice" } }
     index.entries[key] = entry
   }

@@ -189,6 +189,24 @@ test "a pack that can't be laid over the game is refused" with scenarios {
   })
 }
 
+test "a pack can't replace, patch or add to the backups" with scenarios {
+  with_two_packs(() => {
+    _ = install("a")
+    path =
+      each(".modpack", ".MODPACK", ".modpac\u{212a}") + each("", "/store/1-out-0", "/store/new")
+    write_pack("evil", ["m"])
+    if each(true, false) {
+      write_file("evil/m/files/{path}", "evil")
+    } else {
+      write_patch("evil/m", path, "own sky", "evil")
+    }
+
+    expect install("evil")
+      == refusal("the required mod m failed: {path} is reserved for the installer")
+    expect read_file("game/.modpack/store/1-out-0") == "own sky" and game_contents() == with_a
+  })
+}
+
 test "a name can't forge a line of the report" with scenarios {
   with_plain_game(() => {
     write_pack("p", ["a\nb?", "c"])

@@ -17,6 +17,12 @@ pub fn key(path: Str) -> PathKey {
   PathKey { folded: unicode.fold_simple(unicode.nfd(folded)) }
 }
 
+// Proofs say this in place of `key(path) == wanted`, since it also tells them that the call
+// returns.
+pub spec fn has_key(path: Str, wanted: PathKey) -> Bool {
+  key(path) returns _ and key(path) == wanted
+}
+
 pub proof fn case_is_ignored(a: Str, b: Str) {
   claim if unicode.equals_no_case(a, b) { key(a) == key(b) }
 }

@@ -6,7 +6,9 @@ pub data Entry { path: Text, action: Action }
 
 pub type Index { pub readonly entries: Map<PathKey, Entry> = Map() }
   // No mod has a path in the installer's folder, where the backups are.
-  claim every key, entry in @entries { key == game_path.key(entry.path) and not key.is_reserved() }
+  claim every key, entry in @entries {
+    game_path.has_key(entry.path, key) and not key.is_reserved()
+  }
 
 // A failure that is one mod's own. Trouble in the game's folder is never one of these, or it
 // would quietly change what gets installed.

@@ -89,6 +89,12 @@ fn Job.fetch(self, fetch: Fetch) {
 }
 
 fn Job.patch(self, job: PatchJob) {
+  // Nothing is stored or passed on as patched unless the patch has accepted its base.
+  claim before store.write(_, _, _) { patch.Patch.apply returned _ }
+  claim before Board.patch_applied(applied, content) {
+    applied == job.pending and store.write returned content
+  }
+
   pending = job.pending
   @for_mod(pending.mod, () => {
     base = @game.folder.read(@locate_base(job))
@@ -106,6 +112,8 @@ fn Job.patch(self, job: PatchJob) {
 
 // Returns where the file that a patch applies to is now, within the game's folder.
 fn Job.locate_base(self, job: PatchJob) -> Text {
+  claim if job.base is :from_mod(content) { succeeds and result == store.path_of(content.slot) }
+
   if job.base is :from_mod(content) { return store.path_of(content.slot) }
 
   // Were this to stop the install, it would race with any other failure that leaves the mod out.

@@ -52,6 +52,10 @@ pub spec fn keeps_known(earlier: Progress, later: Progress) -> Bool {
   }
 }
 
+pub spec fn all_keep_known(earlier: [Progress], later: [Progress]) -> Bool {
+  earlier.size == later.size and every at in 0..earlier.size { keeps_known(earlier[at], later[at]) }
+}
+
 pub fn Progress.is_settled(self) -> Bool { @stage is :ready | :left_out(_) }
 
 pub fn Progress.add_index(edit self, take index: Index) {
@@ -118,8 +122,7 @@ spec fn untouched_from(mods: [Progress], first: Int, key: PathKey) -> Bool {
 
 // A file that was certain stays the same, whatever arrives or fails afterward.
 pub proof fn certain_is_final(earlier: [Progress], later: [Progress], key: PathKey) {
-  require earlier.size == later.size
-  require every at in 0..earlier.size { keeps_known(earlier[at], later[at]) }
+  require all_keep_known(earlier, later)
   claim if underlying(earlier, key) is :certain(_) {
     underlying(later, key) == underlying(earlier, key)
   }

@@ -20,6 +20,38 @@ pub type Resolver {
   runnable: Deque<PatchJob> = Deque(),
   parked: List<Map<PathKey, List<Pending>>>,  // for each mod, the patches that wait for it
 }
+  claim every job in @runnable { has_its_base(job, @mods) }
+  claim every job in @runnable { is_listed(job.pending, @mods) }
+  claim every by_key in @parked {
+    every _, waiting in by_key {
+      every pending in waiting { is_listed(pending, @mods) }
+    }
+  }
+  // No news changes what was known, so a patch's base is still right once every mod has settled.
+  claim every method { progress.all_keep_known(old @mods, @mods) }
+
+// The patch is one that its mod's index has.
+spec fn is_listed(pending: Pending, mods: [Progress]) -> Bool {
+  mods.get(pending.mod) is some(mod)
+    and mod.stage is not :unlisted
+    and mod.index.entries.get(pending.key) is some(entry)
+    and entry.path == pending.path
+    and entry.action is :patch
+}
+
+// The job's base is what exactly the mods before its own leave at its path.
+spec fn has_its_base(job: PatchJob, mods: [Progress]) -> Bool {
+  job.pending.mod <= mods.size
+    and progress.underlying(mods[..job.pending.mod], job.pending.key) == :certain(job.base)
+}
+
+proof fn bases_are_kept(jobs: Deque<PatchJob>, earlier: [Progress], later: [Progress]) {
+  require progress.all_keep_known(earlier, later)
+  require every job in jobs { has_its_base(job, earlier) }
+  claim every job in jobs { has_its_base(job, later) } by {
+    progress.certain_is_final(earlier[..job.pending.mod], later[..job.pending.mod], job.pending.key)
+  }
+}
 
 pub fn Resolver.new(pack: Pack) -> Resolver {
   // Indexes go first, since a patch may be waiting only to hear that a mod doesn't touch its file.
@@ -39,6 +71,8 @@ pub fn Resolver.is_done(self) -> Bool { @mods.all(mod => mod.is_settled()) }
 pub fn Resolver.next_fetch(edit self) -> Fetch? { @fetches.pop_front() }
 
 pub fn Resolver.next_patch(edit self) -> PatchJob? {
+  claim if result is some(job) { is_listed(job.pending, @mods) and has_its_base(job, @mods) }
+
   while @runnable.pop_front() is some(job) {
     if not @is_left_out(job.pending.mod) { return job }
   }
@@ -49,13 +83,35 @@ pub fn Resolver.next_patch(edit self) -> PatchJob? {
 pub fn Resolver.index_arrived(edit self, mod: Size, take index: Index) {
   @fetches.push_back(:files(mod, index))
   @mods[mod].add_index(index)
+  proof bases_are_kept(@runnable, old @mods, @mods)
   @rethink(mod)
 }
 
 // `contents` has a file or a patch for each entry of the mod's index.
 pub fn Resolver.files_arrived(edit self, mod: Size, contents: Map<PathKey, Content>) {
+  // A whole file is recorded as it came, and a patch is never taken for the file that it makes.
+  claim every key, entry in @mods[mod].index.entries {
+    @mods[mod].contents.get(key) == if entry.action is :supply { contents.get(key) } else { none }
+  }
+
   var supplied = Map<PathKey, Content>(), patches = List<Pending>()
-  for key, entry in @mods[mod].index.entries {
+  entries = @mods[mod].index.entries
+  for key, entry in entries {
+    invariant every pending in patches {
+      pending.mod == mod
+        and entries.get(pending.key) is some(listed)
+        and listed.path == pending.path
+        and listed.action is :patch
+    }
+
+    invariant every other: PathKey {
+      if not _rest.has(other) and entries.get(other) is some(listed) and listed.action is :supply {
+        supplied.get(other) == contents.get(other)
+      } else {
+        not supplied.has(other)
+      }
+    }
+
     content = contents.get(key) else panic("a download has all that its index lists")
     match entry.action {
       :supply => supplied[key] = content
@@ -64,15 +120,20 @@ pub fn Resolver.files_arrived(edit self, mod: Size, contents: Map<PathKey, Conte
   }
 
   @mods[mod].add_files(supplied)
+  proof bases_are_kept(@runnable, old @mods, @mods)
+  prove every pending in patches { is_listed(pending, @mods) }
   for pending in take patches { @schedule(pending) }
   @rethink(mod)
 }
 
 pub fn Resolver.patch_applied(edit self, pending: Pending, take content: Content) {
+  claim @is_left_out(pending.mod) or @mods[pending.mod].contents.get(pending.key) == old content
+
   // Another of its patches may have failed while this one ran.
   if @is_left_out(pending.mod) { return }
 
   @mods[pending.mod].add_patched(pending.key, content)
+  proof bases_are_kept(@runnable, old @mods, @mods)
   if @mods[pending.mod].is_settled() {
     @rethink(pending.mod)
   } else if @parked[pending.mod].swap_remove(pending.key) is some(waiting) {
@@ -84,6 +145,7 @@ pub fn Resolver.patch_applied(edit self, pending: Pending, take content: Content
 pub fn Resolver.leave_out(edit self, mod: Size, reason: Str) -> Bool {
   if @is_left_out(mod) { return false }
   @mods[mod].leave_out(reason)
+  proof bases_are_kept(@runnable, old @mods, @mods)
   @rethink(mod)
   true
 }
@@ -97,6 +159,8 @@ fn Resolver.rethink(edit self, mod: Size) {
 }
 
 fn Resolver.schedule(edit self, take pending: Pending) {
+  proved require is_listed(pending, @mods)
+
   match progress.underlying(@mods[..pending.mod], pending.key) {
     :certain(base) => @runnable.push_back(PatchJob { pending, base })
     :depends_on(mod) => @parked[mod].get_or_insert(pending.key, []).push(pending)

@@ -157,6 +157,17 @@ spec fn is_winner(file: File, mods: [Progress], key: PathKey) -> Bool {
   mods.find_last_where(mod => provides(mod, key)) is some(at) and comes_from(file, mods[at], key)
 }
 
+// A patch's base is the file that the earlier mods would have installed by themselves.
+pub proof fn base_is_the_winner(file: File, mods: [Progress], key: PathKey) {
+  require mods.all(mod => mod.is_settled())
+  claim if is_winner(file, mods, key) {
+    progress.underlying(mods, key) is :certain(:from_mod(base)) and file.slot == base.slot
+  }
+
+  claim (progress.underlying(mods, key) is :certain(:games_own))
+    == not mods.any(mod => provides(mod, key))
+}
+
 // Among the first `count` mods, the supplier is the last that has a whole file. It wins over the
 // providers before it, and is patched by those after it.
 spec fn is_credited(

@@ -55,8 +55,15 @@ pub fn Game.switch(self, plan: Plan) {
 
 fn commit(folder: io.Folder, plan: Plan) {
   // The game isn't touched until the journal is saved, nor the switch recorded until it's complete.
-  claim before journal.carry_out(_, steps) { save_journal(_, steps) returned _ }
-  claim before save_state(_, _) { journal.carry_out returned _ }
+  claim before journal.carry_out(_, steps) { last save_journal(_, steps) returned _ }
+  claim before save_state(_, state) {
+    state == plan.after and journal.carry_out(_, plan.journal) returned _
+  }
+
+  // It succeeds only if the new state was saved, or has been read back.
+  claim if succeeds {
+    save_state returned _ or (last load_state returned found and found.run == plan.after.run)
+  }
 
   new_files = plan.journal.ins.filter(move => move.digest is not none)
   folder.sync_all(new_files.map(move => store.path_of(move.slot)) + [store.folder])
@@ -70,14 +77,56 @@ fn commit(folder: io.Folder, plan: Plan) {
 }
 
 fn save_journal(folder: io.Folder, steps: Journal) {
-  claim if succeeds { io.Folder.save returned _ }
+  // These steps are saved for good, in the file that the next run recovers from.
+  claim if succeeds {
+    any io.Folder.save(game, path, text, _, durable) returned _ {
+      game.name == folder.name
+        and path == ".modpack/journal.json"
+        and json.spells(text, steps)
+        and durable
+    }
+  }
+
+  claim io.Folder.save.calls.size <= 1
 
   folder.save(journal_file, json.encode(steps))
 }
 
-fn save_state(folder: io.Folder, state: State) { folder.save(state_file, json.encode(state)) }
+fn save_state(folder: io.Folder, state: State) {
+  claim if succeeds {
+    any io.Folder.save(game, path, text, _, durable) returned _ {
+      game.name == folder.name
+        and path == ".modpack/state.json"
+        and json.spells(text, state)
+        and durable
+    }
+  }
+
+  claim io.Folder.save.calls.size <= 1
+
+  folder.save(state_file, json.encode(state))
+}
+
+fn load_journal(folder: io.Folder) -> Journal {
+  // Whatever `save_journal` left is read back as it was.
+  claim io.Folder.read(path: ".modpack/journal.json") called
+  claim every io.Folder.read returned text {
+    every steps: Journal {
+      if json.spells(text, steps) { succeeds and result == steps }
+    }
+  }
+
+  saved = folder.read(journal_file)
+  json.decode_saved<Journal>(saved) catch e { fail Trouble.damaged("{journal_file}: {e}") }
+}
 
 fn load_state(folder: io.Folder) -> State {
+  claim every io.Folder.read(_, path, _) returned text {
+    path == ".modpack/state.json" and every state: State {
+      if json.spells(text, state) { succeeds and result == state }
+    }
+  }
+
   // A run that was killed may have left its last save visible, but not yet durable.
   folder.sync(own_folder)
   if not folder.exists(state_file) {
@@ -91,26 +140,42 @@ fn load_state(folder: io.Folder) -> State {
 
 // Undoes a switch that didn't complete, and removes whatever is no longer needed.
 fn settle(folder: io.Folder) -> State {
+  // A switch that was recorded is never undone.
+  claim before journal.undo(_, steps) {
+    load_journal returned steps and last load_state returned state and steps.run > state.run
+  }
+
+  // One that wasn't is undone before its journal or any of its files is thrown away.
+  claim before remove_journal(_) { load_journal returned _ and is_recovered() }
+  claim before tidy(_, state) { load_state returned state and is_recovered() }
+  claim before tidy(_, _) {
+    load_journal returned _ or io.Folder.exists(path: journal_file) returned false
+  }
+
   if not folder.exists(own_folder) { return State {} }
   state = load_state(folder)
   if folder.exists(journal_file) {
-    saved = folder.read(journal_file)
-    steps = json.decode_saved<Journal>(saved) catch e {
-      fail Trouble.damaged("{journal_file}: {e}")
-    }
-
+    steps = load_journal(folder)
     if steps.run > state.run {
       journal.undo(folder, steps)
       kept.rescue_edited(folder, steps.ins)
       Log.line("modpack: an unfinished switch was undone, and the previous setup is back")
     }
 
-    folder.remove(journal_file)
+    remove_journal(folder)
   }
 
   tidy(folder, state)
   if state.setups.is_empty() { State {} } else { state }
 }
+
+spec fn is_recovered() -> Bool {
+  every load_journal returned steps {
+    (last load_state returned state and steps.run <= state.run) or journal.undo(_, steps) returned _
+  }
+}
+
+fn remove_journal(folder: io.Folder) { folder.remove(journal_file) }
 
 // This doesn't fail, since the command has already succeeded or has its own failure to report.
 fn settle_or_warn(path: Path) {

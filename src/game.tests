@@ -72,3 +72,12 @@ test "a rollback whose backup is missing changes nothing" {
   expect roll_back() fails Trouble.damaged(".modpack/store/1-out-0 is missing, and should hold sky")
   expect io.read_text("game/sky") == "blue"
 }
+
+test "a damaged journal is refused, and nothing is cleaned up" {
+  set_up()
+  install_sky("blue")
+  io.rename("game/sky", "game/.modpack/store/2-out-0")
+  io.save("game/.modpack/journal.json", `{"run": 2, "outs": [`)
+  expect roll_back() fails Trouble.damaged(_)
+  expect io.list_names("game/.modpack/store") == ["1-out-0", "2-out-0"]
+}

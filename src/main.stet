@@ -4,7 +4,12 @@ import io
 import sockets
 import tasks
 import ./commands
+import ./game
+import ./journal
 import ./patch
+
+// No command can carry out a switch without going through its journal.
+claim never uses journal.carry_out except [game.commit]
 
 // Installs packs of game mods, and rolls them back.
 type Command =

@@ -186,25 +186,47 @@ fn settle_or_warn(path: Path) {
 }
 
 fn tidy(folder: io.Folder, state: State) {
-  kept.rescue_edited(folder, state.discarded)
-  for name in folder.list_names(own_folder) {
-    if file_trees.is_unfinished(name) { folder.remove("{own_folder}/{name}") }
+  // Nothing that a rollback needs is deleted, and the player's edits are rescued first.
+  claim before store.remove(_, slot) {
+    not state.needs(slot) and kept.rescue_edited(_, state.discarded) returned _
   }
 
-  if state.setups.is_empty() {
-    folder.remove_tree(store.folder)
-    folder.remove(state_file)
-    _ = folder.remove_folder_if_empty(own_folder)
-    return
+  claim before remove_records(_) {
+    state.setups.is_empty() and kept.rescue_edited(_, state.discarded) returned _
   }
+
+  claim never uses files except [
+    files.read,
+    io.Folder.sync,
+    kept.rescue_edited,
+    store.remove,
+    remove_records,
+    remove_unfinished_saves,
+  ]
+
+  kept.rescue_edited(folder, state.discarded)
+  remove_unfinished_saves(folder)
+  if state.setups.is_empty() { return remove_records(folder) }
 
   // The next run reuses the names of a failed run's slots, so their removal has to be durable.
   in_use = state.slots_in_use()
   for slot in folder.list_names(store.folder) {
-    if not in_use.has(slot) { folder.remove(store.path_of(slot), durable: false) }
+    if not in_use.has(slot) { store.remove(folder, slot) }
   }
 
   folder.sync(store.folder)
+}
+
+fn remove_unfinished_saves(folder: io.Folder) {
+  for name in folder.list_names(own_folder) {
+    if file_trees.is_unfinished(name) { folder.remove("{own_folder}/{name}") }
+  }
+}
+
+fn remove_records(folder: io.Folder) {
+  folder.remove_tree(store.folder)
+  folder.remove(state_file)
+  _ = folder.remove_folder_if_empty(own_folder)
 }
 
 pub Trouble is Shown {

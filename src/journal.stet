@@ -10,6 +10,27 @@ import ./state { Journal, Move }
 import ./store
 
 pub fn carry_out(game: io.Folder, journal: Journal) {
+  // Every move is made.
+  claim if succeeds {
+    every move in journal.outs { move_out(_, move) returned _ }
+  }
+
+  claim if succeeds {
+    every move in journal.ins { move_in(_, move) returned _ }
+  }
+
+  // No other file is moved, and none is written to, replaced or deleted.
+  claim before move_out(_, move) { journal.outs.has(move) }
+  claim before move_in(_, move) { journal.ins.has(move) }
+  claim never uses files except [
+    move_out,
+    move_in,
+    io.Folder.make_folders,
+    io.Folder.remove_folder_if_empty,
+    io.Folder.sync,
+    io.Folder.sync_all,
+  ]
+
   for move in journal.outs { move_out(game, move) }
   sync_moves_out(game, journal.outs)
   remove_folders(game, journal.removed_folders)
@@ -61,10 +82,22 @@ fn undo_move_out(game: io.Folder, move: Move) {
 }
 
 fn move_out(game: io.Folder, move: Move) {
+  claim if succeeds {
+    io.Folder.rename_new(from: move.path, to: store.path_of(move.slot)) returned _
+  }
+
+  claim never uses files except [io.Folder.rename_new]
+
   game.rename_new(move.path, store.path_of(move.slot), durable: false)
 }
 
 fn move_in(game: io.Folder, move: Move) {
+  claim if succeeds {
+    io.Folder.rename_new(from: store.path_of(move.slot), to: move.path) returned _
+  }
+
+  claim never uses files except [io.Folder.rename_new]
+
   game.rename_new(store.path_of(move.slot), move.path, durable: false)
 }
 

@@ -71,3 +71,25 @@ test "a file that has appeared since the interruption is kept" {
   expect game.read_text("Data/sky") == "o1"
   expect game.read_text(".modpack/kept/1-sky") == "repaired"
 }
+
+test "a kept file never takes the place of another with its name" {
+  set_up()
+  game = open_game()
+  for text in ["first", "second"] {
+    move_out(game, sample.outs[0])
+    game.save("Data/sky", text)
+    undo(game, sample)
+  }
+
+  expect game.read_text(".modpack/kept/1-sky") == "first"
+  expect game.read_text(".modpack/kept/2-sky") == "second"
+}
+
+test "a file comes back even if its folder has been deleted since the interruption" {
+  set_up()
+  before = contents()
+  move_out(open_game(), sample.outs[0])
+  open_game().remove("Data")
+  undo(open_game(), sample)
+  expect contents() == before
+}

@@ -20,8 +20,18 @@ pub State is Json { is_saved = true }
 
 pub fn State.next_run(self) -> Size { @run + 1 }
 
+// The slot holds a backup, or a file of an earlier pack.
+pub spec fn State.needs(self, slot: Slot) -> Bool {
+  @backups.any(backup => backup.slot == slot)
+    or @setups.any(setup => setup.files.any(file => file.slot == slot))
+}
+
 // Returns the slots that a later rollback will need.
 pub fn State.slots_in_use(self) -> Set<Slot> {
+  claim every slot: Slot {
+    if @needs(slot) { result.has(slot) }
+  }
+
   var slots = Set.of(@backups.map(backup => backup.slot))
   for setup in @setups { slots.extend(setup.files.filter_map(file => file.slot)) }
   slots

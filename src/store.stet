@@ -16,6 +16,9 @@ pub fn path_of(slot: Slot) -> Text { "{folder}/{slot}" }
 
 pub fn has(game: io.Folder, slot: Slot) -> Bool { game.stat(path_of(slot)) is not none }
 
+// The removal isn't durable until the store's folder is synced.
+pub fn remove(game: io.Folder, slot: Slot) { game.remove(path_of(slot), durable: false) }
+
 // Stores the pieces that `fill` passes on. They aren't durable until the journal syncs them.
 pub fn write<E>(
   game: io.Folder,

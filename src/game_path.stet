@@ -23,6 +23,8 @@ pub spec fn has_key(path: Str, wanted: PathKey) -> Bool {
   key(path) returns _ and key(path) == wanted
 }
 
+pub spec fn is_same_file(a: Str, b: Str) -> Bool { key(a) returns _ and has_key(b, key(a)) }
+
 pub proof fn case_is_ignored(a: Str, b: Str) {
   claim if unicode.equals_no_case(a, b) { key(a) == key(b) }
 }

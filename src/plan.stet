@@ -2,8 +2,10 @@
 //
 // Installing and rolling back are planned alike. On a picture of the game, the present setup is
 // first taken off, which leaves the plain game, and then the other setup is laid over that.
+part proofs/plan
+
 import ./game_path { PathKey }
-import ./setup { Setup }
+import ./setup { File, Setup }
 import ./state { Journal, Move, State }
 import ./store { Slot }
 import ./tree { Conflict, Tree }
@@ -18,9 +20,24 @@ pub type Draft {
   uncovered: Map<PathKey, Move> = Map(),  // backups that go back into the game
   covered: List<Move> = [],               // backups that stay in the store, or go there
 }
+  claim every key, move in @uncovered { game_path.has_key(move.path, key) }
 
 // Returns a draft whose `game` is the plain game, as it would be with no pack.
 pub fn Draft.new(take game: Tree, state: State) -> Draft {
+  claim if succeeds { is_uncovered(state.backups, result.uncovered) }
+  claim if succeeds { result.covered.is_empty() and result.journal.ins.is_empty() }
+  claim if succeeds {
+    result.journal.run == state.run + 1 and result.setups.size == state.setups.size
+  }
+
+  claim if succeeds {
+    every at in 0..state.setups.size - 1 { result.setups[at] == state.setups[at] }
+  }
+
+  claim if succeeds {
+    is_taken_off(old game, last_files(state.setups), last_files(result.setups), result.journal.outs)
+  }
+
   var draft = Draft {
     game,
     journal: Journal { run: state.next_run() },
@@ -31,17 +48,41 @@ pub fn Draft.new(take game: Tree, state: State) -> Draft {
   if draft.setups.pop() is some(present) { draft.setups.push(draft.take_off(present)) }
   draft.journal.removed_folders = draft.game.remove_empty(state.made_folders)
   draft.made_folders.retain(folder => draft.game.nodes.get(game_path.key(folder))?.kind == :folder)
-  for backup in state.backups {
-    path = draft.game.add(backup.path, backup.slot, edit draft.journal.made_folders)
-    draft.uncovered[game_path.key(path)] = Move { path, slot: backup.slot }
+  draft.uncovered = uncover(state.backups, edit draft.game, edit draft.journal.made_folders)
+  draft
+}
+
+// Puts the backups in the picture, and returns the moves that would put them in the game.
+fn uncover(backups: [Move], edit game: Tree, edit new_folders: List<Text>) -> Map<PathKey, Move> {
+  claim if succeeds { is_uncovered(backups, result) }
+
+  var moves = Map<PathKey, Move>()
+  for at, backup in backups {
+    invariant is_uncovered(backups[..at], moves)
+    invariant every key, _ in moves { game.nodes.has(key) }
+
+    path = game.add(backup.path, backup.slot, edit new_folders)
+    moves[game_path.key(path)] = Move { path, slot: backup.slot }
   }
 
-  draft
+  moves
 }
 
 // Returns the setup with the slots that its files go to.
 fn Draft.take_off(edit self, take present: Setup) -> Setup {
-  for edit file in present.files {
+  proved require @journal.outs.is_empty()
+  claim if succeeds {
+    is_taken_off(old @game, (old present).files, result.files, @journal.outs)
+  }
+
+  for at, edit file in present.files {
+    invariant is_same_files((old present).files, present.files)
+    invariant has_left(old @game, (old present).files[..at], @journal.outs)
+    invariant every move in @journal.outs { has_file(present.files[..at], move) }
+    invariant every key, node in (old @game).nodes {
+      @game.nodes.get(key) == node or any move in @journal.outs { move.path == node.path }
+    }
+
     if @game.find(file.path) is some(node) and node.kind is not :folder {
       file.slot = @move_out(node.path)
     }
@@ -60,18 +101,36 @@ fn Draft.move_out(edit self, path: Str) -> Slot {
 // Lays a setup over the plain game, and makes it the present one. `is_new` says that its files are
 // thrown away if the switch is undone.
 fn Draft.lay(edit self, take target: Setup, is_new: Bool) {
-  for edit file in target.files {
-    path = @clear(file.path)
-    slot = file.slot.take() else continue  // The player had deleted it, so the path stays empty.
-    file.path = @game.add(path, slot, edit @journal.made_folders)
-    @journal.ins.push(Move {
-      path: file.path,
-      slot,
-      digest: if is_new { file.digest } else { none },
-    })
+  claim if succeeds { is_laid(old self, self, (old target).files) }
+  claim if succeeds {
+    @setups.size == old @setups.size + 1 and (old @setups).is_prefix_of(@setups)
+  }
+
+  claim if succeeds { is_same_files((old target).files, last_files(@setups)) }
+
+  for at, edit file in target.files {
+    invariant is_same_files((old target).files, target.files)
+    invariant every later in at..target.files.size {
+      target.files[later] == (old target).files[later]
+    }
+
+    invariant is_laid(old self, self, (old target).files[..at])
+
+    @place(edit file, is_new)
   }
 
   @setups.push(target)
+}
+
+fn Draft.place(edit self, edit file: File, is_new: Bool) {
+  claim if succeeds {
+    is_laid(old self, self, [old file]) and is_same(old file, file)
+  }
+
+  path = @clear(file.path)
+  slot = file.slot.take() else return  // The player had deleted it, so the path stays empty.
+  file.path = @game.add(path, slot, edit @journal.made_folders)
+  @journal.ins.push(Move { path: file.path, slot, digest: if is_new { file.digest } else { none } })
 }
 
 // Backs up the game's own file at a path, if it has one. Returns the spelling to use in its place.

@@ -17,6 +17,7 @@ pub type Tree {
   pub readonly nodes: Map<PathKey, Node> = Map(),
   folders: Set<Text> = Set(),  // as the game spells them, which may be in more than one way
 }
+  claim every key, node in @nodes { game_path.has_key(node.path, key) }
 
 // Something is in the way of a path that's needed.
 pub data Conflict { reason: Text }
@@ -54,6 +55,10 @@ pub fn scan(game: io.Folder) -> Tree {
 
 // Fails if there's no telling what's at the path.
 pub fn Tree.find(self, path: Str) -> Node? {
+  claim if succeeds {
+    game_path.key(path) returns _ and result == @nodes.get(game_path.key(path))
+  }
+
   for folder in game_path.folders_above(path) {
     if @node_at(folder) is some(node) and node.kind is :special {
       fail Conflict { reason: "{path} is behind {node.path}, which isn't a real folder" }
@@ -75,6 +80,15 @@ fn Tree.node_at(self, path: Str) -> Node? {
 // Adds a stored file at a free path, spelled to match the folders that are there. Returns that
 // spelling, and adds any folders that it needs to `new_folders`, outermost first.
 pub fn Tree.add(edit self, path: Str, slot: Slot, edit new_folders: List<Text>) -> Text {
+  claim if succeeds { game_path.is_same_file(result, path) }
+
+  // The path was free, and nothing else is displaced.
+  claim if succeeds {
+    not (old @nodes).has(game_path.key(path)) and @nodes.has(game_path.key(path))
+  }
+
+  claim every key, _ in old @nodes { @nodes.has(key) }
+
   if @find(path) is some(node) {
     obstacle = match node.kind {
       :folder => "a folder"
@@ -96,15 +110,23 @@ pub fn Tree.add(edit self, path: Str, slot: Slot, edit new_folders: List<Text>) 
       above = if @folders.has(folder) { "{folder}/" } else { "{node.path}/" }
     } else {
       spelled = "{above}{game_path.name(folder)}"
-      @nodes[game_path.key(folder)] = Node { path: spelled, kind: :folder }
+      @put(folder, Node { path: spelled, kind: :folder })
       new_folders.push(spelled)
       above = "{spelled}/"
     }
   }
 
   spelled = "{above}{game_path.name(path)}"
-  @nodes[game_path.key(path)] = Node { path: spelled, kind: :stored(slot) }
+  @put(path, Node { path: spelled, kind: :stored(slot) })
   spelled
+}
+
+fn Tree.put(edit self, path: Str, take node: Node) {
+  // A new spelling never names another file.
+  require node.path == path or game_path.key(node.path) == game_path.key(path)
+
+  key = game_path.key(node.path)
+  @nodes[key] = node
 }
 
 pub fn Tree.remove(edit self, path: Str) {

@@ -1,0 +1,152 @@
+// What every plan does for the player's files, for any picture of a game and any saved state.
+// - Folders are only tested, and so is that no two files share a slot.
+part of plan
+
+pub proof fn install_can_be_rolled_back(game: Tree, state: State, target: Setup, plan: Plan) {
+  require Draft.new(game, state) returns _ and Draft.new(game, state).install(target) returns _
+  require identical(plan, Draft.new(game, state).install(target))
+
+  claim is_switch(game, state, target.files, plan)
+
+  // The earlier setups are all remembered.
+  claim plan.after.setups.size == state.setups.size + 1
+  claim is_same_files(last_files(state.setups), last_files(plan.after.setups[..state.setups.size]))
+  claim every at in 0..state.setups.size - 1 { plan.after.setups[at] == state.setups[at] }
+
+  // Whatever leaves the game becomes a backup, or is kept with the previous pack.
+  claim every move in plan.journal.outs {
+    plan.after.backups.has(move)
+      or has_file(last_files(plan.after.setups[..state.setups.size]), move)
+  }
+}
+
+pub proof fn rollback_restores(game: Tree, state: State, plan: Plan) {
+  require not state.setups.is_empty()
+  require Draft.new(game, state) returns _ and Draft.new(game, state).roll_back() returns _
+  require identical(plan, Draft.new(game, state).roll_back())
+
+  claim is_switch(game, state, last_files(state.setups[..state.setups.size - 1]), plan)
+  claim plan.after.setups.size == state.setups.size - 1
+  claim every at in 0..state.setups.size - 2 { plan.after.setups[at] == state.setups[at] }
+
+  // The last rollback gives back every overwritten file, and leaves none in the store.
+  claim if state.setups.size == 1 {
+    plan.after.backups.is_empty()
+      and every backup in state.backups { has_move(plan.journal.ins, backup.path, backup.slot) }
+  }
+
+  // Whatever leaves the game becomes a backup, or is marked to be checked for the player's edits.
+  claim every move in plan.journal.outs {
+    plan.after.backups.has(move) or any marked in plan.after.discarded {
+      marked.slot == move.slot and any file in last_files(state.setups) {
+        game_path.is_same_file(move.path, file.path) and marked.digest == file.digest
+      }
+    }
+  }
+}
+
+// The plan takes the game from the setup that it has to the one with the `wanted` files.
+spec fn is_switch(game: Tree, state: State, wanted: [File], plan: Plan) -> Bool {
+  (ins, backups) = (plan.journal.ins, plan.after.backups)
+
+  // The old files go out, and the wanted ones go in and are remembered.
+  has_left(game, last_files(state.setups), plan.journal.outs)
+    and all_go_in(wanted, ins)
+    and is_same_files(wanted, last_files(plan.after.setups))
+    // Each backup returns to its own path, unless a wanted file covers that. Then it's still kept.
+    and every backup in state.backups {
+      has_move(ins, backup.path, backup.slot) or has_move(backups, backup.path, backup.slot)
+    }
+    and every backup in backups { has_path(wanted, backup.path) }
+    // Nothing else goes in.
+    and every move in ins {
+      has_file(wanted, move) or has_move(state.backups, move.path, move.slot)
+    }
+    // The journal is ahead of the old state, and not of the new one.
+    and state.run < plan.journal.run
+    and plan.journal.run == plan.after.run
+}
+
+spec fn last_files(setups: [Setup]) -> [File] {
+  setup = setups.last() else return []
+  setup.files
+}
+
+spec fn has_move(moves: [Move], path: Str, slot: Slot) -> Bool {
+  any move in moves {
+    move.slot == slot and game_path.is_same_file(move.path, path)
+  }
+}
+
+spec fn has_file(files: [File], move: Move) -> Bool {
+  any file in files {
+    file.slot == move.slot and game_path.is_same_file(move.path, file.path)
+  }
+}
+
+spec fn has_path(files: [File], path: Str) -> Bool {
+  any file in files { game_path.is_same_file(path, file.path) }
+}
+
+// Whatever the game has at these files' paths is moved out, unless it's a folder.
+spec fn has_left(game: Tree, files: [File], outs: [Move]) -> Bool {
+  every file in files {
+    every key, node in game.nodes {
+      if game_path.has_key(file.path, key) and node.kind is not :folder {
+        any move in outs { move.path == node.path }
+      }
+    }
+  }
+}
+
+// A file has no slot if the player deleted it.
+spec fn all_go_in(files: [File], ins: [Move]) -> Bool {
+  every file in files {
+    if file.slot is some(slot) { has_move(ins, file.path, slot) }
+  }
+}
+
+spec fn is_same(a: File, b: File) -> Bool {
+  (a.path == b.path or game_path.is_same_file(a.path, b.path))
+    and a.digest == b.digest
+    and a.credit == b.credit
+}
+
+spec fn is_same_files(a: [File], b: [File]) -> Bool {
+  a.size == b.size and every at in 0..a.size { is_same(a[at], b[at]) }
+}
+
+// The rest describe the stages of a draft.
+
+spec fn is_taken_off(game: Tree, present: [File], set_aside: [File], outs: [Move]) -> Bool {
+  is_same_files(present, set_aside)
+    and has_left(game, present, outs)
+    and every move in outs { has_file(set_aside, move) }
+}
+
+spec fn is_uncovered(backups: [Move], moves: Map<PathKey, Move>) -> Bool {
+  every backup in backups {
+    game_path.key(backup.path) returns _
+      and moves.get(game_path.key(backup.path)) is some(move)
+      and move.slot == backup.slot
+  }
+    and every key, move in moves {
+      game_path.has_key(move.path, key) and has_move(backups, move.path, move.slot)
+    }
+}
+
+spec fn is_laid(before: Draft, after: Draft, files: [File]) -> Bool {
+  all_go_in(files, after.journal.ins)
+    and every move in before.journal.ins { after.journal.ins.has(move) }
+    and every move in after.journal.ins { before.journal.ins.has(move) or has_file(files, move) }
+    and every move in before.journal.outs { after.journal.outs.has(move) }
+    and every move in after.journal.outs {
+      before.journal.outs.has(move) or after.covered.has(move)
+    }
+    and every move in before.covered { after.covered.has(move) }
+    and every move in after.covered { before.covered.has(move) or has_path(files, move.path) }
+    and every key, move in before.uncovered {
+      after.uncovered.get(key) == move or after.covered.has(move)
+    }
+    and every key, move in after.uncovered { before.uncovered.get(key) == move }
+}

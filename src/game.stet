@@ -128,6 +128,8 @@ fn load_state(folder: io.Folder) -> State {
   }
 
   // A run that was killed may have left its last save visible, but not yet durable.
+  claim if succeeds { io.Folder.sync(path: own_folder) returned _ }
+
   folder.sync(own_folder)
   if not folder.exists(state_file) {
     if folder.exists(store.folder) { fail Trouble.damaged("{state_file} is missing") }
@@ -204,11 +206,15 @@ fn tidy(folder: io.Folder, state: State) {
     remove_unfinished_saves,
   ]
 
+  // The next run reuses the names of a failed run's slots, so their removal has to be durable.
+  claim if succeeds {
+    after store.remove(_, _) returned _ { io.Folder.sync(path: store.folder) returned _ }
+  }
+
   kept.rescue_edited(folder, state.discarded)
   remove_unfinished_saves(folder)
   if state.setups.is_empty() { return remove_records(folder) }
 
-  // The next run reuses the names of a failed run's slots, so their removal has to be durable.
   in_use = state.slots_in_use()
   for slot in folder.list_names(store.folder) {
     if not in_use.has(slot) { store.remove(folder, slot) }

@@ -10,14 +10,16 @@ fn set_up() {
   io.save("game/sky", "grey")
 }
 
+fn plan_sky(game: Game, color: Str) -> Plan {
+  game.make_store()
+  content = store.write(game.folder, "{game.state.next_run()}-sky", add => add(color))
+  file = File { path: "SKY", digest: content.digest, slot: content.slot, credit: Credit {} }
+  draft = Draft.new(tree.scan(game.folder), game.state)
+  draft.install(Setup { pack: color, mods: [], left_out: [], files: [file] })
+}
+
 fn install_sky(color: Str) {
-  with_game("game", game => {
-    game.make_store()
-    content = store.write(game.folder, "{game.state.next_run()}-sky", add => add(color))
-    file = File { path: "SKY", digest: content.digest, slot: content.slot, credit: Credit {} }
-    draft = Draft.new(tree.scan(game.folder), game.state)
-    game.switch(draft.install(Setup { pack: color, mods: [], left_out: [], files: [file] }))
-  })
+  with_game("game", game => game.switch(plan_sky(game, color)))
 }
 
 fn roll_back() {
@@ -80,4 +82,33 @@ test "a damaged journal is refused, and nothing is cleaned up" {
   io.save("game/.modpack/journal.json", `{"run": 2, "outs": [`)
   expect roll_back() fails Trouble.damaged(_)
   expect io.list_names("game/.modpack/store") == ["1-out-0", "2-out-0"]
+}
+
+test "an edit that's made between a crash and its recovery is kept" {
+  set_up()
+  install_sky("blue")
+
+  // This is what a run leaves if it's killed just before it saves the state.
+  folder = io.Folder.open_to_edit("game")
+  plan = plan_sky(Game { state: load_state(folder), folder: io.Folder.open_to_edit("game") }, "red")
+  save_journal(folder, plan.journal)
+  journal.carry_out(folder, plan.journal)
+  io.save("game/sky", "mine")
+
+  with_game("game", _ => {})
+  expect io.read_text("game/sky") == "blue" and io.read_text("game/.modpack/kept/1-sky") == "mine"
+}
+
+test "a rollback that fails at any change can still bring back the player's edit" {
+  set_up()
+  install_sky("blue")
+  io.save("game/sky", "mine")
+  install_sky("red")
+  Fs.failing_changes = [each(0..20)]
+  roll_back() catch _ {
+    expect io.read_text("game/sky") == "red"
+    roll_back()
+  }
+
+  expect io.read_text("game/sky") == "mine"
 }

@@ -93,3 +93,15 @@ test "a file comes back even if its folder has been deleted since the interrupti
   undo(open_game(), sample)
   expect contents() == before
 }
+
+test "a folder that has taken an added file's place since the interruption stays" {
+  set_up()
+  game = open_game()
+  adding = Journal { run: 1, ins: [Move { path: "new", slot: "i1" }] }
+  carry_out(game, adding)
+  game.remove("new")
+  game.make_folders("new")
+  game.save("new/save", "mine")
+  undo(game, adding)
+  expect game.read_text("new/save") == "mine"
+}

@@ -298,6 +298,24 @@ test "nothing is moved through a link, and status still reports" with scenarios 
   })
 }
 
+test "a link in the game is neither replaced nor patched, and nor is a folder" with scenarios {
+  with_plain_game(() => {
+    main_host().run_function(() => file_details.make_symlink("Config.ini", "game/link"))
+    before = game_contents()
+    write_pack("p", ["m?"])
+    write_file("p/m/files/link", "new")
+    expect install("p")
+      == refusal("a file has to go at link, but a link or a special file is in its way")
+
+    path = each("link", "data")
+    write_pack("q", ["m?"])
+    write_patch("q/m", path, "own config", "new")
+    expect install("q").stdout.lines().get(1)
+      == "left out m: it patches {path}, but there's no such file"
+    expect game_contents() == before
+  })
+}
+
 test "a pack that fails leaves the previous one in place" with scenarios {
   with_two_packs(() => {
     first = install("a")
@@ -323,6 +341,18 @@ test "a rollback restores every file, and destroys nothing of the player's" with
       == "modpack: Config.ini had been changed, so it's kept as game/.modpack/kept/1-Config.ini\n"
     expect game_contents() == plain + ["Maps/", "Maps/save=my save"]
     expect read_file("game/.modpack/kept/1-Config.ini") == "my config"
+  })
+}
+
+test "an edited file is kept even if its name is as long as a name can be" with scenarios {
+  with_plain_game(() => {
+    name = "n".repeat(255)
+    write_pack("p", ["m"])
+    write_file("p/m/files/{name}", "new")
+    _ = install("p")
+    write_file("game/{name}", "mine")
+    expect roll_back().exit_code == 0 and game_contents() == plain
+    expect read_file("game/.modpack/kept/1-{name[..200]}") == "mine"
   })
 }
 

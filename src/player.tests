@@ -5,6 +5,8 @@ import server/scenarios { main_host, run_command, write_file }
 import ./layers { Layer, Layers }
 import ./scene { game_contents, has_own_folder, make_folder, write_pack }
 
+const own_paths: List<Text> = ["Config.ini", "Data/Sky", "Data/Sea"]
+
 // The game starts with the first three. Two of the others are a file where the rest need a folder.
 pub table Spot | path: Str    | in_packs: Str {
   config       | "config.ini" | "CONFIG.ini"
@@ -24,7 +26,7 @@ pub type Steps = List<Step> where it.size <= 16
 // Takes the steps, and then rolls back as far as it can.
 pub fn play(steps: [Step]) {
   var model = Layers {}
-  for path in ["Config.ini", "Data/Sky", "Data/Sea"] {
+  for path in own_paths {
     write_file("game/{path}", "own {path.lower_ascii()}")
     expect model.write(path.lower_ascii(), "own {path.lower_ascii()}")
   }
@@ -59,7 +61,15 @@ fn take_step(edit model: Layers, step: Step, number: Int) {
     }
   }
 
-  expect game_contents().map(line => line.lower_ascii()).sorted() == model.contents()
+  contents = game_contents()
+  expect contents.map(line => line.lower_ascii()).sorted() == model.contents()
+  for path in own_paths {
+    // The game's own file also keeps its spelling. Its folder may be one that the player made
+    // again.
+    line = contents.first_where(each => each.ends_with("=own {path.lower_ascii()}")) else continue
+    expect line.contains("{path.trim_prefix("Data")}=")
+  }
+
   expect texts_below("game/.modpack/kept").sorted() == model.kept.sorted()
   expect has_own_folder() == (model.stack.size + model.kept.size > 0)
   expect marked_by_status() == (model.stack.last()?.altered() else [])

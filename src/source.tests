@@ -69,3 +69,22 @@ test "a full disk isn't the mod's failure" {
   Fs.free_bytes = 0
   expect fetch("m") fails io.Error { reason: :full, .. }
 }
+
+test "running out of file handles, or being stopped, isn't the mod's failure" {
+  expect from_source<Int>(() => fail io.error("pack", :too_many)) fails io.Error {
+    reason: :too_many,
+    ..,
+  }
+
+  expect tasks.within(1s, () => from_source<Int>(() => {
+    _ = tasks.sleep(2s)
+    fail io.error("pack", :canceled)
+  })) fails Interrupted {}
+}
+
+test "a file that comes in many pieces is stored whole, with the digest of it all" {
+  text = "0123456789".repeat(30_000)
+  set_up([("m/files/a", text)])
+  expect fetch("m") == [Content { slot: "s-0", digest: digest.of(text) }]
+  expect io.read_text("game/.modpack/store/s-0") == text
+}

@@ -57,8 +57,7 @@ fn uncover(backups: [Move], edit game: Tree, edit new_folders: List<Text>) -> Ma
   claim if succeeds { is_uncovered(backups, result) }
 
   var moves = Map<PathKey, Move>()
-  for at, backup in backups {
-    invariant is_uncovered(backups[..at], moves)
+  for backup in backups {
     invariant every key, _ in moves { game.nodes.has(key) }
 
     path = game.add(backup.path, backup.slot, edit new_folders)
@@ -76,7 +75,6 @@ fn Draft.take_off(edit self, take present: Setup) -> Setup {
   }
 
   for at, edit file in present.files {
-    invariant is_same_files((old present).files, present.files)
     invariant has_left(old @game, (old present).files[..at], @journal.outs)
     invariant every move in @journal.outs { has_file(present.files[..at], move) }
     invariant every key, node in (old @game).nodes {
@@ -108,16 +106,7 @@ fn Draft.lay(edit self, take target: Setup, is_new: Bool) {
 
   claim if succeeds { is_same_files((old target).files, last_files(@setups)) }
 
-  for at, edit file in target.files {
-    invariant is_same_files((old target).files, target.files)
-    invariant every later in at..target.files.size {
-      target.files[later] == (old target).files[later]
-    }
-
-    invariant is_laid(old self, self, (old target).files[..at])
-
-    @place(edit file, is_new)
-  }
+  for edit file in target.files { @place(edit file, is_new) }
 
   @setups.push(target)
 }

@@ -49,6 +49,7 @@ proof fn bases_are_kept(jobs: Deque<PatchJob>, earlier: [Progress], later: [Prog
   require progress.all_keep_known(earlier, later)
   require every job in jobs { has_its_base(job, earlier) }
   claim every job in jobs { has_its_base(job, later) } by {
+    // The mods before the job's own have kept what was known of them too.
     progress.certain_is_final(earlier[..job.pending.mod], later[..job.pending.mod], job.pending.key)
   }
 }
@@ -83,7 +84,6 @@ pub fn Resolver.next_patch(edit self) -> PatchJob? {
 pub fn Resolver.index_arrived(edit self, mod: Size, take index: Index) {
   @fetches.push_back(:files(mod, index))
   @mods[mod].add_index(index)
-  proof bases_are_kept(@runnable, old @mods, @mods)
   @rethink(mod)
 }
 
@@ -120,8 +120,6 @@ pub fn Resolver.files_arrived(edit self, mod: Size, contents: Map<PathKey, Conte
   }
 
   @mods[mod].add_files(supplied)
-  proof bases_are_kept(@runnable, old @mods, @mods)
-  prove every pending in patches { is_listed(pending, @mods) }
   for pending in take patches { @schedule(pending) }
   @rethink(mod)
 }
@@ -145,7 +143,6 @@ pub fn Resolver.patch_applied(edit self, pending: Pending, take content: Content
 pub fn Resolver.leave_out(edit self, mod: Size, reason: Str) -> Bool {
   if @is_left_out(mod) { return false }
   @mods[mod].leave_out(reason)
-  proof bases_are_kept(@runnable, old @mods, @mods)
   @rethink(mod)
   true
 }

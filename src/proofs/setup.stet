@@ -47,9 +47,6 @@ proof fn credit_follows(
   if before is none { nobody_provides(pack, mods, key, at) }
   last = last_supplier(mods, key, at)
   providers_split(pack, mods, key, last + 1, at)
-  was = before?.credit else Credit {}
-  prove is_credited(was, pack, mods, key, at)
-  prove was.names() == providers(pack, mods, key, 0, at)
 }
 
 proof fn nobody_provides(pack: Pack, mods: [Progress], key: PathKey, count: Int) {

@@ -29,7 +29,8 @@
 - If the mods that succeeded need one path as both a file and a folder, or need a path where the game
   has a link, the whole pack is refused, even if those mods are optional.
 - A path keeps the game's spelling, or else takes that of the first mod that succeeded and has it.
-  An accented letter is the same whether it's written as one character or two.
+  An accented letter is the same whether it's written as one character or two. So ᾳ is αι, but
+  ß isn't ss.
 - If the game has two files that differ only in case, a patch to them fails its mod, and a switch
   that would move either is refused.
 - A file takes the permissions of the game's own that it covers. An added file gets the usual ones.
@@ -40,6 +41,7 @@
 - If the player or an update changes an installed file, `status` marks it. A rollback still restores
   the backup, and moves the changed file to .modpack/kept. A new install sets it aside with the
   previous pack, and works from the backup. So roll back before updating the game.
+- Only `status` marks changed files. A rollback's report gives the returning pack as it was installed.
 - A folder that a pack added stays if the player has put something in it.
 - A rollback is refused if a backup is missing, or something else is in a restored file's way.
 - A second run on the same game is refused, and doesn't wait. The game itself isn't locked out, so it

@@ -50,27 +50,47 @@ A patch records the SHA-256 digests of the file before and after, and works on a
 ## How sure it is
 NOTES.md has the rules that must always hold, and the finer points.
 
-**Proved**
-- The file that's chosen for a patch is that of the last earlier mod that has the path and isn't left
-  out, or else the game's own. It's never from an optional mod that could still fail, and no later
-  download or failure changes the choice. Asking about the right mods, and reading that file
-  from the disk, are only tested.
-- A switch's steps are carried out only after its journal is saved, and it's recorded as complete
-  only after they have been. That they're the right steps is only tested.
+**Proved, and where each proof stops**
+- **Winners.** Each path of a mod that succeeded gets one file, from the last such mod that has it.
+  A mod that's left out gives none. Fetching the files, and that the same mods succeed in any order
+  of downloads, are only tested.
+- **Credit.** A file's supplier is the last mod that succeeded and has it whole. It wins over the
+  earlier ones that have the path, and is patched by the later ones, in order. Printing that is only tested.
+- **Patches.** The file that's chosen for a patch is the winner among exactly the mods before its own,
+  or else the game's. It's never from an optional mod that could still fail, and no later download or
+  failure changes the choice. Finding the game's own file, and reading any from the disk, are only tested.
+- **Rollback.** The plan for a switch takes out every installed file that was found in the game, and
+  puts in the other setup's. Each backup goes back to its own path, or stays a backup if that setup
+  covers it, so the last rollback returns them all. Whatever is taken out is recorded, and no stored
+  file is tidied away while a pack that needs it is on record. Scanning the game, folders, that no two
+  stored files share a name, and that a fair switch isn't refused, are only tested.
+- **The journal.** A switch's steps are carried out only after those very steps are saved durably in
+  .modpack/journal.json. Carrying them out makes all of their moves and no others, and never
+  overwrites or deletes a file. Only then is the planned state saved, in .modpack/state.json. Both
+  read back as they were saved, if the disk keeps them. Recovery never undoes a switch that was
+  recorded, and undoes any other before it tidies up. That the undoing puts everything back is only tested.
+- **Paths.** Two paths that differ only in letter case count as one file. No mod's index, and no
+  winner, has a path that counts as .modpack or as inside it. That the other spellings of .modpack
+  count as that is only tested.
 
 **Checked at run time**
 - Every time that a patch is applied, the digests of its input and its output are compared with the
   ones that it records. It's proved that the code that applies a patch can't skip this.
+- Every time that a path is respelled to match the game's folders, it's checked to be the same file
+  still. The proof about rollback relies on that.
 - The program can read only what its command line names, and write only below `--game`.
 
 **Only tested**
-- The installed files and their suppliers don't depend on the order of downloads. Generated packs,
-  with random orders and delays, are compared with a model that takes one mod after another.
+- The installed files and the printed report don't depend on the order of downloads, apart from which
+  of a mod's faults is named. Generated packs, with random orders and delays, are compared with a
+  model that takes one mod after another.
 - A patch doesn't wait once its file is certain.
-- Rolling back restores every file and removes every added one, through any series of packs.
+- On a disk, rolling back restores every file and removes every added one. Generated series of
+  installs and rollbacks, with a player who changes, deletes and adds files in between, are compared
+  with a model after every step. No command in them may destroy a file of the game's or the player's.
 - A kill, a power cut, a failing disk, Ctrl-C or a second run leaves one whole setup, once the next
   command has recovered. These are tried at many points of a simulated run.
-- Letter case is ignored, and a pack can't reach outside its folder or into .modpack.
+- An accented letter is the same as one character or two, and a pack can't read outside its folder.
 
 test/large.py installs 200 mods on a real disk, and kills one switch partway. At 20 times that size
 (4,000 mods and 150,000 files) an install took under 30 seconds.

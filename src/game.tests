@@ -84,6 +84,15 @@ test "a damaged journal is refused, and nothing is cleaned up" {
   expect io.list_names("game/.modpack/store") == ["1-out-0", "2-out-0"]
 }
 
+test "a backup isn't cleaned up because its journal has been deleted" {
+  set_up()
+  with_game("game", game => {
+    journal.carry_out(game.folder, plan_sky(game, "blue").journal)
+  })
+
+  expect Fs.files.get("game/.modpack/store/1-out-0") == copy "grey".bytes
+}
+
 test "an edit that's made between a crash and its recovery is kept" {
   set_up()
   install_sky("blue")

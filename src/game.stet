@@ -193,6 +193,11 @@ fn tidy(folder: io.Folder, state: State) {
     not state.needs(slot) and kept.rescue_edited(_, state.discarded) returned _
   }
 
+  // Whatever the records have lost, a file from the game is deleted only if they say to discard it.
+  claim before store.remove(_, slot) {
+    not store.is_from_game(slot) or state.discarded.any(move => move.slot == slot)
+  }
+
   claim before remove_records(_) {
     state.setups.is_empty() and kept.rescue_edited(_, state.discarded) returned _
   }

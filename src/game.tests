@@ -93,6 +93,28 @@ test "a backup isn't cleaned up because its journal has been deleted" {
   expect Fs.files.get("game/.modpack/store/1-out-0") == copy "grey".bytes
 }
 
+test "no file of the game's or the player's is destroyed, however stale the records are" {
+  set_up()
+  var states: List<Text> = ["\{}"]
+  install_sky("blue")
+  states.push(io.read_text("game/.modpack/state.json"))
+  io.save("game/sky", "mine")
+  install_sky("red")
+  states.push(io.read_text("game/.modpack/state.json"))
+
+  Disk.power_loss_after = each(0..30)
+  (if each(true, false) { install_sky("green") } else { roll_back() }) catch _ {}
+  Disk.restart(0)
+  io.save("game/.modpack/state.json", each(states))
+  if each(true, false) { io.remove("game/.modpack/journal.json") }
+
+  while with_game("game", game => game.state.setups.size > 0) catch _ { false } {
+    roll_back() catch _ { break }
+  }
+
+  for text in ["grey", "mine"] { expect Fs.files.any((_, content) => content == text.bytes) }
+}
+
 test "an edit that's made between a crash and its recovery is kept" {
   set_up()
   install_sky("blue")

@@ -90,7 +90,7 @@ fn Draft.take_off(edit self, take present: Setup) -> Setup {
 }
 
 fn Draft.move_out(edit self, path: Str) -> Slot {
-  slot = "{@journal.run}-out-{@journal.outs.size}"
+  slot = store.slot_from_game(@journal.run, @journal.outs.size)
   @journal.outs.push(Move { path, slot })
   @game.remove(path)
   slot

@@ -12,6 +12,11 @@ pub type Slot = Text
 // A file in the store, and its digest.
 pub data Content { slot: Slot, digest: Digest }
 
+// Names the slot for a file that a switch takes out of the game. Every other slot is a download's.
+pub fn slot_from_game(run: Int, number: Int) -> Slot { "{run}-out-{number}" }
+
+pub fn is_from_game(slot: Slot) -> Bool { slot.contains("-out-") }
+
 pub fn path_of(slot: Slot) -> Text { "{folder}/{slot}" }
 
 pub fn has(game: io.Folder, slot: Slot) -> Bool { game.stat(path_of(slot)) is not none }
@@ -35,3 +40,5 @@ pub fn write<E>(
   file.close()
   Content { slot, digest: hasher.finish() }
 }
+
+expect is_from_game(slot_from_game(1, 0))

@@ -12,7 +12,7 @@ import ./journal
 import ./kept
 import ./plan { Plan }
 import ./state { Journal, State }
-import ./store
+import ./store { Slot }
 
 const state_file: Text = "{own_folder}/state.json"
 const journal_file: Text = "{own_folder}/journal.json"
@@ -190,12 +190,7 @@ fn settle_or_warn(path: Path) {
 fn tidy(folder: io.Folder, state: State) {
   // Nothing that a rollback needs is deleted, and the player's edits are rescued first.
   claim before store.remove(_, slot) {
-    not state.needs(slot) and kept.rescue_edited(_, state.discarded) returned _
-  }
-
-  // Whatever the records have lost, a file from the game is deleted only if they say to discard it.
-  claim before store.remove(_, slot) {
-    not store.is_from_game(slot) or state.discarded.any(move => move.slot == slot)
+    state.can_spare(slot) and kept.rescue_edited(_, state.discarded) returned _
   }
 
   claim before remove_records(_) {
@@ -218,14 +213,25 @@ fn tidy(folder: io.Folder, state: State) {
 
   kept.rescue_edited(folder, state.discarded)
   remove_unfinished_saves(folder)
-  if state.setups.is_empty() { return remove_records(folder) }
+  for slot in spare_slots(state, store.slots(folder)) { store.remove(folder, slot) }
+  folder.sync(store.folder)
+  if state.setups.is_empty() { remove_records(folder) }
+}
 
-  in_use = state.slots_in_use()
-  for slot in folder.list_names(store.folder) {
-    if not in_use.has(slot) { store.remove(folder, slot) }
+// Every file that leaves the game is recorded, so one that isn't shows that a record has been lost.
+fn spare_slots(state: State, stored: [Slot]) -> List<Slot> {
+  claim if succeeds {
+    every slot in result { state.can_spare(slot) }
   }
 
-  folder.sync(store.folder)
+  in_use = state.slots_in_use()
+  discarded = Set.of(state.discarded.map(move => move.slot))
+  spare = stored.filter(slot => not in_use.has(slot))
+  if spare.first_where(slot => store.is_from_game(slot) and not discarded.has(slot)) is some(slot) {
+    fail Trouble.damaged("{store.path_of(slot)} came from the game, but there's no record of it")
+  }
+
+  spare
 }
 
 fn remove_unfinished_saves(folder: io.Folder) {
@@ -235,7 +241,10 @@ fn remove_unfinished_saves(folder: io.Folder) {
 }
 
 fn remove_records(folder: io.Folder) {
-  folder.remove_tree(store.folder)
+  // The store goes only if it's empty.
+  claim never uses files except [io.Folder.remove, io.Folder.remove_folder_if_empty]
+
+  folder.remove(store.folder)
   folder.remove(state_file)
   _ = folder.remove_folder_if_empty(own_folder)
 }

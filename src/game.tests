@@ -90,6 +90,9 @@ test "a backup isn't cleaned up because its journal has been deleted" {
     journal.carry_out(game.folder, plan_sky(game, "blue").journal)
   })
 
+  expect with_game("game", _ => {}) fails Trouble.damaged(
+    ".modpack/store/1-out-0 came from the game, but there's no record of it"
+  )
   expect Fs.files.get("game/.modpack/store/1-out-0") == copy "grey".bytes
 }
 

@@ -26,6 +26,12 @@ pub spec fn State.needs(self, slot: Slot) -> Bool {
     or @setups.any(setup => setup.files.any(file => file.slot == slot))
 }
 
+// No rollback needs the slot. In case a record has been lost, a file that came from the game also
+// has to be listed as discarded.
+pub spec fn State.can_spare(self, slot: Slot) -> Bool {
+  not @needs(slot) and (not store.is_from_game(slot) or @discarded.any(move => move.slot == slot))
+}
+
 // Returns the slots that a later rollback will need.
 pub fn State.slots_in_use(self) -> Set<Slot> {
   claim every slot: Slot {

@@ -21,6 +21,10 @@ pub fn path_of(slot: Slot) -> Text { "{folder}/{slot}" }
 
 pub fn has(game: io.Folder, slot: Slot) -> Bool { game.stat(path_of(slot)) is not none }
 
+pub fn slots(game: io.Folder) -> List<Slot> {
+  if game.exists(folder) { game.list_names(folder) } else { [] }
+}
+
 // The removal isn't durable until the store's folder is synced.
 pub fn remove(game: io.Folder, slot: Slot) { game.remove(path_of(slot), durable: false) }
 

@@ -207,6 +207,21 @@ test "a pack can't replace, patch or add to the backups" with scenarios {
   })
 }
 
+test "a pack can't replace the backups of a game that's inside this one" with scenarios {
+  with_plain_game(() => {
+    write_pack("inner", ["m"])
+    write_file("inner/m/files/sky", "inner sky")
+    expect run_command("install inner --game game/Data").exit_code == 0
+
+    write_pack("evil", ["m"])
+    write_file("evil/m/files/data/.modpack/store/1-out-0", "evil")
+    expect install("evil") == refusal(
+      "the required mod m failed: data/.modpack/store/1-out-0 is reserved for the installer"
+    )
+    expect run_command("rollback --game game/Data").exit_code == 0 and game_contents() == plain
+  })
+}
+
 test "a name can't forge a line of the report" with scenarios {
   with_plain_game(() => {
     write_pack("p", ["a\nb?", "c"])

@@ -30,8 +30,12 @@ pub proof fn case_is_ignored(a: Str, b: Str) {
 }
 
 pub fn PathKey.is_reserved(self) -> Bool {
-  // It's the installer's folder, or anything below that.
-  claim result == (@folded == ".modpack" or @folded.starts_with(".modpack/"))
+  // It's an installer's folder or anything below one, whether this game's or an inner game's.
+  claim result
+    == (@folded == ".modpack"
+      or @folded.starts_with(".modpack/")
+      or @folded.ends_with("/.modpack")
+      or @folded.contains("/.modpack/"))
 
   @folded.cut('/').0 == own_folder
 }

@@ -23,8 +23,8 @@
 ## Other rules
 - A mod fails if its source is missing, malformed, unreadable or breaks off, or if a patch of its is
   damaged, has no file or finds other content. If it has several faults, any one may be reported.
-- A mod also fails if it has a link, a path in .modpack, or two entries for one path, such as a file
-  and a patch. Empty folders in a mod are ignored.
+- A mod also fails if it has a link, a path in any .modpack, however deep, or two entries for one path,
+  such as a file and a patch. Empty folders in a mod are ignored.
 - Trouble in the game's folder, such as a full disk, stops the install. It never leaves a mod out.
 - If the mods that succeeded need one path as both a file and a folder, or need a path where the game
   has a link, the whole pack is refused, even if those mods are optional.

@@ -37,10 +37,13 @@ pub fn PathKey.is_reserved(self) -> Bool {
       or @folded.ends_with("/.modpack")
       or @folded.contains("/.modpack/"))
 
-  @folded.cut('/').0 == own_folder
+  @is_own() or @folded.ends_with("/.modpack") or @folded.contains("/.modpack/")
 }
 
-pub fn is_reserved(path: Str) -> Bool { key(path).is_reserved() }
+fn PathKey.is_own(self) -> Bool { @folded.cut('/').0 == own_folder }
+
+// It's the installer's folder at the top of this game, or anything below that.
+pub fn is_in_own_folder(path: Str) -> Bool { key(path).is_own() }
 
 pub fn name(path: Str) -> Str { path.cut_last('/').1 else path }
 
@@ -63,8 +66,10 @@ expect key("Data/ÉTÉ.png") == key("data/e\u{301}té.PNG")
 expect key("ΟΔΟΣ") == key("οδος")
 expect key("J\u{30c}") == key("j\u{30c}") and key("J\u{30c}") == key("\u{1f0}")
 expect key("ete") != key("été")
-expect is_reserved(".ModPack/state.json") and is_reserved(".modpack")
-expect not is_reserved("data/.modpack") and not is_reserved(".modpacks")
+expect key(each(".ModPack/state.json", ".modpack", "data/.modpack")).is_reserved()
+expect not key(each(".modpacks", "data/my.modpack")).is_reserved()
+expect is_in_own_folder(".ModPack/state.json") and is_in_own_folder(".modpack")
+expect not is_in_own_folder("data/.modpack") and not is_in_own_folder(".modpacks")
 expect name("a/b/c") == "c" and name("c") == "c"
 expect parent("a/b/c") == "a/b" and parent("c") is none
 expect folders_above("a/b/c") == ["a", "a/b"] and folders_above("c").is_empty()

@@ -5,7 +5,7 @@ pub type Action = supply | patch
 pub data Entry { path: Text, action: Action }
 
 pub type Index { pub readonly entries: Map<PathKey, Entry> = Map() }
-  // No mod has a path in the installer's folder, where the backups are.
+  // No mod has a path in an installer's folder, where the backups are.
   claim every key, entry in @entries {
     game_path.has_key(entry.path, key) and not key.is_reserved()
   }

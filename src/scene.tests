@@ -33,7 +33,7 @@ pub fn write_delays(source: Str, index_ms: Int, download_ms: Int, breaks: Bool =
 pub fn game_contents() -> List<Text> {
   main_host().run_function(() => {
     game = io.Folder.open_to_read("game")
-    entries = game.walk("", _ => true).filter(entry => not game_path.is_reserved(entry.name))
+    entries = game.walk("", _ => true).filter(entry => not game_path.is_in_own_folder(entry.name))
     entries
       .map(entry => match entry.stat.kind {
         :file => "{entry.name}={game.read_text(entry.name)}"

@@ -42,8 +42,8 @@ pub fn Tree.new(take nodes: List<Node>) -> Tree {
 }
 
 pub fn scan(game: io.Folder) -> Tree {
-  entries = game.walk("", folder => not game_path.is_reserved(folder))
-  Tree.new(entries.filter(entry => not game_path.is_reserved(entry.name)).map(entry => Node {
+  entries = game.walk("", folder => not game_path.is_in_own_folder(folder))
+  Tree.new(entries.filter(entry => not game_path.is_in_own_folder(entry.name)).map(entry => Node {
     path: entry.name,
     kind: match entry.stat.kind {
       :file => :file

@@ -359,6 +359,19 @@ test "a rollback restores every file, and destroys nothing of the player's" with
   })
 }
 
+test "a backup that has been cut short doesn't go back without a warning" with scenarios {
+  with_two_packs(() => {
+    _ = install("a")
+    write_file("game/.modpack/store/1-out-0", "own")
+    expect roll_back() == CommandResult {
+      stdout: "no pack is installed\n",
+      stderr: "modpack: the backup of Data/Sky has been changed or damaged, so check that file\n",
+    }
+
+    expect game_contents() == ["Config.ini=own config", "Data/", "Data/Sky=own"]
+  })
+}
+
 test "an edited file is kept even if its name is as long as a name can be" with scenarios {
   with_plain_game(() => {
     name = "n".repeat(255)

@@ -372,6 +372,38 @@ test "a backup that has been cut short doesn't go back without a warning" with s
   })
 }
 
+fn backup_files() -> List<Text> {
+  main_host().run_function(() => {
+    game = io.Folder.open_to_read("game")
+    stored = game.list_names(".modpack/store").map(slot => ".modpack/store/{slot}")
+    stored.filter(path => game.read_text(path).starts_with("own")).map(path => "game/{path}")
+  })
+}
+
+test "whichever switch returns a file of the game's, it's intact or the player is told"
+    with scenarios {
+  with_two_packs(() => {
+    (first, second) = each(("a", "b"), ("b", "a"))
+    _ = install(first)
+    damaged = each(backup_files())
+    was = read_file(damaged) else panic("it was just listed")
+    write_file(damaged, each("", was.upper_ascii(), was + "!", was))
+
+    // A pack that patches the damaged file is refused, and the rollbacks then return it.
+    var told = if each(true, false) { install(second).stderr } else { "" }
+    while has_own_folder() {
+      ran = roll_back()
+      expect ran.exit_code == 0
+      told += ran.stderr
+    }
+
+    for (path, own) in [("Config.ini", "own config"), ("Data/Sky", "own sky")] {
+      expect told.count("the backup of {path} ")
+        == if read_file("game/{path}") == own { 0 } else { 1 }
+    }
+  })
+}
+
 test "an edited file is kept even if its name is as long as a name can be" with scenarios {
   with_plain_game(() => {
     name = "n".repeat(255)

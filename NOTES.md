@@ -44,6 +44,7 @@
 - Only `status` marks changed files. A rollback's report gives the returning pack as it was installed.
 - A folder that a pack added stays if the player has put something in it.
 - A rollback is refused if a backup is missing, or something else is in a restored file's way.
+- A backup that has been changed or damaged still goes back, with a warning that names the file.
 - If the records are damaged, or don't account for a file that was taken out of the game, every command
   is refused and that file stays in .modpack/store.
 - A second run on the same game is refused, and doesn't wait. The game itself isn't locked out, so it

@@ -7,11 +7,12 @@ import io
 import json
 import system
 import tasks
+import ./digest { Digest }
 import ./game_path { own_folder }
 import ./journal
 import ./kept
 import ./plan { Plan }
-import ./state { Journal, State }
+import ./state { Journal, Move, State }
 import ./store { Slot }
 
 const state_file: Text = "{own_folder}/state.json"
@@ -43,14 +44,38 @@ pub fn Game.make_store(self) {
 }
 
 // Once it has begun, Ctrl-C doesn't stop it. If it fails, `with_game` undoes it.
-pub fn Game.switch(self, plan: Plan) {
-  for move in plan.journal.ins {
-    if not store.has(@folder, move.slot) {
-      fail Trouble.damaged("{store.path_of(move.slot)} is missing, and should hold {move.path}")
-    }
+pub fn Game.switch(self, take plan: Plan) {
+  for move in plan.journal.ins { @check_stored(move) }
+  plan.after.backup_digests = @digests_of_backups(plan)
+  tasks.uncanceled(forever, () => commit(@folder, plan))
+}
+
+// A damaged backup still goes back, since refusing it would hold back all of the good ones too.
+fn Game.check_stored(self, move: Move) {
+  location = store.path_of(move.slot)
+  if not store.has(@folder, move.slot) {
+    fail Trouble.damaged("{location} is missing, and should hold {move.path}")
   }
 
-  tasks.uncanceled(forever, () => commit(@folder, plan))
+  recorded = @state.backup_digests.get(move.slot) else return
+  if digest.of_file(@folder, location) != recorded {
+    notice = "the backup of {move.path} has been changed or damaged, so check that file"
+    Log.line("modpack: {system.unquoted_line(notice)}")
+  }
+}
+
+// A backup that an earlier version of this program made has no digest.
+fn Game.digests_of_backups(self, plan: Plan) -> Map<Slot, Digest> {
+  leaving = Set.of(plan.journal.outs.map(move => move.slot))
+  Map.of_pairs(plan.after.backups.filter_map(backup => {
+    found = if leaving.has(backup.slot) {
+      digest.of_file(@folder, backup.path)
+    } else {
+      @state.backup_digests.get(backup.slot)
+    }
+
+    (backup.slot, try found)
+  }))
 }
 
 fn commit(folder: io.Folder, plan: Plan) {

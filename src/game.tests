@@ -75,6 +75,20 @@ test "a rollback whose backup is missing changes nothing" {
   expect io.read_text("game/sky") == "blue"
 }
 
+test "a backup that was recorded without a digest is still restored" {
+  set_up()
+  install_sky("blue")
+  folder = io.Folder.open_to_edit("game")
+  saved = folder.read_text(state_file)
+  older = saved.replace(`"backup_digests":{"1-out-0":"` + digest.of("grey") + `"},`, "")
+  expect older != saved
+  folder.save(state_file, older)
+  install_sky("red")
+  roll_back()
+  roll_back()
+  expect io.read_text("game/sky") == "grey"
+}
+
 test "a damaged journal is refused, and nothing is cleaned up" {
   set_up()
   install_sky("blue")

@@ -27,6 +27,11 @@ test "a source's files and patches are indexed and stored" {
   expect io.read_text("game/.modpack/store/s-1") == "B"
 }
 
+test "a source's patches aren't passed over because their folder has a capital" {
+  set_up([("m/files/a", "A"), ("m/Patches/b.patch", "B")])
+  expect fetch("m").map(content => content.digest) == [digest.of("A"), digest.of("B")]
+}
+
 test "a source can be slow" {
   sim.set_max_delay(0ms)
   set_up([("m/files/a", "A"), ("m/source.json", `{"index_ms": 2000, "download_ms": 3000}`)])

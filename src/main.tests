@@ -122,6 +122,38 @@ test "every pile of four mods on a path is credited as the model says" with scen
   compare_with_model(sketch, [0, 240, 0, 160, 0, 80, 0, 0, 0, 0, 0, 0], 5)
 }
 
+// Each path in a source is spelled with the next of `capitals`.
+fn write_recased_pack(capitals: [u32; 6]) {
+  files: List<(Str, Text)> = [
+    ("files/data/sky", "new sky"),
+    ("files/maps/isle", "isle"),
+    ("files/maps/bay", "bay"),
+    ("patches/config.ini.patch", patch.between("own config", "new config").encode()),
+  ]
+
+  write_pack("p", ["m", "broken?"])
+  for at, (path, text) in files { write_file("p/m/{scene.recase(path, capitals[at])}", text) }
+  write_file("p/broken/{scene.recase("files/x", capitals[4])}", "x")
+  write_file("p/broken/{scene.recase("source.json", capitals[5])}", `{"breaks_after_files": 0}`)
+}
+
+test "the letter case of any name in a source makes no difference" (capitals: [u32; 6])
+    with scenarios {
+  with_plain_game(() => {
+    write_recased_pack(capitals)
+    expect install("p").stdout.lines().first_items(2)
+      == ["p: 1 of 2 mods, 4 files", "left out broken: the download broke off"]
+    expect game_contents().map(line => line.lower_ascii()).sorted() == [
+      "config.ini=new config",
+      "data/",
+      "data/sky=new sky",
+      "maps/",
+      "maps/bay=bay",
+      "maps/isle=isle",
+    ]
+  })
+}
+
 test "a patch waits for the mods that could change its file, and for no others" with scenarios {
   with_plain_game(() => {
     write_pack("p", ["huge", "flaky?", "tweak", "later"])

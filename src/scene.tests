@@ -17,6 +17,21 @@ pub fn write_pack(folder: Str, names: [Str]) {
   write_file("{folder}/pack.json", json.encode(Pack { name: folder, mods }))
 }
 
+// Makes a capital of each letter whose bit is set, counting from the end.
+pub fn recase(path: Str, capitals: u32) -> Text {
+  var recased = ""
+  for at in 0..path.size {
+    letter = path[at..at + 1]
+    recased += if (capitals >> ((path.size - 1 - at) % 32)) & 1 == 1 {
+      letter.upper_ascii()
+    } else {
+      copy letter
+    }
+  }
+
+  recased
+}
+
 pub fn write_patch(source: Str, path: Str, before: Str, after: Str) {
   write_file("{source}/patches/{path}.patch", patch.between(before, after).encode())
 }

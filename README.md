@@ -39,9 +39,11 @@ A source is a folder inside the pack's, which stands in for a server:
 
 | In a source | What it is |
 |-|-|
-| files/PATH | A file to put at PATH in the game. Letter case is irrelevant |
+| files/PATH | A file to put at PATH in the game |
 | patches/PATH.patch | A patch to what the game and the earlier mods leave at PATH |
 | source.json | Optional. `index_ms` and `download_ms` delay the list of paths and the files, and `breaks_after_files` makes the download fail |
+
+Letter case is irrelevant in all of those names, and anything else in a source is ignored.
 
 A patch records the SHA-256 digests of the file before and after, and works on any bytes. To make one:
 

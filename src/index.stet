@@ -2,7 +2,9 @@
 import ./game_path { PathKey }
 
 pub type Action = supply | patch
-pub data Entry { path: Text, action: Action }
+
+// `path` is in the game, and `location` is where the file or the patch is in the pack's folder.
+pub data Entry { path: Text, action: Action, location: Text }
 
 pub type Index { pub readonly entries: Map<PathKey, Entry> = Map() }
   // No mod has a path in an installer's folder, where the backups are.

@@ -1,5 +1,5 @@
 fn supplying(paths: [Str]) -> Index {
-  Index.new(paths.map(path => Entry { path, action: :supply }))
+  Index.new(paths.map(path => Entry { path, action: :supply, location: path }))
 }
 
 expect supplying(["a/b", "A/c"]).entries.get(game_path.key("A/B"))?.path == "a/b"

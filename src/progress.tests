@@ -10,8 +10,8 @@ fn content(text: Str) -> Content { Content { slot: text, digest: digest.of(text)
 fn patching(is_optional: Bool) -> Progress {
   var mod = Progress.new(is_optional)
   mod.add_index(Index.new([
-    Entry { path: "Sky", action: :supply },
-    Entry { path: "Sea", action: :patch },
+    Entry { path: "Sky", action: :supply, location: "m/files/Sky" },
+    Entry { path: "Sea", action: :patch, location: "m/patches/Sea.patch" },
   ]))
   mod.add_files(Map.of_pairs([(sky, content("blue"))]))
   mod

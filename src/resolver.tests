@@ -16,6 +16,7 @@ fn Resolver.finish(edit self, world: World, work: Work) -> Size? {
       @index_arrived(mod, Index.new(world.mods[mod].items.map(item => Entry {
         path: item.path,
         action: if item.expects is none { :supply } else { :patch },
+        location: item.path,
       })))
     }
     :fetch(:files(mod, _)) => {

@@ -3,14 +3,14 @@
 //   files/PATH          a file that the mod supplies
 //   patches/PATH.patch  a patch to the file at PATH
 //   source.json         how slow or unreliable the server is, if at all
+//
+// Letter case is irrelevant in all of those names.
 import io
 import json { Json }
 import tasks
 import ./game_path { PathKey }
 import ./index { Entry, Index, ModFailure }
 import ./store { Content }
-
-const patch_suffix: Str = ".patch"
 
 data Behavior is Json {
   index_ms: Size = 0,
@@ -25,32 +25,42 @@ pub Interrupted is Shown {
 }
 
 pub fn fetch_index(pack: io.Folder, source: Str) -> Index {
-  names = from_source(() => pack.list_names(source))
+  (files, patches) = (find(pack, source, "files"), find(pack, source, "patches"))
   pause(read_behavior(pack, source).index_ms)
-  if not names.has("files") and not names.has("patches") {
+  if files.is_empty() and patches.is_empty() {
     fail ModFailure { reason: "{source} has no folder named files or patches" }
   }
 
   var entries = List<Entry>()
-  if names.has("files") {
-    for path in files_below(pack, "{source}/files") {
-      entries.push(Entry { path, action: :supply })
+  for folder in files {
+    for path in files_below(pack, folder) {
+      entries.push(Entry { path, action: :supply, location: "{folder}/{path}" })
     }
   }
 
-  if names.has("patches") {
-    for name in files_below(pack, "{source}/patches") {
-      some(path) = name.strip_suffix(patch_suffix) else fail not_a_patch(name)
-      if game_path.name(path) is "" | "." | ".." { fail not_a_patch(name) }
-      entries.push(Entry { path, action: :patch })
+  for folder in patches {
+    for name in files_below(pack, folder) {
+      entries.push(Entry { path: patched_path(name), action: :patch, location: "{folder}/{name}" })
     }
   }
 
   Index.new(entries)
 }
 
-fn not_a_patch(name: Str) -> ModFailure {
-  ModFailure { reason: "patches/{name} isn't a file's name followed by {patch_suffix}" }
+// Returns the path of everything in the source that has this name, in any letter case.
+fn find(pack: io.Folder, source: Str, wanted: Str) -> List<Text> {
+  names = from_source(() => pack.list_names(source))
+  names.filter(name => name.equals_no_case_ascii(wanted)).map(name => "{source}/{name}")
+}
+
+fn patched_path(name: Str) -> Text {
+  if name.cut_last('.') is (path, some(extension))
+      and extension.equals_no_case_ascii("patch")
+      and game_path.name(path) is not ("" | "." | "..") {
+    return path
+  }
+
+  fail ModFailure { reason: "patches/{name} isn't a file's name followed by .patch" }
 }
 
 // Copies a mod's files and patches into the store, in slots whose names begin with `slot_prefix`.
@@ -67,12 +77,7 @@ pub fn download(
   var contents = Map<PathKey, Content>()
   for key, entry in index.entries {
     if behavior.breaks_after_files == contents.size { break }
-    path = match entry.action {
-      :supply => "{source}/files/{entry.path}"
-      :patch => "{source}/patches/{entry.path}{patch_suffix}"
-    }
-
-    contents[key] = copy_to_store(pack, path, game, "{slot_prefix}-{contents.size}")
+    contents[key] = copy_to_store(pack, entry.location, game, "{slot_prefix}-{contents.size}")
   }
 
   if behavior.breaks_after_files == contents.size {
@@ -108,8 +113,9 @@ fn files_below(pack: io.Folder, folder: Str) -> List<Text> {
 }
 
 fn read_behavior(pack: io.Folder, source: Str) -> Behavior {
-  path = "{source}/source.json"
-  if not from_source(() => pack.exists(path)) { return Behavior {} }
+  paths = find(pack, source, "source.json")
+  if paths.size > 1 { fail ModFailure { reason: "it has source.json twice" } }
+  path = paths.first() else return Behavior {}
   text = from_source(() => pack.read(path))
   json.decode_strict<Behavior>(text) catch e { fail ModFailure { reason: "{path}: {e}" } }
 }

@@ -18,8 +18,10 @@ fn fetch(source: Str) -> List<Content> {
 
 test "a source's files and patches are indexed and stored" {
   set_up([("m/files/Data/a", "A"), ("m/patches/b.ini.patch", "B"), ("m/readme", "")])
-  expect fetch_index(io.Folder.open_to_read("pack"), "m").entries.values()
-    == [Entry { path: "Data/a", action: :supply }, Entry { path: "b.ini", action: :patch }]
+  expect fetch_index(io.Folder.open_to_read("pack"), "m").entries.values() == [
+    Entry { path: "Data/a", action: :supply, location: "m/files/Data/a" },
+    Entry { path: "b.ini", action: :patch, location: "m/patches/b.ini.patch" },
+  ]
   expect fetch("m") == [
     Content { slot: "s-0", digest: digest.of("A") },
     Content { slot: "s-1", digest: digest.of("B") },
@@ -30,6 +32,12 @@ test "a source's files and patches are indexed and stored" {
 test "a source's patches aren't passed over because their folder has a capital" {
   set_up([("m/files/a", "A"), ("m/Patches/b.patch", "B")])
   expect fetch("m").map(content => content.digest) == [digest.of("A"), digest.of("B")]
+}
+
+test "a source can't have a file or its settings twice, by spelling a name in two ways" {
+  (first, second) = each(("m/files/a", "m/FILES/a"), ("m/source.json", "m/Source.json"))
+  set_up([("m/files/b", "B"), (first, "\{}"), (second, "\{}")])
+  expect fetch("m") fails ModFailure { .. }
 }
 
 test "a source can be slow" {

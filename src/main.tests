@@ -531,6 +531,18 @@ test "installing the same again adds no rollback, though a folder would now be s
   scenarios.run(main, autostart: false, () => player.play(steps))
 }
 
+test "installing the same again adds no rollback, though a capital changes its files' order"
+    with scenarios {
+  with_plain_game(() => {
+    write_pack("p", ["m"])
+    for name in ["a", "b"] { write_file("p/m/files/{name}", name) }
+    first = install("p")
+    main_host().run_function(() => io.rename("p/m/files/b", "p/m/files/B"))
+    expect install("p") == first
+    expect roll_back().exit_code == 0 and game_contents() == plain
+  })
+}
+
 // Which of a mod's faults is found first can depend on the order of downloads.
 test "installing the same again adds no rollback, though a mod fails for another reason"
     with scenarios {

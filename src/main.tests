@@ -543,6 +543,20 @@ test "installing the same again adds no rollback, though a capital changes its f
   })
 }
 
+test "installing the same again adds no rollback, however its names are recased" (
+  capitals: [u32; 6],
+  new_capitals: [u32; 6],
+) with scenarios {
+  with_plain_game(() => {
+    write_recased_pack(capitals)
+    first = install("p")
+    main_host().run_function(() => io.remove_tree("p"))
+    write_recased_pack(new_capitals)
+    expect install("p") == first
+    expect roll_back().exit_code == 0 and game_contents() == plain
+  })
+}
+
 // Which of a mod's faults is found first can depend on the order of downloads.
 test "installing the same again adds no rollback, though a mod fails for another reason"
     with scenarios {

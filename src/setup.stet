@@ -26,15 +26,18 @@ pub data Credit {
 
 pub fn File.key(self) -> PathKey { game_path.key(@path) }
 
-// Spellings don't count, and nor does why a mod was left out, which can depend on timing.
+// Spellings don't count, nor the files' order, which depends on them. Nor does why a mod was left
+// out, which can depend on timing.
 pub fn Setup.is_same_as(self, other: Setup) -> Bool {
   @pack == other.pack
     and @mods == other.mods
     and @left_out.map(each => each.mod) == other.left_out.map(each => each.mod)
-    and @files.map(identity) == other.files.map(identity)
+    and by_path(@files) == by_path(other.files)
 }
 
-fn identity(file: File) -> (PathKey, Digest, Credit) { (file.key(), file.digest, file.credit) }
+fn by_path(files: [File]) -> Map<PathKey, (Digest, Credit)> {
+  Map.of(files, file => (file.key(), (file.digest, file.credit)))
+}
 
 fn Credit.add(edit self, mod: Str, action: Action) {
   match action {

@@ -460,6 +460,21 @@ test "the previous pack comes back just as the player left it" with scenarios {
   })
 }
 
+test "a rollback's report doesn't credit a mod with what the player changed or deleted"
+    with scenarios {
+  with_two_packs(() => {
+    _ = install("a")
+    write_file("game/Config.ini", "my config")
+    remove_file("game/Data/Sky")
+    _ = install("b")
+    expect roll_back().stdout.lines()[1..] == [
+      "Config.ini     (game), patched by m [changed or deleted since]",
+      "Data/Sky       m [changed or deleted since]",
+      "Maps/Isle/hut  m",
+    ]
+  })
+}
+
 test "installs, rollbacks and a player's changes in any order go as the model says" (steps: Steps)
     with scenarios {
   scenarios.run(main, autostart: false, () => player.play(steps))

@@ -77,7 +77,13 @@ fn take_step(edit model: Layers, step: Step, number: Int) {
 
 fn run(command: Str, should_succeed: Bool) {
   before = texts_below("game")
-  expect run_command("{command} --game game").exit_code == if should_succeed { 0 } else { 1 }
+  ran = run_command("{command} --game game")
+  expect ran.exit_code == if should_succeed { 0 } else { 1 }
+
+  // Every report is true of the game as the command leaves it.
+  if should_succeed {
+    expect ran.stdout == run_command("status --game game").stdout
+  }
 
   // Whatever the model says, no command destroys a file of the game's or the player's.
   after = texts_below("game")

@@ -41,7 +41,7 @@
 - If the player or an update changes an installed file, `status` marks it. A rollback still restores
   the backup, and moves the changed file to .modpack/kept. A new install sets it aside with the
   previous pack, and works from the backup. So roll back before updating the game.
-- Only `status` marks changed files. A rollback's report gives the returning pack as it was installed.
+- A pack that a rollback brings back is as the player left it, and the report marks what they changed.
 - A folder that a pack added stays if the player has put something in it.
 - A rollback is refused if a backup is missing, or something else is in a restored file's way.
 - A backup that has been changed or damaged still goes back, with a warning that names the file.

@@ -75,9 +75,26 @@ pub fn roll_back(game_path: Path) -> Text {
   game.with_game(game_path, held => {
     if held.state.setups.is_empty() { fail NothingToRollBack {} }
     plan = Draft.new(tree.scan(held.folder), held.state).roll_back()
+    altered = altered_in_store(held, plan)
     held.switch(plan)
-    report.of(plan.after.setups.last())
+    report.of(plan.after.setups.last(), altered)
   })
+}
+
+// Returns the files of the returning pack that won't be as they were installed. They're read before
+// the switch, so that a failure here can't make a rollback that's done seem to have failed.
+fn altered_in_store(held: Game, plan: Plan) -> Set<Text> {
+  returning = plan.after.setups.last() else return Set()
+  locations = Map.of(plan.journal.ins, move => (move.path, store.path_of(move.slot)))
+  var altered = Set<Text>()
+  for file in returning.files {
+    is_intact = locations.get(file.path) is some(location)
+      and digest.of_file(held.folder, location) == file.digest
+
+    if not is_intact { altered.add(file.path) }
+  }
+
+  altered
 }
 
 pub fn status(game_path: Path) -> Text {

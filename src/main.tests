@@ -317,6 +317,15 @@ test "a file stays in its own folder when the game spells that folder in two way
   })
 }
 
+test "a rollback removes the pack's folder, and not the player's that's spelled like it"
+    with scenarios {
+  with_two_packs(() => {
+    _ = install("b")
+    scene.make_folder("game/Maps")
+    expect roll_back().exit_code == 0 and game_contents() == plain + ["Maps/"]
+  })
+}
+
 test "a file that the game spells in two ways is neither patched nor replaced" with scenarios {
   with_two_packs(() => {
     write_file("game/CONFIG.INI", "own config")

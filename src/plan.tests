@@ -1,4 +1,5 @@
 import ./digest
+import ./scene
 import ./setup { Credit, File }
 import ./tree { Node }
 
@@ -99,4 +100,45 @@ test "installs and rollbacks in any order lead back through each setup" (steps: 
     disk.store.retain((slot, _) => in_use.has(slot))
     expect disk.store.size == in_use.size
   }
+}
+
+// A folder that the player makes, which is maps or maps/a in some spelling.
+data PlayersFolder { capitals: u32, is_deep: Bool, has_save: Bool }
+
+fn Disk.add_players(edit self, folder: Str, save: Text?) {
+  @folders.extend(game_path.folders_above(folder) + [copy folder])
+  if save is some(name) { @files["{folder}/{name}"] = "mine" }
+}
+
+fn Disk.install(edit self, state: State, path: Str) -> State {
+  slot = "{state.next_run()}-0-0"
+  @store[slot] = "new"
+  files = [File { path, digest: digest.of("new"), slot, credit: Credit {} }]
+  plan = Draft.new(@tree(), state).install(Setup { pack: "p", mods: [], left_out: [], files })
+  @follow(plan.journal)
+  plan.after
+}
+
+test "the last rollback leaves just the player's folders, however theirs and a pack's are spelled" (
+  rounds: List<(u32, PlayersFolder)>,
+) {
+  var disk = Disk {}, expected = Disk {}, state = State {}
+  for number, (capitals, made) in rounds {
+    state = disk.install(state, scene.recase("maps/a/b", capitals))
+
+    // A folder that's there already doesn't become the player's, unless they save something in it.
+    folder = scene.recase(if made.is_deep { "maps/a" } else { "maps" }, made.capitals)
+    if disk.folders.has(folder) and not made.has_save { continue }
+    save: Text? = if made.has_save { "save{number}" } else { none }
+    disk.add_players(folder, save)
+    expected.add_players(folder, save)
+  }
+
+  for _ in rounds {
+    plan = Draft.new(disk.tree(), state).roll_back()
+    disk.follow(plan.journal)
+    state = plan.after
+  }
+
+  expect disk.folders == expected.folders and disk.files == expected.files
 }

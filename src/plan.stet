@@ -16,7 +16,7 @@ pub type Draft {
   pub readonly game: Tree,
   journal: Journal,
   setups: List<Setup>,
-  made_folders: List<Text>,
+  made_folders: List<Text> = [],
   uncovered: Map<PathKey, Move> = Map(),  // backups that go back into the game
   covered: List<Move> = [],               // backups that stay in the store, or go there
 }
@@ -38,16 +38,12 @@ pub fn Draft.new(take game: Tree, state: State) -> Draft {
     is_taken_off(old game, last_files(state.setups), last_files(result.setups), result.journal.outs)
   }
 
-  var draft = Draft {
-    game,
-    journal: Journal { run: state.next_run() },
-    setups: state.setups,
-    made_folders: state.made_folders,
-  }
+  made = game.find_folders(state.made_folders)
+  var draft = Draft { game, journal: Journal { run: state.next_run() }, setups: state.setups }
 
   if draft.setups.pop() is some(present) { draft.setups.push(draft.take_off(present)) }
-  draft.journal.removed_folders = draft.game.remove_empty(state.made_folders)
-  draft.made_folders.retain(folder => draft.game.nodes.get(game_path.key(folder))?.kind == :folder)
+  draft.journal.removed_folders = draft.game.remove_empty(made)
+  draft.made_folders = Set.of(made).difference(Set.of(draft.journal.removed_folders)).keys()
   draft.uncovered = uncover(state.backups, edit draft.game, edit draft.journal.made_folders)
   draft
 }

@@ -134,20 +134,35 @@ pub fn Tree.remove(edit self, path: Str) {
   _ = @folders.swap_remove(path)
 }
 
+// Returns those of the folders that are still there. One whose spelling is gone may have been
+// renamed, so another spelling then stands for it.
+pub fn Tree.find_folders(self, folders: [Text]) -> List<Text> {
+  folders.filter_map(folder => {
+    node = try @nodes.get(game_path.key(folder))
+    if node.kind is not :folder { return none }
+    if @folders.has(folder) { folder } else { node.path }
+  })
+}
+
 // Removes those of the folders that hold nothing but each other. Returns them, outermost first.
+// Spelling counts here, since the disk may have two folders where `nodes` has one.
 pub fn Tree.remove_empty(edit self, folders: [Text]) -> List<Text> {
-  candidates = Set.of(folders.map(folder => game_path.key(folder)))
-  var in_use = Set<Text>(), empty = List<Text>()
-  for key, node in @nodes {
-    if node.kind is not :folder or not candidates.has(key) {
-      in_use.extend(game_path.folders_above(node.path))
-    } else {
-      empty.push(node.path)
-    }
+  candidates = @folders.intersection(Set.of(folders))
+  var staying = @folders.difference(candidates).keys()
+  for _, node in @nodes {
+    if node.kind is not :folder { staying.push(node.path) }
+    if node.kind is :twin(other) { staying.push(other) }
   }
 
-  used_keys = Set.of(in_use.map(folder => game_path.key(folder)))
-  empty.retain(folder => not used_keys.has(game_path.key(folder)))
+  in_use = Set.of(staying.flat_map(path => game_path.folders_above(path)))
+  empty = candidates.difference(in_use).keys()
   for folder in empty { @remove(folder) }
+
+  // A folder is still there if any of its spellings is.
+  for folder in @folders {
+    key = game_path.key(folder)
+    if not @nodes.has(key) { @nodes[key] = Node { path: folder, kind: :folder } }
+  }
+
   empty.sorted()
 }

@@ -37,3 +37,13 @@ test "only folders that hold nothing else are removed" {
   expect tree.remove_empty(["a", "a/b", "c", "c/d", "e", "gone"]) == ["a", "a/b"]
   expect tree.find("a") is none and tree.find("f") is not none
 }
+
+test "a folder is found as it was spelled, or else as it has been renamed" {
+  tree = tree_of(["A/", "a/", "B/", "c"])
+  expect tree.find_folders(["a", "b", "c", "gone"]) == ["a", "B"]
+}
+
+test "a folder is in use even if what it holds has a twin elsewhere" {
+  var tree = tree_of(["A/", "A/save", "a/", "a/save"])
+  expect tree.remove_empty(["a"]).is_empty()
+}

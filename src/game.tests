@@ -49,6 +49,14 @@ test "a switch that fails at any change is undone at once" {
   expect io.read_text("game/sky") == "red"
 }
 
+test "a pack that only adds files is rolled back though its empty store has been dropped" {
+  io.make_folders("game")
+  install_sky("blue")
+  io.remove("game/.modpack/store")
+  roll_back()
+  expect io.list_names("game").is_empty()
+}
+
 test "a second run is refused" {
   set_up()
   with_game("game", _ => { expect install_sky("blue") fails Trouble.in_use })

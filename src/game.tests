@@ -57,6 +57,20 @@ test "a pack that only adds files is rolled back though its empty store has been
   expect io.list_names("game").is_empty()
 }
 
+test "the installer needs none of its empty folders, wherever a switch has stopped" {
+  io.make_folders("game")
+  has_pack = each(false, true)
+  if has_pack { install_sky("blue") }
+  Disk.power_loss_after = each(0..40)
+  (if has_pack and each(true, false) { roll_back() } else { install_sky("red") }) catch _ {}
+  Disk.restart(0)
+
+  game = io.Folder.open_to_edit("game")
+  for folder in [store.folder, kept.folder, own_folder] { _ = game.remove_folder_if_empty(folder) }
+  while with_game("game", held => held.state.setups.size > 0) { roll_back() }
+  expect io.list_names("game").is_empty()
+}
+
 test "a second run is refused" {
   set_up()
   with_game("game", _ => { expect install_sky("blue") fails Trouble.in_use })

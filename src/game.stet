@@ -181,6 +181,12 @@ fn settle(folder: io.Folder) -> State {
 
   if not folder.exists(own_folder) { return State {} }
   state = load_state(folder)
+
+  // The store can be empty, and some ways of copying a game leave out empty folders.
+  if folder.exists(state_file) and not folder.exists(store.folder) {
+    folder.make_folders(store.folder)
+  }
+
   if folder.exists(journal_file) {
     steps = load_journal(folder)
     if steps.run > state.run {

@@ -1,0 +1,19 @@
+import system { FakeDisk }
+
+with Fs, Disk, FileInfo, FileControl = FakeDisk.new()
+
+fn keep(game: io.Folder, text: Str) {
+  game.save("meta.json", text)
+  rescue(game, "meta.json", "meta.json")
+}
+
+test "keeping one more file doesn't look at every kept file with its name" {
+  io.make_folders("game")
+  game = io.Folder.open_to_edit("game")
+  for number in 1..=200 {
+    earlier = FileInfo.stat.calls.size
+    keep(game, "{number}")
+    expect 0 < FileInfo.stat.calls.size - earlier <= 30
+    expect game.read_text("{folder}/{number}-meta.json") == "{number}"
+  }
+}

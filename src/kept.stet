@@ -15,12 +15,28 @@ const max_name_bytes = 200
 pub fn rescue(game: io.Folder, location: Str, path: Str) {
   name = game_path.name(path).last_bytes(max_name_bytes)
   game.make_folders(folder)
-  var number = 1
-  while game.stat("{folder}/{number}-{name}") is not none { number += 1 }
+  number = free_number(tried => game.exists("{folder}/{tried}-{name}"))
   new_place = "{folder}/{number}-{name}"
   game.rename_new(location, new_place)
   notice = "{path} had been changed, so it's kept as {game.name_of(new_place)}"
   Log.line("modpack: {system.unquoted_line(notice)}")
+}
+
+// Returns the next number after a run of taken ones. Thousands of files can share a name, so it
+// doubles and then halves, and doesn't try each.
+fn free_number(is_taken: fn(Int) -> Bool fails io.Error) -> Int {
+  var taken = 0, free = 1
+  while is_taken(free) {
+    taken = free
+    free *= 2
+  }
+
+  while free - taken > 1 {
+    middle = taken + (free - taken) / 2
+    if is_taken(middle) { taken = middle } else { free = middle }
+  }
+
+  free
 }
 
 // Rescues each stored file that no longer has the digest that it was installed with.

@@ -17,3 +17,8 @@ test "keeping one more file doesn't look at every kept file with its name" {
     expect game.read_text("{folder}/{number}-meta.json") == "{number}"
   }
 }
+
+test "the number is free, whichever kept files the player has deleted" (taken: Set<u8>, run: u8) {
+  number = free_number(tried => tried <= run or taken.any(each => each == tried))
+  expect number > run and not taken.any(each => each == number)
+}

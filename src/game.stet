@@ -45,6 +45,13 @@ pub fn Game.make_store(self) {
 
 // Once it has begun, Ctrl-C doesn't stop it. If it fails, `with_game` undoes it.
 pub fn Game.switch(self, take plan: Plan) {
+  // The plan is followed as it came, and only the backups' digests are added.
+  claim before commit(_, followed) {
+    followed.journal == (old plan).journal
+      and followed.after
+        == State { ..(old plan).after, backup_digests: followed.after.backup_digests }
+  }
+
   for move in plan.journal.ins { @check_stored(move) }
   plan.after.backup_digests = @digests_of_backups(plan)
   tasks.uncanceled(forever, () => commit(@folder, plan))

@@ -15,7 +15,10 @@ pub data Content { slot: Slot, digest: Digest }
 // Names the slot for a file that a switch takes out of the game. Every other slot is a download's.
 pub fn slot_from_game(run: Int, number: Int) -> Slot { "{run}-out-{number}" }
 
-pub fn is_from_game(slot: Slot) -> Bool { slot.contains("-out-") }
+pub fn is_from_game(slot: Slot) -> Bool {
+  (run, some(number)) = slot.cut_text("-out-") else return false
+  run.to_u64() is not none and number.to_u64() is not none
+}
 
 pub fn path_of(slot: Slot) -> Text { "{folder}/{slot}" }
 
@@ -45,4 +48,5 @@ pub fn write<E>(
   Content { slot, digest: hasher.finish() }
 }
 
-expect is_from_game(slot_from_game(1, 0))
+expect is_from_game(slot_from_game(each(1, 1_000_000), each(0, 1_000_000)))
+expect not is_from_game(each("1-0-0", "1-0-0-patched", "._1-out-0", "1-out-0 (copy)"))

@@ -7,7 +7,17 @@
 - **What is "the previous setup" when one pack is installed over another?** The new pack is worked
   out against the plain game and takes the old one's place. Rolling back brings the old pack back.
 - **What is a stand-in source?** Taken as a folder inside the pack's, which can be told to be slow or
-  to break off.
+  to break off. It has no checksums, so a file that's already cut short there is installed as it is.
+- **Should one bad backup hold back a rollback?** A damaged one goes back with a warning and exit code
+  0. A missing one refuses the whole rollback, until the player puts a file where the message says.
+- **Should an optional mod that doesn't fit be left out?** Today one that needs a file where the game
+  has a folder, or the reverse, makes the whole pack be refused.
+- **Should a switch notice that the game was updated?** Today it doesn't. A file that's updated during
+  the downloads is backed up, but is covered by a patched copy of its old version.
+- **Should a rollback go past what it doesn't need?** Today it's refused if any folder can't be read,
+  even lost+found, or if the game has made new.ini beside a mod's new.INI.
+- **Should a stranger's pack have limits?** Today a source may stall forever, and a mod may be named
+  "(game)", which reads in the report like the game's own.
 
 ## Rules that must always hold
 1. The files that I get depend only on the pack's order and on which mods succeeded, never on which
@@ -23,8 +33,9 @@
 ## Other rules
 - A mod fails if its source is missing, malformed, unreadable or breaks off, or if a patch of its is
   damaged, has no file or finds other content. If it has several faults, any one may be reported.
-- A mod also fails if it has a link, a path in any .modpack, however deep, or two entries for one path,
-  such as a file and a patch. Empty folders in a mod are ignored.
+- A mod also fails if it has a link, a path in any .modpack, however deep, or two entries for one
+  path, such as a file and a patch. Empty folders in a mod are ignored.
+- A mod's `source` is spelled exactly as its folder is, with no ./ before it or slash after it.
 - Trouble in the game's folder, such as a full disk, stops the install. It never leaves a mod out.
 - If the mods that succeeded need one path as both a file and a folder, or need a path where the game
   has a link, the whole pack is refused, even if those mods are optional.
@@ -51,4 +62,5 @@
   shouldn't be running or updating during a command.
 - Ctrl-C stops the downloads, but a switch that has begun is finished.
 - A source has no time limit. A file that's patched is held in memory, about three times over.
-- The whole game has to be on one disk, and all of its folders have to be readable.
+  Each patch's result takes up room on the disk until the install ends.
+- The whole game has to be on one disk, and its folders and installed files have to be readable.

@@ -10,7 +10,7 @@ file, applies their patches, and then switches the whole pack in or leaves the g
     tmp/main status --game tmp/game
     tmp/main rollback --game tmp/game
 
-`install` and `status` both print who supplied every file:
+`install`, `status` and `rollback` all print who supplied every file:
 
     Deep Winter: 3 of 4 mods, 4 files
     left out aurora: the download broke off
@@ -54,8 +54,8 @@ NOTES.md has the rules that must always hold, and the finer points.
 
 **Proved, and where each proof stops**
 - **Winners.** Each path of a mod that succeeded gets one file, from the last such mod that has it.
-  A mod that's left out gives none. Fetching the files, and that the same mods succeed in any order
-  of downloads, are only tested.
+  A mod that's left out gives none. Listing and fetching a mod's files, and that the same mods
+  succeed in any order of downloads, are only tested.
 - **Credit.** A file's supplier is the last mod that succeeded and has it whole. It wins over the
   earlier ones that have the path, and is patched by the later ones, in order. Printing that is only tested.
 - **Patches.** The file that's chosen for a patch is the winner among exactly the mods before its own,
@@ -63,17 +63,21 @@ NOTES.md has the rules that must always hold, and the finer points.
   failure changes the choice. Finding the game's own file, and reading any from the disk, are only tested.
 - **Rollback.** The plan for a switch takes out every installed file that was found in the game, and
   puts in the other setup's. Each backup goes back to its own path, or stays a backup if that setup
-  covers it, so the last rollback returns them all. Whatever is taken out is recorded, and no stored
-  file is tidied away while a pack that needs it is on record. Scanning the game, folders, that no two
-  stored files share a name, and that a fair switch isn't refused, are only tested.
+  covers it, so the last rollback returns them all. Whatever is taken out is recorded. Scanning the
+  game, folders, that no two stored files share a name, and that a fair switch isn't refused, are only
+  tested.
+- **Tidying up.** No stored file is deleted while a pack that needs it is on record. One that came from
+  the game is deleted only if the records say that it was rolled back, so losing a record can't cost a
+  backup. Telling which files came from the game is only tested.
 - **The journal.** A switch's steps are carried out only after those very steps are saved durably in
   .modpack/journal.json. Carrying them out makes all of their moves and no others, and never
   overwrites or deletes a file. Only then is the planned state saved, in .modpack/state.json. Both
   read back as they were saved, if the disk keeps them. Recovery never undoes a switch that was
-  recorded, and undoes any other before it tidies up. That the undoing puts everything back is only tested.
+  recorded, and undoes any other whose journal is there before it tidies up. That the undoing puts
+  everything back is only tested.
 - **Paths.** Two paths that differ only in letter case count as one file. No mod's index, and no
-  winner, has a path that counts as .modpack or as inside it. That the other spellings of .modpack
-  count as that is only tested.
+  winner, has a path that counts as a .modpack or as inside one, at any depth. That the other
+  spellings of .modpack count as that is only tested.
 
 **Checked at run time**
 - Every time that a patch is applied, the digests of its input and its output are compared with the
@@ -90,6 +94,7 @@ NOTES.md has the rules that must always hold, and the finer points.
 - On a disk, rolling back restores every file and removes every added one. Generated series of
   installs and rollbacks, with a player who changes, deletes and adds files in between, are compared
   with a model after every step. No command in them may destroy a file of the game's or the player's.
+- A backup that has been changed or damaged is named when it goes back.
 - A kill, a power cut, a failing disk, Ctrl-C or a second run leaves one whole setup, once the next
   command has recovered. These are tried at many points of a simulated run.
 - An accented letter is the same as one character or two, and a pack can't read outside its folder.

@@ -632,6 +632,36 @@ test "a file has the permissions of the one that it covers" with scenarios {
   })
 }
 
+// Installs p, which has these mods and one that takes a minute. The update comes halfway through.
+fn install_during(mods: [Str], update: fn()) -> CommandResult {
+  write_pack("p", mods + ["slow"])
+  scene.make_folder("p/slow/files")
+  write_delays("p/slow", 0, 60_000)
+  process = start_command("install p --game game")
+  wait(30s)
+  update()
+  exit_code = process.wait_for_exit(2m) else panic("the downloads take a minute")
+  CommandResult { exit_code, stdout: process.stdout(), stderr: process.stderr() }
+}
+
+test "an update during the downloads isn't buried by a patch of the old version" with scenarios {
+  with_plain_game(() => {
+    write_patch("p/m", "config.ini", "own config", "tweaked config")
+    expect install_during(["m"], () => write_file("game/Config.ini", "new config"))
+      == refusal("Config.ini changed in the game during the downloads")
+    expect read_file("game/Config.ini") == "new config" and not has_own_folder()
+  })
+}
+
+test "a file that appears during the downloads doesn't get a twin" with scenarios {
+  with_plain_game(() => {
+    write_file("p/m/files/b", "the mod's")
+    expect install_during(["m"], () => write_file("game/B", "new"))
+      == refusal("B appeared in the game during the downloads")
+    expect game_contents() == ["B=new"] + plain
+  })
+}
+
 test "Ctrl-C stops the downloads, and leaves no trace" with scenarios {
   with_two_packs(() => {
     write_delays("a/m", 0, 60_000)

@@ -12,8 +12,9 @@
   0. A missing one refuses the whole rollback, until the player puts a file where the message says.
 - **Should an optional mod that doesn't fit be left out?** Today one that needs a file where the game
   has a folder, or the reverse, makes the whole pack be refused.
-- **Should a switch notice that the game was updated?** Today it doesn't. A file that's updated during
-  the downloads is backed up, but is covered by a patched copy of its old version.
+- **What about an update during the downloads, to a file of the installed pack?** Taken as an update
+  made while a pack is installed, since the patch was applied to the backup, which hasn't changed. So
+  the update is set aside with a warning, and the new pack's patched file takes its place.
 - **Should a rollback go past what it doesn't need?** Today it's refused if any folder can't be read,
   even lost+found, or if the game has made new.ini beside a mod's new.INI.
 - **Should a stranger's pack have limits?** Today a source may stall forever, and a mod may be named
@@ -29,6 +30,7 @@
 5. Paths that differ only in letter case are one file.
 6. The report names the mod that really supplied each file.
 7. A pack from a stranger can't read outside its own folder, write outside my game or touch my backups.
+8. A patch's result never covers a game file that changed during the downloads.
 
 ## Other rules
 - A mod fails if its source is missing, malformed, unreadable or breaks off, or if a patch of its is
@@ -36,6 +38,13 @@
 - A mod also fails if it has a link, a path in any .modpack, however deep, or two entries for one
   path, such as a file and a patch. Empty folders in a mod are ignored.
 - A mod's `source` is spelled exactly as its folder is, with no ./ before it or slash after it.
+- Once the downloads end, the install is refused if a game file that a successful mod patched has
+  changed or gone, even if a later mod replaces it, or if a file has appeared at a path that the pack
+  adds, in any letter case. Otherwise the switch is planned for the game as it is by then.
+- A patch that runs after such an update finds other content, and fails its mod. So timing can decide
+  whether that install is refused, but not which mods a successful one leaves out.
+- Saving the same bytes again isn't a change, once the index of a mod that patches the file has
+  arrived. Until then, the file is judged by its size, time and identity.
 - Trouble in the game's folder, such as a full disk, stops the install. It never leaves a mod out.
 - If the mods that succeeded need one path as both a file and a folder, or need a path where the game
   has a link, the whole pack is refused, even if those mods are optional.
@@ -59,7 +68,7 @@
 - If the records are damaged, or don't account for a file that was taken out of the game, every command
   is refused and that file stays in .modpack/store.
 - A second run on the same game is refused, and doesn't wait. The game itself isn't locked out, so it
-  shouldn't be running or updating during a command.
+  shouldn't be running or updating during a switch.
 - Ctrl-C stops the downloads, but a switch that has begun is finished.
 - A source has no time limit. A file that's patched is held in memory, about three times over.
   Each patch's result takes up room on the disk until the install ends.

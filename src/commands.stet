@@ -11,6 +11,7 @@ import ./report
 import ./setup { Setup }
 import ./store
 import ./tree { Conflict, Tree }
+import ./updates
 
 pub data NothingToRollBack {}
 
@@ -22,28 +23,27 @@ pub fn install(pack_path: Path, game_path: Path, max_fetches: Int, is_verbose: B
   sources = io.Folder.open_to_read(pack_path)
   wanted = pack.load(sources)
   game.with_game(game_path, held => {
+    at_start = tree.scan(held.folder)
+    altered_at_start = altered_files(held, at_start)
+    plain_game = Draft.new(at_start, held.state).game
+    job = prepare.Job { pack: wanted, sources, game: held, plain_game, max_fetches, is_verbose }
+    (prepared, watch) = job.run()
+
+    // The downloads may have taken long, so the switch is planned for the game as it is now.
     on_disk = tree.scan(held.folder)
-    altered = altered_files(held, on_disk)
-    draft = Draft.new(on_disk, held.state)
-    job = prepare.Job {
-      pack: wanted,
-      sources,
-      game: held,
-      plain_game: draft.game,
-      max_fetches,
-      is_verbose,
-    }
+    watch.check_patched(prepared, held.folder, on_disk)
+    updates.check_added(prepared, plain_game, at_start, on_disk)
+    altered = if on_disk == at_start { copy altered_at_start } else { altered_files(held, on_disk) }
 
-    prepared = job.run()
-
-    // Installing the same again would only make the next rollback seem to do nothing.
-    if altered.is_empty()
+    // Installing the same again would only make the next rollback seem to do nothing. What has
+    // changed during the downloads isn't repaired, since that would bury an update.
+    if altered_at_start.is_empty()
         and held.state.setups.last() is some(present)
         and prepared.is_same_as(present) {
-      return report.of(Setup { ..present, left_out: prepared.left_out })
+      return report.of(Setup { ..present, left_out: prepared.left_out }, altered)
     }
 
-    plan = draft.install(prepared)
+    plan = Draft.new(on_disk, held.state).install(prepared)
     inherit_permissions(held, plan)
     held.switch(plan)
     for path in altered {

@@ -7,7 +7,8 @@ import io
 import system
 import tasks
 import ./game { Game }
-import ./index { ModFailure }
+import ./game_path
+import ./index { Index, ModFailure }
 import ./pack { Pack }
 import ./patch
 import ./resolver { Fetch, PatchJob, Resolver }
@@ -15,6 +16,7 @@ import ./setup { Setup }
 import ./source { Interrupted }
 import ./store
 import ./tree { Node, Tree }
+import ./updates { Applied, Watch }
 
 pub data Job {
   pack: read Pack,
@@ -44,11 +46,13 @@ shared port Board = Resolver {
   progress,
 }
 
+shared port Watched = Watch { knows, add_scanned, add_applied, so_far }
+
 const news = tasks.Notify.new()
 
-pub fn Job.run(self) -> Setup {
+pub fn Job.run(self) -> (Setup, Watch) {
   @game.make_store()
-  with Board = Resolver.new(@pack) {
+  with Board = Resolver.new(@pack), Watched = Watch.new() {
     _ = tasks.all(
       () => tasks.each_index(min(@max_fetches, @pack.mods.size), _ => {
         while wait_for_work(() => Board.next_fetch()) is some(fetch) { @fetch(fetch) }
@@ -58,7 +62,7 @@ pub fn Job.run(self) -> Setup {
       }),
     )
 
-    setup.of(@pack, Board.progress())
+    (setup.of(@pack, Board.progress()), Watched.so_far())
   }
 }
 
@@ -77,7 +81,9 @@ fn wait_for_work<T: Owned>(next: nonblocking fn() -> T?) -> T? {
 fn Job.fetch(self, fetch: Fetch) {
   match fetch {
     :index(mod) => @for_mod(mod, () => {
-      Board.index_arrived(mod, source.fetch_index(@sources, @pack.mods[mod].source))
+      listed = source.fetch_index(@sources, @pack.mods[mod].source)
+      @watch(listed)
+      Board.index_arrived(mod, listed)
     })
     :files(mod, index) => @for_mod(mod, () => {
       prefix = "{@game.state.next_run()}-{mod}"
@@ -85,6 +91,20 @@ fn Job.fetch(self, fetch: Fetch) {
       @tell(mod, "fetched")
       Board.files_arrived(mod, contents)
     })
+  }
+}
+
+// Notes what the game's files hold as soon as it's known that they have patches, since those may
+// not run until after an update.
+fn Job.watch(self, listed: Index) {
+  for key, entry in listed.entries {
+    if entry.action is :patch
+        and @plain_game.nodes.get(key) is some(node)
+        and node.kind is :file
+        and not Watched.knows(node.path)
+        and updates.digest_as_scanned(@game.folder, node) is some(found) {
+      Watched.add_scanned(node.path, found)
+    }
   }
 }
 
@@ -97,13 +117,21 @@ fn Job.patch(self, job: PatchJob) {
 
   pending = job.pending
   @for_mod(pending.mod, () => {
-    base = @game.folder.read(@locate_base(job))
+    location = @locate_base(job)
+    base = @game.folder.read(location)
     saved = @game.folder.read(store.path_of(pending.patch.slot))
-    computed = cores.compute(() => Frozen.of(patch.decode(saved).apply(base))) catch refusal {
+    computed = cores.compute(() => {
+      decoded = patch.decode(saved)
+      (Frozen.of(decoded.apply(base)), decoded.before)
+    }) catch refusal {
       fail ModFailure { reason: "its patch to {pending.path} {refusal.message}" }
     }
 
-    patched = computed else fail Interrupted {}
+    (patched, digest) = computed else fail Interrupted {}
+    if not game_path.is_in_own_folder(location) {
+      Watched.add_applied(Applied { mod: @pack.mods[pending.mod].name, path: location, digest })
+    }
+
     content = store.write(@game.folder, "{pending.patch.slot}-patched", add => add(patched))
     @tell(pending.mod, "patched {pending.path}")
     Board.patch_applied(pending, content)
@@ -123,7 +151,7 @@ fn Job.locate_base(self, job: PatchJob) -> Text {
 
   match found {
     some(Node { kind: :stored(slot), .. }) => store.path_of(slot)
-    some(Node { kind: :file, path }) => path
+    some(Node { kind: :file, path, .. }) => path
     else => fail ModFailure { reason: "it patches {job.pending.path}, but there's no such file" }
   }
 }

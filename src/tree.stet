@@ -11,7 +11,8 @@ pub type Kind =
   | special     // a link, a pipe or a device
   | twin(Text)  // the game also has this other spelling, so neither can be chosen
 
-pub data Node { path: Text, kind: Kind }
+// `stat` is what the scan saw, and is none for what isn't on the disk yet.
+pub data Node { path: Text, kind: Kind, stat: io.Stat? = none }
 
 pub type Tree {
   pub readonly nodes: Map<PathKey, Node> = Map(),
@@ -50,6 +51,7 @@ pub fn scan(game: io.Folder) -> Tree {
       :folder => :folder
       else => :special
     },
+    stat: entry.stat,
   }))
 }
 

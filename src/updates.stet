@@ -1,0 +1,71 @@
+// Notices that the game was updated during the downloads, in a way that the pack would bury.
+import io
+import system
+import ./digest { Digest }
+import ./game_path
+import ./setup { Setup }
+import ./tree { Node, Tree }
+
+pub type Updated = changed(path: Text) | appeared(path: Text)
+
+pub Updated is Shown {
+  fn text(self) -> LogLine {
+    match self {
+      :changed(path) => "{system.unquoted_line(path)} changed in the game during the downloads"
+      :appeared(path) => "{system.unquoted_line(path)} appeared in the game during the downloads"
+    }
+  }
+}
+
+// A mod's patch was applied to a file in the game, which then had this digest.
+pub data Applied { mod: Text, path: Text, digest: Digest }
+
+// What has been seen of the game's files that have patches. The paths are spelled as in the scan.
+pub type Watch {
+  scanned: Map<Text, Digest> = Map(),  // what each held before the downloads, if that's known
+  applied: List<Applied> = [],
+}
+
+pub fn Watch.new() -> Watch { Watch {} }
+pub fn Watch.so_far(self) -> Watch { self }
+pub fn Watch.knows(self, path: Str) -> Bool { @scanned.has(path) }
+pub fn Watch.add_scanned(edit self, path: Str, take found: Digest) { @scanned[path] = found }
+pub fn Watch.add_applied(edit self, take applied: Applied) { @applied.push(applied) }
+
+// Returns the digest that a file had when it was scanned, or none if it's too late to tell.
+pub fn digest_as_scanned(game: io.Folder, node: Node) -> Digest? {
+  found = digest.of_file(game, node.path) catch io.Error {
+    reason: :missing | :denied | :link,
+    ..,
+  } {
+    return none
+  }
+
+  if game.stat(node.path) == node.stat { found } else { none }
+}
+
+// Fails unless each game file that a successful mod patched held the same before the downloads,
+// when it was patched, and now.
+pub fn Watch.check_patched(self, prepared: Setup, game: io.Folder, now: Tree) {
+  succeeded = Set.of(prepared.mods)
+  for applied in @applied {
+    if not succeeded.has(applied.mod) { continue }
+    is_unchanged = @scanned.get(applied.path) == applied.digest
+      and now.find(applied.path) is some(node)
+      and digest.of_file(game, node.path) == applied.digest
+
+    if not is_unchanged { fail Updated.changed(applied.path) }
+  }
+}
+
+// Fails if a file has appeared, between two scans, at a path that the pack adds to the plain game.
+pub fn check_added(prepared: Setup, plain_game: Tree, before: Tree, now: Tree) {
+  for file in prepared.files {
+    key = game_path.key(file.path)
+    if not plain_game.nodes.has(key)
+        and before.nodes.get(key)?.kind != :file
+        and now.nodes.get(key) is some(Node { kind: :file, path, .. }) {
+      fail Updated.appeared(path)
+    }
+  }
+}

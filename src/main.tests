@@ -340,6 +340,37 @@ test "a file that the game spells in two ways is neither patched nor replaced" w
   })
 }
 
+test "a second spelling of an installed file is the player's, and doesn't block a rollback"
+    with scenarios {
+  scenarios.run(main, autostart: false, files: [("game/A.INI", "plain")], () => {
+    write_pack("Twins", ["tweak"])
+    for name in ["a.ini", "new.INI"] { write_file("Twins/tweak/files/{name}", "tweak") }
+    report = CommandResult {
+      stdout: "Twins: 1 of 1 mod, 2 files\nA.INI    tweak\nnew.INI  tweak\n",
+    }
+
+    expect install("Twins") == report
+
+    for name in ["a.ini", "new.ini"] { write_file("game/{name}", "mine") }
+    expect status() == report
+    expect install("Twins") == refusal("the game has both A.INI and a.ini")
+    expect roll_back() == CommandResult { stdout: "no pack is installed\n" }
+    expect game_contents() == ["A.INI=plain", "a.ini=mine", "new.ini=mine"] and not has_own_folder()
+  })
+}
+
+test "a rollback is refused if neither of two spellings is the installed one" with scenarios {
+  with_two_packs(() => {
+    _ = install("b")
+    remove_file("game/maps/isle")
+    for name in ["ISLE", "Isle"] { write_file("game/maps/{name}", "b isle") }
+    before = game_contents()
+    expect status().stdout.lines().last() == "maps/isle   m [changed or deleted since]"
+    expect roll_back() == refusal("the game has both maps/ISLE and maps/Isle")
+    expect game_contents() == before
+  })
+}
+
 test "nothing is moved through a link, and status still reports" with scenarios {
   with_two_packs(() => {
     _ = install("a")

@@ -6,6 +6,7 @@ import server/scenarios {
   CommandResult, check_all_or_nothing, check_concurrent, power_loss, main_host, read_file,
   remove_file, run_command, start_command, wait, write_file,
 }
+import ./game_path
 import ./model { Change, ModSketch, Sketch, Touch }
 import ./player { Spot, Step, Steps }
 import ./scene { game_contents, has_own_folder, write_delays, write_pack, write_patch }
@@ -369,6 +370,69 @@ test "a rollback is refused if neither of two spellings is the installed one" wi
     expect roll_back() == refusal("the game has both maps/ISLE and maps/Isle")
     expect game_contents() == before
   })
+}
+
+// A file that the player saves, in some spelling, where a pack has data/sky and maps/isle. It may
+// be in place of one of the pack's folders, or need a folder in place of one of its files.
+table Beside     | path: Str {
+  replaced_file  | "data/sky"
+  added_file     | "maps/isle"
+  own_folder     | "data"
+  added_folder   | "maps"
+  below_replaced | "data/sky/save"
+  below_added    | "maps/isle/save"
+}
+
+type Spellings = List<(Beside, u32)> where it.size <= 6
+
+// Saves a file, unless that very name is taken or a file is in its way. Returns the lines of
+// `game_contents` that it needs.
+fn save_beside(path: Str) -> List<Text> {
+  (contents, folders) = (game_contents(), game_path.folders_above(path))
+  in_the_way = folders.map(folder => "{folder}=") + ["{path}=", "{path}/"]
+  if contents.any(line => in_the_way.any(start => line.starts_with(start))) { return [] }
+  write_file("game/{path}", "mine")
+  folders.map(folder => "{folder}/") + ["{path}=mine"]
+}
+
+fn roll_back_past_spellings(packs: [u32; 2], spellings: [(Beside, u32)]) {
+  with_plain_game(() => {
+    for number, capitals in packs {
+      write_pack("p{number}", ["m"])
+      for path in ["data/sky", "maps/isle"] {
+        write_file("p{number}/m/files/{scene.recase(path, capitals)}", "p{number}")
+      }
+
+      expect install("p{number}").exit_code == 0
+    }
+
+    report = status()
+    var mine = List<Text>()
+    for (beside, capitals) in spellings { mine += save_beside(scene.recase(beside.path, capitals)) }
+    expect status() == report
+
+    ran = roll_back()
+    expect ran == status() and not ran.stdout.contains("changed")
+    contents = game_contents()
+    expect mine.all(line => contents.has(line))
+    expect contents.filter(line => line.contains("=p")).map(line => line.lower_ascii()).sorted()
+      == ["data/sky=p0", "maps/isle=p0"]
+
+    expect roll_back() == CommandResult { stdout: "no pack is installed\n" }
+    expect Set.of(game_contents()) == Set.of(plain + mine) and not has_own_folder()
+  })
+}
+
+test "rollbacks leave just the game's files and the player's, in whatever spellings" (
+  packs: [u32; 2],
+  spellings: Spellings,
+) with scenarios {
+  roll_back_past_spellings(packs, spellings)
+}
+
+test "the previous pack comes back though the player has taken its spelling" with scenarios {
+  earlier = each(u32(0b1), u32(0b1_0000_0000))  // maps/islE or Maps/isle
+  roll_back_past_spellings([earlier, 0], [(:added_file, earlier)])
 }
 
 test "nothing is moved through a link, and status still reports" with scenarios {

@@ -16,7 +16,7 @@
   made while a pack is installed, since the patch was applied to the backup, which hasn't changed. So
   the update is set aside with a warning, and the new pack's patched file takes its place.
 - **Should a rollback go past what it doesn't need?** Today it's refused if any folder can't be read,
-  even lost+found, or if the game has made new.ini beside a mod's new.INI.
+  even lost+found.
 - **Should a stranger's pack have limits?** Today a source may stall forever, and a mod may be named
   "(game)", which reads in the report like the game's own.
 
@@ -52,7 +52,9 @@
   An accented letter is the same whether it's written as one character or two. So ᾳ is αι, but
   ß isn't ss.
 - If the game has two files that differ only in case, a patch to them fails its mod, and a switch
-  that would move either is refused.
+  that would move either is refused. But for `rollback` and `status`, the one with exactly the
+  installed spelling is the pack's, and the others are the player's and are left alone. That goes for
+  a folder or a link too. A file of the previous pack that returns there takes that same spelling.
 - A file takes the permissions of the game's own that it covers. An added file gets the usual ones.
 - Installing the setup that's already there, intact, changes nothing and adds no step to roll back.
   It's still the same setup if a path's letter case differs, or a mod is left out for another reason.

@@ -74,7 +74,7 @@ fn inherit_permissions(held: Game, plan: Plan) {
 pub fn roll_back(game_path: Path) -> Text {
   game.with_game(game_path, held => {
     if held.state.setups.is_empty() { fail NothingToRollBack {} }
-    plan = Draft.new(tree.scan(held.folder), held.state).roll_back()
+    plan = Draft.new(scan_past_twins(held), held.state).roll_back()
     altered = altered_in_store(held, plan)
     held.switch(plan)
     report.of(plan.after.setups.last(), altered)
@@ -100,8 +100,18 @@ fn altered_in_store(held: Game, plan: Plan) -> Set<Text> {
 pub fn status(game_path: Path) -> Text {
   game.with_game(
     game_path,
-    held => report.of(held.state.setups.last(), altered_files(held, tree.scan(held.folder))),
+    held => report.of(held.state.setups.last(), altered_files(held, scan_past_twins(held))),
   )
+}
+
+// For `rollback` and `status`, a second spelling of an installed file is the player's own.
+fn scan_past_twins(held: Game) -> Tree {
+  var on_disk = tree.scan(held.folder)
+  if held.state.setups.last() is some(present) {
+    on_disk.choose_installed(present.files.map(file => file.path))
+  }
+
+  on_disk
 }
 
 // Returns the installed files that something else has changed or deleted since.

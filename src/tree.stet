@@ -17,6 +17,9 @@ pub data Node { path: Text, kind: Kind, stat: io.Stat? = none }
 pub type Tree {
   pub readonly nodes: Map<PathKey, Node> = Map(),
   folders: Set<Text> = Set(),  // as the game spells them, which may be in more than one way
+  spellings: Map<PathKey, List<Node>> = Map(),  // all that was found, where there's more than one
+  // The pack's spelling, where it has been chosen over twins. Those are then missing from `nodes`.
+  chosen: Map<PathKey, Text> = Map(),
 }
   claim every key, node in @nodes { game_path.has_key(node.path, key) }
 
@@ -33,6 +36,7 @@ pub fn Tree.new(take nodes: List<Node>) -> Tree {
     if node.kind is :folder { tree.folders.add(node.path) }
     key = game_path.key(node.path)
     if edit tree.nodes.get(key) is some(first) {
+      tree.spellings.get_or_insert(key, [first]).push(node)
       if first.kind is not :folder or node.kind is not :folder { first.kind = :twin(node.path) }
     } else {
       tree.nodes[key] = node
@@ -53,6 +57,22 @@ pub fn scan(game: io.Folder) -> Tree {
     },
     stat: entry.stat,
   }))
+}
+
+// Tells twins apart where one is spelled exactly as an installed file is, or a folder above it.
+// The others are the player's, and no plan can then move them.
+pub fn Tree.choose_installed(edit self, files: [Text]) {
+  installed = Set.of(files)
+  above = Set.of(files.flat_map(path => game_path.folders_above(path)))
+  for key, found in copy @spellings {
+    if found.all(node => node.kind is :folder) { continue }
+    packs = found.first_where(node => {
+      if node.kind is :folder { above.has(node.path) } else { installed.has(node.path) }
+    }) else continue
+
+    @chosen[key] = packs.path
+    @put(packs.path, packs)
+  }
 }
 
 // Fails if there's no telling what's at the path.
@@ -111,16 +131,24 @@ pub fn Tree.add(edit self, path: Str, slot: Slot, edit new_folders: List<Text>) 
       // Where the game has two spellings, a file that comes from one has to go back to that one.
       above = if @folders.has(folder) { "{folder}/" } else { "{node.path}/" }
     } else {
-      spelled = "{above}{game_path.name(folder)}"
+      spelled = @spell(folder, above)
       @put(folder, Node { path: spelled, kind: :folder })
-      new_folders.push(spelled)
       above = "{spelled}/"
     }
   }
 
-  spelled = "{above}{game_path.name(path)}"
+  spelled = @spell(path, above)
+  for folder in game_path.folders_above(spelled) {
+    if @folders.add(folder) { new_folders.push(folder) }
+  }
+
   @put(path, Node { path: spelled, kind: :stored(slot) })
   spelled
+}
+
+// Beside the player's twins, the one spelling that's sure to be free is the one that the pack had.
+fn Tree.spell(self, path: Str, above: Str) -> Text {
+  @chosen.get(game_path.key(path)) else "{above}{game_path.name(path)}"
 }
 
 fn Tree.put(edit self, path: Str, take node: Node) {
@@ -153,7 +181,12 @@ pub fn Tree.remove_empty(edit self, folders: [Text]) -> List<Text> {
   var staying = @folders.difference(candidates).keys()
   for _, node in @nodes {
     if node.kind is not :folder { staying.push(node.path) }
-    if node.kind is :twin(other) { staying.push(other) }
+  }
+
+  for key, found in @spellings {
+    for node in found {
+      if node.kind is not :folder and @chosen.get(key) != node.path { staying.push(node.path) }
+    }
   }
 
   in_use = Set.of(staying.flat_map(path => game_path.folders_above(path)))
@@ -163,7 +196,9 @@ pub fn Tree.remove_empty(edit self, folders: [Text]) -> List<Text> {
   // A folder is still there if any of its spellings is.
   for folder in @folders {
     key = game_path.key(folder)
-    if not @nodes.has(key) { @nodes[key] = Node { path: folder, kind: :folder } }
+    if not @nodes.has(key) and not @chosen.has(key) {
+      @nodes[key] = Node { path: folder, kind: :folder }
+    }
   }
 
   empty.sorted()

@@ -467,6 +467,22 @@ test "a link in the game is neither replaced nor patched, and nor is a folder" w
   })
 }
 
+fn set_mode(folder: Str, mode: u16) {
+  top: Path = "game"
+  path = top.inside(folder) else panic("it's in the game")
+  main_host().run_function(() => file_details.chmod(path, mode))
+}
+
+test "an unreadable lost+found stops no command" with scenarios {
+  with_two_packs(() => {
+    scene.make_folder("game/lost+found")
+    set_mode("lost+found", 0)
+    ran = install("a")
+    expect ran.exit_code == 0 and status() == ran
+    expect roll_back() == CommandResult { stdout: "no pack is installed\n" }
+  })
+}
+
 test "a pack that fails leaves the previous one in place" with scenarios {
   with_two_packs(() => {
     first = install("a")

@@ -483,6 +483,78 @@ test "an unreadable lost+found stops no command" with scenarios {
   })
 }
 
+// The paths that each command needs, and the file that it leaves, where the last pack has data/sky
+// and the one before it had music/theme.
+table Need  | command: Str   | paths: List<Text>            | leaves: Str {
+  to_report | "status"       | ["data/sky"]                 | "data/sky=last"
+  to_undo   | "rollback"     | ["data/sky", "music/theme"]  | "music/theme=first"
+  to_switch | "install next" | ["data/sky", "docs/en/help"] | "docs/en/help=next"
+}
+
+test "an unreadable folder stops just the commands that need a path inside it" with scenarios {
+  need = each(Need.all)
+  folder = each("Data", "DATA", "Data/Deep", "music", "Music", "Docs", "DOCS/EN", "Doc")
+  with_plain_game(() => {
+    write_file("game/Docs/en/help", "own help")
+    for pack in ["first", "last", "next"] { write_pack(pack, ["m?"]) }
+    write_file("first/m/files/music/theme", "first")
+    write_file("last/m/files/data/sky", "last")
+    if need is :to_switch and each(true, false) {
+      write_patch("next/m", "docs/en/help", "own help", "next")
+    } else {
+      write_file("next/m/files/docs/en/help", "next")
+    }
+
+    _ = install("first")
+    write_file("game/{folder}/save", "mine")
+    _ = install("last")
+    before = (game_contents(), status())
+
+    // The names in a folder can be hidden, or what they name, or both.
+    set_mode(folder, each(0o300, 0o600, 0))
+    ran = run_command("{need.command} --game game")
+    set_mode(folder, 0o700)
+
+    if need.paths.any(path => path.starts_with("{folder.lower_ascii()}/")) {
+      expect ran.exit_code == 1 and ran.stderr.starts_with("modpack: \"game/{folder}")
+      expect ran.stderr.ends_with("access is denied\n") and (game_contents(), status()) == before
+    } else {
+      expect ran == status() and read_file("game/{folder}/save") == "mine"
+      expect game_contents().any(line => line.lower_ascii() == need.leaves)
+    }
+  })
+}
+
+test "a path in an unreadable folder stops the install, whichever download ends first"
+    with scenarios {
+  with_plain_game(() => {
+    write_pack("p", ["a", "b", "bad?"])
+    for mod in ["a", "b"] { write_file("p/{mod}/files/{mod}", mod) }
+    write_patch("p/bad", "b", "other", "patched")
+    write_patch("p/bad", "data/sky", "own sky", "patched")
+    write_delays(each("p/a", "p/b"), 10_000, 10_000)
+    set_mode("Data", 0)
+    expect install("p") == refusal("\"game/Data\": access is denied")
+  })
+}
+
+test "a pack's folder that was unreadable for a while is still removed in the end" with scenarios {
+  with_two_packs(() => {
+    _ = install("a")
+    write_file("game/Maps/save", "mine")
+    for pack in ["c", "d"] {
+      write_pack(pack, [])
+      expect install(pack).exit_code == 0
+      set_mode("Maps", 0)
+    }
+
+    set_mode("Maps", 0o700)
+    remove_file("game/Maps/save")
+    for _ in 0..3 { expect roll_back().exit_code == 0 }
+    expect game_contents() == plain
+  })
+}
+
 test "a pack that fails leaves the previous one in place" with scenarios {
   with_two_packs(() => {
     first = install("a")

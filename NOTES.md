@@ -15,8 +15,6 @@
 - **What about an update during the downloads, to a file of the installed pack?** Taken as an update
   made while a pack is installed, since the patch was applied to the backup, which hasn't changed. So
   the update is set aside with a warning, and the new pack's patched file takes its place.
-- **Should a rollback go past what it doesn't need?** Today it's refused if any folder can't be read,
-  even lost+found.
 - **Should a stranger's pack have limits?** Today a source may stall forever, and a mod may be named
   "(game)", which reads in the report like the game's own.
 
@@ -74,4 +72,7 @@
 - Ctrl-C stops the downloads, but a switch that has begun is finished.
 - A source has no time limit. A file that's patched is held in memory, about three times over.
   Each patch's result takes up room on the disk until the install ends.
-- The whole game has to be on one disk, and its folders and installed files have to be readable.
+- The whole game has to be on one disk, and the files that a switch moves have to be readable.
+- An unreadable folder stops a command only if a path that it needs is inside, in any letter case.
+  Every command needs the installed pack's paths, and a rollback the previous pack's too. An install
+  needs every path in a mod's index, even if that mod would have gone on to fail.

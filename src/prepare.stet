@@ -15,7 +15,7 @@ import ./resolver { Fetch, PatchJob, Resolver }
 import ./setup { Setup }
 import ./source { Interrupted }
 import ./store
-import ./tree { Node, Tree }
+import ./tree { Conflict, Node, Tree }
 import ./updates { Applied, Watch }
 
 pub data Job {
@@ -82,6 +82,9 @@ fn Job.fetch(self, fetch: Fetch) {
   match fetch {
     :index(mod) => @for_mod(mod, () => {
       listed = source.fetch_index(@sources, @pack.mods[mod].source)
+
+      // Any later, this would race with a failure that leaves the mod out.
+      for _, entry in listed.entries { @plain_game.check_readable(entry.path) }
       @watch(listed)
       Board.index_arrived(mod, listed)
     })
@@ -145,8 +148,8 @@ fn Job.locate_base(self, job: PatchJob) -> Text {
   if job.base is :from_mod(content) { return store.path_of(content.slot) }
 
   // Were this to stop the install, it would race with any other failure that leaves the mod out.
-  found = @plain_game.find(job.pending.path) catch conflict {
-    fail ModFailure { reason: conflict.reason }
+  found = @plain_game.find(job.pending.path) catch Conflict { reason } {
+    fail ModFailure { reason }
   }
 
   match found {

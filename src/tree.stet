@@ -20,6 +20,7 @@ pub type Tree {
   spellings: Map<PathKey, List<Node>> = Map(),  // all that was found, where there's more than one
   // The pack's spelling, where it has been chosen over twins. Those are then missing from `nodes`.
   chosen: Map<PathKey, Text> = Map(),
+  unreadable: Map<PathKey, io.Error> = Map(),  // the folders whose contents aren't known, and why
 }
   claim every key, node in @nodes { game_path.has_key(node.path, key) }
 
@@ -47,16 +48,27 @@ pub fn Tree.new(take nodes: List<Node>) -> Tree {
 }
 
 pub fn scan(game: io.Folder) -> Tree {
-  entries = game.walk("", folder => not game_path.is_in_own_folder(folder))
-  Tree.new(entries.filter(entry => not game_path.is_in_own_folder(entry.name)).map(entry => Node {
-    path: entry.name,
-    kind: match entry.stat.kind {
-      :file => :file
-      :folder => :folder
-      else => :special
-    },
-    stat: entry.stat,
-  }))
+  var unreadable = Map<PathKey, io.Error>()
+  entries = game.walk(
+    "",
+    folder => not game_path.is_in_own_folder(folder),
+    (folder, failure) => { unreadable[game_path.key(folder)] = failure },
+  )
+
+  var tree = Tree.new(
+    entries.filter(entry => not game_path.is_in_own_folder(entry.name)).map(entry => Node {
+      path: entry.name,
+      kind: match entry.stat.kind {
+        :file => :file
+        :folder => :folder
+        else => :special
+      },
+      stat: entry.stat,
+    })
+  )
+
+  tree.unreadable = unreadable
+  tree
 }
 
 // Tells twins apart where one is spelled exactly as an installed file is, or a folder above it.
@@ -75,12 +87,21 @@ pub fn Tree.choose_installed(edit self, files: [Text]) {
   }
 }
 
+// Fails as the scan did, if the path is inside a folder that it couldn't read.
+pub fn Tree.check_readable(self, path: Str) {
+  if @unreadable.is_empty() { return }
+  for folder in game_path.folders_above(path) {
+    if @unreadable.get(game_path.key(folder)) is some(failure) { fail failure }
+  }
+}
+
 // Fails if there's no telling what's at the path.
 pub fn Tree.find(self, path: Str) -> Node? {
   claim if succeeds {
     game_path.key(path) returns _ and result == @nodes.get(game_path.key(path))
   }
 
+  @check_readable(path)
   for folder in game_path.folders_above(path) {
     if @node_at(folder) is some(node) and node.kind is :special {
       fail Conflict { reason: "{path} is behind {node.path}, which isn't a real folder" }
@@ -177,7 +198,8 @@ pub fn Tree.find_folders(self, folders: [Text]) -> List<Text> {
 // Removes those of the folders that hold nothing but each other. Returns them, outermost first.
 // Spelling counts here, since the disk may have two folders where `nodes` has one.
 pub fn Tree.remove_empty(edit self, folders: [Text]) -> List<Text> {
-  candidates = @folders.intersection(Set.of(folders))
+  readable = folders.filter(folder => not @unreadable.has(game_path.key(folder)))
+  candidates = @folders.intersection(Set.of(readable))
   var staying = @folders.difference(candidates).keys()
   for _, node in @nodes {
     if node.kind is not :folder { staying.push(node.path) }

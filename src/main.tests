@@ -214,11 +214,62 @@ test "a pack that can't be laid over the game is refused" with scenarios {
   with_plain_game(() => {
     write_pack("p", ["a"])
     write_file("p/a/files/data", "a file")
-    expect install("p") == refusal("a file has to go at Data, but a folder is in its way")
+    expect install("p") == refusal("the required mod a failed: data doesn't fit the game")
     write_pack("p", ["a", "a"])
     expect install("p") == refusal("pack.json: two mods are named a")
     expect install("q") == refusal("\"q\": no such file or folder")
     expect game_contents() == plain and not has_own_folder()
+  })
+}
+
+test "an optional mod that doesn't fit is left out, and later patches see none of its files"
+    with scenarios {
+  files: [(Str, [u8])] = [("game/Docs/manual.txt", "manual"), ("game/a.txt", "plain")]
+  scenarios.run(main, autostart: false, files: files, () => {
+    write_pack("Misfit", ["base", "extra?", "polish"])
+    write_file("Misfit/base/files/a.txt", "base")
+    for path in ["a.txt", "docs"] { write_file("Misfit/extra/files/{path}", "extra") }
+    write_patch("Misfit/polish", "a.txt", "base", "base, polished")
+    expect install("Misfit") == CommandResult {
+      stdout: """
+        Misfit: 2 of 3 mods, 1 file
+        left out extra: docs doesn't fit the game
+        a.txt  base, patched by polish
+
+        """,
+    }
+  })
+}
+
+test "a mod that needs a folder where the game has a file doesn't fit" with scenarios {
+  scenarios.run(main, autostart: false, files: [("game/Docs", "a file")], () => {
+    write_pack("Reverse", ["guide?", "base"])
+    write_file("Reverse/guide/files/docs/guide.txt", "guide")
+    write_file("Reverse/base/files/a.txt", "base")
+    expect install("Reverse") == CommandResult {
+      stdout: """
+        Reverse: 1 of 2 mods, 1 file
+        left out guide: docs/guide.txt doesn't fit the game
+        a.txt  base
+
+        """,
+    }
+  })
+}
+
+test "two mods that don't fit each other are both named, unless one of them fails" with scenarios {
+  with_plain_game(() => {
+    write_pack("Clash", each(["skin?", "minimap?"], ["minimap?", "skin?"]))
+    write_file("Clash/skin/files/ui", "x")
+    write_file("Clash/minimap/files/UI/m.txt", "y")
+    slow = each("Clash/skin", "Clash/minimap")
+    write_delays(slow, 1000, 1000)
+    expect install("Clash")
+      == refusal("skin has the file ui, where minimap needs a folder for UI/m.txt")
+    expect game_contents() == plain and not has_own_folder()
+
+    write_delays(slow, 1000, 1000, breaks: true)
+    expect install("Clash").stdout.starts_with("Clash: 1 of 2 mods, 1 file\n")
   })
 }
 
@@ -455,14 +506,12 @@ test "a link in the game is neither replaced nor patched, and nor is a folder" w
     before = game_contents()
     write_pack("p", ["m?"])
     write_file("p/m/files/link", "new")
-    expect install("p")
-      == refusal("a file has to go at link, but a link or a special file is in its way")
+    expect install("p").stdout.lines().get(1) == "left out m: link doesn't fit the game"
 
     path = each("link", "data")
     write_pack("q", ["m?"])
     write_patch("q/m", path, "own config", "new")
-    expect install("q").stdout.lines().get(1)
-      == "left out m: it patches {path}, but there's no such file"
+    expect install("q").stdout.lines().get(1) == "left out m: {path} doesn't fit the game"
     expect game_contents() == before
   })
 }

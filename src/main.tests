@@ -73,6 +73,7 @@ fn compare_with_model(sketch: Sketch, delays: [u8; 12], jobs: u8) {
       source = "p/{mod.name}"
       write_delays(source, delays[2 * at], delays[2 * at + 1], mod.outage is :no_files)
       scene.make_folder("{source}/files")
+      if mod.stray is some(path) { write_file("{source}/files/{path}", "stray") }
       for item in mod.items {
         if item.expects is some(before) {
           write_patch(source, item.path, before, item.leaves)
@@ -254,6 +255,49 @@ test "a mod that needs a folder where the game has a file doesn't fit" with scen
 
         """,
     }
+  })
+}
+
+// What the plain game has at Top/Docs, and whether a mod fits that has a file there, or below it.
+table Occupant    | fits_at: Bool | fits_below: Bool {
+  nothing         | true          | true
+  file            | true          | false
+  folder          | false         | true
+  link            | false         | false
+  file_and_folder | false         | false
+  link_and_folder | false         | false
+}
+
+fn Occupant.make(self) {
+  scene.make_folder("game/Top")
+  if self is :file | :file_and_folder { write_file("game/Top/Docs", "own docs") }
+  if self is :folder | :file_and_folder | :link_and_folder { scene.make_folder("game/Top/DOCS") }
+  if self is :link | :link_and_folder {
+    main_host().run_function(() => file_details.make_symlink("../Data", "game/Top/Docs"))
+  }
+}
+
+test "whether a mod fits depends on the plain game, and not on the installed pack" with scenarios {
+  occupant = each(Occupant.all)
+  with_plain_game(() => {
+    occupant.make()
+    before = game_contents()
+    for pack in ["p", "q"] {
+      path = each("top/docs", "top/docs/en/help")
+      write_pack(pack, ["m?"])
+      for file in ["a", path] { write_file("{pack}/m/files/{file}", pack) }
+      fits = if path == "top/docs" { occupant.fits_at } else { occupant.fits_below }
+      expect install(pack).stdout.starts_with(
+        if fits {
+          "{pack}: 1 of 1 mod, 2 files\n"
+        } else {
+          "{pack}: 0 of 1 mod, 0 files\nleft out m: {path} doesn't fit the game\n"
+        }
+      )
+    }
+
+    for _ in 0..2 { expect roll_back().exit_code == 0 }
+    expect game_contents() == before
   })
 }
 

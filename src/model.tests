@@ -20,7 +20,9 @@ pub type Sketch = List<ModSketch> where it.size <= 6
 
 // `expects` is none for a file that's supplied whole.
 pub data Item { place: Place, path: Text, expects: Text?, leaves: Text }
-pub data Mod { name: Text, is_optional: Bool, outage: Outage, items: List<Item> }
+
+// `stray` is one more file, which needs the game's folder to be a file, or the reverse.
+pub data Mod { name: Text, is_optional: Bool, outage: Outage, items: List<Item>, stray: Text? }
 
 pub data Outcome {
   text: Text,
@@ -74,14 +76,21 @@ fn World.fill_in(self, name: Str, sketch: ModSketch) -> Mod {
     else => :reliable
   }
 
-  Mod { name, is_optional: sketch.is_optional, outage, items }
+  stray: Text? = match sketch.luck % 15 {
+    2 => "DATA"
+    7 => "config.ini/Below"
+    else => none
+  }
+
+  Mod { name, is_optional: sketch.is_optional, outage, items, stray }
 }
 
 fn World.faults_of(self, mod: Mod) -> List<Text> {
+  strays: List<Text> = if mod.stray is some(path) { ["{path} doesn't fit the game"] } else { [] }
   match mod.outage {
     :no_index => ["p/{mod.name}: no such file or folder"]
-    :no_files => ["the download broke off"]
-    :reliable => mod.items.filter_map(item => @misfit(item))
+    :no_files => strays + ["the download broke off"]
+    :reliable => strays + mod.items.filter_map(item => @misfit(item))
   }
 }
 

@@ -12,7 +12,7 @@ type Work = fetch(Fetch) | patch(PatchJob)
 fn Resolver.finish(edit self, world: World, work: Work) -> Size? {
   match work {
     :fetch(:index(mod)) => {
-      if world.mods[mod].outage is :no_index { return mod }
+      if world.mods[mod].outage is :no_index or world.mods[mod].stray is not none { return mod }
       @index_arrived(mod, Index.new(world.mods[mod].items.map(item => Entry {
         path: item.path,
         action: if item.expects is none { :supply } else { :patch },

@@ -10,8 +10,6 @@
   to break off. It has no checksums, so a file that's already cut short there is installed as it is.
 - **Should one bad backup hold back a rollback?** A damaged one goes back with a warning and exit code
   0. A missing one refuses the whole rollback, until the player puts a file where the message says.
-- **Should an optional mod that doesn't fit be left out?** Today one that needs a file where the game
-  has a folder, or the reverse, makes the whole pack be refused.
 - **What about an update during the downloads, to a file of the installed pack?** Taken as an update
   made while a pack is installed, since the patch was applied to the backup, which hasn't changed. So
   the update is set aside with a warning, and the new pack's patched file takes its place.
@@ -20,7 +18,7 @@
 
 ## Rules that must always hold
 1. The files that I get depend only on the pack's order and on which mods succeeded, never on which
-   download finished first.
+   download finished first. Nor does which mods are left out.
 2. A patch is applied only to the content that it expects.
 3. I get the whole pack or my previous setup, never a mix, whatever fails. A mod that fails leaves
    none of its files.
@@ -44,8 +42,11 @@
 - Saving the same bytes again isn't a change, once the index of a mod that patches the file has
   arrived. Until then, the file is judged by its size, time and identity.
 - Trouble in the game's folder, such as a full disk, stops the install. It never leaves a mod out.
-- If the mods that succeeded need one path as both a file and a folder, or need a path where the game
-  has a link, the whole pack is refused, even if those mods are optional.
+- A mod fails with "PATH doesn't fit the game" if a file or a patch of its is where the plain game has
+  a folder, is below a file, or is at or behind a link, a pipe or a device, in any spelling. The plain
+  game is the game without the installed pack, as it was before the downloads.
+- If two mods that succeeded need one path as both a file and a folder, the whole pack is refused and
+  both are named, even if they're optional.
 - A path keeps the game's spelling, or else takes that of the first mod that succeeded and has it.
   An accented letter is the same whether it's written as one character or two. So ᾳ is αι, but
   ß isn't ss.

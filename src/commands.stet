@@ -28,6 +28,7 @@ pub fn install(pack_path: Path, game_path: Path, max_fetches: Int, is_verbose: B
     plain_game = Draft.new(at_start, held.state).game
     job = prepare.Job { pack: wanted, sources, game: held, plain_game, max_fetches, is_verbose }
     (prepared, watch) = job.run()
+    prepared.check_no_clash()
 
     // The downloads may have taken long, so the switch is planned for the game as it is now.
     on_disk = tree.scan(held.folder)

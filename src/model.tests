@@ -77,8 +77,8 @@ fn World.fill_in(self, name: Str, sketch: ModSketch) -> Mod {
   }
 
   stray: Text? = match sketch.luck % 15 {
-    2 => "DATA"
-    7 => "config.ini/Below"
+    2 => "dAtA"
+    7 => "CONFIG.ini/Below"
     else => none
   }
 
@@ -86,12 +86,26 @@ fn World.fill_in(self, name: Str, sketch: ModSketch) -> Mod {
 }
 
 fn World.faults_of(self, mod: Mod) -> List<Text> {
-  strays: List<Text> = if mod.stray is some(path) { ["{path} doesn't fit the game"] } else { [] }
+  strays = mod.faults_of_stray()
   match mod.outage {
     :no_index => ["p/{mod.name}: no such file or folder"]
     :no_files => strays + ["the download broke off"]
     :reliable => strays + mod.items.filter_map(item => @misfit(item))
   }
+}
+
+fn Mod.faults_of_stray(self) -> List<Text> {
+  stray = @stray else return []
+  var faults: List<Text> = ["{stray} doesn't fit the game"]
+  for item in @items {
+    if stray == "dAtA" and item.place is :sky {
+      faults.push("it has {item.path[..4]} as both a file and a folder")
+    } else if stray != "dAtA" and item.place is :config {
+      faults.push("it has CONFIG.ini as both a file and a folder")
+    }
+  }
+
+  faults
 }
 
 fn World.misfit(self, item: Item) -> Text? {

@@ -82,9 +82,7 @@ fn Job.fetch(self, fetch: Fetch) {
   match fetch {
     :index(mod) => @for_mod(mod, () => {
       listed = source.fetch_index(@sources, @pack.mods[mod].source)
-
-      // Any later, this would race with a failure that leaves the mod out.
-      for _, entry in listed.entries { @plain_game.check_readable(entry.path) }
+      @check_fit(listed)
       @watch(listed)
       Board.index_arrived(mod, listed)
     })
@@ -94,6 +92,17 @@ fn Job.fetch(self, fetch: Fetch) {
       @tell(mod, "fetched")
       Board.files_arrived(mod, contents)
     })
+  }
+}
+
+// This looks at nothing but one index and the plain game, so no order of downloads can change it.
+fn Job.check_fit(self, listed: Index) {
+  // An unreadable folder stops the install, so it comes before anything that leaves the mod out.
+  for _, entry in listed.entries { @plain_game.check_readable(entry.path) }
+  for _, entry in listed.entries {
+    if not @plain_game.fits(entry.path) {
+      fail ModFailure { reason: "{entry.path} doesn't fit the game" }
+    }
   }
 }
 

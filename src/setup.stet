@@ -7,6 +7,7 @@ import ./index { Action }
 import ./pack { Pack }
 import ./progress { Progress }
 import ./store { Slot }
+import ./tree { Conflict }
 
 pub data Setup { pack: Text, mods: List<Text>, left_out: List<LeftOut>, files: List<File> }
 pub data LeftOut { mod: Text, reason: Text }
@@ -37,6 +38,21 @@ pub fn Setup.is_same_as(self, other: Setup) -> Bool {
 
 fn by_path(files: [File]) -> Map<PathKey, (Digest, Credit)> {
   Map.of(files, file => (file.key(), (file.digest, file.credit)))
+}
+
+// Fails if one mod supplies a file where another needs a folder.
+pub fn Setup.check_no_clash(self) {
+  supplied =
+    Map.of_pairs(@files.filter_map(file => (file.key(), (try file.credit.supplier, file.path))))
+  for _, (mod, path) in supplied {
+    for folder in game_path.folders_above(path) {
+      if supplied.get(game_path.key(folder)) is some((other, file)) {
+        fail Conflict {
+          reason: "{other} has the file {file}, where {mod} needs a folder for {path}",
+        }
+      }
+    }
+  }
 }
 
 fn Credit.add(edit self, mod: Str, action: Action) {

@@ -120,6 +120,18 @@ fn Tree.node_at(self, path: Str) -> Node? {
   node
 }
 
+// A file fits if, in every spelling, there are only files at its path and only folders above it.
+pub fn Tree.fits(self, path: Str) -> Bool {
+  @kinds_at(path).all(kind => kind is :file | :stored(_))
+    and game_path.folders_above(path).all(folder => @kinds_at(folder).all(kind => kind is :folder))
+}
+
+fn Tree.kinds_at(self, path: Str) -> List<Kind> {
+  key = game_path.key(path)
+  node = @nodes.get(key) else return []
+  if node.kind is :twin(_) { @spellings[key].map(each => each.kind) } else { [node.kind] }
+}
+
 // Adds a stored file at a free path, spelled to match the folders that are there. Returns that
 // spelling, and adds any folders that it needs to `new_folders`, outermost first.
 pub fn Tree.add(edit self, path: Str, slot: Slot, edit new_folders: List<Text>) -> Text {

@@ -681,11 +681,25 @@ test "a backup that has been cut short doesn't go back without a warning" with s
     _ = install("a")
     write_file("game/.modpack/store/1-out-0", "own")
     expect roll_back() == CommandResult {
+      exit_code: 4,
       stdout: "no pack is installed\n",
       stderr: "modpack: the backup of Data/Sky has been changed or damaged, so check that file\n",
     }
 
     expect game_contents() == ["Config.ini=own config", "Data/", "Data/Sky=own"]
+  })
+}
+
+test "a rollback names every missing backup" with scenarios {
+  with_two_packs(() => {
+    _ = install("a")
+    for path in backup_files() { remove_file(path) }
+    expect roll_back() == refusal(
+      "the installer's records are damaged: "
+        + ".modpack/store/1-out-0 is missing, and should hold Data/Sky; "
+        + ".modpack/store/1-out-1 is missing, and should hold Config.ini"
+    )
+    expect game_contents() == with_a
   })
 }
 
@@ -710,7 +724,7 @@ test "whichever switch returns a file of the game's, it's intact or the player i
     var told = if each(true, false) { install(second).stderr } else { "" }
     while has_own_folder() {
       ran = roll_back()
-      expect ran.exit_code == 0
+      expect ran.exit_code == if ran.stderr.contains("the backup of ") { 4 } else { 0 }
       told += ran.stderr
     }
 

@@ -703,11 +703,12 @@ test "a rollback names every missing backup" with scenarios {
   })
 }
 
-fn backup_files() -> List<Text> {
+// Returns the stored files whose texts begin with this word.
+fn backup_files(owner: Str = "own") -> List<Text> {
   main_host().run_function(() => {
     game = io.Folder.open_to_read("game")
     stored = game.list_names(".modpack/store").map(slot => ".modpack/store/{slot}")
-    stored.filter(path => game.read_text(path).starts_with("own")).map(path => "game/{path}")
+    stored.filter(path => game.read_text(path).starts_with(owner)).map(path => "game/{path}")
   })
 }
 
@@ -732,6 +733,62 @@ test "whichever switch returns a file of the game's, it's intact or the player i
       expect told.count("the backup of {path} ")
         == if read_file("game/{path}") == own { 0 } else { 1 }
     }
+  })
+}
+
+type Fate = intact | damaged | missing
+
+test "a rollback exits with 0 just if every backup, the game's or a pack's, is as it was"
+    with scenarios {
+  with_two_packs(() => {
+    has_earlier_pack = each(false, true)
+    if has_earlier_pack {
+      _ = install("a")
+      write_file("game/Data/Sky", "a sky, as I edited it")
+    }
+
+    earlier = game_contents()
+    _ = install(if has_earlier_pack { "b" } else { "a" })
+    installed = game_contents()
+    var missing = List<Text>()
+    for path in backup_files(if has_earlier_pack { "a" } else { "own" }) {
+      match each(Fate.all) {
+        :intact => {}
+        :damaged => write_file(path, "noise")
+        :missing => {
+          remove_file(path)
+          missing.push(path.trim_prefix("game/"))
+        }
+      }
+    }
+
+    ran = roll_back()
+    if missing.is_empty() {
+      wrong = game_contents().filter(line => not earlier.has(line))
+      expect ran.exit_code == if game_contents() == earlier { 0 } else { 4 }
+      expect ran.stdout == status().stdout and ran.stderr.lines().size == wrong.size
+      expect wrong.all(line => ran.stderr.contains("the backup of {line.cut('=').0} "))
+    } else {
+      expect ran.exit_code == 1 and game_contents() == installed
+      expect missing.all(path => ran.stderr.contains("{path} is missing"))
+    }
+  })
+}
+
+test "neither lost output nor Ctrl-C hides that a damaged backup went back" with scenarios {
+  with_two_packs(() => {
+    _ = install("a")
+    write_file("game/.modpack/store/1-out-0", "noise")
+    process = start_command("rollback --game game", has_piped_output: true)
+    if each(true, false) {
+      process.close_output()
+    } else {
+      _ = tasks.sleep(5ms * each(0..20))
+      process.signal(:int)
+    }
+
+    exit_code = process.wait_for_exit(1m)
+    expect exit_code == if game_contents() == with_a { 130 } else { 4 }
   })
 }
 

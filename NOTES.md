@@ -8,8 +8,8 @@
   out against the plain game and takes the old one's place. Rolling back brings the old pack back.
 - **What is a stand-in source?** Taken as a folder inside the pack's, which can be told to be slow or
   to break off. It has no checksums, so a file that's already cut short there is installed as it is.
-- **Should one bad backup hold back a rollback?** A damaged one goes back with a warning and exit code
-  0. A missing one refuses the whole rollback, until the player puts a file where the message says.
+- **Should an install exit with 4 too?** A second pack can uncover a damaged backup. That goes back
+  with the warning and exit code 0, and from then on counts as the game's own file.
 - **What about an update during the downloads, to a file of the installed pack?** Taken as an update
   made while a pack is installed, since the patch was applied to the backup, which hasn't changed. So
   the update is set aside with a warning, and the new pack's patched file takes its place.
@@ -22,7 +22,8 @@
 2. A patch is applied only to the content that it expects.
 3. I get the whole pack or my previous setup, never a mix, whatever fails. A mod that fails leaves
    none of its files.
-4. Rolling back gives me every overwritten file byte for byte, and removes every added one.
+4. Rolling back gives me every overwritten file byte for byte, removes every added one and loses none
+   of mine, or else it doesn't exit with 0.
 5. Paths that differ only in letter case are one file.
 6. The report names the mod that really supplied each file.
 7. A pack from a stranger can't read outside its own folder, write outside my game or touch my backups.
@@ -64,8 +65,11 @@
   previous pack, and works from the backup. So roll back before updating the game.
 - A pack that a rollback brings back is as the player left it, and the report marks what they changed.
 - A folder that a pack added stays if the player has put something in it.
-- A rollback is refused if a backup is missing, or something else is in a restored file's way.
-- A backup that has been changed or damaged still goes back, with a warning that names the file.
+- A rollback is refused if a backup is missing, or something else is in a restored file's way. Every
+  missing backup is named.
+- A backup that has been changed or damaged still goes back, with a warning that names the file. The
+  previous pack's stored files count as backups, as the player left them. One that an earlier version
+  stored without a digest can't be checked.
 - If the records are damaged, or don't account for a file that was taken out of the game, every command
   is refused and that file stays in .modpack/store.
 - A second run on the same game is refused, and doesn't wait. The game itself isn't locked out, so it

@@ -1,4 +1,4 @@
-// What each command does to a game. Each returns the text to print.
+// What each command does to a game. Each returns what there is to print.
 import file_details
 import io
 import system
@@ -12,6 +12,8 @@ import ./setup { Setup }
 import ./store
 import ./tree { Conflict, Tree }
 import ./updates
+
+pub data Outcome { output: Text, has_damaged_backup: Bool = false }
 
 pub data NothingToRollBack {}
 
@@ -46,7 +48,7 @@ pub fn install(pack_path: Path, game_path: Path, max_fetches: Int, is_verbose: B
 
     plan = Draft.new(on_disk, held.state).install(prepared)
     inherit_permissions(held, plan)
-    held.switch(plan)
+    _ = held.switch(plan)
     for path in altered {
       Log.line(
         "modpack: {system.unquoted_line(path)} had been changed, and a rollback brings that back"
@@ -72,13 +74,16 @@ fn inherit_permissions(held: Game, plan: Plan) {
   }
 }
 
-pub fn roll_back(game_path: Path) -> Text {
+pub fn roll_back(game_path: Path) -> Outcome {
   game.with_game(game_path, held => {
     if held.state.setups.is_empty() { fail NothingToRollBack {} }
     plan = Draft.new(scan_past_twins(held), held.state).roll_back()
     altered = altered_in_store(held, plan)
-    held.switch(plan)
-    report.of(plan.after.setups.last(), altered)
+    damaged = held.switch(plan)
+    Outcome {
+      output: report.of(plan.after.setups.last(), altered),
+      has_damaged_backup: not damaged.is_empty(),
+    }
   })
 }
 

@@ -43,8 +43,9 @@ pub fn Game.make_store(self) {
   @folder.make_folders(store.folder)
 }
 
-// Once it has begun, Ctrl-C doesn't stop it. If it fails, `with_game` undoes it.
-pub fn Game.switch(self, take plan: Plan) {
+// Once it has begun, Ctrl-C doesn't stop it. If it fails, `with_game` undoes it. Returns the paths
+// whose backups went back damaged, since refusing those would hold back all of the good ones too.
+pub fn Game.switch(self, take plan: Plan) -> List<Text> {
   // The plan is followed as it came, and only the backups' digests are added.
   claim before commit(_, followed) {
     followed.journal == (old plan).journal
@@ -52,37 +53,43 @@ pub fn Game.switch(self, take plan: Plan) {
         == State { ..(old plan).after, backup_digests: followed.after.backup_digests }
   }
 
-  for move in plan.journal.ins { @check_stored(move) }
-  plan.after.backup_digests = @digests_of_backups(plan)
-  tasks.uncanceled(forever, () => commit(@folder, plan))
-}
-
-// A damaged backup still goes back, since refusing it would hold back all of the good ones too.
-fn Game.check_stored(self, move: Move) {
-  location = store.path_of(move.slot)
-  if not store.has(@folder, move.slot) {
-    fail Trouble.damaged("{location} is missing, and should hold {move.path}")
-  }
-
-  recorded = @state.backup_digests.get(move.slot) else return
-  if digest.of_file(@folder, location) != recorded {
-    notice = "the backup of {move.path} has been changed or damaged, so check that file"
+  @check_stored(plan.journal.ins)
+  damaged = plan.journal.ins.filter(move => @is_damaged(move.slot)).map(move => move.path)
+  for path in damaged {
+    notice = "the backup of {path} has been changed or damaged, so check that file"
     Log.line("modpack: {system.unquoted_line(notice)}")
   }
+
+  plan.after.backup_digests = @digests_of_backups(plan)
+  tasks.uncanceled(forever, () => commit(@folder, plan))
+  damaged
 }
 
-// A backup that an earlier version of this program made has no digest.
-fn Game.digests_of_backups(self, plan: Plan) -> Map<Slot, Digest> {
-  leaving = Set.of(plan.journal.outs.map(move => move.slot))
-  Map.of_pairs(plan.after.backups.filter_map(backup => {
-    found = if leaving.has(backup.slot) {
-      digest.of_file(@folder, backup.path)
-    } else {
-      @state.backup_digests.get(backup.slot)
-    }
+fn Game.check_stored(self, moves: [Move]) {
+  missing = moves
+    .filter(move => not store.has(@folder, move.slot))
+    .map(move => "{store.path_of(move.slot)} is missing, and should hold {move.path}")
 
-    (backup.slot, try found)
-  }))
+  if not missing.is_empty() { fail Trouble.damaged(missing.join("; ")) }
+}
+
+// A file that an earlier version of this program stored may have no digest.
+fn Game.is_damaged(self, slot: Slot) -> Bool {
+  recorded = @state.backup_digests.get(slot) else return false
+  digest.of_file(@folder, store.path_of(slot)) != recorded
+}
+
+// An earlier pack's files count too, since a rollback has to return them as the player left them.
+fn Game.digests_of_backups(self, plan: Plan) -> Map<Slot, Digest> {
+  in_use = plan.after.slots_in_use()
+  var digests = @state.backup_digests.filter((slot, _) => in_use.has(slot))
+  for move in plan.journal.outs {
+    if in_use.has(move.slot) and digest.of_file(@folder, move.path) is some(found) {
+      digests[move.slot] = found
+    }
+  }
+
+  digests
 }
 
 fn commit(folder: io.Folder, plan: Plan) {

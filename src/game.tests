@@ -19,11 +19,14 @@ fn plan_sky(game: Game, color: Str) -> Plan {
 }
 
 fn install_sky(color: Str) {
-  with_game("game", game => game.switch(plan_sky(game, color)))
+  _ = with_game("game", game => game.switch(plan_sky(game, color)))
 }
 
 fn roll_back() {
-  with_game("game", game => game.switch(Draft.new(tree.scan(game.folder), game.state).roll_back()))
+  _ = with_game(
+    "game",
+    game => game.switch(Draft.new(tree.scan(game.folder), game.state).roll_back()),
+  )
 }
 
 test "each rollback goes one setup back, and the last leaves no trace" {

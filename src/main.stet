@@ -3,7 +3,7 @@ import cli
 import io
 import sockets
 import tasks
-import ./commands
+import ./commands { Outcome }
 import ./game
 import ./journal
 import ./patch
@@ -37,23 +37,32 @@ Install is cli.Cli {
   game as "--game DIR", jobs as "-j --jobs N", verbose as "-v --verbose"
 }
 
-fn run(command: Command) -> Text {
-  match command {
+// The rollback is done, but a backup went back damaged.
+const damaged_exit_code: u8 = 4
+
+fn run(command: Command) -> Outcome {
+  output = match command {
     :install(pack, options) => {
       commands.install(pack.path(), options.game.path(), options.jobs, options.verbose)
     }
-    :rollback(target) => commands.roll_back(target.game.path())
+    :rollback(target) => return commands.roll_back(target.game.path())
     :status(target) => commands.status(target.game.path())
     :make_patch(before, after) => {
       patch.between(io.read(before.path()), io.read(after.path())).encode()
     }
   }
+
+  Outcome { output }
 }
 
 // Runs the command, prints its output or its failure, and returns the exit code.
 fn respond(command: Command) -> u8 {
-  output = run(command) catch e { return io.report(1, "modpack: {e}") }
+  outcome = run(command) catch e { return io.report(1, "modpack: {e}") }
+  exit_code = print(outcome.output)
+  if outcome.has_damaged_backup { damaged_exit_code } else { exit_code }
+}
 
+fn print(output: Str) -> u8 {
   // The work may have taken long after a signal, and the player still has to hear that it's done.
   tasks.uncanceled(forever, () => io.write_stdout(output)) catch e {
     return io.report(3, "modpack: the work is done, but its output was lost: {e}")
@@ -67,6 +76,9 @@ fn main() -> u8 {
 
   // A signal stops the downloads, but a switch that has begun is finished. A second Ctrl-C kills.
   (exit_code, received) = sockets.until_signal([:int, :term, :hup], forever, () => respond(command))
-  if received is some(signal) and exit_code != 0 { Signals.exit_with_signal(signal) }
+  if received is some(signal) and exit_code != 0 and exit_code != damaged_exit_code {
+    Signals.exit_with_signal(signal)
+  }
+
   exit_code
 }

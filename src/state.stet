@@ -12,7 +12,7 @@ pub data State {
   run: Size = 0,  // the number of the last switch that was completed
   setups: List<Setup> = [],  // the last is in the game, and a rollback returns to the one before
   backups: List<Move> = [],  // the game's own files that the last setup covers
-  backup_digests: Map<Slot, Digest> = Map(),  // of each backup, as it left the game
+  backup_digests: Map<Slot, Digest> = Map(),  // of those and earlier packs' files, as they left
   made_folders: List<Text> = [],  // the folders that the game has only because of a pack
   discarded: List<Move> = [],  // the files of the setup that the last switch rolled back
 }

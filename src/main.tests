@@ -358,6 +358,15 @@ test "a name can't forge a line of the report" with scenarios {
   })
 }
 
+test "a mod can't pass for the game" with scenarios {
+  with_plain_game(() => {
+    write_file("p/pack.json", `{"name": "Mask", "mods": [{"name": "(Game)", "source": "m"}]}`)
+    write_file("p/m/files/config.ini", "m")
+    expect install("p") == refusal("pack.json: a mod can't be named (game)")
+    expect game_contents() == plain and not has_own_folder()
+  })
+}
+
 // Both packs patch the game's own config. Between them, they also replace a file, spell a folder in
 // two ways, and have a file where the other has a folder.
 fn with_two_packs(test_it: fn()) {

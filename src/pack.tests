@@ -1,3 +1,5 @@
+import ./scene
+
 fn with_mods(mods: Str) -> Pack { parse(`{"name": "p", "mods": [` + mods + "]}") }
 
 test "mods keep their order, and are required unless they say otherwise" {
@@ -16,4 +18,30 @@ test "a mistake in a pack is refused" {
       "[",
     )
   ) fails InvalidPack { .. }
+}
+
+table Space | text: Str {
+  plain     | " "
+  tab       | "\t"
+  no_break  | "\u{a0}"
+  wide      | "\u{3000}"
+}
+
+fn with_name(name: Str) -> Pack {
+  parse(json.encode(Pack { name: "p", mods: [Mod { name, source: "x", optional: true }] }))
+}
+
+test "no letter case or spaces let a mod pass for the game, but other names may resemble it" (
+  capitals: u32,
+  spaces: [List<Space>; 2],
+) {
+  padding = spaces.map(side => side.map(space => space.text).join(""))
+  for word in ["(game)", "game", "(game) 2", "my (game)", "( game )"] {
+    name = padding[0] + scene.recase(word, capitals) + padding[1]
+    if word == "(game)" {
+      expect with_name(name) fails InvalidPack { .. }
+    } else {
+      expect with_name(name).mods[0].name == name
+    }
+  }
 }

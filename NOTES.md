@@ -13,8 +13,6 @@
 - **What about an update during the downloads, to a file of the installed pack?** Taken as an update
   made while a pack is installed, since the patch was applied to the backup, which hasn't changed. So
   the update is set aside with a warning, and the new pack's patched file takes its place.
-- **Should a stranger's pack have limits?** Today a source may stall forever, and a mod may be named
-  "(game)", which reads in the report like the game's own.
 
 ## Rules that must always hold
 1. The files that I get depend only on the pack's order and on which mods succeeded, never on which
@@ -34,6 +32,7 @@
   damaged, has no file or finds other content. If it has several faults, any one may be reported.
 - A mod also fails if it has a link, a path in any .modpack, however deep, or two entries for one
   path, such as a file and a patch. Empty folders in a mod are ignored.
+- A pack.json is refused if a mod is named (game), in any letter case and with any spaces around it.
 - A mod's `source` is spelled exactly as its folder is, with no ./ before it or slash after it.
 - Once the downloads end, the install is refused if a game file that a successful mod patched has
   changed or gone, even if a later mod replaces it, or if a file has appeared at a path that the pack

@@ -2,8 +2,12 @@
 import io
 import json { Json }
 import system
+import unicode
 
 const file_name: Str = "pack.json"
+
+// What the report calls the game, where it would name a mod.
+pub const games_name: Str = "(game)"
 
 type Name = Text where not it.is_blank(), "can't be blank"
 
@@ -26,6 +30,10 @@ pub fn parse(text: [u8]) -> Pack {
 
   var names = Set<Text>()
   for mod in pack.mods {
+    if unicode.name_key(mod.name) == games_name {
+      fail InvalidPack { reason: "a mod can't be named {games_name}" }
+    }
+
     if not names.add(mod.name) { fail InvalidPack { reason: "two mods are named {mod.name}" } }
   }
 

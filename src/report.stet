@@ -1,6 +1,7 @@
 // The report of who supplied every file.
 import printf
 import unicode
+import ./pack
 import ./setup { Credit, Setup }
 
 // `altered` has the paths of the files that are no longer what was installed.
@@ -27,7 +28,7 @@ pub fn of(present: read Setup?, altered: Set<Text> = Set()) -> Text {
 }
 
 fn describe(credit: Credit) -> Text {
-  var text: Text = credit.supplier else "(game)"
+  var text: Text = credit.supplier else pack.games_name
   if not credit.patched_by.is_empty() { text += ", patched by {credit.patched_by.join(", ")}" }
   if not credit.overridden.is_empty() { text += " (wins over {credit.overridden.join(", ")})" }
   text

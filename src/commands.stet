@@ -22,6 +22,11 @@ pub NothingToRollBack is Shown {
 }
 
 pub fn install(pack_path: Path, game_path: Path, max_fetches: Int, is_verbose: Bool) -> Text {
+  // No pack is switched in until both checks for an update have passed.
+  claim before Game.switch(_, _) {
+    updates.Watch.check_patched returned _ and updates.check_added returned _
+  }
+
   sources = io.Folder.open_to_read(pack_path)
   wanted = pack.load(sources)
   game.with_game(game_path, held => {
@@ -75,6 +80,10 @@ fn inherit_permissions(held: Game, plan: Plan) {
 }
 
 pub fn roll_back(game_path: Path) -> Outcome {
+  claim if succeeds {
+    last Game.switch returned damaged and result.has_damaged_backup == not damaged.is_empty()
+  }
+
   game.with_game(game_path, held => {
     if held.state.setups.is_empty() { fail NothingToRollBack {} }
     plan = Draft.new(scan_past_twins(held), held.state).roll_back()

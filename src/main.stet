@@ -57,6 +57,9 @@ fn run(command: Command) -> Outcome {
 
 // Runs the command, prints its output or its failure, and returns the exit code.
 fn respond(command: Command) -> u8 {
+  // Lost output never hides a damaged backup, and an intact rollback is never said to have one.
+  claim every commands.roll_back returned done { (result == 4) == done.has_damaged_backup }
+
   outcome = run(command) catch e { return io.report(1, "modpack: {e}") }
   exit_code = print(outcome.output)
   if outcome.has_damaged_backup { damaged_exit_code } else { exit_code }

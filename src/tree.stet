@@ -165,6 +165,8 @@ pub fn Tree.add(edit self, path: Str, slot: Slot, edit new_folders: List<Text>) 
       above = if @folders.has(folder) { "{folder}/" } else { "{node.path}/" }
     } else {
       spelled = @spell(folder, above)
+
+      // allow(slow-guard): It reads one path.
       @put(folder, Node { path: spelled, kind: :folder })
       above = "{spelled}/"
     }
@@ -175,6 +177,7 @@ pub fn Tree.add(edit self, path: Str, slot: Slot, edit new_folders: List<Text>) 
     if @folders.add(folder) { new_folders.push(folder) }
   }
 
+  // allow(slow-guard): It reads one path.
   @put(path, Node { path: spelled, kind: :stored(slot) })
   spelled
 }

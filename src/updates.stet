@@ -47,6 +47,17 @@ pub fn digest_as_scanned(game: io.Folder, node: Node) -> Digest? {
 // Fails unless each game file that a successful mod patched held the same before the downloads,
 // when it was patched, and now.
 pub fn Watch.check_patched(self, prepared: Setup, game: io.Folder, now: Tree) {
+  claim if succeeds {
+    every applied in @applied {
+      if prepared.mods.has(applied.mod) {
+        @scanned.get(applied.path) == applied.digest
+          and any digest.of_file(_, path) returned found {
+            game_path.is_same_file(path, applied.path) and found == applied.digest
+          }
+      }
+    }
+  }
+
   succeeded = Set.of(prepared.mods)
   for applied in @applied {
     if not succeeded.has(applied.mod) { continue }

@@ -1,18 +1,14 @@
 # Notes
 
 ## Open questions about the spec
-- **Which end of "priority order" wins?** Taken as a load order: a later mod wins over an earlier one.
-- **What if a patch finds other content than it expects?** Taken as a failure of its whole mod, even
-  if a later mod would have replaced that file. So a mod's fate never depends on the mods after it.
-- **What is "the previous setup" when one pack is installed over another?** The new pack is worked
-  out against the plain game and takes the old one's place. Rolling back brings the old pack back.
-- **What is a stand-in source?** Taken as a folder inside the pack's, which can be told to be slow or
-  to break off. It has no checksums, so a file that's already cut short there is installed as it is.
 - **Should an install exit with 4 too?** A second pack can uncover a damaged backup. That goes back
   with the warning and exit code 0, and from then on counts as the game's own file.
 - **What about an update during the downloads, to a file of the installed pack?** Taken as an update
   made while a pack is installed, since the patch was applied to the backup, which hasn't changed. So
   the update is set aside with a warning, and the new pack's patched file takes its place.
+- **Should a patch that runs after an update refuse the install?** Today it finds other content and
+  fails its mod, where an earlier run would have led to a refusal. So timing can decide whether that
+  install is refused. It decides who's left out only if the update is taken back during the downloads.
 
 ## Rules that must always hold
 1. The files that I get depend only on the pack's order and on which mods succeeded, never on which
@@ -28,6 +24,11 @@
 8. A patch's result never covers a game file that changed during the downloads.
 
 ## Other rules
+- A later mod wins over an earlier one.
+- A patch that finds other content fails its whole mod, even if a later mod would have replaced that
+  file. So a mod's fate never depends on the mods after it.
+- A second pack is worked out against the plain game, and replaces the first. A rollback brings that back.
+- A source is a folder, with no checksums or time limit. A file that's cut short there is installed as it is.
 - A mod fails if its source is missing, malformed, unreadable or breaks off, or if a patch of its is
   damaged, has no file or finds other content. If it has several faults, any one may be reported.
 - A mod also fails if it has a link, a path in any .modpack, however deep, or two entries for one
@@ -37,8 +38,6 @@
 - Once the downloads end, the install is refused if a game file that a successful mod patched has
   changed or gone, even if a later mod replaces it, or if a file has appeared at a path that the pack
   adds, in any letter case. Otherwise the switch is planned for the game as it is by then.
-- A patch that runs after such an update finds other content, and fails its mod. So timing can decide
-  whether that install is refused, but not which mods a successful one leaves out.
 - Saving the same bytes again isn't a change, once the index of a mod that patches the file has
   arrived. Until then, the file is judged by its size, time and identity.
 - Trouble in the game's folder, such as a full disk, stops the install. It never leaves a mod out.
@@ -74,7 +73,7 @@
 - A second run on the same game is refused, and doesn't wait. The game itself isn't locked out, so it
   shouldn't be running or updating during a switch.
 - Ctrl-C stops the downloads, but a switch that has begun is finished.
-- A source has no time limit. A file that's patched is held in memory, about three times over.
+- A file that's patched is held in memory, about three times over.
   Each patch's result takes up room on the disk until the install ends.
 - The whole game has to be on one disk, and the files that a switch moves have to be readable.
 - An unreadable folder stops a command only if a path that it needs is inside, in any letter case.

@@ -27,13 +27,18 @@ A second pack takes the place of the first, and each `rollback` goes one setup b
 the game's .modpack folder. **After a crash or a power cut, run `status` before you play:** every
 command on a game begins by undoing a switch that didn't finish.
 
+If the game is updated during the downloads, in a file that the pack patches or adds, `install` refuses
+and leaves the update alone.
+
 The exit code is 0 if the work is done, even with optional mods left out, 1 if it failed, 2 for a
-wrong command line, and 3 if it's done but its output was lost.
+wrong command line, and 3 if it's done but its output was lost. It's 4 if a rollback is done but a
+backup went back damaged, even if the output was lost too.
 
 ## Making a pack
 A pack is a folder with a pack.json, like [the demo's](demo/winter/pack.json). It lists the mods in
 priority order, and **a later mod wins**. Each has a `name`, a `source` and perhaps
 `"optional": true`. If an optional mod fails it's left out, and if any other does, nothing is installed.
+One way to fail is not to fit the game, as with a file where the game has a folder.
 
 A source is a folder inside the pack's, which stands in for a server:
 
@@ -64,8 +69,14 @@ NOTES.md has the rules that must always hold, and the finer points.
 - **Rollback.** The plan for a switch takes out every installed file that was found in the game, and
   puts in the other setup's. Each backup goes back to its own path, or stays a backup if that setup
   covers it, so the last rollback returns them all. Whatever is taken out is recorded. Scanning the
-  game, folders, that no two stored files share a name, and that a fair switch isn't refused, are only
-  tested.
+  game, telling the pack's file from a second spelling, folders, that no two stored files share a name,
+  and that a fair switch isn't refused, are only tested.
+- **Damaged backups.** A finished rollback gets exit code 4 just if it found a damaged backup, whether
+  or not its output is lost. Finding them, and that Ctrl-C doesn't change the code, are only tested.
+- **Updates.** No pack is switched in until the checks for an update during the downloads have passed.
+  They pass only if each game file that's on record as patched by a successful mod has been read again,
+  and has the digest that it was patched with. Keeping that record, and noticing a file that has
+  appeared, are only tested.
 - **Tidying up.** No stored file is deleted while a pack that needs it is on record. One that came from
   the game is deleted only if the records say that it was rolled back, so losing a record can't cost a
   backup. Telling which files came from the game is only tested.
@@ -94,7 +105,9 @@ NOTES.md has the rules that must always hold, and the finer points.
 - On a disk, rolling back restores every file and removes every added one. Generated series of
   installs and rollbacks, with a player who changes, deletes and adds files in between, are compared
   with a model after every step. No command in them may destroy a file of the game's or the player's.
-- A backup that has been changed or damaged is named when it goes back.
+- A backup that has been changed or damaged is named when it goes back, and so is every missing one.
+- Whether a mod fits depends only on the plain game, and no mod can be named (game).
+- An unreadable folder stops just the commands that need a path inside it. That's tried on a simulated disk.
 - A kill, a power cut, a failing disk, Ctrl-C or a second run leaves one whole setup, once the next
   command has recovered. These are tried at many points of a simulated run.
 - An accented letter is the same as one character or two, and a pack can't read outside its folder.

@@ -1,14 +1,11 @@
 # Notes
 
 ## Open questions about the spec
-- **Should an install exit with 4 too?** A second pack can uncover a damaged backup. That goes back
-  with the warning and exit code 0, and from then on counts as the game's own file.
-- **What about an update during the downloads, to a file of the installed pack?** Taken as an update
-  made while a pack is installed, since the patch was applied to the backup, which hasn't changed. So
-  the update is set aside with a warning, and the new pack's patched file takes its place.
-- **Should a patch that runs after an update refuse the install?** Today it finds other content and
-  fails its mod, where an earlier run would have led to a refusal. So timing can decide whether that
-  install is refused. It decides who's left out only if the update is taken back during the downloads.
+- **What if an installed file is behind a link after an update?** `status` marks it, but `--updated` is
+  refused, as any switch is. The player may have moved the folder and linked to it, so taking the file
+  as the update's could leave the pack in the game with exit code 0, against rule 4.
+- **Is `--mine` an error with no pack installed?** Taken as yes, with exit code 1, since its path isn't
+  a file of an installed pack. `--updated` alone makes no difference there.
 
 ## Rules that must always hold
 1. The files that I get depend only on the pack's order and on which mods succeeded, never on which
@@ -17,11 +14,16 @@
 3. I get the whole pack or my previous setup, never a mix, whatever fails. A mod that fails leaves
    none of its files.
 4. Rolling back gives me every overwritten file byte for byte, removes every added one and loses none
-   of mine, or else it doesn't exit with 0.
+   of mine, or else it doesn't exit with 0. What `--updated` took as the update's is the game's own.
 5. Paths that differ only in letter case are one file.
 6. The report names the mod that really supplied each file.
 7. A pack from a stranger can't read outside its own folder, write outside my game or touch my backups.
 8. A patch's result never covers a game file that changed during the downloads.
+9. Once `--updated` has succeeded, no install or rollback brings back the old version of an updated
+   file, or a patch's result made from it.
+10. No version of a file, the game's or mine, is destroyed.
+11. Whatever fails, even by a kill, I get the whole result or everything as before, including what a
+    rollback would do.
 
 ## Other rules
 - A later mod wins over an earlier one.
@@ -38,6 +40,10 @@
 - Once the downloads end, the install is refused if a game file that a successful mod patched has
   changed or gone, even if a later mod replaces it, or if a file has appeared at a path that the pack
   adds, in any letter case. Otherwise the switch is planned for the game as it is by then.
+- A patch that runs after such an update finds other content and fails its mod, so timing can decide
+  whether the install is refused. It decides who's left out only if the update is taken back in time.
+- Without `--updated`, a change to an installed file during the downloads is set aside with a warning,
+  like one made before them.
 - Saving the same bytes again isn't a change, once the index of a mod that patches the file has
   arrived. Until then, the file is judged by its size, time and identity.
 - Trouble in the game's folder, such as a full disk, stops the install. It never leaves a mod out.
@@ -54,20 +60,22 @@
   installed spelling is the pack's, and the others are the player's and are left alone. That goes for
   a folder or a link too. A file of the previous pack that returns there takes that same spelling.
 - A file takes the permissions of the game's own that it covers. An added file gets the usual ones.
-- Installing the setup that's already there, intact, changes nothing and adds no step to roll back.
+- Installing the setup that's already there, intact, changes nothing and adds no step to roll back,
+  unless `--updated` is given.
   It's still the same setup if a path's letter case differs, or a mod is left out for another reason.
-- Every earlier pack's files stay in .modpack until that pack is rolled back. The last rollback
-  removes that folder, unless something was kept.
-- If the player or an update changes an installed file, `status` marks it. A rollback still restores
-  the backup, and moves the changed file to .modpack/kept. A new install sets it aside with the
-  previous pack, and works from the backup. So roll back before updating the game.
+- Every earlier pack's files stay in .modpack until that pack is rolled back or dropped. The last
+  rollback removes that folder, unless something was kept.
+- If the player or an update changes an installed file, `status` marks it. Without `--updated`, a
+  rollback still restores the backup, and moves the changed file to .modpack/kept. A new install sets
+  it aside with the previous pack, and works from the backup.
 - A pack that a rollback brings back is as the player left it, and the report marks what they changed.
 - A folder that a pack added stays if the player has put something in it.
 - A rollback is refused if a backup is missing, or something else is in a restored file's way. Every
   missing backup is named.
 - A backup that has been changed or damaged still goes back, with a warning that names the file. The
   previous pack's stored files count as backups, as the player left them. One that an earlier version
-  stored without a digest can't be checked.
+  stored without a digest can't be checked. An install that puts one back exits with 4, as a rollback
+  does, and the file then counts as the game's own.
 - If the records are damaged, or don't account for a file that was taken out of the game, every command
   is refused and that file stays in .modpack/store.
 - A second run on the same game is refused, and doesn't wait. The game itself isn't locked out, so it
@@ -77,5 +85,24 @@
   Each patch's result takes up room on the disk until the install ends.
 - The whole game has to be on one disk, and the files that a switch moves have to be readable.
 - An unreadable folder stops a command only if a path that it needs is inside, in any letter case.
-  Every command needs the installed pack's paths, and a rollback the previous pack's too. An install
-  needs every path in a mod's index, even if that mod would have gone on to fail.
+  Every command needs the installed pack's paths, and a rollback without `--updated` the previous
+  pack's too. An install needs every path in a mod's index, even if that mod would have gone on to fail.
+
+### With `--updated`
+- Each installed file that `status` would mark is the update's, unless `--mine` names it. Whatever is at
+  its path, even a folder, a link or nothing, becomes the plain game's own, as it's spelled and with its
+  permissions. So do the folders that it's in, even if a pack added them.
+- At a path that `--mine` names, the plain game stays as it was, and the player's file goes to
+  .modpack/kept. A folder that they put there is left alone, and refuses the command if it's in a
+  backup's way. Every `--mine` path that isn't the installed pack's is named.
+- Two spellings of an installed path refuse an install. A rollback judges the installed spelling alone.
+- The installed setup and all earlier ones are dropped, even if nothing is marked or the setup stays
+  the same. Any file of theirs that isn't as it was installed goes to .modpack/kept.
+- A backup that the update supersedes goes to .modpack/kept, unless the new file has the same bytes.
+  That backup, or a dropped setup's file, may be missing, damaged or unreadable.
+- Files are moved to .modpack/kept once the switch counts. After a kill, the next command does that,
+  and names them.
+- An install is refused if any installed file is different after the downloads, and names each one.
+  Files are compared by their bytes, so a change that's taken back in time doesn't count.
+- The `gone` and `updated` lines come in the order and spelling of the old pack's report, and only from
+  the command that took them, if it succeeds.

@@ -31,8 +31,8 @@ If the game is updated during the downloads, in a file that the pack patches or 
 and leaves the update alone.
 
 The exit code is 0 if the work is done, even with optional mods left out, 1 if it failed, 2 for a
-wrong command line, and 3 if it's done but its output was lost. It's 4 if a rollback is done but a
-backup went back damaged, even if the output was lost too.
+wrong command line, and 3 if it's done but its output was lost. It's 4 if an install or a rollback
+is done but a backup went back damaged, even if the output was lost too.
 
 ## Making a pack
 A pack is a folder with a pack.json, like [the demo's](demo/winter/pack.json). It lists the mods in
@@ -71,8 +71,9 @@ NOTES.md has the rules that must always hold, and the finer points.
   covers it, so the last rollback returns them all. Whatever is taken out is recorded. Scanning the
   game, telling the pack's file from a second spelling, folders, that no two stored files share a name,
   and that a fair switch isn't refused, are only tested.
-- **Damaged backups.** A finished rollback gets exit code 4 just if it found a damaged backup, whether
-  or not its output is lost. Finding them, and that Ctrl-C doesn't change the code, are only tested.
+- **Damaged backups.** A finished install or rollback gets exit code 4 just if its switch found a damaged
+  backup, whether or not its output is lost. Finding them, and that Ctrl-C doesn't change the code, are
+  only tested.
 - **Updates.** No pack is switched in until the checks for an update during the downloads have passed.
   They pass only if each game file that's on record as patched by a successful mod has been read again,
   and has the digest that it was patched with. Keeping that record, and noticing a file that has

@@ -21,10 +21,14 @@ pub NothingToRollBack is Shown {
   fn text(self) -> LogLine { "no pack is installed, so there's nothing to roll back" }
 }
 
-pub fn install(pack_path: Path, game_path: Path, max_fetches: Int, is_verbose: Bool) -> Text {
+pub fn install(pack_path: Path, game_path: Path, max_fetches: Int, is_verbose: Bool) -> Outcome {
   // No pack is switched in until both checks for an update have passed.
   claim before Game.switch(_, _) {
     updates.Watch.check_patched returned _ and updates.check_added returned _
+  }
+
+  claim if succeeds {
+    result.has_damaged_backup == any Game.switch returned damaged { not damaged.is_empty() }
   }
 
   sources = io.Folder.open_to_read(pack_path)
@@ -48,19 +52,24 @@ pub fn install(pack_path: Path, game_path: Path, max_fetches: Int, is_verbose: B
     if altered_at_start.is_empty()
         and held.state.setups.last() is some(present)
         and prepared.is_same_as(present) {
-      return report.of(Setup { ..present, left_out: prepared.left_out }, altered)
+      return Outcome {
+        output: report.of(Setup { ..present, left_out: prepared.left_out }, altered),
+      }
     }
 
     plan = Draft.new(on_disk, held.state).install(prepared)
     inherit_permissions(held, plan)
-    _ = held.switch(plan)
+    damaged = held.switch(plan)
     for path in altered {
       Log.line(
         "modpack: {system.unquoted_line(path)} had been changed, and a rollback brings that back"
       )
     }
 
-    report.of(plan.after.setups.last())
+    Outcome {
+      output: report.of(plan.after.setups.last()),
+      has_damaged_backup: not damaged.is_empty(),
+    }
   })
 }
 

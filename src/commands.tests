@@ -38,7 +38,7 @@ test "no command's work on the disk grows much faster than the number of files" 
 test "a listing that fails is never taken for an empty folder" {
   Fs.files["pack/pack.json"] = copy `{"name": "p", "mods": [{"name": "m", "source": "m"}]}`.bytes
   for path in ["pack/m/files/a", "pack/m/files/b/c", "game/d/e"] { Fs.files[path] = [] }
-  printed = install("pack", "game", 8, false)
+  printed = install("pack", "game", 8, false).output
   Fs.failing_calls = [each(0..80)]
   reported = status("game") catch io.Error(_) { return }
   expect reported == printed

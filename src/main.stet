@@ -37,13 +37,13 @@ Install is cli.Cli {
   game as "--game DIR", jobs as "-j --jobs N", verbose as "-v --verbose"
 }
 
-// The rollback is done, but a backup went back damaged.
+// The switch is done, but a backup went back damaged.
 const damaged_exit_code: u8 = 4
 
 fn run(command: Command) -> Outcome {
   output = match command {
     :install(pack, options) => {
-      commands.install(pack.path(), options.game.path(), options.jobs, options.verbose)
+      return commands.install(pack.path(), options.game.path(), options.jobs, options.verbose)
     }
     :rollback(target) => return commands.roll_back(target.game.path())
     :status(target) => commands.status(target.game.path())
@@ -57,7 +57,8 @@ fn run(command: Command) -> Outcome {
 
 // Runs the command, prints its output or its failure, and returns the exit code.
 fn respond(command: Command) -> u8 {
-  // Lost output never hides a damaged backup, and an intact rollback is never said to have one.
+  // Lost output never hides a damaged backup, and an intact switch is never said to have one.
+  claim every commands.install returned done { (result == 4) == done.has_damaged_backup }
   claim every commands.roll_back returned done { (result == 4) == done.has_damaged_backup }
 
   outcome = run(command) catch e { return io.report(1, "modpack: {e}") }

@@ -699,6 +699,25 @@ test "a backup that has been cut short doesn't go back without a warning" with s
   })
 }
 
+test "an install exits with 4 just if it puts a damaged backup back in the game" with scenarios {
+  with_two_packs(() => {
+    _ = install("a")
+    write_file("game/.modpack/store/1-out-0", "own")
+    write_pack("c", ["m"])
+    write_file("c/m/files/data/sky", "c sky")
+    expect install("c") == status()
+
+    ran = install("b")
+    expect ran == CommandResult {
+      exit_code: 4,
+      stdout: status().stdout,
+      stderr: "modpack: the backup of Data/Sky has been changed or damaged, so check that file\n",
+    }
+
+    expect read_file("game/Data/Sky") == "own" and read_file("game/Config.ini") == "b config"
+  })
+}
+
 test "a rollback names every missing backup" with scenarios {
   with_two_packs(() => {
     _ = install("a")
@@ -788,7 +807,7 @@ test "neither lost output nor Ctrl-C hides that a damaged backup went back" with
   with_two_packs(() => {
     _ = install("a")
     write_file("game/.modpack/store/1-out-0", "noise")
-    process = start_command("rollback --game game", has_piped_output: true)
+    process = start_command("{each("rollback", "install b")} --game game", has_piped_output: true)
     if each(true, false) {
       process.close_output()
     } else {

@@ -2,6 +2,7 @@
 import file_details
 import io
 import system
+import ./changes { Changes }
 import ./digest
 import ./game { Game }
 import ./pack
@@ -10,7 +11,7 @@ import ./prepare
 import ./report
 import ./setup { Setup }
 import ./store
-import ./tree { Conflict, Tree }
+import ./tree { Tree }
 import ./updates
 
 pub data Outcome { output: Text, has_damaged_backup: Bool = false }
@@ -53,14 +54,14 @@ pub fn install(pack_path: Path, game_path: Path, max_fetches: Int, is_verbose: B
         and held.state.setups.last() is some(present)
         and prepared.is_same_as(present) {
       return Outcome {
-        output: report.of(Setup { ..present, left_out: prepared.left_out }, altered),
+        output: report.of(Setup { ..present, left_out: prepared.left_out }, Set.of(altered.keys())),
       }
     }
 
     plan = Draft.new(on_disk, held.state).install(prepared)
     inherit_permissions(held, plan)
     damaged = held.switch(plan)
-    for path in altered {
+    for path, _ in altered {
       Log.line(
         "modpack: {system.unquoted_line(path)} had been changed, and a rollback brings that back"
       )
@@ -88,18 +89,25 @@ fn inherit_permissions(held: Game, plan: Plan) {
   }
 }
 
-pub fn roll_back(game_path: Path) -> Outcome {
+pub fn roll_back(game_path: Path, is_updated: Bool = false) -> Outcome {
   claim if succeeds {
     last Game.switch returned damaged and result.has_damaged_backup == not damaged.is_empty()
   }
 
   game.with_game(game_path, held => {
     if held.state.setups.is_empty() { fail NothingToRollBack {} }
-    plan = Draft.new(scan_past_twins(held), held.state).roll_back()
+    on_disk = scan_past_twins(held)
+    update = if is_updated { altered_files(held, on_disk) } else { Map() }
+    plan = if is_updated {
+      Draft.after_update(on_disk, held.state, update).finish()
+    } else {
+      Draft.new(on_disk, held.state).roll_back()
+    }
+
     altered = altered_in_store(held, plan)
     damaged = held.switch(plan)
     Outcome {
-      output: report.of(plan.after.setups.last(), altered),
+      output: report.of_update(update) + report.of(plan.after.setups.last(), altered),
       has_damaged_backup: not damaged.is_empty(),
     }
   })
@@ -122,10 +130,10 @@ fn altered_in_store(held: Game, plan: Plan) -> Set<Text> {
 }
 
 pub fn status(game_path: Path) -> Text {
-  game.with_game(
-    game_path,
-    held => report.of(held.state.setups.last(), altered_files(held, scan_past_twins(held))),
-  )
+  game.with_game(game_path, held => {
+    altered = altered_files(held, scan_past_twins(held))
+    report.of(held.state.setups.last(), Set.of(altered.keys()))
+  })
 }
 
 // For `rollback` and `status`, a second spelling of an installed file is the player's own.
@@ -138,15 +146,7 @@ fn scan_past_twins(held: Game) -> Tree {
   on_disk
 }
 
-// Returns the installed files that something else has changed or deleted since.
-fn altered_files(held: Game, on_disk: Tree) -> Set<Text> {
-  var altered = Set<Text>()
-  present = held.state.setups.last() else return altered
-  for file in present.files {
-    found = on_disk.find(file.path) catch Conflict(_) { none }
-    is_intact = found is some(node) and digest.of_file(held.folder, node.path) == file.digest
-    if not is_intact { altered.add(file.path) }
-  }
-
-  altered
+fn altered_files(held: Game, on_disk: Tree) -> Changes {
+  present = held.state.setups.last() else return Map()
+  changes.find(held.folder, on_disk, present.files)
 }

@@ -242,10 +242,14 @@ fn tidy(folder: io.Folder, state: State) {
     state.setups.is_empty() and kept.rescue_edited(_, state.discarded) returned _
   }
 
+  // So are the game's old versions.
+  claim before store.remove(_, _) { kept.rescue_superseded(_, state.superseded) returned _ }
+
   claim never uses files except [
     files.read,
     io.Folder.sync,
     kept.rescue_edited,
+    kept.rescue_superseded,
     store.remove,
     remove_records,
     remove_unfinished_saves,
@@ -257,6 +261,7 @@ fn tidy(folder: io.Folder, state: State) {
   }
 
   kept.rescue_edited(folder, state.discarded)
+  kept.rescue_superseded(folder, state.superseded)
   remove_unfinished_saves(folder)
   for slot in spare_slots(state, store.slots(folder)) { store.remove(folder, slot) }
   folder.sync(store.folder)
@@ -270,9 +275,9 @@ fn spare_slots(state: State, stored: [Slot]) -> List<Slot> {
   }
 
   in_use = state.slots_in_use()
-  discarded = Set.of(state.discarded.map(move => move.slot))
+  dropped = Set.of((state.discarded + state.superseded).map(move => move.slot))
   spare = stored.filter(slot => not in_use.has(slot))
-  if spare.first_where(slot => store.is_from_game(slot) and not discarded.has(slot)) is some(slot) {
+  if spare.first_where(slot => store.is_from_game(slot) and not dropped.has(slot)) is some(slot) {
     fail Trouble.damaged("{store.path_of(slot)} came from the game, but there's no record of it")
   }
 

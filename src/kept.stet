@@ -1,24 +1,28 @@
 // Rescues files that the installer would otherwise destroy, but didn't put there itself.
 import io
 import system
-import ./digest
+import ./digest { Digest }
 import ./game_path
 import ./state { Move }
-import ./store
+import ./store { Slot }
 
 pub const folder: Text = "{game_path.own_folder}/kept"
 
 // This leaves room for a number in the 255 bytes that a name may have.
 const max_name_bytes = 200
 
-// Moves the file that's at `location`, and that the player knows as `path`, to the kept folder.
 pub fn rescue(game: io.Folder, location: Str, path: Str) {
+  keep_file(game, location, path, "{path} had been changed, so it's")
+}
+
+// Moves the file that's at `location`, and that the player knows as `path`, to the kept folder.
+fn keep_file(game: io.Folder, location: Str, path: Str, subject: Str) {
   name = game_path.name(path).last_bytes(max_name_bytes)
   game.make_folders(folder)
   number = free_number(tried => game.exists("{folder}/{tried}-{name}"))
   new_place = "{folder}/{number}-{name}"
   game.rename_new(location, new_place)
-  notice = "{path} had been changed, so it's kept as {game.name_of(new_place)}"
+  notice = "{subject} kept as {game.name_of(new_place)}"
   Log.line("modpack: {system.unquoted_line(notice)}")
 }
 
@@ -43,9 +47,25 @@ fn free_number(is_taken: fn(Int) -> Bool fails io.Error) -> Int {
 pub fn rescue_edited(game: io.Folder, moves: [Move]) {
   for move in moves {
     installed = move.digest else continue
-    location = store.path_of(move.slot)
-    if store.has(game, move.slot) and digest.of_file(game, location) != installed {
-      rescue(game, location, move.path)
+    if holds_other_than(game, move.slot, installed) {
+      rescue(game, store.path_of(move.slot), move.path)
     }
   }
+}
+
+// Rescues each backup that an update has superseded, unless the update's file has the same bytes.
+pub fn rescue_superseded(game: io.Folder, backups: [Move]) {
+  for backup in backups {
+    if holds_other_than(game, backup.slot, backup.digest) {
+      keep_file(game, store.path_of(backup.slot), backup.path, "the old backup of {backup.path} is")
+    }
+  }
+}
+
+// It's false only if the slot is empty, or has been read and has that digest.
+fn holds_other_than(game: io.Folder, slot: Slot, spare: Digest?) -> Bool {
+  if not store.has(game, slot) { return false }
+  if spare is none { return true }
+  found = digest.of_file(game, store.path_of(slot)) catch io.Error { reason: :denied, .. } { none }
+  found != spare
 }

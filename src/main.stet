@@ -14,7 +14,7 @@ claim never uses journal.carry_out except [game.commit]
 // Installs packs of game mods, and rolls them back.
 type Command =
   | install(pack: cli.File, Install)               // switch a pack in, in place of any other
-  | rollback(Target)                               // go back to the setup before the last install
+  | rollback(Rollback)                             // go back to the setup before the last install
   | status(Target)                                 // report who supplied each installed file
   | make_patch(before: cli.File, after: cli.File)  // print a patch that turns one file into another
 
@@ -26,11 +26,17 @@ data Install {
   verbose: Bool,   // say what happens to each mod, as it happens
 }
 
+data Rollback {
+  game: cli.File,  // the game's folder
+  updated: Bool,   // the game has been updated, so keep its new files and drop every setup
+}
+
 data Target {
   game: cli.File,  // the game's folder
 }
 
 Command is cli.Cli
+Rollback is cli.Cli { game as "--game DIR" }
 Target is cli.Cli { game as "--game DIR" }
 
 Install is cli.Cli {
@@ -45,7 +51,7 @@ fn run(command: Command) -> Outcome {
     :install(pack, options) => {
       return commands.install(pack.path(), options.game.path(), options.jobs, options.verbose)
     }
-    :rollback(target) => return commands.roll_back(target.game.path())
+    :rollback(options) => return commands.roll_back(options.game.path(), options.updated)
     :status(target) => commands.status(target.game.path())
     :make_patch(before, after) => {
       patch.between(io.read(before.path()), io.read(after.path())).encode()

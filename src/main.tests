@@ -1167,6 +1167,162 @@ test "a file that appears during the downloads isn't taken for the installed pac
   })
 }
 
+fn roll_back_updated(options: Str = "") -> CommandResult {
+  run_command("rollback --game game --updated {options}")
+}
+
+// Returns a line for each kept file, and checks that the command named each one.
+fn kept_by(ran: CommandResult) -> List<Text> {
+  kept = scene.kept_files()
+  expect ran.stderr.lines().size == kept.size
+  for (name, _) in kept { expect ran.stderr.contains(" game/.modpack/kept/{name}\n") }
+  kept.map(((name, text)) => "{name}={text}")
+}
+
+test "a rollback after an update leaves the updated game, and keeps the old backups"
+    with scenarios {
+  with_two_packs(() => {
+    _ = install("a")
+    write_file("game/Config.ini", "new config")
+    remove_file("game/Data/Sky")
+    write_file("game/Maps/Isle/hut", "new hut")
+    updated = game_contents()
+    expect roll_back_updated() == CommandResult {
+      stdout: "updated Config.ini\ngone Data/Sky\nupdated Maps/Isle/hut\nno pack is installed\n",
+      stderr: """
+        modpack: the old backup of Data/Sky is kept as game/.modpack/kept/1-Sky
+        modpack: the old backup of Config.ini is kept as game/.modpack/kept/1-Config.ini
+
+        """,
+    }
+
+    expect game_contents() == updated
+    expect scene.kept_files() == [("1-Config.ini", "own config"), ("1-Sky", "own sky")]
+    expect status() == CommandResult { stdout: "no pack is installed\n" }
+    expect roll_back_updated() == roll_back()
+  })
+}
+
+// What an update makes of the pack's Data/Sky, and what the game then has there.
+table Rewrite | line: Str          | leaves: List<Text>                     | keeps_backup: Bool {
+  new_bytes   | "updated Data/Sky" | ["Data/", "Data/Sky=new"]              | true
+  old_bytes   | "updated Data/Sky" | ["Data/", "Data/Sky=own sky"]          | false
+  respelled   | "updated Data/Sky" | ["DATA/", "DATA/sky=new"]              | true
+  to_folder   | "updated Data/Sky" | ["Data/", "Data/Sky/", "Data/Sky/a=a"] | true
+  to_link     | "updated Data/Sky" | ["Data/", "Data/Sky/"]                 | true
+  deleted     | "gone Data/Sky"    | ["Data/"]                              | true
+  no_folder   | "gone Data/Sky"    | []                                     | true
+  under_file  | "gone Data/Sky"    | ["Data=new"]                           | true
+}
+
+fn Rewrite.make(self) {
+  main_host().run_function(() => io.remove_tree("game/Data"))
+  match self {
+    :new_bytes => write_file("game/Data/Sky", "new")
+    :old_bytes => write_file("game/Data/Sky", "own sky")
+    :respelled => write_file("game/DATA/sky", "new")
+    :to_folder => write_file("game/Data/Sky/a", "a")
+    :to_link => {
+      scene.make_folder("game/Data")
+      main_host().run_function(() => file_details.make_symlink("../Config.ini", "game/Data/Sky"))
+    }
+    :deleted => scene.make_folder("game/Data")
+    :no_folder => {}
+    :under_file => write_file("game/Data", "new")
+  }
+}
+
+test "whatever an update leaves at a path becomes the game's own" with scenarios {
+  rewrite = each(Rewrite.all)
+  with_two_packs(() => {
+    _ = install("a")
+    rewrite.make()
+    ran = roll_back_updated()
+    expect ran.exit_code == 0 and ran.stdout == "{rewrite.line}\nno pack is installed\n"
+    expect game_contents() == ["Config.ini=own config"] + rewrite.leaves
+    expect kept_by(ran) == if rewrite.keeps_backup { ["1-Sky=own sky"] } else { [] }
+    expect has_own_folder() == rewrite.keeps_backup
+  })
+}
+
+test "a rollback after an update drops every setup, and keeps what the player changed in them"
+    with scenarios {
+  with_two_packs(() => {
+    _ = install("a")
+    write_file("game/Data/Sky", "my sky")
+    _ = install("b")
+    ran = roll_back_updated()
+    expect ran.exit_code == 0 and ran.stdout == "no pack is installed\n"
+    expect game_contents() == plain and kept_by(ran) == ["1-Sky=my sky"]
+    expect roll_back().exit_code == 1
+  })
+}
+
+test "after an update, only the backups that are still needed have to be sound" with scenarios {
+  with_two_packs(() => {
+    for pack in ["b", "a"] { _ = install(pack) }
+    write_file("game/Data/Sky", "new sky")
+    text = each("own sky", "b isle", "own config")
+    [path] = backup_files(text) else panic("one stored file has that text")
+    fate = each(Fate.damaged, Fate.missing)
+    if fate is :damaged { write_file(path, "noise") } else { remove_file(path) }
+
+    before = (game_contents(), status())
+    ran = roll_back_updated()
+    if text != "own config" {
+      expect ran.exit_code == 0
+      expect game_contents() == ["Config.ini=own config", "Data/", "Data/Sky=new sky"]
+      expect kept_by(ran).any(line => line.ends_with("=noise")) == (fate is :damaged)
+    } else if fate is :damaged {
+      expect ran.exit_code == 4 and ran.stdout == "updated Data/Sky\nno pack is installed\n"
+    } else {
+      expect ran.exit_code == 1 and ran.stdout == "" and (game_contents(), status()) == before
+    }
+  })
+}
+
+test "a dropped file that can't be read is kept" with scenarios {
+  with_two_packs(() => {
+    for pack in ["b", "a"] { _ = install(pack) }
+    write_file("game/Data/Sky", "new sky")
+    for path in backup_files("own sky") + backup_files("b isle") {
+      set_mode(path.trim_prefix("game/"), 0)
+    }
+
+    ran = roll_back_updated()
+    for name in ["1-Sky", "1-isle"] { set_mode(".modpack/kept/{name}", 0o600) }
+    expect ran.exit_code == 0 and kept_by(ran) == ["1-Sky=own sky", "1-isle=b isle"]
+  })
+}
+
+test "an update is judged by the installed spelling, and not at all through a link" with scenarios {
+  with_two_packs(() => {
+    _ = install("a")
+    for path in ["CONFIG.INI", "Data/SKY", "Data/Sky"] { write_file("game/{path}", "new") }
+    main_host().run_function(() => {
+      io.rename("game/Maps", "elsewhere")
+      file_details.make_symlink("/here/elsewhere", "game/Maps")
+    })
+
+    expect roll_back_updated() == refusal("Maps/Isle/hut is behind Maps, which isn't a real folder")
+    main_host().run_function(() => io.remove("game/Maps"))
+    expect roll_back_updated().stdout
+      == "updated Data/Sky\ngone Maps/Isle/hut\nno pack is installed\n"
+    expect game_contents()
+      == ["CONFIG.INI=new", "Config.ini=own config", "Data/", "Data/SKY=new", "Data/Sky=new"]
+  })
+}
+
+test "an update's lines are in the report's order, and no name can forge one" with scenarios {
+  with_plain_game(() => {
+    write_pack("p", ["m", "n"])
+    for path in ["m/files/c\nd", "m/files/B", "n/files/a"] { write_file("p/{path}", "") }
+    _ = install("p")
+    for path in ["a", "B", "c\nd"] { remove_file("game/{path}") }
+    expect roll_back_updated().stdout == "gone a\ngone B\ngone c\u{fffd}d\nno pack is installed\n"
+  })
+}
+
 test "Ctrl-C stops the downloads, and leaves no trace" with scenarios {
   with_two_packs(() => {
     write_delays("a/m", 0, 60_000)

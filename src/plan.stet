@@ -4,6 +4,7 @@
 // first taken off, which leaves the plain game, and then the other setup is laid over that.
 part proofs/plan
 
+import ./changes { Changes }
 import ./game_path { PathKey }
 import ./setup { File, Setup }
 import ./state { Journal, Move, State }
@@ -19,6 +20,8 @@ pub type Draft {
   made_folders: List<Text> = [],
   uncovered: Map<PathKey, Move> = Map(),  // backups that go back into the game
   covered: List<Move> = [],               // backups that stay in the store, or go there
+  discarded: List<Move> = [],
+  superseded: List<Move> = [],
 }
   claim every key, move in @uncovered { game_path.has_key(move.path, key) }
 
@@ -46,6 +49,41 @@ pub fn Draft.new(take game: Tree, state: State) -> Draft {
   draft.made_folders = Set.of(made).difference(Set.of(draft.journal.removed_folders)).keys()
   draft.uncovered = uncover(state.backups, edit draft.game, edit draft.journal.made_folders)
   draft
+}
+
+// Returns a draft whose `game` is the updated plain game, and that has dropped every setup. It's
+// planned as if the installed pack had never had the update's paths.
+pub fn Draft.after_update(take game: Tree, state: State, update: Changes) -> Draft {
+  var rest = state
+  if edit rest.setups.last() is some(present) {
+    present.files.retain(file => not update.has(file.path))
+  }
+
+  taken = Map.of_pairs(update.map((path, found) => (game_path.key(path), found)))
+  rest.backups.retain(backup => not taken.has(game_path.key(backup.path)))
+  own_folders = folders_holding(game, update.keys())
+  rest.made_folders =
+    game.find_folders(state.made_folders).filter(folder => not own_folders.has(folder))
+
+  var draft = Draft.new(game, rest)
+  draft.discarded = replace(edit draft.setups, []).flat_map(dropped => stored_files(dropped))
+  draft.superseded = state.backups.filter_map(backup => {
+    found = try taken.get(game_path.key(backup.path))
+    Move { ..backup, digest: if found is :file(content) { content } else { none } }
+  })
+
+  draft
+}
+
+// Returns whatever is at the paths, and the folders above that. Fails if there's no telling.
+fn folders_holding(game: Tree, paths: [Text]) -> Set<Text> {
+  var folders = Set<Text>()
+  for path in paths {
+    node = game.find(path) else continue
+    folders.extend(game_path.folders_above("{node.path}/"))
+  }
+
+  folders
 }
 
 // Puts the backups in the picture, and returns the moves that would put them in the game.
@@ -133,27 +171,30 @@ fn Draft.clear(edit self, path: Str) -> Text {
 
 pub fn Draft.install(take self, take target: Setup) -> Plan {
   @lay(target, true)
-  @finish([])
+  @finish()
 }
 
 pub fn Draft.roll_back(take self) -> Plan {
   present = @setups.pop() else panic("only a game with a pack is rolled back")
   if @setups.pop() is some(previous) { @lay(previous, false) }
-  @finish(present.files.filter_map(file => Move {
-    path: file.path,
-    slot: try file.slot,
-    digest: file.digest,
-  }))
+  @discarded = stored_files(present)
+  @finish()
 }
 
-fn Draft.finish(take self, take discarded: List<Move>) -> Plan {
+fn stored_files(setup: Setup) -> List<Move> {
+  setup.files.filter_map(file => Move { path: file.path, slot: try file.slot, digest: file.digest })
+}
+
+// With nothing laid over it, the plan leaves the plain game.
+pub fn Draft.finish(take self) -> Plan {
   @journal.ins += @uncovered.values()
   after = State {
     run: @journal.run,
     setups: @setups,
     backups: @covered,
     made_folders: @made_folders + @journal.made_folders,
-    discarded,
+    discarded: @discarded,
+    superseded: @superseded,
   }
 
   Plan { journal: @journal, after }

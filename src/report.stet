@@ -1,6 +1,7 @@
 // The report of who supplied every file.
 import printf
 import unicode
+import ./changes { Changes }
 import ./pack
 import ./setup { Credit, Setup }
 
@@ -25,6 +26,17 @@ pub fn of(present: read Setup?, altered: Set<Text> = Set()) -> Text {
     })
 
   heading + unicode.format_table(rows, [])
+}
+
+// Lists the paths that were taken as an update's, in the order that `of` has them.
+pub fn of_update(update: Changes) -> Text {
+  update.keys()
+    .sorted_by(path => unicode.fold_simple(path))
+    .map(path => {
+      word = if update[path] is :nothing { "gone" } else { "updated" }
+      "{word} {printf.replace_control_chars(path)}\n"
+    })
+    .join("")
 }
 
 fn describe(credit: Credit) -> Text {

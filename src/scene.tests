@@ -58,6 +58,15 @@ pub fn game_contents() -> List<Text> {
   })
 }
 
+// Returns the name and the text of each file in .modpack/kept.
+pub fn kept_files() -> List<(Text, Text)> {
+  main_host().run_function(() => {
+    game = io.Folder.open_to_read("game")
+    if not game.exists(".modpack/kept") { return List<(Text, Text)>() }
+    game.list_names(".modpack/kept").map(name => (name, game.read_text(".modpack/kept/{name}")))
+  })
+}
+
 pub fn has_own_folder() -> Bool { main_host().run_function(() => io.exists("game/.modpack")) }
 
 pub fn make_folder(path: Str) {

@@ -14,7 +14,8 @@ pub data State {
   backups: List<Move> = [],  // the game's own files that the last setup covers
   backup_digests: Map<Slot, Digest> = Map(),  // of those and earlier packs' files, as they left
   made_folders: List<Text> = [],  // the folders that the game has only because of a pack
-  discarded: List<Move> = [],  // the files of the setup that the last switch rolled back
+  discarded: List<Move> = [],  // the files of the setups that the last switch ended
+  superseded: List<Move> = [],  // the backups that it dropped, with their new files' digests
 }
 
 pub State is Json { is_saved = true }
@@ -28,9 +29,12 @@ pub spec fn State.needs(self, slot: Slot) -> Bool {
 }
 
 // No rollback needs the slot. In case a record has been lost, a file that came from the game also
-// has to be listed as discarded.
+// has to be listed as discarded or superseded.
 pub spec fn State.can_spare(self, slot: Slot) -> Bool {
-  not @needs(slot) and (not store.is_from_game(slot) or @discarded.any(move => move.slot == slot))
+  not @needs(slot)
+    and (not store.is_from_game(slot)
+      or @discarded.any(move => move.slot == slot)
+      or @superseded.any(move => move.slot == slot))
 }
 
 // Returns the slots that a later rollback will need.

@@ -1,6 +1,7 @@
 // What has become of the installed files, since the pack went in.
 import io
 import ./digest { Digest }
+import ./game_path
 import ./setup { File }
 import ./tree { Conflict, Tree }
 
@@ -25,4 +26,10 @@ fn look(game: io.Folder, on_disk: Tree, path: Str) -> Found {
   located = on_disk.find(path) catch Conflict(_) { return :other }
   node = located else return :nothing
   if digest.of_file(game, node.path) is some(content) { :file(content) } else { :other }
+}
+
+// Leaves out the changes at these paths, in any letter case.
+pub fn without(changes: Changes, paths: [Text]) -> Changes {
+  keys = Set.of(paths.map(path => game_path.key(path)))
+  changes.filter((path, _) => not keys.has(game_path.key(path)))
 }

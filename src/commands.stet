@@ -5,6 +5,7 @@ import system
 import ./changes { Changes }
 import ./digest
 import ./game { Game }
+import ./game_path
 import ./pack
 import ./plan { Draft, Plan }
 import ./prepare
@@ -16,13 +17,24 @@ import ./updates
 
 pub data Outcome { output: Text, has_damaged_backup: Bool = false }
 
+// The player's word that the game has been updated, and the files that they changed themselves.
+pub data AfterUpdate { mine: List<Text> }
+
 pub data NothingToRollBack {}
 
 pub NothingToRollBack is Shown {
   fn text(self) -> LogLine { "no pack is installed, so there's nothing to roll back" }
 }
 
-pub fn install(pack_path: Path, game_path: Path, max_fetches: Int, is_verbose: Bool) -> Outcome {
+pub data NotInstalled { paths: List<Text> }
+
+pub NotInstalled is Shown {
+  fn text(self) -> LogLine {
+    "--mine names no file of an installed pack: {system.unquoted_line(@paths.join(", "))}"
+  }
+}
+
+pub fn install(pack_path: Path, game_folder: Path, max_fetches: Int, is_verbose: Bool) -> Outcome {
   // No pack is switched in until both checks for an update have passed.
   claim before Game.switch(_, _) {
     updates.Watch.check_patched returned _ and updates.check_added returned _
@@ -34,7 +46,7 @@ pub fn install(pack_path: Path, game_path: Path, max_fetches: Int, is_verbose: B
 
   sources = io.Folder.open_to_read(pack_path)
   wanted = pack.load(sources)
-  game.with_game(game_path, held => {
+  game.with_game(game_folder, held => {
     at_start = tree.scan(held.folder)
     altered_at_start = altered_files(held, at_start)
     plain_game = Draft.new(at_start, held.state).game
@@ -89,17 +101,18 @@ fn inherit_permissions(held: Game, plan: Plan) {
   }
 }
 
-pub fn roll_back(game_path: Path, is_updated: Bool = false) -> Outcome {
+pub fn roll_back(game_folder: Path, after_update: AfterUpdate? = none) -> Outcome {
   claim if succeeds {
     last Game.switch returned damaged and result.has_damaged_backup == not damaged.is_empty()
   }
 
-  game.with_game(game_path, held => {
+  game.with_game(game_folder, held => {
+    check_mine(held, after_update)
     if held.state.setups.is_empty() { fail NothingToRollBack {} }
     on_disk = scan_past_twins(held)
-    update = if is_updated { altered_files(held, on_disk) } else { Map() }
-    plan = if is_updated {
-      Draft.after_update(on_disk, held.state, update).finish()
+    update = after_update.map(said => changes.without(altered_files(held, on_disk), said.mine))
+    plan = if update is some(taken) {
+      Draft.after_update(on_disk, held.state, taken).finish()
     } else {
       Draft.new(on_disk, held.state).roll_back()
     }
@@ -107,10 +120,17 @@ pub fn roll_back(game_path: Path, is_updated: Bool = false) -> Outcome {
     altered = altered_in_store(held, plan)
     damaged = held.switch(plan)
     Outcome {
-      output: report.of_update(update) + report.of(plan.after.setups.last(), altered),
+      output: report.of_update(update else Map()) + report.of(plan.after.setups.last(), altered),
       has_damaged_backup: not damaged.is_empty(),
     }
   })
+}
+
+fn check_mine(held: Game, after_update: AfterUpdate?) {
+  said = after_update else return
+  installed = Set.of((held.state.setups.last()?.files else []).map(file => file.key()))
+  unknown = said.mine.filter(path => not installed.has(game_path.key(path)))
+  if not unknown.is_empty() { fail NotInstalled { paths: unknown } }
 }
 
 // Returns the files of the returning pack that won't be as they were installed. They're read before
@@ -129,8 +149,8 @@ fn altered_in_store(held: Game, plan: Plan) -> Set<Text> {
   altered
 }
 
-pub fn status(game_path: Path) -> Text {
-  game.with_game(game_path, held => {
+pub fn status(game_folder: Path) -> Text {
+  game.with_game(game_folder, held => {
     altered = altered_files(held, scan_past_twins(held))
     report.of(held.state.setups.last(), Set.of(altered.keys()))
   })

@@ -14,15 +14,15 @@ fn count_lookups(count: Int, are_names_alike: Bool, are_edited: Bool) -> Int {
   }
 
   earlier = FileInfo.stat.calls.size + Disk.open.calls.size
-  (pack_path, game_path): (Path, Path) = ("pack{count}", "game{count}")
+  (pack_path, game_folder): (Path, Path) = ("pack{count}", "game{count}")
   for _ in 0..2 {
-    _ = install(pack_path, game_path, 8, false)
+    _ = install(pack_path, game_folder, 8, false)
     if are_edited {
       for path in paths { Fs.files["game{count}/{path}"] = copy "mine".bytes }
     }
 
-    _ = status(game_path)
-    _ = roll_back(game_path)
+    _ = status(game_folder)
+    _ = roll_back(game_folder)
   }
 
   FileInfo.stat.calls.size + Disk.open.calls.size - earlier

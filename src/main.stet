@@ -3,7 +3,7 @@ import cli
 import io
 import sockets
 import tasks
-import ./commands { Outcome }
+import ./commands { AfterUpdate, Outcome }
 import ./game
 import ./journal
 import ./patch
@@ -27,8 +27,9 @@ data Install {
 }
 
 data Rollback {
-  game: cli.File,  // the game's folder
-  updated: Bool,   // the game has been updated, so keep its new files and drop every setup
+  game: cli.File,    // the game's folder
+  updated: Bool,     // the game has been updated, so keep its new files and drop every setup
+  mine: List<Text>,  // an installed file that you changed yourself, and the update didn't
 }
 
 data Target {
@@ -36,7 +37,7 @@ data Target {
 }
 
 Command is cli.Cli
-Rollback is cli.Cli { game as "--game DIR" }
+Rollback is cli.Cli { game as "--game DIR", mine as "--mine PATH" }
 Target is cli.Cli { game as "--game DIR" }
 
 Install is cli.Cli {
@@ -51,7 +52,9 @@ fn run(command: Command) -> Outcome {
     :install(pack, options) => {
       return commands.install(pack.path(), options.game.path(), options.jobs, options.verbose)
     }
-    :rollback(options) => return commands.roll_back(options.game.path(), options.updated)
+    :rollback(options) => {
+      return commands.roll_back(options.game.path(), after_update(options.updated, options.mine))
+    }
     :status(target) => commands.status(target.game.path())
     :make_patch(before, after) => {
       patch.between(io.read(before.path()), io.read(after.path())).encode()
@@ -59,6 +62,10 @@ fn run(command: Command) -> Outcome {
   }
 
   Outcome { output }
+}
+
+fn after_update(is_updated: Bool, mine: [Text]) -> AfterUpdate? {
+  if is_updated { AfterUpdate { mine } } else { none }
 }
 
 // Runs the command, prints its output or its failure, and returns the exit code.
@@ -81,8 +88,16 @@ fn print(output: Str) -> u8 {
   0
 }
 
+// As a `where` on the options, this would hide from the check of the limits that `game` is --game.
+fn has_stray_mine(command: Command) -> Bool {
+  command is :rollback(options) and not options.updated and not options.mine.is_empty()
+}
+
 fn main() -> u8 {
   command = cli.read<Command>("modpack") catch e { return cli.report(e) }
+  if has_stray_mine(command) {
+    return cli.report(cli.invalid("modpack", "--mine needs --updated"))
+  }
 
   // A signal stops the downloads, but a switch that has begun is finished. A second Ctrl-C kills.
   (exit_code, received) = sockets.until_signal([:int, :term, :hup], forever, () => respond(command))

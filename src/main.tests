@@ -1323,6 +1323,41 @@ test "an update's lines are in the report's order, and no name can forge one" wi
   })
 }
 
+test "a file that the player names is kept, and the plain game stays as it was there"
+    with scenarios {
+  with_two_packs(() => {
+    _ = install("a")
+    write_file("game/Config.ini", "my config")
+    write_file("game/Maps/Isle/hut", "my hut")
+    is_deleted = each(true, false)
+    if is_deleted { remove_file("game/Data/Sky") }
+
+    ran = roll_back_updated(
+      "--mine CONFIG.INI --mine data/sky --mine maps/ISLE/hut --mine data/SKY"
+    )
+    expect ran.exit_code == 0 and ran.stdout == "no pack is installed\n"
+    expect game_contents() == plain and kept_by(ran) == ["1-Config.ini=my config", "1-hut=my hut"]
+  })
+}
+
+test "--mine is refused without --updated, or for a path that isn't the pack's" with scenarios {
+  with_two_packs(() => {
+    expect roll_back_updated("--mine Config.ini")
+      == refusal("--mine names no file of an installed pack: Config.ini")
+
+    for pack in ["a", "b"] { _ = install(pack) }
+    write_file("game/Config.ini", "new config")
+    before = (game_contents(), status())
+    expect roll_back_updated("--mine Data/Sky --mine config.ini --mine maps")
+      == refusal("--mine names no file of an installed pack: Data/Sky, maps")
+
+    ran = run_command("rollback --game game --mine Config.ini")
+    expect ran.exit_code == 2 and ran.stdout == "" and ran.stderr.contains("--mine needs --updated")
+    expect (game_contents(), status()) == before
+    expect roll_back().exit_code == 0 and game_contents() == with_a
+  })
+}
+
 test "Ctrl-C stops the downloads, and leaves no trace" with scenarios {
   with_two_packs(() => {
     write_delays("a/m", 0, 60_000)

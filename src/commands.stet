@@ -34,7 +34,13 @@ pub NotInstalled is Shown {
   }
 }
 
-pub fn install(pack_path: Path, game_folder: Path, max_fetches: Int, is_verbose: Bool) -> Outcome {
+pub fn install(
+  pack_path: Path,
+  game_folder: Path,
+  max_fetches: Int,
+  is_verbose: Bool,
+  after_update: AfterUpdate? = none,
+) -> Outcome {
   // No pack is switched in until both checks for an update have passed.
   claim before Game.switch(_, _) {
     updates.Watch.check_patched returned _ and updates.check_added returned _
@@ -47,9 +53,16 @@ pub fn install(pack_path: Path, game_folder: Path, max_fetches: Int, is_verbose:
   sources = io.Folder.open_to_read(pack_path)
   wanted = pack.load(sources)
   game.with_game(game_folder, held => {
+    check_mine(held, after_update)
     at_start = tree.scan(held.folder)
     altered_at_start = altered_files(held, at_start)
-    plain_game = Draft.new(at_start, held.state).game
+    update = if held.state.setups.is_empty() {
+      none
+    } else {
+      after_update.map(said => changes.without(altered_at_start, said.mine))
+    }
+
+    plain_game = draft_for(at_start, held, update).game
     job = prepare.Job { pack: wanted, sources, game: held, plain_game, max_fetches, is_verbose }
     (prepared, watch) = job.run()
     prepared.check_no_clash()
@@ -62,7 +75,8 @@ pub fn install(pack_path: Path, game_folder: Path, max_fetches: Int, is_verbose:
 
     // Installing the same again would only make the next rollback seem to do nothing. What has
     // changed during the downloads isn't repaired, since that would bury an update.
-    if altered_at_start.is_empty()
+    if update is none
+        and altered_at_start.is_empty()
         and held.state.setups.last() is some(present)
         and prepared.is_same_as(present) {
       return Outcome {
@@ -70,20 +84,29 @@ pub fn install(pack_path: Path, game_folder: Path, max_fetches: Int, is_verbose:
       }
     }
 
-    plan = Draft.new(on_disk, held.state).install(prepared)
+    plan = draft_for(on_disk, held, update).install(prepared)
     inherit_permissions(held, plan)
     damaged = held.switch(plan)
-    for path, _ in altered {
-      Log.line(
-        "modpack: {system.unquoted_line(path)} had been changed, and a rollback brings that back"
-      )
-    }
+    if update is none { warn_set_aside(altered) }
 
     Outcome {
-      output: report.of(plan.after.setups.last()),
+      output: report.of_update(update else Map()) + report.of(plan.after.setups.last()),
       has_damaged_backup: not damaged.is_empty(),
     }
   })
+}
+
+fn draft_for(on_disk: Tree, held: Game, update: Changes?) -> Draft {
+  taken = update else return Draft.new(on_disk, held.state)
+  Draft.after_update(on_disk, held.state, taken)
+}
+
+fn warn_set_aside(altered: Changes) {
+  for path, _ in altered {
+    Log.line(
+      "modpack: {system.unquoted_line(path)} had been changed, and a rollback brings that back"
+    )
+  }
 }
 
 // Gives each new file the permissions of the game's own that it covers, so that a program still
@@ -111,12 +134,8 @@ pub fn roll_back(game_folder: Path, after_update: AfterUpdate? = none) -> Outcom
     if held.state.setups.is_empty() { fail NothingToRollBack {} }
     on_disk = scan_past_twins(held)
     update = after_update.map(said => changes.without(altered_files(held, on_disk), said.mine))
-    plan = if update is some(taken) {
-      Draft.after_update(on_disk, held.state, taken).finish()
-    } else {
-      Draft.new(on_disk, held.state).roll_back()
-    }
-
+    draft = draft_for(on_disk, held, update)
+    plan = if update is none { draft.roll_back() } else { draft.finish() }
     altered = altered_in_store(held, plan)
     damaged = held.switch(plan)
     Outcome {

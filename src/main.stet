@@ -21,9 +21,11 @@ type Command =
 type Jobs = Int where it >= 1
 
 data Install {
-  game: cli.File,  // the game's folder
-  jobs: Jobs = 8,  // how many fetches may run at once
-  verbose: Bool,   // say what happens to each mod, as it happens
+  game: cli.File,    // the game's folder
+  jobs: Jobs = 8,    // how many fetches may run at once
+  verbose: Bool,     // say what happens to each mod, as it happens
+  updated: Bool,     // the game has been updated, so build on its new files and drop every setup
+  mine: List<Text>,  // an installed file that you changed yourself, and the update didn't
 }
 
 data Rollback {
@@ -41,7 +43,7 @@ Rollback is cli.Cli { game as "--game DIR", mine as "--mine PATH" }
 Target is cli.Cli { game as "--game DIR" }
 
 Install is cli.Cli {
-  game as "--game DIR", jobs as "-j --jobs N", verbose as "-v --verbose"
+  game as "--game DIR", jobs as "-j --jobs N", verbose as "-v --verbose", mine as "--mine PATH"
 }
 
 // The switch is done, but a backup went back damaged.
@@ -50,7 +52,8 @@ const damaged_exit_code: u8 = 4
 fn run(command: Command) -> Outcome {
   output = match command {
     :install(pack, options) => {
-      return commands.install(pack.path(), options.game.path(), options.jobs, options.verbose)
+      said = after_update(options.updated, options.mine)
+      return commands.install(pack.path(), options.game.path(), options.jobs, options.verbose, said)
     }
     :rollback(options) => {
       return commands.roll_back(options.game.path(), after_update(options.updated, options.mine))
@@ -90,7 +93,11 @@ fn print(output: Str) -> u8 {
 
 // As a `where` on the options, this would hide from the check of the limits that `game` is --game.
 fn has_stray_mine(command: Command) -> Bool {
-  command is :rollback(options) and not options.updated and not options.mine.is_empty()
+  match command {
+    :install(_, options) => not options.updated and not options.mine.is_empty()
+    :rollback(options) => not options.updated and not options.mine.is_empty()
+    :status(_) | :make_patch(_, _) => false
+  }
 }
 
 fn main() -> u8 {

@@ -1351,10 +1351,188 @@ test "--mine is refused without --updated, or for a path that isn't the pack's" 
     expect roll_back_updated("--mine Data/Sky --mine config.ini --mine maps")
       == refusal("--mine names no file of an installed pack: Data/Sky, maps")
 
-    ran = run_command("rollback --game game --mine Config.ini")
+    expect install("a --updated --mine Data/Sky")
+      == refusal("--mine names no file of an installed pack: Data/Sky")
+
+    ran = run_command("{each("rollback", "install a")} --game game --mine Config.ini")
     expect ran.exit_code == 2 and ran.stdout == "" and ran.stderr.contains("--mine needs --updated")
     expect (game_contents(), status()) == before
     expect roll_back().exit_code == 0 and game_contents() == with_a
+  })
+}
+
+test "an install after an update covers what fits, and a rollback then gives the updated game"
+    with scenarios {
+  rewrite = each(Rewrite.all)
+  with_two_packs(() => {
+    _ = install("a")
+    rewrite.make()
+    write_pack("c", ["m?"])
+    write_file("c/m/files/data/sky", "c sky")
+    ran = install("c --updated")
+    expect ran.exit_code == 0 and ran.stdout == "{rewrite.line}\n{status().stdout}"
+    expect kept_by(ran) == if rewrite.keeps_backup { ["1-Sky=own sky"] } else { [] }
+
+    fits = rewrite is not :to_folder | :to_link | :under_file
+    expect ran.stdout.contains("left out m: data/sky doesn't fit the game") == not fits
+    expect game_contents().filter(line => line.ends_with("=c sky")) == match rewrite {
+      :new_bytes | :old_bytes => ["Data/Sky=c sky"]
+      :respelled => ["DATA/sky=c sky"]
+      :deleted => ["Data/sky=c sky"]
+      :no_folder => ["data/sky=c sky"]
+      :to_folder | :to_link | :under_file => []
+    }
+
+    expect roll_back() == CommandResult { stdout: "no pack is installed\n" }
+    expect game_contents() == ["Config.ini=own config"] + rewrite.leaves
+  })
+}
+
+test "an install after an update drops the earlier setups, though nothing has changed"
+    with scenarios {
+  with_two_packs(() => {
+    _ = install("a")
+    write_file("game/Data/Sky", "my sky")
+    report = install("b").stdout
+    ran = install("b --updated")
+    expect ran.exit_code == 0 and ran.stdout == report and game_contents() == with_b
+    expect kept_by(ran) == ["1-Sky=my sky"]
+    expect roll_back().stdout == "no pack is installed\n" and game_contents() == plain
+  })
+}
+
+test "with no pack installed, --updated makes no difference" with scenarios {
+  with_two_packs(() => {
+    expect roll_back_updated() == roll_back()
+    ran = install("a --updated")
+    expect ran == status() and game_contents() == with_a
+    expect roll_back().exit_code == 0 and game_contents() == plain and not has_own_folder()
+  })
+}
+
+fn mode_of(path: Str) -> Int? {
+  top: Path = "game"
+  inside = top.inside(path) else panic("it's in the game")
+  main_host()
+    .run_function(() => file_details.metadata(inside, false).map(found => found.mode & 0o777))
+}
+
+test "an updated file and its folder keep their permissions, though the pack added them"
+    with scenarios {
+  with_two_packs(() => {
+    _ = install("b")
+    write_file("game/maps/isle", "new isle")
+    set_mode("maps/isle", 0o500)
+    set_mode("maps", 0o700)
+    for command in ["install b --updated", "rollback"] {
+      expect run_command("{command} --game game").exit_code == 0
+      expect mode_of("maps/isle") == 0o500 and mode_of("maps") == 0o700
+    }
+
+    expect game_contents() == plain + ["maps/", "maps/isle=new isle"]
+  })
+}
+
+test "two spellings of an installed file refuse an install after an update" with scenarios {
+  with_two_packs(() => {
+    _ = install("a")
+    write_file("game/Data/SKY", "new sky")
+    expect install("b --updated {each("", "--mine data/sky")}")
+      == refusal("the game has both Data/SKY and Data/Sky")
+  })
+}
+
+test "a pack is carried across two updates, and no old version comes back" with scenarios {
+  files: [(Str, [u8])] = [
+    ("game/Data/Sky.txt", "sky 1"),
+    ("game/Settings.ini", "v1"),
+    ("game/keys.cfg", "k1"),
+  ]
+  scenarios.run(main, autostart: false, files: files, () => {
+    write_pack("Winter", ["snow", "tweak?", "wasd"])
+    write_file("Winter/snow/files/data/sky.txt", "snow")
+    write_file("Winter/snow/files/Maps/Glacier.txt", "ice")
+    write_patch("Winter/tweak", "settings.ini", "v1", "v1+t")
+    write_patch("Winter/wasd", "keys.cfg", "k1", "k1+w")
+    expect install("Winter") == CommandResult {
+      stdout: """
+        Winter: 3 of 3 mods, 4 files
+        Data/Sky.txt      snow
+        keys.cfg          (game), patched by wasd
+        Maps/Glacier.txt  snow
+        Settings.ini      (game), patched by tweak
+
+        """,
+    }
+
+    write_file("game/Data/Sky.txt", "sky 2")
+    write_file("game/Settings.ini", "v2")
+    write_file("game/keys.cfg", "my keys")
+    write_pack("Strict", ["oldtweak"])
+    write_patch("Strict/oldtweak", "settings.ini", "v1", "v1+t")
+    expect install("Strict --updated") == refusal(
+      "the required mod oldtweak failed: "
+        + "its patch to settings.ini was made for another version of the file"
+    )
+
+    carried = install("Winter --updated --mine KEYS.CFG --mine maps/glacier.txt")
+    expect carried.exit_code == 0 and carried.stdout == """
+      updated Data/Sky.txt
+      updated Settings.ini
+      Winter: 2 of 3 mods, 3 files
+      left out tweak: its patch to settings.ini was made for another version of the file
+      Data/Sky.txt      snow
+      keys.cfg          (game), patched by wasd
+      Maps/Glacier.txt  snow
+
+      """
+    expect kept_by(carried) == ["1-Settings.ini=v1", "1-Sky.txt=sky 1", "1-keys.cfg=my keys"]
+
+    write_pack("Spring", ["thaw"])
+    write_patch("Spring/thaw", "Data/Sky.txt", "sky 2", "sky 2+thaw")
+    write_patch("Spring/thaw", "Settings.ini", "v2", "v2+thaw")
+    write_file("Spring/thaw/files/Extra.txt", "thaw")
+    expect install("Spring") == CommandResult {
+      stdout: """
+        Spring: 1 of 1 mod, 3 files
+        Data/Sky.txt  (game), patched by thaw
+        Extra.txt     thaw
+        Settings.ini  (game), patched by thaw
+
+        """,
+    }
+
+    write_file("game/Data/Sky.txt", "sky 3")
+    write_file("game/Extra.txt", "extra 3")
+    expect roll_back_updated("--mine nowhere.txt")
+      == refusal("--mine names no file of an installed pack: nowhere.txt")
+    stray = run_command("rollback --game game --mine Extra.txt")
+    expect stray.exit_code == 2 and stray.stdout == ""
+    expect roll_back_updated() == CommandResult {
+      stdout: "updated Data/Sky.txt\nupdated Extra.txt\nno pack is installed\n",
+      stderr: "modpack: the old backup of Data/Sky.txt is kept as game/.modpack/kept/2-Sky.txt\n",
+    }
+
+    write_pack("Summer", ["sun"])
+    for (path, own) in [
+      ("Data/Sky.txt", "sky 3"),
+      ("Extra.txt", "extra 3"),
+      ("keys.cfg", "k1"),
+      ("Settings.ini", "v2"),
+    ] {
+      write_patch("Summer/sun", path, own, "{own}+sun")
+    }
+
+    expect install("Summer") == CommandResult {
+      stdout: """
+        Summer: 1 of 1 mod, 4 files
+        Data/Sky.txt  (game), patched by sun
+        Extra.txt     (game), patched by sun
+        keys.cfg      (game), patched by sun
+        Settings.ini  (game), patched by sun
+
+        """,
+    }
   })
 }
 

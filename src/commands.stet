@@ -64,14 +64,24 @@ pub fn install(
 
     plain_game = draft_for(at_start, held, update).game
     job = prepare.Job { pack: wanted, sources, game: held, plain_game, max_fetches, is_verbose }
-    (prepared, watch) = job.run()
+    (prepared, watch) = job.run() catch prepare.RequiredModFailed(failure) {
+      // A patch may have failed only because its file changed, which is then the thing to name.
+      if update is not none {
+        updates.check_installed(altered_at_start, altered_files(held, tree.scan(held.folder)))
+      }
+
+      fail failure
+    }
+
     prepared.check_no_clash()
 
     // The downloads may have taken long, so the switch is planned for the game as it is now.
     on_disk = tree.scan(held.folder)
+    is_as_scanned = update is none and on_disk == at_start  // An updater can keep a file's time.
+    altered = if is_as_scanned { copy altered_at_start } else { altered_files(held, on_disk) }
+    if update is not none { updates.check_installed(altered_at_start, altered) }
     watch.check_patched(prepared, held.folder, on_disk)
     updates.check_added(prepared, plain_game, at_start, on_disk)
-    altered = if on_disk == at_start { copy altered_at_start } else { altered_files(held, on_disk) }
 
     // Installing the same again would only make the next rollback seem to do nothing. What has
     // changed during the downloads isn't repaired, since that would bury an update.

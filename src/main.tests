@@ -1008,11 +1008,11 @@ test "a file has the permissions of the one that it covers" with scenarios {
 }
 
 // Installs p, which has these mods and one that takes a minute. The update comes halfway through.
-fn install_during(mods: [Str], update: fn()) -> CommandResult {
+fn install_during(mods: [Str], options: Str = "", update: fn()) -> CommandResult {
   write_pack("p", mods + ["slow"])
   scene.make_folder("p/slow/files")
   write_delays("p/slow", 0, 60_000)
-  process = start_command("install p --game game")
+  process = start_command("install p --game game {options}")
   wait(30s)
   update()
   exit_code = process.wait_for_exit(2m) else panic("the downloads take a minute")
@@ -1439,6 +1439,42 @@ test "two spellings of an installed file refuse an install after an update" with
     write_file("game/Data/SKY", "new sky")
     expect install("b --updated {each("", "--mine data/sky")}")
       == refusal("the game has both Data/SKY and Data/Sky")
+  })
+}
+
+test "an install after an update is refused just if an installed file changes during the downloads"
+    with scenarios {
+  (earlier, during) = (each(Update.write_the_same, Update.write, Update.delete), each(Update.all))
+  with_two_packs(() => {
+    for pack in ["b", "a"] { _ = install(pack) }
+    earlier.make("Data/Sky")
+    if earlier is :write { write_file("game/Data/Sky", "new sky") }
+    var before = game_contents(), updated = List<Text>()
+    ran = install_during([], "--updated {each("", "--mine data/sky")}", () => {
+      during.make("Data/Sky")
+      updated = game_contents()
+    })
+
+    if updated == before {
+      expect ran.exit_code == 0
+    } else {
+      expect ran == refusal("Data/Sky changed in the game during the downloads")
+      expect game_contents() == updated and scene.kept_files().is_empty()
+      expect roll_back().stdout.starts_with("b: ")
+    }
+  })
+}
+
+test "every installed file that changes is named, even if that fails a required mod's patch"
+    with scenarios {
+  with_two_packs(() => {
+    _ = install("a")
+    write_file("game/Config.ini", "new config")
+    write_patch("p/m", "config.ini", "new config", "tweaked config")
+    write_delays("p/m", 0, each(0, 45_000))
+    expect install_during([each("m", "m?")], "--updated", () => {
+      for path in ["Config.ini", "Data/Sky"] { write_file("game/{path}", "newer") }
+    }) == refusal("Config.ini, Data/Sky changed in the game during the downloads")
   })
 }
 

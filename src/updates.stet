@@ -1,6 +1,7 @@
 // Notices that the game was updated during the downloads, in a way that the pack would bury.
 import io
 import system
+import ./changes { Changes }
 import ./digest { Digest }
 import ./game_path
 import ./setup { Setup }
@@ -79,4 +80,11 @@ pub fn check_added(prepared: Setup, plain_game: Tree, before: Tree, now: Tree) {
       fail Updated.appeared(path)
     }
   }
+}
+
+// Fails, and names each one, if any installed file isn't as it was before the downloads.
+pub fn check_installed(before: Changes, now: Changes) {
+  paths = Set.of(before.keys() + now.keys()).keys()
+  changed = paths.filter(path => before.get(path) != now.get(path))
+  if not changed.is_empty() { fail Updated.changed(changed.join(", ")) }
 }

@@ -92,6 +92,51 @@ pub fn Layers.roll_back(edit self) -> Bool {
   true
 }
 
+// The lines that a command with --updated begins with.
+pub fn Layers.update_lines(self, mine: [Text]) -> List<Text> {
+  top = @stack.last() else return []
+  top.altered().filter(path => not mine.has(path)).map(path => {
+    if top.files[path].now is none and not @folders.has(path) {
+      "gone {path}"
+    } else {
+      "updated {path}"
+    }
+  })
+}
+
+// Installs a pack with --updated, or rolls back with it if there's none.
+pub fn Layers.carry(edit self, next: Layer?, mine: [Text]) -> Bool {
+  if not mine.all(path => @stack.last() is some(top) and top.files.has(path)) { return false }
+  if @stack.is_empty() and next is none { return false }
+  var after = self
+  after.take_update(mine)
+  if not after.make_room_for(next?.files.keys() else []) { return false }
+  if next is some(layer) { after.stack.push(layer) }
+  self = after
+  true
+}
+
+fn Layers.take_update(edit self, mine: [Text]) {
+  top = @stack.pop() else return
+  for path in top.altered() {
+    now = top.files[path].now
+    if mine.has(path) {
+      if now is some(text) { @kept.push(text) }
+      continue
+    }
+
+    if @own.swap_remove(path) is some(backup) and backup != now { @kept.push(backup) }
+    if now is some(text) { @own[path] = text }
+    if now is not none or @folders.has(path) {
+      @added_folders.retain(folder => folder != path and not is_below(path, folder))
+    }
+  }
+
+  for earlier in replace(edit @stack, []) {
+    @kept += earlier.altered().filter_map(path => earlier.files[path].now)
+  }
+}
+
 // Leaves the folders that the game needs for its own files and these, and those that no pack added.
 fn Layers.make_room_for(edit self, paths: [Text]) -> Bool {
   files = @own.keys() + paths

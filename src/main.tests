@@ -880,6 +880,20 @@ test "any change under one pack, and any under the next, go as the model says" w
   scenarios.run(main, autostart: false, () => player.play(steps))
 }
 
+test "any change under two packs is carried across an update as the model says" with scenarios {
+  mine: Spot? = each(none, some(Spot.sky))
+  steps: List<Step> = [
+    :install(Set.of([Spot.config, :sea])),
+    :write(:config),
+    :install(Set.of([Spot.sky, :beside_own, :maps_file])),
+    each(Step.write(:sky), Step.delete(:data_file), Step.delete(:maps_file)),
+    each_change(),
+    each(Step.roll_back_updated(mine), Step.install_updated(Set.of([Spot.sky, :deep]), mine)),
+  ]
+
+  scenarios.run(main, autostart: false, () => player.play(steps))
+}
+
 test "a file that the player puts in place of a folder, or the reverse, is safe" with scenarios {
   (installed, gone, added) = each(
     (Spot.sky, Spot.data_file, Spot.data_file),
@@ -1630,6 +1644,71 @@ test "a switch survives a second failure during its recovery" with scenarios {
     write_pack("b", ["m"])
     for pack in switch.earlier { expect install(pack).exit_code == 0 }
     check_all_or_nothing(switch.command, reads: ["status --game game"])
+  })
+}
+
+// Under a and then b, the player has changed a file of each, and an update has rewritten another.
+fn with_updated_game(test_it: fn()) {
+  with_two_packs(() => {
+    write_pack("b", ["m"])
+    _ = install("a")
+    write_file("game/Data/Sky", "my sky")
+    _ = install("b")
+    write_file("game/Config.ini", "new config")
+    write_file("game/maps/isle", "my isle")
+    write_pack("c", ["m"])
+    write_patch("c/m", "config.ini", "new config", "c config")
+    test_it()
+  })
+}
+
+// Rolls back as far as it can. Returns the game as it is now, and after each rollback.
+fn history() -> List<List<Text>> {
+  var games: List<List<Text>> = [game_contents()]
+  while status().stdout != "no pack is installed\n" {
+    expect roll_back().exit_code == 0
+    games.push(game_contents())
+  }
+
+  games
+}
+
+test "whatever fails, --updated does all of its work or none, down to what rollbacks would do"
+    with scenarios {
+  command = each("rollback", "install c")
+  with_updated_game(() => {
+    before = game_contents()
+    ran = simulate(() => run_command("{command} --game game --updated --mine maps/isle"))
+    expect ran.exit_code != 1 or ran.stdout == ""
+
+    recovery = status()
+    expect recovery.exit_code == 0
+    power_loss()
+    kept = Set.of(scene.kept_files().map(((_, text)) => text))
+    if recovery.stdout.starts_with("b: ") {
+      expect ran.exit_code != 0 and kept.is_empty()
+      expect history() == [before, with_a.map(line => line.replace("a sky", "my sky")), plain]
+    } else {
+      updated: List<Text> = ["Config.ini=new config", "Data/", "Data/Sky=own sky"]
+      with_c = updated.map(line => line.replace("new", "c"))
+      expect kept == Set.of(["own config", "my sky", "my isle"])
+      expect history() == if command == "rollback" { [updated] } else { [with_c, updated] }
+    }
+  })
+}
+
+test "--updated survives a second failure during its recovery" with scenarios {
+  command = each("rollback", "install c")
+  with_updated_game(() => {
+    check_all_or_nothing("{command} --game game --updated", reads: ["status --game game"])
+  })
+}
+
+test "--updated and another command at once act as if one ran after the other" with scenarios {
+  commands = ["install c --game game --updated", "rollback --game game --updated"]
+  (first, second) = (each(commands), each(commands[1], "rollback --game game"))
+  with_updated_game(() => {
+    check_concurrent(first, second, reads: ["status --game game"], busy: ["another run"])
   })
 }
 

@@ -1,5 +1,6 @@
-// A player who installs packs, rolls them back, and changes the game's files in between. Each step
-// is taken on the simulated machine and on the model, and then the two are compared.
+// A player who installs packs, rolls them back, and changes the game's files in between, or has an
+// update do so. Each step is taken on the simulated machine and on the model, and then the two are
+// compared.
 import io
 import server/scenarios { main_host, run_command, write_file }
 import ./layers { Layer, Layers }
@@ -19,7 +20,15 @@ pub table Spot | path: Str    | in_packs: Str {
   shallow      | "maps/c"     | "Maps/c"
 }
 
-pub type Step = install(Pick) | install_again | roll_back | write(Spot) | delete(Spot)
+pub type Step =
+  | install(Pick)
+  | install_again
+  | roll_back
+  | write(Spot)
+  | delete(Spot)
+  | install_updated(Pick, mine: Spot?)
+  | roll_back_updated(mine: Spot?)
+
 pub type Pick = Set<Spot> where it.size <= 4
 pub type Steps = List<Step> where it.size <= 16
 
@@ -38,15 +47,14 @@ pub fn play(steps: [Step]) {
 fn take_step(edit model: Layers, step: Step, number: Int) {
   match step {
     :install(spots) => {
-      pack = "p{number}"
-      write_pack(pack, ["m"])
-      make_folder("{pack}/m/files")
-      for spot in spots {
-        write_file("{pack}/m/files/{spot.in_packs}", "{pack} {spot.path}")
-      }
-
-      run("install {pack}", model.install(Layer(pack, spots.map(spot => copy spot.path))))
+      layer = write_layer("p{number}", spots)
+      run("install {layer.pack}", model.install(layer))
     }
+    :install_updated(spots, mine) => {
+      layer = write_layer("p{number}", spots)
+      run_updated(edit model, "install {layer.pack}", layer, mine)
+    }
+    :roll_back_updated(mine) => run_updated(edit model, "rollback", none, mine)
     :install_again => if copy model.stack.last() is some(top) {
       run("install {top.pack}", model.install(Layer(top.pack, top.files.keys())))
     }
@@ -75,14 +83,35 @@ fn take_step(edit model: Layers, step: Step, number: Int) {
   expect marked_by_status() == (model.stack.last()?.altered() else [])
 }
 
-fn run(command: Str, should_succeed: Bool) {
+fn write_layer(pack: Str, spots: Pick) -> Layer {
+  write_pack(pack, ["m"])
+  make_folder("{pack}/m/files")
+  for spot in spots {
+    write_file("{pack}/m/files/{spot.in_packs}", "{pack} {spot.path}")
+  }
+
+  Layer(pack, spots.map(spot => copy spot.path))
+}
+
+fn run_updated(edit model: Layers, command: Str, next: Layer?, mine: Spot?) {
+  paths: List<Text> = if mine is some(spot) { [spot.path] } else { [] }
+  options = if mine is some(spot) { "--updated --mine {spot.in_packs}" } else { "--updated" }
+  lines = model.update_lines(paths)
+  run("{command} {options}", model.carry(next, paths), lines)
+}
+
+fn run(command: Str, should_succeed: Bool, first_lines: [Text] = []) {
   before = texts_below("game")
   ran = run_command("{command} --game game")
   expect ran.exit_code == if should_succeed { 0 } else { 1 }
 
   // Every report is true of the game as the command leaves it.
   if should_succeed {
-    expect ran.stdout == run_command("status --game game").stdout
+    printed = ran.stdout.lines().first_items(first_lines.size).map(line => "{line}\n")
+    expect printed.map(line => line.trim().lower_ascii()) == first_lines
+    expect ran.stdout == printed.join("") + run_command("status --game game").stdout
+  } else {
+    expect ran.stdout == ""
   }
 
   // Whatever the model says, no command destroys a file of the game's or the player's.

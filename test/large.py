@@ -1,11 +1,13 @@
 #!/usr/bin/env python3
-"""Installs a large pack on a real disk, kills a switch halfway, and rolls everything back.
+"""Installs a large pack on a real disk, kills a switch halfway, and rolls everything back. Then it
+carries the pack across an update.
 
 It starts in an empty folder, with the built program in $PROGRAM. SCALE multiplies its size.
 """
 import hashlib
 import json
 import os
+import shutil
 import subprocess
 import time
 from pathlib import Path
@@ -77,15 +79,15 @@ def make_pack(plain):
     return files
 
 
-def start(*words):
+def start(*words, errors=None):
     command = [os.environ["PROGRAM"], *words, "--game", "game"]
-    return subprocess.Popen(command, stdout=subprocess.DEVNULL)
+    return subprocess.Popen(command, stdout=subprocess.DEVNULL, stderr=errors)
 
 
-def run(*words):
+def run(*words, errors=None):
     began = time.monotonic()
-    assert start(*words).wait() == 0, words
-    print(f"{words[0]}: {time.monotonic() - began:.1f} s")
+    assert start(*words, errors=errors).wait() == 0, words
+    print(f"{' '.join(words)}: {time.monotonic() - began:.1f} s")
 
 
 def kill_when(is_time, *words):
@@ -114,3 +116,24 @@ assert game_digests() == with_pack
 run("rollback")
 assert game_digests() == without_pack
 assert sorted(os.listdir("game")) == ["Archive", "Config", "Data"]
+
+# An update rewrites every other file that the pack covers. The pack is made again to fit that.
+run("install", "pack")
+old = {path: plain[path] for path in plain if with_pack[path] != without_pack[path]}
+old = {path: content for path, content in list(old.items())[::2] if path.startswith(b"Data")}
+for path in old:
+    plain[path] = b"new " + path
+    write(os.fsdecode(b"game/" + path), plain[path])
+
+shutil.rmtree("pack")
+with_new_pack = digests(make_pack(plain))
+with open("errors", "w") as errors:
+    run("install", "pack", "--updated", errors=errors)
+assert game_digests() == with_new_pack
+kept = list(Path("game/.modpack/kept").iterdir())
+assert sorted(path.read_bytes() for path in kept) == sorted(old.values())
+assert sorted(line.split()[-1] for line in open("errors")) == sorted(map(str, kept))
+
+run("rollback", "--updated")
+assert game_digests() == digests(plain)
+assert os.listdir("game/.modpack") == ["kept"]

@@ -46,6 +46,12 @@ pub fn install(
     updates.Watch.check_patched returned _ and updates.check_added returned _
   }
 
+  claim before Game.switch(held, _) {
+    if after_update is not none and not held.state.setups.is_empty() {
+      updates.check_installed returned _
+    }
+  }
+
   claim if succeeds {
     result.has_damaged_backup == any Game.switch returned damaged { not damaged.is_empty() }
   }

@@ -55,6 +55,8 @@ pub fn rescue_edited(game: io.Folder, moves: [Move]) {
 
 // Rescues each backup that an update has superseded, unless the update's file has the same bytes.
 pub fn rescue_superseded(game: io.Folder, backups: [Move]) {
+  claim never uses files except [files.read, io.Folder.make_folders, io.Folder.rename_new]
+
   for backup in backups {
     if holds_other_than(game, backup.slot, backup.digest) {
       keep_file(game, store.path_of(backup.slot), backup.path, "the old backup of {backup.path} is")

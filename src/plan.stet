@@ -4,7 +4,7 @@
 // first taken off, which leaves the plain game, and then the other setup is laid over that.
 part proofs/plan
 
-import ./changes { Changes }
+import ./changes { Changes, Found }
 import ./game_path { PathKey }
 import ./setup { File, Setup }
 import ./state { Journal, Move, State }
@@ -54,25 +54,90 @@ pub fn Draft.new(take game: Tree, state: State) -> Draft {
 // Returns a draft whose `game` is the updated plain game, and that has dropped every setup. It's
 // planned as if the installed pack had never had the update's paths.
 pub fn Draft.after_update(take game: Tree, state: State, update: Changes) -> Draft {
-  var rest = state
-  if edit rest.setups.last() is some(present) {
-    present.files.retain(file => not update.has(file.path))
+  claim if succeeds {
+    result.setups.is_empty() and result.covered.is_empty() and result.journal.ins.is_empty()
   }
 
-  taken = Map.of_pairs(update.map((path, found) => (game_path.key(path), found)))
-  rest.backups.retain(backup => not taken.has(game_path.key(backup.path)))
+  claim if succeeds {
+    every _, move in result.uncovered { is_current(state, update, move) }
+  }
+
+  claim if succeeds {
+    every backup in state.backups {
+      is_superseded(update, backup, result.superseded) or any _, move in result.uncovered {
+        move.slot == backup.slot and game_path.is_same_file(move.path, backup.path)
+      }
+    }
+  }
+
+  claim if succeeds {
+    every move in result.journal.outs { is_discarded(state, update, move, result.discarded) }
+  }
+
+  claim if succeeds { are_earlier_discarded(state, result.discarded) }
+
+  (backups, superseded) = split_backups(state.backups, update)
   own_folders = folders_holding(game, update.keys())
-  rest.made_folders =
-    game.find_folders(state.made_folders).filter(folder => not own_folders.has(folder))
+  made_folders = game.find_folders(state.made_folders).filter(folder => not own_folders.has(folder))
+  rest = State {
+    run: state.run,
+    setups: without_update(state.setups, update),
+    backups,
+    made_folders,
+  }
 
   var draft = Draft.new(game, rest)
-  draft.discarded = replace(edit draft.setups, []).flat_map(dropped => stored_files(dropped))
-  draft.superseded = state.backups.filter_map(backup => {
-    found = try taken.get(game_path.key(backup.path))
-    Move { ..backup, digest: if found is :file(content) { content } else { none } }
-  })
-
+  draft.discarded = stored_files(replace(edit draft.setups, []))
+  draft.superseded = superseded
   draft
+}
+
+// Returns the backups that are still the game's own, and those that the update has superseded.
+fn split_backups(backups: [Move], update: Changes) -> (List<Move>, List<Move>) {
+  claim every move in result.0 { backups.has(move) and not is_updated(update, move.path) }
+  claim every backup in backups {
+    result.0.has(backup) or is_superseded(update, backup, result.1)
+  }
+
+  var taken = Map<PathKey, Found>()
+  for path, found in update {
+    invariant every done, _ in update {
+      _rest.has(done) or (game_path.key(done) returns _ and taken.has(game_path.key(done)))
+    }
+
+    invariant every key, value in taken {
+      any other, same in update { game_path.has_key(other, key) and same == value }
+    }
+
+    taken[game_path.key(path)] = found
+  }
+
+  var current = List<Move>(), superseded = List<Move>()
+  for at, backup in backups {
+    invariant every move in current { backups.has(move) and not is_updated(update, move.path) }
+    invariant every done in backups[..at] {
+      current.has(done) or is_superseded(update, done, superseded)
+    }
+
+    match taken.get(game_path.key(backup.path)) {
+      none => current.push(backup)
+      some(:file(content)) => superseded.push(Move { ..backup, digest: content })
+      some(:nothing | :other) => superseded.push(Move { ..backup, digest: none })
+    }
+  }
+
+  (current, superseded)
+}
+
+fn without_update(take setups: List<Setup>, update: Changes) -> List<Setup> {
+  claim result.size == (old setups).size
+  claim every at in 0..result.size - 1 { result[at] == (old setups)[at] }
+  claim every file in last_files(result) {
+    last_files(old setups).has(file) and not update.has(file.path)
+  }
+
+  if edit setups.last() is some(present) { present.files.retain(file => not update.has(file.path)) }
+  setups
 }
 
 // Returns whatever is at the paths, and the folders above that. Fails if there's no telling.
@@ -177,12 +242,29 @@ pub fn Draft.install(take self, take target: Setup) -> Plan {
 pub fn Draft.roll_back(take self) -> Plan {
   present = @setups.pop() else panic("only a game with a pack is rolled back")
   if @setups.pop() is some(previous) { @lay(previous, false) }
-  @discarded = stored_files(present)
+  @discarded = stored_files([present])
   @finish()
 }
 
-fn stored_files(setup: Setup) -> List<Move> {
-  setup.files.filter_map(file => Move { path: file.path, slot: try file.slot, digest: file.digest })
+fn stored_files(setups: [Setup]) -> List<Move> {
+  claim every setup in setups {
+    every file in setup.files {
+      if file.slot is some(slot) {
+        result.has(Move { path: file.path, slot, digest: file.digest })
+      }
+    }
+  }
+
+  var moves = List<Move>()
+  for setup in setups {
+    moves += setup.files.filter_map(file => Move {
+      path: file.path,
+      slot: try file.slot,
+      digest: file.digest,
+    })
+  }
+
+  moves
 }
 
 // With nothing laid over it, the plan leaves the plain game.

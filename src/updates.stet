@@ -84,7 +84,9 @@ pub fn check_added(prepared: Setup, plain_game: Tree, before: Tree, now: Tree) {
 
 // Fails, and names each one, if any installed file isn't as it was before the downloads.
 pub fn check_installed(before: Changes, now: Changes) {
+  claim succeeds == (before == now)
+
+  if before == now { return }
   paths = Set.of(before.keys() + now.keys()).keys()
-  changed = paths.filter(path => before.get(path) != now.get(path))
-  if not changed.is_empty() { fail Updated.changed(changed.join(", ")) }
+  fail Updated.changed(paths.filter(path => before.get(path) != now.get(path)).join(", "))
 }

@@ -45,6 +45,102 @@ pub proof fn rollback_restores(game: Tree, state: State, plan: Plan) {
   }
 }
 
+pub proof fn install_carries_update(
+  game: Tree,
+  state: State,
+  update: Changes,
+  target: Setup,
+  plan: Plan,
+) {
+  require Draft.after_update(game, state, update) returns _
+  require Draft.after_update(game, state, update).install(target) returns _
+  require identical(plan, Draft.after_update(game, state, update).install(target))
+
+  claim plan.after.setups.size == 1 and is_same_files(target.files, last_files(plan.after.setups))
+  claim all_go_in(target.files, plan.journal.ins)
+  claim revives_nothing(state, update, target.files, plan)
+  claim loses_nothing(state, update, plan)
+}
+
+pub proof fn rollback_carries_update(game: Tree, state: State, update: Changes, plan: Plan) {
+  require Draft.after_update(game, state, update) returns _
+  require identical(plan, Draft.after_update(game, state, update).finish())
+
+  claim plan.after.setups.is_empty() and plan.after.backups.is_empty()
+  claim revives_nothing(state, update, [], plan)
+  claim loses_nothing(state, update, plan)
+}
+
+// Of all that was in the store, only backups that the update hasn't superseded go into the game, or
+// wait for a later switch.
+spec fn revives_nothing(state: State, update: Changes, wanted: [File], plan: Plan) -> Bool {
+  every move in plan.journal.ins { has_file(wanted, move) or is_current(state, update, move) }
+    and every move in plan.after.backups {
+      plan.journal.outs.has(move) or is_current(state, update, move)
+    }
+}
+
+spec fn loses_nothing(state: State, update: Changes, plan: Plan) -> Bool {
+  after = plan.after
+
+  // Each backup returns, stays a backup, or is marked to be kept.
+  every backup in state.backups {
+    has_move(plan.journal.ins, backup.path, backup.slot)
+      or has_move(after.backups, backup.path, backup.slot)
+      or is_superseded(update, backup, after.superseded)
+  }
+    // Whatever leaves the game becomes a backup, or is marked to be checked for the player's edits.
+    and every move in plan.journal.outs {
+      after.backups.has(move) or is_discarded(state, update, move, after.discarded)
+    }
+    and are_earlier_discarded(state, after.discarded)
+}
+
+spec fn is_updated(update: Changes, path: Str) -> Bool {
+  any taken, _ in update { game_path.is_same_file(taken, path) }
+}
+
+spec fn is_current(state: State, update: Changes, move: Move) -> Bool {
+  any backup in state.backups {
+    backup.slot == move.slot
+      and game_path.is_same_file(backup.path, move.path)
+      and not is_updated(update, backup.path)
+  }
+}
+
+// The only digest that lets it be deleted is that of the update's file at the same path.
+spec fn is_superseded(update: Changes, backup: Move, superseded: [Move]) -> Bool {
+  is_updated(update, backup.path) and any marked in superseded {
+    marked.slot == backup.slot
+      and if marked.digest is some(spare) {
+        any path, found in update {
+          game_path.is_same_file(path, backup.path) and found == :file(spare)
+        }
+      }
+  }
+}
+
+// It's an installed file that isn't the update's.
+spec fn is_discarded(state: State, update: Changes, move: Move, discarded: [Move]) -> Bool {
+  any marked in discarded {
+    marked.slot == move.slot and any file in last_files(state.setups) {
+      not update.has(file.path)
+        and game_path.is_same_file(move.path, file.path)
+        and marked.digest == file.digest
+    }
+  }
+}
+
+spec fn are_earlier_discarded(state: State, discarded: [Move]) -> Bool {
+  every at in 0..state.setups.size - 1 {
+    every file in state.setups[at].files {
+      if file.slot is some(slot) {
+        discarded.has(Move { path: file.path, slot, digest: file.digest })
+      }
+    }
+  }
+}
+
 // The plan takes the game from the setup that it has to the one with the `wanted` files.
 spec fn is_switch(game: Tree, state: State, wanted: [File], plan: Plan) -> Bool {
   (ins, backups) = (plan.journal.ins, plan.after.backups)
@@ -145,6 +241,11 @@ spec fn is_laid(before: Draft, after: Draft, files: [File]) -> Bool {
     }
     and every move in before.covered { after.covered.has(move) }
     and every move in after.covered { before.covered.has(move) or has_path(files, move.path) }
+    and every move in after.covered {
+      before.covered.has(move)
+        or after.journal.outs.has(move)
+        or any _, backup in before.uncovered { backup == move }
+    }
     and every key, move in before.uncovered {
       after.uncovered.get(key) == move or after.covered.has(move)
     }

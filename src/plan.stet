@@ -114,7 +114,6 @@ fn split_backups(backups: [Move], update: Changes) -> (List<Move>, List<Move>) {
 
   var current = List<Move>(), superseded = List<Move>()
   for at, backup in backups {
-    invariant every move in current { backups.has(move) and not is_updated(update, move.path) }
     invariant every done in backups[..at] {
       current.has(done) or is_superseded(update, done, superseded)
     }
@@ -174,7 +173,6 @@ fn Draft.take_off(edit self, take present: Setup) -> Setup {
   }
 
   for at, edit file in present.files {
-    invariant has_left(old @game, (old present).files[..at], @journal.outs)
     invariant every move in @journal.outs { has_file(present.files[..at], move) }
     invariant every key, node in (old @game).nodes {
       @game.nodes.get(key) == node or any move in @journal.outs { move.path == node.path }

@@ -61,8 +61,8 @@
   a folder or a link too. A file of the previous pack that returns there takes that same spelling.
 - A file takes the permissions of the game's own that it covers. An added file gets the usual ones.
 - Installing the setup that's already there, intact, changes nothing and adds no step to roll back,
-  unless `--updated` is given.
-  It's still the same setup if a path's letter case differs, or a mod is left out for another reason.
+  unless `--updated` is given. It's still the same setup if a path's letter case differs, or a mod is
+  left out for another reason.
 - Every earlier pack's files stay in .modpack until that pack is rolled back or dropped. The last
   rollback removes that folder, unless something was kept.
 - If the player or an update changes an installed file, `status` marks it. Without `--updated`, a

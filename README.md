@@ -34,6 +34,30 @@ The exit code is 0 if the work is done, even with optional mods left out, 1 if i
 wrong command line, and 3 if it's done but its output was lost. It's 4 if an install or a rollback
 is done but a backup went back damaged, even if the output was lost too.
 
+## After a game update
+If the game has updated itself while a pack is installed, **add `--updated` to your next `install` or
+`rollback`.** Without it, both go back to the old versions of the files that the pack covers.
+
+1. Run `status`, which marks each installed file that has been changed or deleted.
+2. Name any that you changed yourself with `--mine PATH`, once for each. The rest count as the update's.
+3. Install a pack, the same or another, or roll back to the updated game with no pack:
+
+       tmp/main install demo/winter --game tmp/game --updated --mine settings.ini
+       tmp/main rollback --game tmp/game --updated --mine settings.ini
+
+Either prints `updated PATH` or `gone PATH` for each of the update's files, and then the usual report.
+A patch that was made for the old version fails its mod. Earlier setups were made for the old game, so
+they're all dropped, and after the install one rollback gives the updated plain game. Your own versions
+and the game's old ones go to .modpack/kept, and standard error says where. If the command fails,
+nothing is taken or dropped. Let the update finish first, since an install is refused if an installed
+file changes during the downloads.
+
+There are two limits:
+- **An edit can't be told from an update.** A file of yours that `--mine` doesn't name becomes the
+  game's own, and the real one is then in .modpack/kept.
+- **An update with exactly the pack's bytes goes unseen.** That file still counts as the pack's, so a
+  rollback puts the old version in its place, or removes it if the pack added it.
+
 ## Making a pack
 A pack is a folder with a pack.json, like [the demo's](demo/winter/pack.json). It lists the mods in
 priority order, and **a later mod wins**. Each has a `name`, a `source` and perhaps
@@ -78,9 +102,16 @@ NOTES.md has the rules that must always hold, and the finer points.
   They pass only if each game file that's on record as patched by a successful mod has been read again,
   and has the digest that it was patched with. Keeping that record, and noticing a file that has
   appeared, are only tested.
+- **`--updated`.** Given the list of the update's files, the plan drops every setup. It puts nothing in
+  the game but the new pack's files and the backups of other paths, and only those backups and files
+  that it takes out of the game are left as backups. None of those backups is lost. Each superseded one is marked to be kept, unless it has
+  the digest of the update's file, and each dropped setup's file unless it's as it was installed. An
+  install switches only after a check that two lists of the changed files are equal. Making those
+  lists before and after the downloads, `--mine`, the printed lines, folders, and moving the marked
+  files to .modpack/kept are only tested.
 - **Tidying up.** No stored file is deleted while a pack that needs it is on record. One that came from
-  the game is deleted only if the records say that it was rolled back, so losing a record can't cost a
-  backup. Telling which files came from the game is only tested.
+  the game is deleted only if the records say that it was rolled back, dropped or superseded, so losing a
+  record can't cost a backup. Telling which files came from the game is only tested.
 - **The journal.** A switch's steps are carried out only after those very steps are saved durably in
   .modpack/journal.json. Carrying them out makes all of their moves and no others, and never
   overwrites or deletes a file. Only then is the planned state saved, in .modpack/state.json. Both
@@ -104,14 +135,17 @@ NOTES.md has the rules that must always hold, and the finer points.
   model that takes one mod after another.
 - A patch doesn't wait once its file is certain.
 - On a disk, rolling back restores every file and removes every added one. Generated series of
-  installs and rollbacks, with a player who changes, deletes and adds files in between, are compared
-  with a model after every step. No command in them may destroy a file of the game's or the player's.
+  installs and rollbacks, with and without `--updated`, and with a player who changes, deletes and adds
+  files in between, are compared with a model after every step. No command in them may destroy a file
+  of the game's or the player's.
 - A backup that has been changed or damaged is named when it goes back, and so is every missing one.
 - Whether a mod fits depends only on the plain game, and no mod can be named (game).
 - An unreadable folder stops just the commands that need a path inside it. That's tried on a simulated disk.
 - A kill, a power cut, a failing disk, Ctrl-C or a second run leaves one whole setup, once the next
-  command has recovered. These are tried at many points of a simulated run.
+  command has recovered. These are tried at many points of a simulated run. With `--updated`, all but
+  Ctrl-C are tried, and so are the rollbacks that follow a kill, a power cut or a failing disk.
 - An accented letter is the same as one character or two, and a pack can't read outside its folder.
 
-test/large.py installs 200 mods on a real disk, and kills one switch partway. At 20 times that size
-(4,000 mods and 150,000 files) an install took under 30 seconds.
+test/large.py installs 200 mods on a real disk, kills one switch partway, and carries the pack across an
+update. At 20 times that size (4,000 mods and 150,000 files) an install took about 30 seconds, and 40
+after an update of 29,000 files.

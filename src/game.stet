@@ -262,6 +262,7 @@ fn tidy(folder: io.Folder, state: State) {
 
   kept.rescue_edited(folder, state.discarded)
   kept.rescue_superseded(folder, state.superseded)
+  kept.sync(folder)
   remove_unfinished_saves(folder)
   for slot in spare_slots(state, store.slots(folder)) { store.remove(folder, slot) }
   folder.sync(store.folder)

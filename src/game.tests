@@ -185,3 +185,19 @@ test "a rollback that fails at any change can still bring back the player's edit
 
   expect io.read_text("game/sky") == "mine"
 }
+
+test "a file stays kept after a power cut, though the run that kept it stopped before its sync" {
+  set_up()
+  for color in ["blue", "green"] { install_sky(color) }
+  io.save("game/sky", "mine")
+  folder = io.Folder.open_to_edit("game")
+  state = load_state(folder)
+  commit(folder, Draft.new(tree.scan(folder), state).roll_back())
+  folder.make_folders(kept.folder)
+  folder.rename_new(store.path_of("3-out-0"), "{kept.folder}/1-sky", durable: false)
+
+  install_sky("red")
+  Disk.restart(each(0..8))
+  roll_back()
+  expect io.read_text("game/sky") == "blue" and io.read_text("game/.modpack/kept/1-sky") == "mine"
+}

@@ -26,6 +26,13 @@ fn keep_file(game: io.Folder, location: Str, path: Str, subject: Str) {
   Log.line("modpack: {system.unquoted_line(notice)}")
 }
 
+// An earlier run may have stopped between keeping a file and syncing its new name. The folder is
+// the player's, though, so it stops no command if they've locked it or put a link in its place.
+pub fn sync(game: io.Folder) {
+  if game.stat(folder)?.kind != :folder { return }
+  game.sync(folder) catch io.Error { reason: :denied, .. } {}
+}
+
 // Returns the next number after a run of taken ones. Thousands of files can share a name, so it
 // doubles and then halves, and doesn't try each.
 fn free_number(is_taken: fn(Int) -> Bool fails io.Error) -> Int {

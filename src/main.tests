@@ -585,6 +585,16 @@ test "an unreadable lost+found stops no command" with scenarios {
   })
 }
 
+test "an unreadable .modpack/kept stops no command that has nothing to keep" with scenarios {
+  with_two_packs(() => {
+    scene.make_folder("game/.modpack/kept")
+    set_mode(".modpack/kept", 0)
+    ran = install("a")
+    expect ran.exit_code == 0 and status() == ran
+    expect roll_back() == CommandResult { stdout: "no pack is installed\n" }
+  })
+}
+
 // The paths that each command needs, and the file that it leaves, where the last pack has data/sky
 // and the one before it had music/theme.
 table Need  | command: Str   | paths: List<Text>            | leaves: Str {

@@ -103,12 +103,12 @@ NOTES.md has the rules that must always hold, and the finer points.
   and has the digest that it was patched with. Keeping that record, and noticing a file that has
   appeared, are only tested.
 - **`--updated`.** Given the list of the update's files, the plan drops every setup. It puts nothing in
-  the game but the new pack's files and the backups of other paths, and only those backups and files
-  that it takes out of the game are left as backups. None of those backups is lost. Each superseded one is marked to be kept, unless it has
-  the digest of the update's file, and each dropped setup's file unless it's as it was installed. An
-  install switches only after a check that two lists of the changed files are equal. Making those
-  lists before and after the downloads, `--mine`, the printed lines, folders, and moving the marked
-  files to .modpack/kept are only tested.
+  the game but the new pack's files and the backups of paths that weren't updated. Only those backups,
+  and files that it takes out of the game, are left for a rollback. Every old backup returns, stays or
+  is superseded. A superseded one is marked to be kept unless it has the digest of the update's file,
+  and so is a dropped setup's file unless it's as it was installed. An install switches only after two
+  lists of the changed files have been found equal. Making those lists before and after the downloads,
+  `--mine`, the printed lines, folders, and moving the marked files to .modpack/kept are only tested.
 - **Tidying up.** No stored file is deleted while a pack that needs it is on record. One that came from
   the game is deleted only if the records say that it was rolled back, dropped or superseded, so losing a
   record can't cost a backup. Telling which files came from the game is only tested.

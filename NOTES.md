@@ -1,11 +1,7 @@
 # Notes
 
 ## Open questions about the spec
-- **What if an installed file is behind a link after an update?** `status` marks it, but `--updated` is
-  refused, as any switch is. The player may have moved the folder and linked to it, so taking the file
-  as the update's could leave the pack in the game with exit code 0, against rule 4.
-- **Is `--mine` an error with no pack installed?** Taken as yes, with exit code 1, since its path isn't
-  a file of an installed pack. `--updated` alone makes no difference there.
+None.
 
 ## Rules that must always hold
 1. The files that I get depend only on the pack's order and on which mods succeeded, never on which
@@ -24,6 +20,7 @@
 10. No version of a file, the game's or mine, is destroyed.
 11. Whatever fails, even by a kill, I get the whole result or everything as before, including what a
     rollback would do.
+12. No mod is ever installed without every mod that it needs.
 
 ## Other rules
 - A later mod wins over an earlier one.
@@ -36,6 +33,15 @@
 - A mod also fails if it has a link, a path in any .modpack, however deep, or two entries for one
   path, such as a file and a patch. Empty folders in a mod are ignored.
 - A pack.json is refused if a mod is named (game), in any letter case and with any spaces around it.
+- A pack.json is refused if a name in `needs` isn't exactly an earlier mod's. The first such name is
+  given, with the mod that lists it.
+- A mod fails as soon as one that it needs is left out, and so on down a chain. Its index is still
+  fetched, and a download that has begun runs to its end, but no more of its work is started.
+- No download or patch waits for a mod because it's needed. A patch to the file of an add-on that may
+  yet be left out is tried at once, but by rules 1 and 3 the outcome counts only when its file is
+  certain. If that turns out to be another file, the patch is judged by that one. So a patch that
+  doesn't fit the add-on's file leaves its mod undecided until then, and patches that depend on that
+  mod wait, as they do for any undecided mod.
 - A mod's `source` is spelled exactly as its folder is, with no ./ before it or slash after it.
 - Once the downloads end, the install is refused if a game file that a successful mod patched has
   changed or gone, even if a later mod replaces it, or if a file has appeared at a path that the pack
@@ -92,6 +98,9 @@
 - Each installed file that `status` would mark is the update's, unless `--mine` names it. Whatever is at
   its path, even a folder, a link or nothing, becomes the plain game's own, as it's spelled and with its
   permissions. So do the folders that it's in, even if a pack added them.
+- An installed file that's behind a link refuses the command, as it does any switch, though `status`
+  marks it. Taking it as the update's could leave the pack in the game with exit code 0, against rule 4.
+- With no pack installed, `--mine` is an error with exit code 1, and `--updated` alone makes no difference.
 - At a path that `--mine` names, the plain game stays as it was, and the player's file goes to
   .modpack/kept. A folder that they put there is left alone, and refuses the command if it's in a
   backup's way. Every `--mine` path that isn't the installed pack's is named.

@@ -367,6 +367,17 @@ test "a mod can't pass for the game" with scenarios {
   })
 }
 
+test "a pack is refused if a mod needs a later one, or misspells a name" with scenarios {
+  with_plain_game(() => {
+    for mod in ["snow", "sleds"] { write_file("p/{mod}/files/{mod}", mod) }
+    write_pack("p", ["sleds? needs snow", "snow?"])
+    expect install("p") == refusal("pack.json: sleds needs snow, which isn't an earlier mod")
+    write_pack("p", ["snow?", "sleds? needs SNOW"])
+    expect install("p") == refusal("pack.json: sleds needs SNOW, which isn't an earlier mod")
+    expect game_contents() == plain and not has_own_folder()
+  })
+}
+
 // Both packs patch the game's own config. Between them, they also replace a file, spell a folder in
 // two ways, and have a file where the other has a folder.
 fn with_two_packs(test_it: fn()) {

@@ -11,8 +11,9 @@ pub const games_name: Str = "(game)"
 
 type Name = Text where not it.is_blank(), "can't be blank"
 
-// `source` is the mod's folder, inside the pack's.
-pub data Mod { name: Name, source: Name, optional: Bool = false }
+// `source` is the mod's folder, inside the pack's. `needs` names the earlier mods that it can't be
+// installed without.
+pub data Mod { name: Name, source: Name, optional: Bool = false, needs: List<Text> = [] }
 
 // The mods are in priority order, and a later one wins.
 pub data Pack { name: Name, mods: List<Mod> }
@@ -32,6 +33,10 @@ pub fn parse(text: [u8]) -> Pack {
   for mod in pack.mods {
     if unicode.name_key(mod.name) == games_name {
       fail InvalidPack { reason: "a mod can't be named {games_name}" }
+    }
+
+    if mod.needs.first_where(name => not names.has(name)) is some(name) {
+      fail InvalidPack { reason: "{mod.name} needs {name}, which isn't an earlier mod" }
     }
 
     if not names.add(mod.name) { fail InvalidPack { reason: "two mods are named {mod.name}" } }

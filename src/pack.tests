@@ -15,9 +15,33 @@ test "a mistake in a pack is refused" {
       `{"name": "a", "source": "x", "optinal": true}`,
       `{"name": " ", "source": "x"}`,
       `{"name": "a"}`,
+      `{"name": "a", "source": "x"}, {"name": "b", "source": "y", "needs": "a"}`,
       "[",
     )
   ) fails InvalidPack { .. }
+}
+
+fn with_needs(needs: [Text]) -> Pack {
+  mods: List<Mod> = [
+    Mod { name: "carts", source: "x" },
+    Mod { name: "snow", source: "x" },
+    Mod { name: "sleds", source: "x", needs },
+    Mod { name: "huskies", source: "x" },
+  ]
+
+  parse(json.encode(Pack { name: "p", mods }))
+}
+
+test "a mod may need any earlier mods, or none, and may repeat a name" {
+  needs: List<Text> = each([], ["snow"], ["snow", "carts", "snow"])
+  expect with_needs(needs).mods[2].needs == needs
+}
+
+test "a mod can't need itself, a later mod, or a name that the pack doesn't spell so" {
+  name: Text = each("sleds", "huskies", "rain", "SNOW", "snow ", "", "(game)")
+  expect with_needs(["carts", name]) fails InvalidPack {
+    reason: "sleds needs {name}, which isn't an earlier mod",
+  }
 }
 
 table Space | text: Str {

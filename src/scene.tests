@@ -6,12 +6,17 @@ import ./game_path
 import ./pack { Mod, Pack }
 import ./patch
 
-// A name that ends with ? is an optional mod. Each mod's source is the folder with its name.
-pub fn write_pack(folder: Str, names: [Str]) {
-  mods = names.map(name => Mod {
-    name: name.trim_suffix("?"),
-    source: name.trim_suffix("?"),
-    optional: name.ends_with("?"),
+// A name that ends with ? is an optional mod, and "c? needs a b" is an optional add-on. Each mod's
+// source is the folder with its name.
+pub fn write_pack(folder: Str, lines: [Str]) {
+  mods = lines.map(line => {
+    (name, needs) = line.cut_text(" needs ")
+    Mod {
+      name: name.trim_suffix("?"),
+      source: name.trim_suffix("?"),
+      optional: name.ends_with("?"),
+      needs: (needs else "").words().map(word => copy word),
+    }
   })
 
   write_file("{folder}/pack.json", json.encode(Pack { name: folder, mods }))

@@ -63,11 +63,14 @@ test "a pack is installed, and the report says who supplied each file" with scen
   })
 }
 
-fn compare_with_model(sketch: Sketch, delays: [u8; 12], jobs: u8) {
+fn compare_with_model(sketch: [ModSketch], delays: [u8; 12], jobs: u8) {
   world = model.world_of(sketch)
   with_plain_game(() => {
-    names = world.mods.map(mod => if mod.is_optional { "{mod.name}?" } else { mod.name })
-    write_pack("p", names.map(name => name[..]))
+    lines = world.mods.map(mod => {
+      "{mod.name}{if mod.is_optional { "?" } else { "" }} needs {mod.needs.join(" ")}"
+    })
+
+    write_pack("p", lines.map(line => line[..]))
     for at, mod in world.mods {
       if mod.outage is :no_index { continue }
       source = "p/{mod.name}"
@@ -103,6 +106,14 @@ fn compare_with_model(sketch: Sketch, delays: [u8; 12], jobs: u8) {
 }
 
 test "whatever the sources' speeds, the game and the report are as the model says" (
+  sketch: Sketch,
+  delays: [u8; 12],
+  jobs: u8,
+) with scenarios {
+  compare_with_model(model.without_needs(sketch), delays, jobs)
+}
+
+test "with add-ons too, the game and the report are as the model says" (
   sketch: Sketch,
   delays: [u8; 12],
   jobs: u8,
@@ -375,6 +386,120 @@ test "a pack is refused if a mod needs a later one, or misspells a name" with sc
     write_pack("p", ["snow?", "sleds? needs SNOW"])
     expect install("p") == refusal("pack.json: sleds needs SNOW, which isn't an earlier mod")
     expect game_contents() == plain and not has_own_folder()
+  })
+}
+
+fn with_winter(mods: [Str], test_it: fn()) {
+  files: [(Str, [u8])] = [
+    ("game/Data/Sky.txt", "sky"),
+    ("game/Settings.ini", "v1"),
+    ("Winter/snow/files/data/sky.txt", "snow"),
+    ("Winter/sleds/files/Sled.txt", "sled"),
+    ("Winter/huskies/files/Dog.txt", "husky"),
+  ]
+
+  scenarios.run(main, autostart: false, files: files, () => {
+    write_pack("Winter", mods)
+    test_it()
+  })
+}
+
+test "a needed mod counts though all of its files are replaced" with scenarios {
+  with_winter(["snow?", "sleds? needs snow snow", "aurora"], () => {
+    write_delays("Winter/snow", 0, 150)
+    write_patch("Winter/sleds", "settings.ini", "v1", "v1+sleds")
+    write_file("Winter/aurora/files/Data/Sky.txt", "aurora")
+    expect install("Winter") == CommandResult {
+      stdout: """
+        Winter: 3 of 3 mods, 3 files
+        Data/Sky.txt  aurora (wins over snow)
+        Settings.ini  (game), patched by sleds
+        Sled.txt      sleds
+
+        """,
+    }
+  })
+}
+
+test "a chain of add-ons is left out with its base, however far they have got" with scenarios {
+  with_winter(["carts", "snow?", "sleds? needs carts snow", "huskies? needs sleds"], () => {
+    write_file("Winter/carts/files/Sled.txt", "cart")
+    write_delays("Winter/snow", 0, 10_000, breaks: true)
+    for add_on in ["sleds", "huskies"] {
+      write_delays("Winter/{add_on}", each(0, 20_000), each(0, 20_000))
+    }
+
+    expect install("Winter") == CommandResult {
+      stdout: """
+        Winter: 1 of 4 mods, 1 file
+        left out snow: the download broke off
+        left out sleds: it needs snow, which was left out
+        left out huskies: it needs sleds, which was left out
+        Sled.txt  carts
+
+        """,
+    }
+
+    expect game_contents() == ["Data/", "Data/Sky.txt=sky", "Settings.ini=v1", "Sled.txt=cart"]
+  })
+}
+
+test "a base stays in when its add-on fails" with scenarios {
+  with_winter(["snow?", "sleds? needs snow", "huskies? needs sleds sleds"], () => {
+    write_patch("Winter/sleds", "Settings.ini", "v0", "v0+sleds")
+    expect install("Winter") == CommandResult {
+      stdout: """
+        Winter: 1 of 3 mods, 1 file
+        left out sleds: its patch to Settings.ini was made for another version of the file
+        left out huskies: it needs sleds, which was left out
+        Data/Sky.txt  snow
+
+        """,
+    }
+  })
+}
+
+test "a required add-on stops the install as soon as its base is left out" with scenarios {
+  with_winter(["snow?", "sleds needs snow"], () => {
+    write_delays("Winter/snow", 0, 10_000, breaks: true)
+    write_delays("Winter/sleds", each(0, 60_000), each(0, 60_000))
+    start = Clock.monotonic()
+    expect install("Winter")
+      == refusal("the required mod sleds failed: it needs snow, which was left out")
+    expect Clock.monotonic() - start < 15s and not has_own_folder()
+    expect status() == CommandResult { stdout: "no pack is installed\n" }
+  })
+}
+
+test "an add-on that's been left out isn't downloaded, but its paths still have to be readable"
+    with scenarios {
+  with_winter(["missing?", "snow? needs missing"], () => {
+    write_delays("Winter/snow", 0, 60_000)
+    start = Clock.monotonic()
+    expect run_command("install Winter --game game --jobs 1").exit_code == 0
+    expect Clock.monotonic() - start < 5s
+
+    set_mode("Data", 0)
+    expect run_command("install Winter --game game --jobs 1")
+      == refusal("\"game/Data\": access is denied")
+  })
+}
+
+test "a later patch is judged by an add-on's file only if the add-on stays in" with scenarios {
+  (breaks, made_for) = (each(false, true), each("v1", "sleds"))
+  with_winter(["snow?", "sleds? needs snow", "tweak"], () => {
+    write_delays("Winter/snow", 0, 10_000, breaks)
+    write_file("Winter/sleds/files/settings.ini", "sleds")
+    write_patch("Winter/tweak", "settings.ini", made_for, "tweaked")
+    ran = install("Winter")
+    if breaks == (made_for == "v1") {
+      expect ran.exit_code == 0 and read_file("game/Settings.ini") == "tweaked"
+    } else {
+      expect ran == refusal(
+        "the required mod tweak failed: "
+          + "its patch to settings.ini was made for another version of the file"
+      )
+    }
   })
 }
 

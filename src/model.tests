@@ -14,7 +14,15 @@ pub type Change = supply | fitting_patch | patch_for_game
 pub type Outage = reliable | no_index | no_files
 pub data Touch { change: Change, is_mixed_case: Bool }
 
-pub data ModSketch { is_optional: Bool, config: Touch?, sky: Touch?, map: Touch?, luck: u8 }
+// `needs` has a bit for each earlier mod, and the lowest is for the one just before.
+pub data ModSketch {
+  is_optional: Bool,
+  config: Touch?,
+  sky: Touch?,
+  map: Touch?,
+  luck: u8,
+  needs: u8? = none,
+}
 
 pub type Sketch = List<ModSketch> where it.size <= 6
 
@@ -22,7 +30,14 @@ pub type Sketch = List<ModSketch> where it.size <= 6
 pub data Item { place: Place, path: Text, expects: Text?, leaves: Text }
 
 // `stray` is one more file, which needs the game's folder to be a file, or the reverse.
-pub data Mod { name: Text, is_optional: Bool, outage: Outage, items: List<Item>, stray: Text? }
+pub data Mod {
+  name: Text,
+  is_optional: Bool,
+  outage: Outage,
+  items: List<Item>,
+  stray: Text?,
+  needs: List<Text>,
+}
 
 pub data Outcome {
   text: Text,
@@ -40,6 +55,10 @@ pub data World {
 
 pub fn games_own(place: Place) -> Text? {
   if place is :map { none } else { "own {place.name}" }
+}
+
+pub fn without_needs(sketch: [ModSketch]) -> List<ModSketch> {
+  sketch.map(mod => ModSketch { ..mod, needs: none })
 }
 
 pub fn world_of(sketch: [ModSketch]) -> World {
@@ -82,7 +101,12 @@ fn World.fill_in(self, name: Str, sketch: ModSketch) -> Mod {
     else => none
   }
 
-  Mod { name, is_optional: sketch.is_optional, outage, items, stray }
+  var needs = List<Text>()
+  for back, earlier in @mods.reversed() {
+    if ((sketch.needs else 0) >> back) & 1 == 1 { needs.push(earlier.name) }
+  }
+
+  Mod { name, is_optional: sketch.is_optional, outage, items, stray, needs }
 }
 
 fn World.faults_of(self, mod: Mod) -> List<Text> {
@@ -120,7 +144,8 @@ fn World.installed_with(self, place: Place) -> List<Mod> {
 }
 
 fn World.install(edit self, mod: Mod) {
-  faults = @faults_of(mod)
+  lacking = mod.needs.filter(name => @left_out.has(name))
+  faults = @faults_of(mod) + lacking.map(name => "it needs {name}, which was left out")
   if not faults.is_empty() {
     if mod.is_optional { @left_out[mod.name] = faults } else { @succeeds = false }
     return

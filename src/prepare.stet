@@ -41,7 +41,7 @@ shared port Board = Resolver {
   index_arrived,
   files_arrived,
   patch_applied,
-  leave_out,
+  mod_failed,
   is_done,
   progress,
 }
@@ -168,11 +168,17 @@ fn Job.locate_base(self, job: PatchJob) -> Text {
   }
 }
 
-// Does one piece of a mod's work, and deals with the mod's failure.
+// Does one piece of a mod's work, and deals with the failure of the mod and its add-ons.
 fn Job.for_mod<E>(self, mod: Size, work: fn() fails E | ModFailure) {
   work() catch ModFailure { reason } {
-    if not @pack.mods[mod].optional { fail RequiredModFailed { mod: @pack.mods[mod].name, reason } }
-    if Board.leave_out(mod, reason) { @tell(mod, "left out, since {reason}") }
+    for failed in Board.mod_failed(mod, reason) {
+      listed = @pack.mods[failed.mod]
+      if not listed.optional {
+        fail RequiredModFailed { mod: listed.name, reason: failed.reason }
+      }
+
+      @tell(failed.mod, "left out, since {failed.reason}")
+    }
   }
 
   news.wake_all()

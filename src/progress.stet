@@ -7,11 +7,13 @@ pub type Stage =
   | unlisted  // its index hasn't arrived
   | listed    // its files haven't arrived
   | patching  // some of its patches haven't been applied
+  | waiting   // its own work is done, but a mod that it needs may still be left out
   | ready
   | left_out(Text)  // it's optional, and failed for this reason
 
 pub type Progress {
   pub readonly is_optional: Bool,
+  pub readonly needs: List<Size>,  // positions in the pack
   pub readonly stage: Stage = :unlisted,
   pub readonly index: Index = Index.empty(),
   // What the mod leaves at each path. A patched path is here once its patch has been applied.
@@ -21,7 +23,9 @@ pub type Progress {
 // What a mod does to a path, in any install that goes on to succeed.
 pub type Effect = unknown | nothing | leaves(Content)
 
-pub fn Progress.new(is_optional: Bool) -> Progress { Progress { is_optional } }
+pub fn Progress.new(is_optional: Bool, take needs: List<Size> = []) -> Progress {
+  Progress { is_optional, needs }
+}
 
 pub fn Progress.effect_on(self, key: PathKey) -> Effect {
   // Nothing is built on a mod that may still be left out, or that has been.
@@ -33,7 +37,8 @@ pub fn Progress.effect_on(self, key: PathKey) -> Effect {
     == (@stage is :left_out(_) or (@stage is not :unlisted and not @index.entries.has(key)))
 
   // A file that's there isn't held back, unless its mod could still be left out.
-  claim if @contents.has(key) and (@stage is :ready or (@stage is :patching and not @is_optional)) {
+  claim if @contents.has(key)
+      and (@stage is :ready or (@stage is :patching | :waiting and not @is_optional)) {
     result is not :unknown
   }
 
@@ -58,6 +63,9 @@ pub spec fn all_keep_known(earlier: [Progress], later: [Progress]) -> Bool {
 
 pub fn Progress.is_settled(self) -> Bool { @stage is :ready | :left_out(_) }
 
+// It's in any install that goes on to succeed.
+pub fn Progress.is_sure(self) -> Bool { @stage is :ready or not @is_optional }
+
 pub fn Progress.add_index(edit self, take index: Index) {
   require @stage is :unlisted
   claim keeps_known(old self, self) and @stage is :listed and identical(@index, old index)
@@ -72,7 +80,7 @@ pub fn Progress.add_files(edit self, take contents: Map<PathKey, Content>) {
   claim keeps_known(old self, self) and identical(@contents, old contents)
 
   @contents = contents
-  @stage = if @contents.size == @index.entries.size { :ready } else { :patching }
+  @stage = if @contents.size == @index.entries.size { @stage_after_work() } else { :patching }
 }
 
 pub fn Progress.add_patched(edit self, key: PathKey, take content: Content) {
@@ -80,7 +88,18 @@ pub fn Progress.add_patched(edit self, key: PathKey, take content: Content) {
   claim keeps_known(old self, self) and @contents.get(key) == old content
 
   @contents[key] = content
-  if @contents.size == @index.entries.size { @stage = :ready }
+  if @contents.size == @index.entries.size { @stage = @stage_after_work() }
+}
+
+fn Progress.stage_after_work(self) -> Stage {
+  if @needs.is_empty() { :ready } else { :waiting }
+}
+
+pub fn Progress.stop_waiting(edit self) {
+  require @stage is :waiting
+  claim keeps_known(old self, self) and @stage is :ready
+
+  @stage = :ready
 }
 
 pub fn Progress.leave_out(edit self, reason: Str) {

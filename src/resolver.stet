@@ -14,8 +14,12 @@ pub type Fetch = index(mod: Size) | files(mod: Size, Index)
 pub data Pending { mod: Size, key: PathKey, path: Text, patch: Content }
 pub data PatchJob { pending: Pending, base: Base }
 
+pub data Failed { mod: Size, reason: Text }
+
 pub type Resolver {
   mods: List<Progress>,
+  names: List<Text>,
+  add_ons: List<List<Size>>,  // for each mod, those that need it
   fetches: Deque<Fetch>,
   runnable: Deque<PatchJob> = Deque(),
   parked: List<Map<PathKey, List<Pending>>>,  // for each mod, the patches that wait for it
@@ -58,8 +62,20 @@ pub fn Resolver.new(pack: Pack) -> Resolver {
   // Indexes go first, since a patch may be waiting only to hear that a mod doesn't touch its file.
   var fetches = Deque<Fetch>()
   for mod in 0..pack.mods.size { fetches.push_back(:index(mod)) }
+
+  var positions = Map<Text, Size>()
+  for at, mod in pack.mods { positions[mod.name] = at }
+  mods = pack.mods.map(mod => Progress.new(mod.optional, mod.needs.map(name => positions[name])))
+
+  var add_ons = List.filled(mods.size, List<Size>())
+  for at, mod in mods {
+    for needed in mod.needs { add_ons[needed].push(at) }
+  }
+
   Resolver {
-    mods: pack.mods.map(mod => Progress.new(mod.optional)),
+    mods,
+    names: pack.mods.map(mod => mod.name),
+    add_ons,
     fetches,
     parked: List.filled(pack.mods.size, Map<PathKey, List<Pending>>()),
   }
@@ -69,7 +85,14 @@ pub fn Resolver.progress(self) -> List<Progress> { @mods }
 
 pub fn Resolver.is_done(self) -> Bool { @mods.all(mod => mod.is_settled()) }
 
-pub fn Resolver.next_fetch(edit self) -> Fetch? { @fetches.pop_front() }
+pub fn Resolver.next_fetch(edit self) -> Fetch? {
+  // No index is skipped, or timing would decide whether an unreadable folder stops the install.
+  while @fetches.pop_front() is some(fetch) {
+    if not (fetch is :files(mod, _) and @is_left_out(mod)) { return fetch }
+  }
+
+  none
+}
 
 pub fn Resolver.next_patch(edit self) -> PatchJob? {
   claim if result is some(job) { is_listed(job.pending, @mods) and has_its_base(job, @mods) }
@@ -82,6 +105,9 @@ pub fn Resolver.next_patch(edit self) -> PatchJob? {
 }
 
 pub fn Resolver.index_arrived(edit self, mod: Size, take index: Index) {
+  // A mod that it needs may have failed in the meantime.
+  if @is_left_out(mod) { return }
+
   @fetches.push_back(:files(mod, index))
   @mods[mod].add_index(index)
   @rethink(mod)
@@ -90,9 +116,11 @@ pub fn Resolver.index_arrived(edit self, mod: Size, take index: Index) {
 // `contents` has a file or a patch for each entry of the mod's index.
 pub fn Resolver.files_arrived(edit self, mod: Size, contents: Map<PathKey, Content>) {
   // A whole file is recorded as it came, and a patch is never taken for the file that it makes.
-  claim every key, entry in @mods[mod].index.entries {
+  claim (old self).is_left_out(mod) or every key, entry in @mods[mod].index.entries {
     @mods[mod].contents.get(key) == if entry.action is :supply { contents.get(key) } else { none }
   }
+
+  if @is_left_out(mod) { return }
 
   var supplied = Map<PathKey, Content>(), patches = List<Pending>()
   entries = @mods[mod].index.entries
@@ -122,6 +150,7 @@ pub fn Resolver.files_arrived(edit self, mod: Size, contents: Map<PathKey, Conte
   @mods[mod].add_files(supplied)
   for pending in take patches { @schedule(pending) }
   @rethink(mod)
+  @end_waits(mod)
 }
 
 pub fn Resolver.patch_applied(edit self, pending: Pending, take content: Content) {
@@ -137,14 +166,49 @@ pub fn Resolver.patch_applied(edit self, pending: Pending, take content: Content
   } else if @parked[pending.mod].swap_remove(pending.key) is some(waiting) {
     for next in waiting { @schedule(next) }
   }
+
+  @end_waits(pending.mod)
 }
 
-// Leaves out an optional mod. Returns false if it had been left out already.
-pub fn Resolver.leave_out(edit self, mod: Size, reason: Str) -> Bool {
-  if @is_left_out(mod) { return false }
-  @mods[mod].leave_out(reason)
-  @rethink(mod)
-  true
+// Fails a mod, and its add-ons down every chain. Returns those that hadn't failed already. The
+// optional ones are left out. A required one ends the list and never settles, so the caller must
+// stop.
+pub fn Resolver.mod_failed(edit self, mod: Size, reason: Str) -> List<Failed> {
+  var failures = List<Failed>(), queue = Deque<Failed>()
+  queue.push_back(Failed { mod, reason })
+  while queue.pop_front() is some(failed) {
+    if @is_left_out(failed.mod) { continue }
+    failures.push(failed)
+    if not @mods[failed.mod].is_optional { break }
+
+    @leave_out(failed)
+    for add_on in @add_ons[failed.mod] {
+      queue.push_back(Failed {
+        mod: add_on,
+        reason: "it needs {@names[failed.mod]}, which was left out",
+      })
+    }
+  }
+
+  failures
+}
+
+fn Resolver.leave_out(edit self, failed: Failed) {
+  @mods[failed.mod].leave_out(failed.reason)
+  @rethink(failed.mod)
+}
+
+// If this mod's own work is done, that may be all that it and its chains of add-ons were waiting
+// for.
+fn Resolver.end_waits(edit self, mod: Size) {
+  var to_check: List<Size> = if @mods[mod].stage is :ready { copy @add_ons[mod] } else { [mod] }
+  while to_check.pop() is some(at) {
+    if @mods[at].stage is :waiting and @mods[at].needs.all(needed => @mods[needed].is_sure()) {
+      @mods[at].stop_waiting()
+      @rethink(at)
+      to_check += @add_ons[at]
+    }
+  }
 }
 
 fn Resolver.is_left_out(self, mod: Size) -> Bool { @mods[mod].stage is :left_out(_) }

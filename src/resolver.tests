@@ -1,6 +1,6 @@
 import ./digest
 import ./index { Entry }
-import ./model { Outcome, Sketch, World }
+import ./model { ModSketch, Outcome, Sketch, World }
 import ./setup
 
 // In these tests, a slot's name is the text that it holds.
@@ -47,9 +47,15 @@ fn Resolver.nothing_waits_in_vain(self) -> Bool {
   })))
 }
 
-test "work that ends in any order gives what the model does" (sketch: Sketch, picks: [u8; 32]) {
+fn compare_with_model(sketch: [ModSketch], picks: [u8; 32]) {
   world = model.world_of(sketch)
-  mods = world.mods.map(mod => pack.Mod { name: mod.name, source: "x", optional: mod.is_optional })
+  mods = world.mods.map(mod => pack.Mod {
+    name: mod.name,
+    source: "x",
+    optional: mod.is_optional,
+    needs: mod.needs,
+  })
+
   the_pack = Pack { name: "p", mods }
   var resolver = Resolver.new(the_pack), running = List<Work>(), turn = 0
   loop {
@@ -61,12 +67,10 @@ test "work that ends in any order gives what the model does" (sketch: Sketch, pi
     work = running.remove(Int(picks[turn]) % running.size)
     turn += 1
     failed = resolver.finish(world, work) else continue
-    if not mods[failed].optional {
+    if resolver.mod_failed(failed, "failed").any(each => not mods[each.mod].optional) {
       expect not world.succeeds
       return
     }
-
-    _ = resolver.leave_out(failed, "failed")
   }
 
   expect world.succeeds and resolver.is_done()
@@ -86,4 +90,9 @@ test "work that ends in any order gives what the model does" (sketch: Sketch, pi
       place.lower == file.path.lower_ascii() and outcome == expected
     })
   }
+}
+
+test "work that ends in any order gives what the model does" (sketch: Sketch, picks: [u8; 32]) {
+  compare_with_model(model.without_needs(sketch), picks)
+  compare_with_model(sketch, picks)
 }

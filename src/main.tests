@@ -135,6 +135,20 @@ test "every pile of four mods on a path is credited as the model says" with scen
   compare_with_model(sketch, [0, 240, 0, 160, 0, 80, 0, 0, 0, 0, 0, 0], 5)
 }
 
+// Nor does it often have patches tried on the files of add-ons whose base is slow.
+test "every pile of three mods above a slow base goes as the model says" with scenarios {
+  base = ModSketch { is_optional: true, config: none, sky: none, map: none, luck: each(0, 5) }
+  needs: List<u8> = [0b1, each(0, 0b1, 0b10), 0]
+  pile = needs.map(bits => ModSketch {
+    ..base,
+    sky: Touch { change: each(Change.all), is_mixed_case: false },
+    luck: 0,
+    needs: bits,
+  })
+
+  compare_with_model([base] + pile, [0, 255, 0, 0, 0, 0, 0, 0, 0, 0, 0, 0], 5)
+}
+
 // Each path in a source is spelled with the next of `capitals`.
 fn write_recased_pack(capitals: [u32; 6]) {
   files: List<(Str, Text)> = [
@@ -482,6 +496,28 @@ test "an add-on that's been left out isn't downloaded, but its paths still have 
     set_mode("Data", 0)
     expect run_command("install Winter --game game --jobs 1")
       == refusal("\"game/Data\": access is denied")
+  })
+}
+
+test "no download or patch waits for a needed mod, and none is done again" with scenarios {
+  with_winter(["snow?", "sleds? needs snow", "huskies? needs sleds", "tweak"], () => {
+    write_delays("Winter/snow", 0, 60_000)
+    for at, mod in ["sleds", "huskies", "tweak"] {
+      write_patch("Winter/{mod}", "settings.ini", "v{at + 1}", "v{at + 2}")
+      write_delays("Winter/{mod}", 0, 30_000 - 10_000 * at)
+    }
+
+    start = Clock.monotonic()
+    expect run_command("install Winter --game game -v").stderr.lines() == [
+      "tweak: fetched",
+      "huskies: fetched",
+      "sleds: fetched",
+      "sleds: patched settings.ini",
+      "huskies: patched settings.ini",
+      "tweak: patched settings.ini",
+      "snow: fetched",
+    ]
+    expect Clock.monotonic() - start < 65s and read_file("game/Settings.ini") == "v4"
   })
 }
 

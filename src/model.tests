@@ -61,6 +61,21 @@ pub fn without_needs(sketch: [ModSketch]) -> List<ModSketch> {
   sketch.map(mod => ModSketch { ..mod, needs: none })
 }
 
+// Every mod of the result succeeds.
+pub fn without_faults(sketch: [ModSketch]) -> List<ModSketch> {
+  sketch.map(mod => ModSketch {
+    ..mod,
+    config: mod.config.map(made_to_fit),
+    sky: mod.sky.map(made_to_fit),
+    map: mod.map.map(touch => Touch { ..touch, change: :supply }),
+    luck: 0,
+  })
+}
+
+fn made_to_fit(touch: Touch) -> Touch {
+  if touch.change is :supply { touch } else { Touch { ..touch, change: :fitting_patch } }
+}
+
 pub fn world_of(sketch: [ModSketch]) -> World {
   var world = World { mods: [], succeeds: true, left_out: Map(), files: Map() }
   for number, each_sketch in sketch {

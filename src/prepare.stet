@@ -11,10 +11,10 @@ import ./game_path
 import ./index { Index, ModFailure }
 import ./pack { Pack }
 import ./patch
-import ./resolver { Fetch, PatchJob, Resolver }
+import ./resolver { Fetch, PatchJob, Resolver, TrialJob }
 import ./setup { Setup }
 import ./source { Interrupted }
-import ./store
+import ./store { Content }
 import ./tree { Conflict, Node, Tree }
 import ./updates { Applied, Watch }
 
@@ -38,9 +38,11 @@ pub RequiredModFailed is Shown {
 shared port Board = Resolver {
   next_fetch,
   next_patch,
+  next_trial,
   index_arrived,
   files_arrived,
   patch_applied,
+  trial_ended,
   mod_failed,
   is_done,
   progress,
@@ -58,12 +60,23 @@ pub fn Job.run(self) -> (Setup, Watch) {
         while wait_for_work(() => Board.next_fetch()) is some(fetch) { @fetch(fetch) }
       }),
       () => tasks.each_index(cores.count(), _ => {
-        while wait_for_work(() => Board.next_patch()) is some(job) { @patch(job) }
+        while wait_for_work(next_patch_work) is some(work) {
+          match work {
+            :certain(job) => @patch(job)
+            :trial(job) => @try_patch(job)
+          }
+        }
       }),
     )
 
     (setup.of(@pack, Board.progress()), Watched.so_far())
   }
+}
+
+type PatchWork = certain(PatchJob) | trial(TrialJob)
+
+fn next_patch_work() -> PatchWork? {
+  if Board.next_patch() is some(job) { :certain(job) } else { :trial(try Board.next_trial()) }
 }
 
 // Returns none once every mod is ready or left out.
@@ -124,30 +137,51 @@ fn Job.patch(self, job: PatchJob) {
   // Nothing is stored or passed on as patched unless the patch has accepted its base.
   claim before store.write(_, _, _) { patch.Patch.apply returned _ }
   claim before Board.patch_applied(applied, content) {
-    applied == job.pending and store.write returned content
+    applied == job.pending and (job.made_by_trial() == content or store.write returned content)
   }
 
-  pending = job.pending
-  @for_mod(pending.mod, () => {
-    location = @locate_base(job)
-    base = @game.folder.read(location)
-    saved = @game.folder.read(store.path_of(pending.patch.slot))
-    computed = cores.compute(() => {
-      decoded = patch.decode(saved)
-      (Frozen.of(decoded.apply(base)), decoded.before)
-    }) catch refusal {
-      fail ModFailure { reason: "its patch to {pending.path} {refusal.message}" }
-    }
-
-    (patched, digest) = computed else fail Interrupted {}
-    if not game_path.is_in_own_folder(location) {
-      Watched.add_applied(Applied { mod: @pack.mods[pending.mod].name, path: location, digest })
-    }
-
-    content = store.write(@game.folder, "{pending.patch.slot}-patched", add => add(patched))
-    @tell(pending.mod, "patched {pending.path}")
-    Board.patch_applied(pending, content)
+  @for_mod(job.pending.mod, () => {
+    content = job.made_by_trial() else @apply(job, "patched")
+    Board.patch_applied(job.pending, content)
   })
+}
+
+fn Job.try_patch(self, job: TrialJob) {
+  // The same goes for a trial, which neither fails a mod nor counts as its patch.
+  claim before store.write(_, _, _) { patch.Patch.apply returned _ }
+  claim before Board.trial_ended(tried, made) {
+    tried == job and if made is some(content) { store.write returned content }
+  }
+
+  claim Board.mod_failed never called and Board.patch_applied never called
+
+  on_likely_file = PatchJob { pending: job.pending, base: :from_mod(job.base) }
+  made: Content? = @apply(on_likely_file, "tried") catch ModFailure { .. } { none }
+  Board.trial_ended(job, made)
+  news.wake_all()
+}
+
+// Stores the patched file, in the patch's own slot with this suffix.
+fn Job.apply(self, job: PatchJob, suffix: Str) -> Content {
+  pending = job.pending
+  location = @locate_base(job)
+  base = @game.folder.read(location)
+  saved = @game.folder.read(store.path_of(pending.patch.slot))
+  computed = cores.compute(() => {
+    decoded = patch.decode(saved)
+    (Frozen.of(decoded.apply(base)), decoded.before)
+  }) catch refusal {
+    fail ModFailure { reason: "its patch to {pending.path} {refusal.message}" }
+  }
+
+  (patched, digest) = computed else fail Interrupted {}
+  if not game_path.is_in_own_folder(location) {
+    Watched.add_applied(Applied { mod: @pack.mods[pending.mod].name, path: location, digest })
+  }
+
+  content = store.write(@game.folder, "{pending.patch.slot}-{suffix}", add => add(patched))
+  @tell(pending.mod, "patched {pending.path}")
+  content
 }
 
 // Returns where the file that a patch applies to is now, within the game's folder.

@@ -18,6 +18,9 @@ pub type Progress {
   pub readonly index: Index = Index.empty(),
   // What the mod leaves at each path. A patched path is here once its patch has been applied.
   pub readonly contents: Map<PathKey, Content> = Map(),
+  // What its patches made of files that weren't certain yet. Only more such trials are built on
+  // these.
+  pub readonly tentative: Map<PathKey, Content> = Map(),
 }
 
 // What a mod does to a path, in any install that goes on to succeed.
@@ -48,6 +51,13 @@ pub fn Progress.effect_on(self, key: PathKey) -> Effect {
   // If a required mod fails, nothing is installed, so its files needn't wait for its other patches.
   if @is_optional and @stage is not :ready { return :unknown }
   if @contents.get(key) is some(content) { :leaves(content) } else { :unknown }
+}
+
+// Returns the file that the mod is likely to leave, if it's held up by a need, its own or
+// another's.
+pub fn Progress.likely_file(self, key: PathKey) -> Content? {
+  if @stage is not :waiting and @tentative.is_empty() { return none }
+  @contents.get(key) else @tentative.get(key)
 }
 
 // Whatever was known about a path is still true later.
@@ -89,6 +99,12 @@ pub fn Progress.add_patched(edit self, key: PathKey, take content: Content) {
 
   @contents[key] = content
   if @contents.size == @index.entries.size { @stage = @stage_after_work() }
+}
+
+pub fn Progress.add_tentative(edit self, key: PathKey, take content: Content) {
+  claim keeps_known(old self, self)
+
+  @tentative[key] = content
 }
 
 fn Progress.stage_after_work(self) -> Stage {

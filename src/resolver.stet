@@ -2,6 +2,11 @@
 //
 // Each patch that can't run yet is parked with the mod that it depends on, and is looked at again
 // only when that mod has news.
+//
+// An add-on's files aren't certain until the mods that it needs are. So that no work waits for
+// those, a patch to such a file gets a trial. That decides nothing, but its result is reused if the
+// same file turns out to be the patch's base.
+import ./digest { Digest }
 import ./game_path { PathKey }
 import ./index { Index }
 import ./pack { Pack }
@@ -11,8 +16,23 @@ import ./store { Content }
 pub type Fetch = index(mod: Size) | files(mod: Size, Index)
 
 // A patch that has been downloaded.
-pub data Pending { mod: Size, key: PathKey, path: Text, patch: Content }
+pub data Pending { mod: Size, key: PathKey, path: Text, patch: Content, trial: Trial? = none }
 pub data PatchJob { pending: Pending, base: Base }
+
+// `made` is none if the patch refused that base.
+pub data Trial { base: Digest, made: Content? }
+pub data TrialJob { pending: Pending, base: Content }
+
+pub fn PatchJob.made_by_trial(self) -> Content? {
+  trial = try @pending.trial
+  if @base is :from_mod(content) and content.digest == trial.base { trial.made } else { none }
+}
+
+// A patch fits only one content, so there's no more to try once it has been made.
+fn Pending.is_worth_trying(self, base: Content) -> Bool {
+  trial = @trial else return true
+  trial.made is none and trial.base != base.digest
+}
 
 pub data Failed { mod: Size, reason: Text }
 
@@ -22,10 +42,12 @@ pub type Resolver {
   add_ons: List<List<Size>>,  // for each mod, those that need it
   fetches: Deque<Fetch>,
   runnable: Deque<PatchJob> = Deque(),
+  trials: Deque<TrialJob> = Deque(),
   parked: List<Map<PathKey, List<Pending>>>,  // for each mod, the patches that wait for it
 }
   claim every job in @runnable { has_its_base(job, @mods) }
   claim every job in @runnable { is_listed(job.pending, @mods) }
+  claim every job in @trials { is_listed(job.pending, @mods) }
   claim every by_key in @parked {
     every _, waiting in by_key {
       every pending in waiting { is_listed(pending, @mods) }
@@ -35,7 +57,7 @@ pub type Resolver {
   claim every method { progress.all_keep_known(old @mods, @mods) }
 
 // The patch is one that its mod's index has.
-spec fn is_listed(pending: Pending, mods: [Progress]) -> Bool {
+fn is_listed(pending: Pending, mods: [Progress]) -> Bool {
   mods.get(pending.mod) is some(mod)
     and mod.stage is not :unlisted
     and mod.index.entries.get(pending.key) is some(entry)
@@ -104,6 +126,14 @@ pub fn Resolver.next_patch(edit self) -> PatchJob? {
   none
 }
 
+pub fn Resolver.next_trial(edit self) -> TrialJob? {
+  while @trials.pop_front() is some(job) {
+    if not @is_left_out(job.pending.mod) { return job }
+  }
+
+  none
+}
+
 pub fn Resolver.index_arrived(edit self, mod: Size, take index: Index) {
   // A mod that it needs may have failed in the meantime.
   if @is_left_out(mod) { return }
@@ -149,8 +179,8 @@ pub fn Resolver.files_arrived(edit self, mod: Size, contents: Map<PathKey, Conte
 
   @mods[mod].add_files(supplied)
   for pending in take patches { @schedule(pending) }
-  @rethink(mod)
   @end_waits(mod)
+  @rethink(mod)
 }
 
 pub fn Resolver.patch_applied(edit self, pending: Pending, take content: Content) {
@@ -161,13 +191,25 @@ pub fn Resolver.patch_applied(edit self, pending: Pending, take content: Content
 
   @mods[pending.mod].add_patched(pending.key, content)
   proof bases_are_kept(@runnable, old @mods, @mods)
-  if @mods[pending.mod].is_settled() {
+  if @mods[pending.mod].stage is :patching {
+    @rethink_path(pending.mod, pending.key)
+  } else {
+    @end_waits(pending.mod)
     @rethink(pending.mod)
-  } else if @parked[pending.mod].swap_remove(pending.key) is some(waiting) {
-    for next in waiting { @schedule(next) }
+  }
+}
+
+pub fn Resolver.trial_ended(edit self, job: TrialJob, take made: Content?) {
+  require is_listed(job.pending, @mods)
+
+  (mod, key) = (job.pending.mod, job.pending.key)
+  if made is some(content) {
+    is_first = @mods[mod].tentative.is_empty()
+    @mods[mod].add_tentative(key, content)
+    if is_first { @rethink(mod) } else { @rethink_path(mod, key) }
   }
 
-  @end_waits(pending.mod)
+  @schedule(Pending { ..job.pending, trial: Trial { base: job.base.digest, made } })
 }
 
 // Fails a mod, and its add-ons down every chain. Returns those that hadn't failed already. The
@@ -219,11 +261,22 @@ fn Resolver.rethink(edit self, mod: Size) {
   }
 }
 
+fn Resolver.rethink_path(edit self, mod: Size, key: PathKey) {
+  waiting = @parked[mod].swap_remove(key) else return
+  for pending in waiting { @schedule(pending) }
+}
+
 fn Resolver.schedule(edit self, take pending: Pending) {
   proved require is_listed(pending, @mods)
 
   match progress.underlying(@mods[..pending.mod], pending.key) {
     :certain(base) => @runnable.push_back(PatchJob { pending, base })
-    :depends_on(mod) => @parked[mod].get_or_insert(pending.key, []).push(pending)
+    :depends_on(mod) => {
+      if @mods[mod].likely_file(pending.key) is some(base) and pending.is_worth_trying(base) {
+        @trials.push_back(TrialJob { pending, base })
+      } else {
+        @parked[mod].get_or_insert(pending.key, []).push(pending)
+      }
+    }
   }
 }

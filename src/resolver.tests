@@ -1,12 +1,12 @@
 import ./digest
 import ./index { Entry }
-import ./model { ModSketch, Outcome, Sketch, World }
+import ./model { Change, ModSketch, Outcome, Sketch, Touch, World }
 import ./setup
 
 // In these tests, a slot's name is the text that it holds.
 fn holding(text: Str) -> Content { Content { slot: text, digest: digest.of(text) } }
 
-type Work = fetch(Fetch) | patch(PatchJob)
+type Work = fetch(Fetch) | patch(PatchJob) | trial(TrialJob)
 
 // Does one piece of work as the world says that it goes. Returns its mod if it failed.
 fn Resolver.finish(edit self, world: World, work: Work) -> Size? {
@@ -25,19 +25,44 @@ fn Resolver.finish(edit self, world: World, work: Work) -> Size? {
       @files_arrived(mod, Map.of(items, item => (game_path.key(item.path), holding(item.leaves))))
     }
     :patch(job) => {
-      item = world.mods[job.pending.mod].items.first_where(item => item.path == job.pending.path)
-        else panic("a job is for one of its mod's items")
-      base: Text? = match job.base {
-        :games_own => model.games_own(item.place)
-        :from_mod(content) => content.slot
-      }
-
-      if base != item.expects { return job.pending.mod }
-      @patch_applied(job.pending, job.pending.patch)
+      content =
+        (job.made_by_trial() else apply(world, job.pending, job.base)) else return job.pending.mod
+      @patch_applied(job.pending, content)
     }
+    :trial(job) => @trial_ended(job, apply(world, job.pending, :from_mod(job.base)))
   }
 
   none
+}
+
+fn apply(world: World, pending: Pending, base: Base) -> Content? {
+  item = world.mods[pending.mod].items.first_where(item => item.path == pending.path)
+    else panic("a job is for one of its mod's items")
+  text: Text? = match base {
+    :games_own => model.games_own(item.place)
+    :from_mod(content) => content.slot
+  }
+
+  if text == item.expects { pending.patch } else { none }
+}
+
+fn Resolver.start_all(edit self) -> List<Work> {
+  var started = List<Work>()
+  while @next_fetch() is some(fetch) { started.push(:fetch(fetch)) }
+  while @next_patch() is some(job) { started.push(:patch(job)) }
+  while @next_trial() is some(job) { started.push(:trial(job)) }
+  started
+}
+
+fn pack_of(world: World) -> Pack {
+  mods = world.mods.map(mod => pack.Mod {
+    name: mod.name,
+    source: "x",
+    optional: mod.is_optional,
+    needs: mod.needs,
+  })
+
+  Pack { name: "p", mods }
 }
 
 // No patch is still waiting although its file is certain.
@@ -49,25 +74,17 @@ fn Resolver.nothing_waits_in_vain(self) -> Bool {
 
 fn compare_with_model(sketch: [ModSketch], picks: [u8; 32]) {
   world = model.world_of(sketch)
-  mods = world.mods.map(mod => pack.Mod {
-    name: mod.name,
-    source: "x",
-    optional: mod.is_optional,
-    needs: mod.needs,
-  })
-
-  the_pack = Pack { name: "p", mods }
+  the_pack = pack_of(world)
   var resolver = Resolver.new(the_pack), running = List<Work>(), turn = 0
   loop {
-    while resolver.next_fetch() is some(fetch) { running.push(:fetch(fetch)) }
-    while resolver.next_patch() is some(job) { running.push(:patch(job)) }
+    running += resolver.start_all()
     expect resolver.nothing_waits_in_vain()
     if running.is_empty() { break }
 
-    work = running.remove(Int(picks[turn]) % running.size)
+    work = running.remove(Int(picks[turn % picks.size]) % running.size)
     turn += 1
     failed = resolver.finish(world, work) else continue
-    if resolver.mod_failed(failed, "failed").any(each => not mods[each.mod].optional) {
+    if resolver.mod_failed(failed, "failed").any(each => not the_pack.mods[each.mod].optional) {
       expect not world.succeeds
       return
     }
@@ -95,4 +112,34 @@ fn compare_with_model(sketch: [ModSketch], picks: [u8; 32]) {
 test "work that ends in any order gives what the model does" (sketch: Sketch, picks: [u8; 32]) {
   compare_with_model(model.without_needs(sketch), picks)
   compare_with_model(sketch, picks)
+  compare_with_model(model.without_faults(sketch), picks)
+}
+
+// Does all the work that can be done while one download hangs. Returns the files that patches made.
+fn patched_without(sketch: [ModSketch], slow: Int) -> List<Text> {
+  world = model.world_of(sketch)
+  var resolver = Resolver.new(pack_of(world)), made = List<Text>()
+  loop {
+    started = resolver.start_all()
+    if started.is_empty() { return made.sorted() }
+    for work in started {
+      match work {
+        :fetch(fetch) => if fetch is :files(mod, _) and mod == slow { continue }
+        :patch(job) => if job.made_by_trial() is none { made.push(job.pending.patch.slot) }
+        :trial(job) => made.push(job.pending.patch.slot)
+      }
+
+      failed = resolver.finish(world, work)
+      expect failed is none
+    }
+  }
+}
+
+test "in a sound pack, needs hold up no patch, and have none made twice" (sketch: Sketch) {
+  sound = model.without_faults(sketch)
+  for slow in 0..sound.size {
+    made = patched_without(sound, slow)
+    expect patched_without(model.without_needs(sound), slow).all(file => made.has(file))
+    expect Set.of(made).size == made.size
+  }
 }

@@ -26,11 +26,35 @@ pub InvalidPack is Shown {
   fn text(self) -> LogLine { "pack.json: {system.unquoted_line(@reason)}" }
 }
 
+pub spec fn has_unique_names(mods: [Mod]) -> Bool {
+  every j in 0..mods.size {
+    every i in 0..j { mods[i].name != mods[j].name }
+  }
+}
+
+spec fn needs_only_earlier(mods: [Mod]) -> Bool {
+  every at, mod in mods {
+    every name in mod.needs {
+      any earlier in 0..at { mods[earlier].name == name }
+    }
+  }
+}
+
 pub fn parse(text: [u8]) -> Pack {
+  claim if succeeds {
+    has_unique_names(result.mods) and needs_only_earlier(result.mods)
+  }
+
   pack = json.decode_strict<Pack>(text) catch e { fail InvalidPack { reason: "{e}" } }
 
   var names = Set<Text>()
-  for mod in pack.mods {
+  for at, mod in pack.mods {
+    invariant every name: Text {
+      names.has(name) == pack.mods[..at].any(done => done.name == name)
+    }
+
+    invariant has_unique_names(pack.mods[..at]) and needs_only_earlier(pack.mods[..at])
+
     if unicode.name_key(mod.name) == games_name {
       fail InvalidPack { reason: "a mod can't be named {games_name}" }
     }

@@ -45,7 +45,7 @@ shared port Board = Resolver {
   trial_ended,
   mod_failed,
   is_done,
-  progress,
+  outcome,
 }
 
 shared port Watched = Watch { knows, add_scanned, add_applied, so_far }
@@ -69,7 +69,7 @@ pub fn Job.run(self) -> (Setup, Watch) {
       }),
     )
 
-    (setup.of(@pack, Board.progress()), Watched.so_far())
+    (Board.outcome(), Watched.so_far())
   }
 }
 

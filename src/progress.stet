@@ -22,6 +22,7 @@ pub type Progress {
   // these.
   pub readonly tentative: Map<PathKey, Content> = Map(),
 }
+  claim if @stage is :left_out(_) { @is_optional }
 
 // What a mod does to a path, in any install that goes on to succeed.
 pub type Effect = unknown | nothing | leaves(Content)

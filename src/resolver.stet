@@ -11,6 +11,7 @@ import ./game_path { PathKey }
 import ./index { Index }
 import ./pack { Pack }
 import ./progress { Base, Progress }
+import ./setup { Setup }
 import ./store { Content }
 
 pub type Fetch = index(mod: Size) | files(mod: Size, Index)
@@ -24,6 +25,11 @@ pub data Trial { base: Digest, made: Content? }
 pub data TrialJob { pending: Pending, base: Content }
 
 pub fn PatchJob.made_by_trial(self) -> Content? {
+  // What was made from one content never stands in for a patch to another.
+  claim if result is not none {
+    @base is :from_mod(content) and @pending.trial == Trial { base: content.digest, made: result }
+  }
+
   trial = try @pending.trial
   if @base is :from_mod(content) and content.digest == trial.base { trial.made } else { none }
 }
@@ -37,8 +43,8 @@ fn Pending.is_worth_trying(self, base: Content) -> Bool {
 pub data Failed { mod: Size, reason: Text }
 
 pub type Resolver {
+  pack: Pack,
   mods: List<Progress>,
-  names: List<Text>,
   add_ons: List<List<Size>>,  // for each mod, those that need it
   fetches: Deque<Fetch>,
   runnable: Deque<PatchJob> = Deque(),
@@ -53,8 +59,29 @@ pub type Resolver {
       every pending in waiting { is_listed(pending, @mods) }
     }
   }
+  claim has_needs_of(@pack, @mods)
+  claim needs_are_met(@mods)
+  claim every method { @pack == old @pack }
   // No news changes what was known, so a patch's base is still right once every mod has settled.
   claim every method { progress.all_keep_known(old @mods, @mods) }
+
+// No mod is ready while one that it needs could be missing from the install.
+spec fn needs_are_met(mods: [Progress]) -> Bool {
+  every mod in mods {
+    if mod.stage is :ready {
+      every needed in mod.needs { needed < mods.size and mods[needed].is_sure() }
+    }
+  }
+}
+
+// Each mod has just the needs that the pack lists for it.
+spec fn has_needs_of(pack: Pack, mods: [Progress]) -> Bool {
+  mods.size == pack.mods.size and every at, mod in mods {
+    mod.needs.size == pack.mods[at].needs.size and every nth, needed in mod.needs {
+      needed < mods.size and pack.mods[needed].name == pack.mods[at].needs[nth]
+    }
+  }
+}
 
 // The patch is one that its mod's index has.
 fn is_listed(pending: Pending, mods: [Progress]) -> Bool {
@@ -81,12 +108,19 @@ proof fn bases_are_kept(jobs: Deque<PatchJob>, earlier: [Progress], later: [Prog
 }
 
 pub fn Resolver.new(pack: Pack) -> Resolver {
+  claim result.pack == pack
+
   // Indexes go first, since a patch may be waiting only to hear that a mod doesn't touch its file.
   var fetches = Deque<Fetch>()
   for mod in 0..pack.mods.size { fetches.push_back(:index(mod)) }
 
   var positions = Map<Text, Size>()
-  for at, mod in pack.mods { positions[mod.name] = at }
+  for at, mod in pack.mods {
+    invariant every name, position in positions { pack.mods.get(position)?.name == name }
+
+    positions[mod.name] = at
+  }
+
   mods = pack.mods.map(mod => Progress.new(mod.optional, mod.needs.map(name => positions[name])))
 
   var add_ons = List.filled(mods.size, List<Size>())
@@ -95,15 +129,26 @@ pub fn Resolver.new(pack: Pack) -> Resolver {
   }
 
   Resolver {
+    pack,
     mods,
-    names: pack.mods.map(mod => mod.name),
     add_ons,
     fetches,
     parked: List.filled(pack.mods.size, Map<PathKey, List<Pending>>()),
   }
 }
 
-pub fn Resolver.progress(self) -> List<Progress> { @mods }
+// Returns what the pack comes to, once every mod has settled.
+pub fn Resolver.outcome(self) -> Setup {
+  // No mod is ever installed without every mod that it needs.
+  claim every mod in @pack.mods {
+    if pack.has_unique_names(@pack.mods) and result.mods.has(mod.name) {
+      every name in mod.needs { result.mods.has(name) }
+    }
+  }
+
+  proof setup.installed_are_ready(@pack, @mods)
+  setup.of(@pack, @mods)
+}
 
 pub fn Resolver.is_done(self) -> Bool { @mods.all(mod => mod.is_settled()) }
 
@@ -227,7 +272,7 @@ pub fn Resolver.mod_failed(edit self, mod: Size, reason: Str) -> List<Failed> {
     for add_on in @add_ons[failed.mod] {
       queue.push_back(Failed {
         mod: add_on,
-        reason: "it needs {@names[failed.mod]}, which was left out",
+        reason: "it needs {@pack.mods[failed.mod].name}, which was left out",
       })
     }
   }

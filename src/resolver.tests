@@ -1,7 +1,6 @@
 import ./digest
 import ./index { Entry }
 import ./model { Change, ModSketch, Outcome, Sketch, Touch, World }
-import ./setup
 
 // In these tests, a slot's name is the text that it holds.
 fn holding(text: Str) -> Content { Content { slot: text, digest: digest.of(text) } }
@@ -91,7 +90,7 @@ fn compare_with_model(sketch: [ModSketch], picks: [u8; 32]) {
   }
 
   expect world.succeeds and resolver.is_done()
-  chosen = setup.of(the_pack, resolver.mods)
+  chosen = resolver.outcome()
   expect chosen.left_out.map(left_out => left_out.mod) == world.left_out.keys()
   expect chosen.files.size == world.files.size
   for file in chosen.files {

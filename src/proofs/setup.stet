@@ -59,3 +59,13 @@ proof fn providers_split(pack: Pack, mods: [Progress], key: PathKey, middle: Int
   claim providers(pack, mods, key, 0, to)
     == providers(pack, mods, key, 0, middle) + providers(pack, mods, key, middle, to)
 }
+
+pub proof fn installed_are_ready(pack: Pack, mods: [Progress]) {
+  require mods.size <= pack.mods.size
+  claim every name: Text {
+    names_of(pack, mods, true).has(name)
+      == any at in 0..mods.size { mods[at].stage is :ready and pack.mods[at].name == name }
+  }
+
+  if mods.size > 0 { installed_are_ready(pack, mods[..mods.size - 1]) }
+}

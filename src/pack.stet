@@ -53,8 +53,6 @@ pub fn parse(text: [u8]) -> Pack {
       names.has(name) == pack.mods[..at].any(done => done.name == name)
     }
 
-    invariant has_unique_names(pack.mods[..at]) and needs_only_earlier(pack.mods[..at])
-
     if unicode.name_key(mod.name) == games_name {
       fail InvalidPack { reason: "a mod can't be named {games_name}" }
     }

@@ -1820,6 +1820,31 @@ test "after a kill, a power cut or a failing disk, the game has one whole setup"
   })
 }
 
+test "whatever fails, a chain of add-ons is installed with its base or not at all" with scenarios {
+  breaks = each(false, true)
+  with_plain_game(() => {
+    write_pack("p", ["base?", "a? needs base", "b? needs a", "fallback?"])
+    write_file("p/base/files/data/sky", "base sky")
+    write_delays("p/base", 0, 10_000, breaks)
+    write_patch("p/a", "config.ini", "own config", "a")
+    write_patch("p/b", "config.ini", "a", "b")
+    write_patch("p/fallback", "config.ini", "own config", "fallback")
+    _ = simulate(() => install("p"))
+
+    // A fault in reading a source can leave out any of the mods.
+    expect status().exit_code == 0
+    configs: List<Text?> = if read_file("game/Data/Sky") == "base sky" {
+      ["own config", "fallback", "a", "b"]
+    } else {
+      ["own config", "fallback"]
+    }
+
+    expect configs.has(read_file("game/Config.ini"))
+    while status().stdout != "no pack is installed\n" { expect roll_back().exit_code == 0 }
+    expect game_contents() == plain and not has_own_folder()
+  })
+}
+
 test "a switch survives a second failure during its recovery" with scenarios {
   switch = each(Switch.all)
   with_two_packs(() => {

@@ -64,6 +64,18 @@ priority order, and **a later mod wins**. Each has a `name`, a `source` and perh
 `"optional": true`. If an optional mod fails it's left out, and if any other does, nothing is installed.
 One way to fail is not to fit the game, as with a file where the game has a folder.
 
+An add-on lists the earlier mods that it can't do without in `needs`:
+
+    {"name": "sleds", "source": "sleds", "optional": true, "needs": ["snow"]}
+
+- If snow is left out, sleds fails with `it needs snow, which was left out`, and so on down a chain of
+  add-ons. That's a failure like any other, so if an add-on is required, nothing is installed.
+- A needed mod that succeeds counts even if later mods replace all its files, and stays in if its add-on fails.
+- Spell each name exactly as the pack does. An unknown name, the mod's own or a later mod's gets
+  pack.json refused. An empty list means none, and a repeated name counts once.
+- Downloads and patches don't wait for a needed mod, so `--verbose` may show work on an add-on that's
+  then left out. Any later mod's patch to its files is then judged by the file that's left in their place.
+
 A source is a folder inside the pack's, which stands in for a server:
 
 | In a source | What it is |
@@ -87,9 +99,14 @@ NOTES.md has the rules that must always hold, and the finer points.
   succeed in any order of downloads, are only tested.
 - **Credit.** A file's supplier is the last mod that succeeded and has it whole. It wins over the
   earlier ones that have the path, and is patched by the later ones, in order. Printing that is only tested.
-- **Patches.** The file that's chosen for a patch is the winner among exactly the mods before its own,
+- **Needs.** No mod is among the installed ones without every mod that it needs. A pack.json is accepted
+  only if each name in `needs` is an earlier mod's. That a fair pack is accepted, that no add-on fails
+  without cause, and the reasons and exit codes, are only tested.
+- **Patches.** The file that a patch is judged by is the winner among exactly the mods before its own,
   or else the game's. It's never from an optional mod that could still fail, and no later download or
-  failure changes the choice. Finding the game's own file, and reading any from the disk, are only tested.
+  failure changes the choice. A patch may be tried sooner, while a needed mod is undecided. A trial fails
+  no mod, and its result is used only if it's on record as made from the chosen file's content. Keeping
+  that record, finding the game's own file, and reading any from the disk, are only tested.
 - **Rollback.** The plan for a switch takes out every installed file that was found in the game, and
   puts in the other setup's. Each backup goes back to its own path, or stays a backup if that setup
   covers it, so the last rollback returns them all. Whatever is taken out is recorded. Scanning the
@@ -133,7 +150,8 @@ NOTES.md has the rules that must always hold, and the finer points.
 - The installed files and the printed report don't depend on the order of downloads, apart from which
   of a mod's faults is named. Generated packs, with random orders and delays, are compared with a
   model that takes one mod after another.
-- A patch doesn't wait once its file is certain.
+- A patch doesn't wait once its file is certain. In a pack whose mods all succeed, `needs` holds up no
+  download or patch, and has no patch applied twice.
 - On a disk, rolling back restores every file and removes every added one. Generated series of
   installs and rollbacks, with and without `--updated`, and with a player who changes, deletes and adds
   files in between, are compared with a model after every step. No command in them may destroy a file
@@ -148,4 +166,5 @@ NOTES.md has the rules that must always hold, and the finer points.
 
 test/large.py installs 200 mods on a real disk, kills one switch partway, and carries the pack across an
 update. At 20 times that size (4,000 mods and 150,000 files) an install took about 30 seconds, and 40
-after an update of 29,000 files.
+after an update of 29,000 files. Giving every mod `needs` made a plain install no slower. test/add_ons.py
+installs a chain of 1,000 add-ons, and then has their base break off.

@@ -94,54 +94,62 @@ A patch records the SHA-256 digests of the file before and after, and works on a
 NOTES.md has the rules that must always hold, and the finer points.
 
 **Proved, and where each proof stops**
+
+An install chooses each path's file, plans a *switch*, which moves files between the game and .modpack,
+and carries that out. A rollback does the last two. Each stage is proved by itself. That a command hands
+each stage the right things is only tested, and so are reading the game and the mods, making and removing
+folders, moving files to .modpack/kept, and all that's printed. So is that a sound pack, mod or switch
+isn't refused. REVIEWS.md lists bugs that have been found outside the proofs.
+
 - **Winners.** Each path of a mod that succeeded gets one file, from the last such mod that has it.
-  A mod that's left out gives none. Listing and fetching a mod's files, and that the same mods
-  succeed in any order of downloads, are only tested.
+  A mod that's left out gives none. That the same mods succeed in any order of downloads is only tested.
 - **Credit.** A file's supplier is the last mod that succeeded and has it whole. It wins over the
-  earlier ones that have the path, and is patched by the later ones, in order. Printing that is only tested.
-- **Needs.** No mod is among the installed ones without every mod that it needs. A pack.json is accepted
-  only if each name in `needs` is an earlier mod's. That a fair pack is accepted, that no add-on fails
-  without cause, and the reasons and exit codes, are only tested.
-- **Patches.** The file that a patch is judged by is the winner among exactly the mods before its own,
-  or else the game's. It's never from an optional mod that could still fail, and no later download or
-  failure changes the choice. A patch may be tried sooner, while a needed mod is undecided. A trial fails
-  no mod, and its result is used only if it's on record as made from the chosen file's content. Keeping
-  that record, finding the game's own file, and reading any from the disk, are only tested.
+  earlier ones that have the path, and is patched by the later ones, in order.
+- **Needs.** No mod is chosen for an install without every mod that it needs. A pack.json is accepted
+  only if each name in `needs` is an earlier mod's. The exit codes are only tested.
+- **Patches.** A patch is judged by the file that the mods before its own leave, or else by the game's.
+  That file is never from an optional mod that could still fail, and no later download or failure changes
+  the choice. A patch may be tried early, while a needed mod is undecided, but that try can't fail its mod.
+  Its result is used only if it was noted as made from the same content. Noting that correctly, and
+  finding the game's own file, are only tested.
 - **Rollback.** The plan for a switch takes out every installed file that was found in the game, and
-  puts in the other setup's. Each backup goes back to its own path, or stays a backup if that setup
-  covers it, so the last rollback returns them all. Whatever is taken out is recorded. Scanning the
-  game, telling the pack's file from a second spelling, folders, that no two stored files share a name,
-  and that a fair switch isn't refused, are only tested.
-- **Damaged backups.** A finished install or rollback gets exit code 4 just if its switch found a damaged
-  backup, whether or not its output is lost. Finding them, and that Ctrl-C doesn't change the code, are
-  only tested.
-- **Updates.** No pack is switched in until the checks for an update during the downloads have passed.
-  They pass only if each game file that's on record as patched by a successful mod has been read again,
-  and has the digest that it was patched with. Keeping that record, and noticing a file that has
-  appeared, are only tested.
-- **`--updated`.** Given the list of the update's files, the plan drops every setup. It puts nothing in
-  the game but the new pack's files and the backups of paths that weren't updated. Only those backups,
-  and files that it takes out of the game, are left for a rollback. Every old backup returns, stays or
-  is superseded. A superseded one is marked to be kept unless it has the digest of the update's file,
-  and so is a dropped setup's file unless it's as it was installed. An install switches only after two
-  lists of the changed files have been found equal. Making those lists before and after the downloads,
-  `--mine`, the printed lines, folders, and moving the marked files to .modpack/kept are only tested.
-- **Tidying up.** No stored file is deleted while a pack that needs it is on record. One that came from
-  the game is deleted only if the records say that it was rolled back, dropped or superseded, so losing a
-  record can't cost a backup. Telling which files came from the game is only tested.
-- **The journal.** A switch's steps are carried out only after those very steps are saved durably in
-  .modpack/journal.json. Carrying them out makes all of their moves and no others, and never
-  overwrites or deletes a file. Only then is the planned state saved, in .modpack/state.json. Both
-  read back as they were saved, if the disk keeps them. Recovery never undoes a switch that was
-  recorded, and undoes any other whose journal is there before it tidies up. That the undoing puts
-  everything back is only tested.
-- **Paths.** Two paths that differ only in letter case count as one file. No mod's index, and no
-  winner, has a path that counts as a .modpack or as inside one, at any depth. That the other
-  spellings of .modpack count as that is only tested.
+  puts in the other setup's. Whatever it takes out is recorded. Each backup goes back to its own path, or
+  stays a backup if the other setup covers it, so the last rollback returns them all. That a name comes
+  back in its old letter case, that the pack's file is told from a second spelling, and that no two
+  stored files share a name, are only tested.
+- **Damaged backups.** A finished install or rollback exits with 4 if its switch found a damaged backup,
+  and never otherwise, even if its output is lost. Finding the damage, and that Ctrl-C doesn't change the
+  code, are only tested. A backup isn't checked until it goes back.
+- **Updates during the downloads.** No pack is switched in until the checks for an update have passed.
+  They pass only if each game file that was noted as patched by a successful mod is read again, and is
+  unchanged. Noting those files, and noticing one that has appeared, are only tested. This leaves out the
+  files that an installed pack already covers: without `--updated`, an update to one is set aside with a
+  warning, and the patch is applied to the old version.
+- **`--updated`.** Given the list of the update's files, the plan drops every earlier setup. It never puts
+  back the old backup of an updated path, or leaves it for a later rollback. That backup is marked for
+  .modpack/kept unless the update's file has the same bytes, and so is any changed file of a dropped
+  setup. Every other backup goes back or stays a backup. An install over a pack goes ahead only if the
+  lists of changed files from before and after the downloads are the same. Making all of those lists,
+  and `--mine`, are only tested.
+- **Tidying up.** Clearing out .modpack deletes no stored file that a pack on record needs. It deletes one
+  that came from the game only if the records say that it's finished with, so a lost record doesn't get a
+  backup cleared out. That a file you edited is noticed and kept first is only tested.
+- **The journal.** A switch's steps are saved durably in .modpack/journal.json before any is carried out.
+  Carrying them out makes all of their moves and no others, and never overwrites or deletes a file. Only
+  then is the switch recorded as done, in .modpack/state.json. Both files read back as they were saved,
+  if the disk keeps them. The next command never undoes a switch that's recorded as done, and undoes any
+  other whose journal is there before it tidies up. That the moves survive a power cut, and that undoing
+  puts everything back and loses nothing, are only tested.
+- **Paths.** Two paths that differ only in letter case count as one file. That goes by Unicode's usual
+  pairs of letters, so ß isn't SS, and the Turkish ı isn't I. No mod can supply or patch anything named
+  .modpack or inside one, at any depth. That this catches other spellings, such as .ModPack, is only tested.
 
 **Checked at run time**
 - Every time that a patch is applied, the digests of its input and its output are compared with the
-  ones that it records. It's proved that the code that applies a patch can't skip this.
+  ones that it records. It's proved that no patched file is stored until that check has passed. That
+  the stored bytes are the checked ones is only tested.
+- Every time that the winners are chosen, it's checked that each required mod has succeeded and no
+  optional one is undecided. The proofs about winners, credit and needs rely on that.
 - Every time that a path is respelled to match the game's folders, it's checked to be the same file
   still. The proof about rollback relies on that.
 - The program can read only what its command line names, and write only below `--game`.

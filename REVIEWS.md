@@ -78,3 +78,88 @@ could hurt a player.
 - **A mod can still pass for the game in the report,** by the name `(game), patched by x`, or by `(game)`
   with a zero-width space inside.
 - **Turkish letter case isn't folded.** A mod's ışık goes in beside the game's IŞIK, and doesn't cover it.
+
+## 2027-01-08, second review, at a0077c8
+Five more bugs. Each needs a kill, a failing disk or an unreadable file. The code is the same as in the
+review above, so its four bugs still stand.
+
+### What I tried
+All of it went through the built program. `strace -f -e inject=…` made the faults and the kills, and
+`setpriv --bounding-set=-dac_override,-dac_read_search` made permissions count for root.
+- About 4,500 runs of eight kinds of install and rollback, with a disk error at each file call in turn, and
+  a full disk, SIGKILL or SIGTERM at each write, move or sync. Each was followed by `status` and all the
+  remaining rollbacks. That found only bug 4.
+- About 850 runs with a second kill during the recovery, a move that's refused as if between two disks, or
+  a kill on a disk that has to move by linking. Each left one whole setup. Three kept a file twice.
+- Renames, edits and deletions between a kill and the next command, which found bugs 1 to 3.
+- Unreadable and read-only files and folders, hard links, a path of over 4,096 bytes, huge numbers in JSON,
+  `nohup`, and 680 installs and rollbacks while other files came and went in the game.
+- A patch to a 4 GB file (31 seconds and 12 GB of memory), two mods of 40,000 patches each (15 seconds),
+  `--jobs 4000`, and `make-patch` on shuffled lines, repetitive lines, random bytes and every character.
+
+Not tried: a power cut, or a disk that ignores letter case. The full disk and the second disk were only
+injected errors.
+
+### Bugs, worst first
+"Kill it at move N" means running it under `strace -f -e inject=renameat2:signal=KILL:when=N`.
+
+1. **After a killed install, a change of letter case leaves half the pack in the game for good.**
+   - Input: the game has Data/a, Data/b and Data/u. A mod supplies Data/a, Data/b, Data/n and Data/z. Kill
+     `install` at move 6. Rename Data to data, and run `status`.
+   - Right: the plain game in one folder, or a refusal. Rule 5 makes those the same paths, and rules 3 and 11
+     forbid a mix. Without the kill, a rollback after the same rename is right.
+   - Got: exit code 0, `the previous setup is back` and `no pack is installed`. But data still has the mod's
+     a, b and n, and the game's a and b are in a new folder, Data. .modpack is gone, so there's nothing to
+     roll back, and installing again fails with `the game has both Data/a and data/a`.
+2. **After a kill, one missing stored file leaves other files wrong, and the recovery reports success.**
+   - Input: the game has a and b. A mod supplies a, b, n and z. Kill `install` at move 6. Delete
+     .modpack/store/1-out-0, which is a's backup, as a virus scanner might. Run `status`.
+   - Right: the missing backup is named, as it is without a kill, and the mod's files aren't passed off as
+     the plain game (rules 3, 6 and 11).
+   - Got: exit code 0, `the previous setup is back` and `no pack is installed`. The mod's a and n are still
+     in the game, with no record of them, and nothing says that the game's a is lost. The only warning is
+     that b `had been changed`, which it hadn't.
+   - Likewise, install a mod with a, b and n, kill `rollback` at move 5, and delete 2-out-2, which is only
+     the mod's n. The next `rollback` moves the game's own intact a to .modpack/kept as `changed`, puts the
+     mod's a back, and then refuses because a's backup is missing.
+3. **After a killed rollback, an update that deletes a file leaves the pack stuck in the game.**
+   - Input: the game has a and b, and an installed pack covers both. Kill `rollback` at move 4, when the
+     game's a is back. Delete a, as an update would. Run `rollback --updated`.
+   - Right: `gone a` and the plain game, as without the kill. Rule 11 covers "what a rollback would do".
+   - Got: the pack's a and b go back in, and it exits with 1 and `the installer's records are damaged`.
+     `rollback` and `install --updated` then fail too, while `status` marks nothing. Deleting a a second
+     time lets `rollback --updated` through, but nothing says so.
+4. **A switch can exit with 1 though it's done, so trying again rolls back two packs.**
+   - Input: install pack p and then pack q, each of which covers a. Run `rollback` on a disk whose syncs
+     all fail from the moment that the new state.json is in place. For me that was
+     `-e inject=fsync:error=ENOSPC:when=11+`, but the number can vary, so try 8 to 21.
+   - Right: exit code 0 with p in the game, or 1 with q, or else a message that it may be done. README.md
+     gives 1 for a failure, and says of `--updated` that "if the command fails, nothing is taken or dropped".
+   - Got: exit code 1, `the disk is full` and the advice to run `status`, as when an earlier sync fails and q
+     comes back. But this time p stays. A second `rollback` removes p as well. `install --updated` and
+     `rollback --updated` also exit with 1 there, having taken the update and dropped every earlier setup.
+5. **With an unreadable game file, the order of downloads decides whether a pack is installed.**
+   - Input: the game's a has mode 000. The optional mod base breaks off, the optional addon needs base and
+     patches a, and a third mod adds n. Give `"download_ms": 400` to addon, and in another run to base.
+   - Right: the same result both times. SPEC.md says that the installed files never depend on download order.
+   - Got: with addon slow, exit code 0 and n is installed. With base slow, exit code 1,
+     `"g/a": access is denied`, and nothing is installed. It happens without `needs` too, if the mod has
+     another patch that doesn't fit.
+
+### For the owner to decide
+README.md or NOTES.md allows most of these. I saw each, and each could hurt a player.
+- **A rollback can cover an update with an old patch's result, and nothing warns of it.** Pack 1 patches a,
+  and pack 2 leaves it alone. With pack 2 in, update a. `status` marks nothing, and a plain `rollback` puts
+  the patched old version over the new one, with exit code 0.
+- **An update that changes a name's letter case isn't seen.** With a pack over a, the update writes A.
+  `status` marks nothing, and `rollback --updated` puts the old a beside the new A, despite rules 5 and 9.
+- **A full disk blocks `rollback`,** which has to write its journal first, though it would free the room.
+- **A download isn't checked again before it goes in.** A patch's result that was emptied in .modpack/store
+  during the other downloads was installed, with exit code 0. Only a later `status` marks it.
+- **A program or script that a mod adds isn't executable,** even if it is in the source.
+- **A backup loses its folder's privacy.** A file with mode 644 in a folder with mode 700 goes to
+  .modpack/store, which has mode 755.
+- **Clutter in .modpack can block every command.** One case is a stray folder with a file in it, such as a
+  NAS's @eaDir, in .modpack/store. Another is a link or a locked folder at .modpack/kept, once there's a file
+  to keep. The message does name it.
+- **Two optional mods can stop the whole install,** if one has the file Docs and the other docs/x.

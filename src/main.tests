@@ -1854,6 +1854,44 @@ test "a switch survives a second failure during its recovery" with scenarios {
   })
 }
 
+const abc: List<Text> = ["a", "b", "c"]
+
+// The game's a, b and c hold v1, and the pack p covers them.
+fn with_abc(test_it: fn()) {
+  scenarios.run(main, autostart: false, () => {
+    write_pack("p", ["m"])
+    for name in abc {
+      write_file("game/{name}", "v1")
+      write_file("p/m/files/{name}", "mod")
+    }
+
+    test_it()
+  })
+}
+
+test "an update after a killed rollback leaves no old version" with scenarios {
+  with_abc(() => {
+    _ = install("p")
+    expect scene.kill_after("rollback", 3) and game_contents() == ["c=mod"]
+    for name in abc { write_file("game/{name}", "v2") }
+    if each(false, true) { expect status().exit_code == 0 }
+    ran = roll_back_updated()
+    expect game_contents() == ["a=v2", "b=v2", "c=v2"]
+    expect ran.exit_code == 0
+    expect ran.stdout == "updated a\nupdated b\nupdated c\nno pack is installed\n"
+  })
+}
+
+test "an update after a killed install leaves no old version" with scenarios {
+  with_abc(() => {
+    expect scene.kill_after("install p", 3) and game_contents() == ["c=v1"]
+    for name in abc { write_file("game/{name}", "v2") }
+    if each(false, true) { expect status().exit_code == 0 }
+    expect install("p --updated").exit_code == 0 and roll_back().exit_code == 0
+    expect game_contents() == ["a=v2", "b=v2", "c=v2"]
+  })
+}
+
 // Under a and then b, the player has changed a file of each, and an update has rewritten another.
 fn with_updated_game(test_it: fn()) {
   with_two_packs(() => {

@@ -1,7 +1,8 @@
 // Helpers for tests that run the real main on a simulated machine.
 import io
 import json
-import server/scenarios { main_host, write_file }
+import tasks
+import server/scenarios { main_host, read_file, start_command, write_file }
 import ./game_path
 import ./pack { Mod, Pack }
 import ./patch
@@ -76,4 +77,20 @@ pub fn has_own_folder() -> Bool { main_host().run_function(() => io.exists("game
 
 pub fn make_folder(path: Str) {
   main_host().run_function(() => io.Folder.open_to_edit(".").make_folders(path))
+}
+
+// Leaves the disk as if a command on the game had been killed, this many moves, syncs or other
+// changes after it had saved its journal. Returns false if its switch was recorded by then.
+pub fn kill_after(command: Str, changes: Int) -> Bool {
+  process = start_command("{command} --game game")
+  while read_file("game/.modpack/journal.json") is none {
+    expect process.exit_code() is none
+    _ = tasks.sleep(1ms)
+  }
+
+  state = read_file("game/.modpack/state.json")
+  main_host().edit_disk(disk => disk.snapshot_at = changes)
+  expect process.wait_for_exit(1m) is not none
+  main_host().edit_disk(disk => disk = disk.at_snapshot())
+  read_file("game/.modpack/state.json") == state
 }

@@ -10,6 +10,7 @@ import ./game_path
 import ./model { Change, ModSketch, Sketch, Touch }
 import ./player { Spot, Step, Steps }
 import ./scene { game_contents, has_own_folder, write_delays, write_pack, write_patch }
+import ./upsets { KillPoint, Killed, Victim, Upset, Upsets }
 
 const plain: List<Text> = ["Config.ini=own config", "Data/", "Data/Sky=own sky"]
 
@@ -1890,6 +1891,20 @@ test "an update after a killed install leaves no old version" with scenarios {
     expect install("p --updated").exit_code == 0 and roll_back().exit_code == 0
     expect game_contents() == ["a=v2", "b=v2", "c=v2"]
   })
+}
+
+test "whatever changes after a kill is a change to the previous setup" (
+  killed: Killed,
+  point: KillPoint,
+  changes: Upsets,
+) with scenarios {
+  scenarios.run(main, autostart: false, () => upsets.play(killed, point, changes))
+}
+
+test "an update of every file is safe, wherever a switch was killed" with scenarios {
+  (killed, point) = (each(Killed.all), each(0..=upsets.longest_switch))
+  changes: List<Upset> = each(Victim.all.map(victim => Upset.write(victim)), [Upset.recase_folders])
+  scenarios.run(main, autostart: false, () => upsets.play(killed, point, changes))
 }
 
 // Under a and then b, the player has changed a file of each, and an update has rewritten another.

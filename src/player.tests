@@ -122,7 +122,7 @@ fn run(command: Str, should_succeed: Bool, first_lines: [Text] = []) {
 }
 
 // Spells a path as the game does, as far as the game has it.
-fn spelling(path: Str) -> Text {
+pub fn spelling(path: Str) -> Text {
   var spelled = copy path
   for line in game_contents() {
     known = line.cut('=').0.trim_suffix("/")
@@ -132,7 +132,7 @@ fn spelling(path: Str) -> Text {
   spelled
 }
 
-fn texts_below(path: Str) -> List<Text> {
+pub fn texts_below(path: Str) -> List<Text> {
   main_host().run_function(() => {
     here = io.Folder.open_to_read(".")
     if not here.exists(path) { return List<Text>() }

@@ -19,7 +19,8 @@ None.
    file, or a patch's result made from it.
 10. No version of a file, the game's or mine, is destroyed.
 11. Whatever fails, even by a kill, I get the whole result or everything as before, including what a
-    rollback would do.
+    rollback would do. Whatever changes between a kill and the next command, that command leaves one
+    whole setup or says that it couldn't, and destroys no file.
 12. No mod is ever installed without every mod that it needs.
 
 ## Other rules
@@ -93,6 +94,14 @@ None.
 - An unreadable folder stops a command only if a path that it needs is inside, in any letter case.
   Every command needs the installed pack's paths, and a rollback without `--updated` the previous
   pack's too. An install needs every path in a mod's index, even if that mod would have gone on to fail.
+
+### After a kill
+- Whatever has been written at a path of the switch stays there, as a change to the previous setup. The
+  file that the switch had taken from that path goes to .modpack/kept, with a warning.
+- A file or a folder whose letter case has changed is the same one, and keeps its new spelling. A second
+  spelling that was there before the switch is left alone.
+- If a path of the switch is behind a link or in an unreadable folder, every command is refused until
+  that's put right.
 
 ### With `--updated`
 - Each installed file that `status` would mark is the update's, unless `--mine` names it. Whatever is at

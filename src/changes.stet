@@ -25,7 +25,12 @@ pub fn find(game: io.Folder, on_disk: Tree, installed: [File]) -> Changes {
 fn look(game: io.Folder, on_disk: Tree, path: Str) -> Found {
   located = on_disk.find(path) catch Conflict(_) { return :other }
   node = located else return :nothing
-  if digest.of_file(game, node.path) is some(content) { :file(content) } else { :other }
+  content_at(game, node.path)
+}
+
+// Something has to be there.
+pub fn content_at(game: io.Folder, location: Str) -> Found {
+  if digest.of_file(game, location) is some(content) { :file(content) } else { :other }
 }
 
 // Leaves out the changes at these paths, in any letter case.

@@ -7,6 +7,7 @@ import io
 import json
 import system
 import tasks
+import ./changes { Found }
 import ./digest { Digest }
 import ./game_path { own_folder }
 import ./journal
@@ -46,15 +47,19 @@ pub fn Game.make_store(self) {
 // Once it has begun, Ctrl-C doesn't stop it. If it fails, `with_game` undoes it. Returns the paths
 // whose backups went back damaged, since refusing those would hold back all of the good ones too.
 pub fn Game.switch(self, take plan: Plan) -> List<Text> {
-  // The plan is followed as it came, and only the backups' digests are added.
+  // The plan is followed as it came, and only the files' digests are added.
   claim before commit(_, followed) {
-    followed.journal == (old plan).journal
+    followed.journal == Journal { ..(old plan).journal, contents: followed.journal.contents }
       and followed.after
         == State { ..(old plan).after, backup_digests: followed.after.backup_digests }
   }
 
   @check_stored(plan.journal.ins)
-  damaged = plan.journal.ins.filter(move => @is_damaged(move.slot)).map(move => move.path)
+  plan.journal.contents = @read_contents(plan)
+  damaged = plan.journal.ins
+    .filter(move => @is_damaged(move.slot, plan.journal.contents))
+    .map(move => move.path)
+
   for path in damaged {
     notice = "the backup of {path} has been changed or damaged, so check that file"
     Log.line("modpack: {system.unquoted_line(notice)}")
@@ -73,10 +78,31 @@ fn Game.check_stored(self, moves: [Move]) {
   if not missing.is_empty() { fail Trouble.damaged(missing.join("; ")) }
 }
 
+// Reads every file that the switch moves, but for the downloads.
+fn Game.read_contents(self, plan: Plan) -> Map<Slot, Found> {
+  in_use = plan.after.slots_in_use()
+  var contents = Map<Slot, Found>()
+  for move in plan.journal.outs {
+    contents[move.slot] = changes.content_at(@folder, move.path) catch e {
+      // A discarded file that can't be read is kept.
+      if e.reason is :denied and not in_use.has(move.slot) { continue }
+      fail e
+    }
+  }
+
+  for move in plan.journal.ins {
+    if move.digest is none {
+      contents[move.slot] = changes.content_at(@folder, store.path_of(move.slot))
+    }
+  }
+
+  contents
+}
+
 // A file that an earlier version of this program stored may have no digest.
-fn Game.is_damaged(self, slot: Slot) -> Bool {
+fn Game.is_damaged(self, slot: Slot, contents: Map<Slot, Found>) -> Bool {
   recorded = @state.backup_digests.get(slot) else return false
-  digest.of_file(@folder, store.path_of(slot)) != recorded
+  contents.get(slot) != :file(recorded)
 }
 
 // An earlier pack's files count too, since a rollback has to return them as the player left them.
@@ -84,7 +110,7 @@ fn Game.digests_of_backups(self, plan: Plan) -> Map<Slot, Digest> {
   in_use = plan.after.slots_in_use()
   var digests = @state.backup_digests.filter((slot, _) => in_use.has(slot))
   for move in plan.journal.outs {
-    if in_use.has(move.slot) and digest.of_file(@folder, move.path) is some(found) {
+    if in_use.has(move.slot) and plan.journal.contents.get(move.slot) is some(:file(found)) {
       digests[move.slot] = found
     }
   }
@@ -182,7 +208,7 @@ fn load_state(folder: io.Folder) -> State {
 // Undoes a switch that didn't complete, and removes whatever is no longer needed.
 fn settle(folder: io.Folder) -> State {
   // A switch that was recorded is never undone.
-  claim before journal.undo(_, steps) {
+  claim before journal.undo(_, steps, _) {
     load_journal returned steps and last load_state returned state and steps.run > state.run
   }
 
@@ -204,7 +230,7 @@ fn settle(folder: io.Folder) -> State {
   if folder.exists(journal_file) {
     steps = load_journal(folder)
     if steps.run > state.run {
-      journal.undo(folder, steps)
+      journal.undo(folder, steps, state.backup_digests)
       kept.rescue_edited(folder, steps.ins)
       Log.line("modpack: an unfinished switch was undone, and the previous setup is back")
     }
@@ -218,7 +244,8 @@ fn settle(folder: io.Folder) -> State {
 
 spec fn is_recovered() -> Bool {
   every load_journal returned steps {
-    (last load_state returned state and steps.run <= state.run) or journal.undo(_, steps) returned _
+    (last load_state returned state and steps.run <= state.run)
+      or journal.undo(_, steps, _) returned _
   }
 }
 

@@ -157,7 +157,7 @@ test "no file of the game's or the player's is destroyed, however stale the reco
   for text in ["grey", "mine"] { expect Fs.files.any((_, content) => content == text.bytes) }
 }
 
-test "an edit that's made between a crash and its recovery is kept" {
+test "an edit that's made between a crash and its recovery stays, until a rollback keeps it" {
   set_up()
   install_sky("blue")
 
@@ -169,7 +169,9 @@ test "an edit that's made between a crash and its recovery is kept" {
   io.save("game/sky", "mine")
 
   with_game("game", _ => {})
-  expect io.read_text("game/sky") == "blue" and io.read_text("game/.modpack/kept/1-sky") == "mine"
+  expect io.read_text("game/sky") == "mine" and io.read_text("game/.modpack/kept/1-sky") == "blue"
+  roll_back()
+  expect io.read_text("game/sky") == "grey" and io.read_text("game/.modpack/kept/2-sky") == "mine"
 }
 
 test "a rollback that fails at any change can still bring back the player's edit" {

@@ -1,13 +1,15 @@
 // Carries out a journal's steps, or undoes however many of them were done.
 //
-// Files only ever move, and no move replaces anything. Each slot is in just one step, so whether it
-// holds a file tells whether that step was done. Each kind of step is made durable before the next
-// kind begins, so a power cut can't reorder them.
+// Files only ever move, and no move replaces anything. Each slot is in just one step. Each kind of
+// step is made durable before the next kind begins, so a power cut can't reorder them.
 import io
+import system
+import ./digest { Digest }
 import ./game_path
 import ./kept
 import ./state { Journal, Move }
-import ./store
+import ./store { Slot }
+import ./survey { View }
 
 pub fn carry_out(game: io.Folder, journal: Journal) {
   // Every move is made.
@@ -39,46 +41,56 @@ pub fn carry_out(game: io.Folder, journal: Journal) {
   sync_moves_in(game, journal.ins)
 }
 
-// It's safe to run this again if it's interrupted.
-pub fn undo(game: io.Folder, journal: Journal) {
-  // Unless all of the outs are in the store, the later steps never began or have been undone. Their
-  // paths may then hold the previous setup's files, which have to be left alone.
-  if journal.outs.all(move => store.has(game, move.slot)) {
-    for move in journal.ins { undo_move_in(game, move) }
-    sync_moves_out(game, journal.ins)
-    remove_folders(game, journal.made_folders)
-    make_folders(game, journal.removed_folders)
+// Puts the previous setup back, except where something else has been written since. That may be an
+// update, so it stays. It's safe to run this again if it's interrupted.
+pub fn undo(game: io.Folder, journal: Journal, backup_digests: Map<Slot, Digest> = Map()) {
+  view = View.new(game, journal)
+  found = survey.of(game, view, journal, backup_digests)
+  for path in found.replaced {
+    Log.line(
+      "modpack: {system.unquoted_line(path)} has changed since the interruption, so it stays"
+    )
   }
 
-  for move in journal.outs { undo_move_out(game, move) }
-  sync_moves_in(game, journal.outs)
+  for _, move in reverse found.arrived { undo_move_in(game, move) }
+  sync_moves_out(game, as_spelled(view, journal.ins))
+  remove_folders(game, journal.made_folders.filter_map(folder => view.spell_folder(folder)))
+
+  cleared = View.new(game, journal)
+  make_folders(game, journal.removed_folders.filter_map(folder => cleared.spell_folder(folder)))
+  for _, move in reverse journal.outs { undo_move_out(game, cleared, move) }
+  sync_moves_in(game, as_spelled(cleared, journal.outs))
+}
+
+// Leaves out the moves that a file above their paths is in the way of.
+fn as_spelled(view: View, moves: [Move]) -> List<Move> {
+  moves.filter_map(move => Move { ..move, path: try view.spell(move.path) })
 }
 
 // After a power cut, a file that was being moved can have both of its names. Here and below, the
 // extra name is removed.
 fn undo_move_in(game: io.Folder, move: Move) {
-  in_game = game.stat(move.path) else return
-  if game.stat(store.path_of(move.slot)) is some(in_store) {
-    if in_store.is_same_file(in_game) { game.remove(move.path, durable: false) }
-  } else if in_game.kind is not :folder {
+  if store.has(game, move.slot) {
+    game.remove(move.path, durable: false)
+  } else {
     move_out(game, move)
   }
 }
 
-fn undo_move_out(game: io.Folder, move: Move) {
+fn undo_move_out(game: io.Folder, view: View, move: Move) {
   in_store = game.stat(store.path_of(move.slot)) else return
-  if game.stat(move.path) is some(in_game) {
-    if in_store.is_same_file(in_game) {
-      return game.remove(store.path_of(move.slot), durable: false)
+  in_game = view.at(move.path)
+  if in_game.is_empty() and view.spell(move.path) is some(path) {
+    if game_path.parent(path) is some(folder) and not game.exists(folder) {
+      game.make_folders(folder)
     }
 
-    // The player or the game's launcher has put this here since the interruption.
-    kept.rescue(game, move.path, move.path)
-  } else if game_path.parent(move.path) is some(folder) and not game.exists(folder) {
-    game.make_folders(folder)
+    move_in(game, Move { ..move, path })
+  } else if in_game.any(node => node.stat is some(seen) and seen.is_same_file(in_store)) {
+    store.remove(game, move.slot)
+  } else {
+    kept.rescue_displaced(game, move)
   }
-
-  move_in(game, move)
 }
 
 fn move_out(game: io.Folder, move: Move) {

@@ -62,14 +62,14 @@ test "a power cut at any step is undone, even if the power fails again during th
   expect contents() == before
 }
 
-test "a file that has appeared since the interruption is kept" {
+test "a file that has appeared since the interruption stays, and the earlier one is kept" {
   set_up()
   game = open_game()
   move_out(game, sample.outs[0])
   game.save("Data/sky", "repaired")
   undo(game, sample)
-  expect game.read_text("Data/sky") == "o1"
-  expect game.read_text(".modpack/kept/1-sky") == "repaired"
+  expect game.read_text("Data/sky") == "repaired"
+  expect game.read_text(".modpack/kept/1-sky") == "o1"
 }
 
 test "a kept file never takes the place of another with its name" {
@@ -81,8 +81,8 @@ test "a kept file never takes the place of another with its name" {
     undo(game, sample)
   }
 
-  expect game.read_text(".modpack/kept/1-sky") == "first"
-  expect game.read_text(".modpack/kept/2-sky") == "second"
+  expect game.read_text(".modpack/kept/1-sky") == "o1"
+  expect game.read_text(".modpack/kept/2-sky") == "first"
 }
 
 test "a file comes back even if its folder has been deleted since the interruption" {

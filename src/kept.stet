@@ -11,8 +11,14 @@ pub const folder: Text = "{game_path.own_folder}/kept"
 // This leaves room for a number in the 255 bytes that a name may have.
 const max_name_bytes = 200
 
-pub fn rescue(game: io.Folder, location: Str, path: Str) {
+fn rescue(game: io.Folder, location: Str, path: Str) {
   keep_file(game, location, path, "{path} had been changed, so it's")
+}
+
+// Rescues a file that an undone switch can't put back.
+pub fn rescue_displaced(game: io.Folder, move: Move) {
+  subject = "{move.path} has changed since the interruption, so its earlier version is"
+  keep_file(game, store.path_of(move.slot), move.path, subject)
 }
 
 // Moves the file that's at `location`, and that the player knows as `path`, to the kept folder.

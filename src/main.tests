@@ -1893,6 +1893,53 @@ test "an update after a killed install leaves no old version" with scenarios {
   })
 }
 
+test "an earlier version's journal is undone past an update too" with scenarios {
+  with_abc(() => {
+    _ = install("p")
+    if not scene.kill_after("rollback", each(0..16)) { return }
+    saved = read_file("game/.modpack/journal.json") else panic("the switch is unfinished")
+    (older, some(_)) = saved.cut_text(`,"contents":`) else panic("this version saves that")
+    write_file("game/.modpack/journal.json", older + "}")
+    write_file("game/a", "v2")
+    expect status().exit_code == 0 and game_contents() == ["a=v2", "b=mod", "c=mod"]
+    expect roll_back_updated().exit_code == 0 and game_contents() == ["a=v2", "b=v1", "c=v1"]
+  })
+}
+
+test "what was odd before a kill isn't taken for an update" with scenarios {
+  with_abc(() => {
+    _ = install("p")
+    write_file("game/A", "my twin")
+    write_file("game/b", "my edit")
+    write_file("game/.modpack/store/1-out-2", "damaged")
+    before = (game_contents(), status().stdout)
+    if not scene.kill_after("rollback", each(0..16)) { return }
+    report = status().stdout
+    expect (game_contents(), report) == before and scene.kept_files().is_empty()
+    expect roll_back().exit_code == 4
+    expect game_contents() == ["A=my twin", "a=v1", "b=v1", "c=damaged"]
+  })
+}
+
+test "a killed switch isn't undone through a link" with scenarios {
+  with_two_packs(() => {
+    expect scene.kill_after("install a", 12) and read_file("game/Data/Sky") == "a sky"
+    main_host().run_function(() => {
+      io.rename("game/Data", "elsewhere")
+      file_details.make_symlink("/here/elsewhere", "game/Data")
+    })
+
+    ran = status()
+    expect ran.exit_code == 1 and ran.stderr.contains("Data/Sky is behind Data")
+    main_host().run_function(() => {
+      io.remove("game/Data")
+      io.rename("elsewhere", "game/Data")
+    })
+
+    expect status().exit_code == 0 and game_contents() == plain
+  })
+}
+
 test "whatever changes after a kill is a change to the previous setup" (
   killed: Killed,
   point: KillPoint,

@@ -42,7 +42,8 @@ pub fn Draft.new(take game: Tree, state: State) -> Draft {
   }
 
   made = game.find_folders(state.made_folders)
-  var draft = Draft { game, journal: Journal { run: state.next_run() }, setups: state.setups }
+  journal = Journal { run: state.next_run(), twins: game.twins() }
+  var draft = Draft { game, journal, setups: state.setups }
 
   if draft.setups.pop() is some(present) { draft.setups.push(draft.take_off(present)) }
   draft.journal.removed_folders = draft.game.remove_empty(made)

@@ -1,5 +1,6 @@
 // What the installer remembers about a game between runs.
 import json { Json }
+import ./changes { Found }
 import ./digest { Digest }
 import ./setup { Setup }
 import ./store { Slot }
@@ -54,7 +55,10 @@ pub data Journal {
   outs: List<Move> = [],             // from the game to slots that are free
   removed_folders: List<Text> = [],  // outermost first, as are the next
   made_folders: List<Text> = [],
-  ins: List<Move> = [],  // from slots to paths that are free by then
+  ins: List<Move> = [],                // from slots to paths that are free by then
+  // These tell an undo what has changed since. An earlier version saved neither.
+  contents: Map<Slot, Found> = Map(),  // what each file held, unless its move has a digest
+  twins: List<Text> = [],              // the paths that the game spelled in more than one way
 }
 
 pub Journal is Json { is_saved = true }

@@ -126,6 +126,17 @@ pub fn Tree.fits(self, path: Str) -> Bool {
     and game_path.folders_above(path).all(folder => @kinds_at(folder).all(kind => kind is :folder))
 }
 
+// Returns what the scan found at a path, in every spelling.
+pub fn Tree.all_at(self, path: Str) -> List<Node> {
+  key = game_path.key(path)
+  if @spellings.get(key) is some(found) { return found }
+  if @nodes.get(key) is some(node) { [node] } else { [] }
+}
+
+pub fn Tree.twins(self) -> List<Text> {
+  @spellings.values().flat_map(found => found.map(node => node.path))
+}
+
 fn Tree.kinds_at(self, path: Str) -> List<Kind> {
   key = game_path.key(path)
   node = @nodes.get(key) else return []

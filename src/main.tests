@@ -1893,6 +1893,25 @@ test "an update after a killed install leaves no old version" with scenarios {
   })
 }
 
+test "a backup that's lost after a kill is named, and the mod's files don't pass for the game"
+    with scenarios {
+  scenarios.run(main, autostart: false, files: [("game/a", "own a"), ("game/b", "own b")], () => {
+    write_pack("p", ["m"])
+    for name in ["a", "b", "n", "z"] { write_file("p/m/files/{name}", "mod") }
+    expect scene.kill_after("install p", 8) and game_contents() == ["a=mod", "b=mod", "n=mod"]
+    remove_file("game/.modpack/store/1-out-0")
+    for command in ["status", "status", "rollback", "rollback --updated", "install p --updated"] {
+      ran = run_command("{command} --game game")
+      expect ran.exit_code == 1 and ran.stdout == ""
+      expect ran.stderr.contains("the backup of a is missing")
+    }
+
+    write_file(each("game/a", "game/.modpack/store/1-out-0"), "own a")
+    expect status().stdout == "no pack is installed\n"
+    expect game_contents() == ["a=own a", "b=own b"] and not has_own_folder()
+  })
+}
+
 test "an earlier version's journal is undone past an update too" with scenarios {
   with_abc(() => {
     _ = install("p")

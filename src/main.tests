@@ -10,7 +10,7 @@ import ./game_path
 import ./model { Change, ModSketch, Sketch, Touch }
 import ./player { Spot, Step, Steps }
 import ./scene { game_contents, has_own_folder, write_delays, write_pack, write_patch }
-import ./upsets { KillPoint, Killed, Victim, Upset, Upsets }
+import ./upsets { KillPoint, Killed, Victim, Upset, Upsets, WayOn }
 
 const plain: List<Text> = ["Config.ini=own config", "Data/", "Data/Sky=own sky"]
 
@@ -1959,18 +1959,32 @@ test "a killed switch isn't undone through a link" with scenarios {
   })
 }
 
-test "whatever changes after a kill is a change to the previous setup" (
+test "whatever changes after a kill is a change to the previous setup, or is named in a refusal" (
   killed: Killed,
   point: KillPoint,
   changes: Upsets,
+  way_on: WayOn,
 ) with scenarios {
-  scenarios.run(main, autostart: false, () => upsets.play(killed, point, changes))
+  scenarios.run(main, autostart: false, () => upsets.play(killed, point, changes, way_on))
 }
 
 test "an update of every file is safe, wherever a switch was killed" with scenarios {
   (killed, point) = (each(Killed.all), each(0..=upsets.longest_switch))
   changes: List<Upset> = each(Victim.all.map(victim => Upset.write(victim)), [Upset.recase_folders])
   scenarios.run(main, autostart: false, () => upsets.play(killed, point, changes))
+}
+
+test "no one file's loss goes unnoticed, wherever a switch was killed" with scenarios {
+  set_time_limit(120s)
+  (killed, point) =
+    (each(Killed.first_install, Killed.back_to_pack), each(0..=upsets.longest_switch))
+  change = if each(true, false) {
+    Upset.delete(each(Victim.all))
+  } else {
+    Upset.lose(u8(each(0..8)))
+  }
+
+  scenarios.run(main, autostart: false, () => upsets.play(killed, point, [change]))
 }
 
 // Under a and then b, the player has changed a file of each, and an update has rewritten another.

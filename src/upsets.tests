@@ -1,7 +1,9 @@
 // Kills a switch, changes the game before the next command, and checks that command against a
 // model. In the model the switch never began, so the changes were made to the previous setup.
 import io
-import server/scenarios { main_host, read_file, remove_file, run_command, write_file }
+import server/scenarios {
+  CommandResult, main_host, read_file, remove_file, run_command, write_file,
+}
 import ./player { spelling, texts_below }
 import ./scene { game_contents, write_pack, write_patch }
 
@@ -22,7 +24,16 @@ pub table Killed | earlier: List<Text> | command: Str {
   back_to_plain  | ["p"]               | "rollback"
 }
 
-pub type Upset = write(Victim) | write_in_capitals(Victim) | recase_folders
+pub type Upset =
+  | write(Victim)
+  | write_in_capitals(Victim)
+  | delete(Victim)
+  | recase_folders
+  | lose(nth: u8)  // one of the files in .modpack/store
+  | damage(nth: u8)
+
+// What the player does if they're refused.
+pub type WayOn = put_back | go_without
 
 pub type Upsets = List<Upset> where it.size <= 5
 
@@ -47,65 +58,107 @@ fn set_up() {
   write_file("q/m/files/z", "q z")
 }
 
-pub fn play(killed: Killed, point: KillPoint, upsets: [Upset]) {
+pub fn play(killed: Killed, point: KillPoint, upsets: [Upset], way_on: WayOn = :go_without) {
   set_up()
   var plain = game_files()
-  for pack in killed.earlier {
-    expect run_command("install {pack} --game game").exit_code == 0
-  }
-
+  for pack in killed.earlier { expect run("install {pack}").exit_code == 0 }
   var previous = game_files()
-  heading = run_command("status --game game").stdout.lines().first_items(1).join("")
+  (heading, intact) = (run("status").stdout.lines().first_items(1).join(""), game_files())
   if not scene.kill_after(killed.command, point) { return }
   expect point < longest_switch
 
-  for upset in upsets {
-    for (path, text) in upset.make() {
-      previous[path] = text
-      plain[path] = text
-    }
+  as_killed = game_files()
+  for upset in upsets { upset.make() }
+  for victim in Victim.all {
+    now = copy game_files().get(victim.path)
+    if now == as_killed.get(victim.path) { continue }
+    set(edit previous, victim.path, now)
+    set(edit plain, victim.path, now)
   }
 
   precious = texts_below("game").filter(text => text.starts_with("own") or text.starts_with("new"))
-  ran = run_command("status --game game")
+  var is_store_sound = upsets.all(upset => upset is not :lose(_) | :damage(_))
+  var ran = run("status")
+  if ran.exit_code != 0 {
+    expect not is_store_sound or upsets.any(upset => upset is :delete(_))
+    named = check_refusal(ran)
+    if way_on is :put_back {
+      for path in named {
+        write_file("game/{spelling(path)}", intact[path])
+        previous[path] = intact[path]
+      }
+
+      is_store_sound = false  // The file that was deleted may have been a backup.
+      ran = run("status")
+    } else {
+      ran = run("status --anyway")
+      for path in named {
+        now = copy game_files().get(path)
+        expect now is none or now == "noise"
+        set(edit previous, path, now)
+        set(edit plain, path, now)
+      }
+    }
+  }
+
   expect ran.exit_code == 0 and ran.stdout.starts_with(heading) and game_files() == previous
 
   // Whatever the kill has left in the records, the update can be taken.
-  if not killed.earlier.is_empty() {
-    expect run_command("rollback --game game --updated").exit_code == 0
+  if is_store_sound {
+    if not killed.earlier.is_empty() { expect run("rollback --updated").exit_code == 0 }
+    expect game_files() == plain
   }
 
-  expect game_files() == plain
   remaining = texts_below("game")
   expect precious.all(text => remaining.has(text))
 }
 
-// Returns what it has written in the game.
-fn Upset.make(self) -> List<(Text, Text)> {
+fn run(command: Str) -> CommandResult { run_command("{command} --game game") }
+
+fn set(edit files: Files, path: Str, text: Text?) {
+  if text is some(written) { files[path] = written } else { files.swap_remove(path) }
+}
+
+// Returns the paths that it names.
+fn check_refusal(ran: CommandResult) -> List<Text> {
+  expect ran.exit_code == 1 and ran.stdout == "" and ran.stderr.contains("--anyway")
+  everything = texts_below("game")
+  expect run("rollback --updated") == ran and texts_below("game") == everything
+
+  paths = Victim.all.map(victim => copy victim.path)
+  named = paths.filter(path => ran.stderr.lower_ascii().contains(" {path} "))
+  expect not named.is_empty()
+  named
+}
+
+fn Upset.make(self) {
   match self {
-    :write(victim) => {
-      write_file("game/{spelling(victim.path)}", "new {victim.name}")
-      [(victim.path, "new {victim.name}")]
-    }
+    :write(victim) => write_file("game/{spelling(victim.path)}", "new {victim.name}")
     :write_in_capitals(victim) => {
       path = spelling(victim.path)
-      if read_file("game/{path}") is not none { remove_file("game/{path}") }
+      Upset.delete(victim).make()
       write_file("game/{path[..path.size - 1]}{victim.name.upper_ascii()}", "new {victim.name}")
-      [(victim.path, "new {victim.name}")]
     }
-    :recase_folders => {
-      main_host().run_function(() => {
-        game = io.Folder.open_to_edit("game")
-        for folder in ["Data", "New"] {
-          if game.exists(folder) and not game.exists(folder.upper_ascii()) {
-            game.rename_new(folder, folder.upper_ascii())
-          }
+    :delete(victim) => {
+      path = "game/{spelling(victim.path)}"
+      if read_file(path) is not none { remove_file(path) }
+    }
+    :recase_folders => main_host().run_function(() => {
+      game = io.Folder.open_to_edit("game")
+      for folder in ["Data", "New"] {
+        if game.exists(folder) and not game.exists(folder.upper_ascii()) {
+          game.rename_new(folder, folder.upper_ascii())
         }
-      })
-
-      []
-    }
+      }
+    })
+    :lose(nth) => if stored_file(nth) is some(path) { remove_file(path) }
+    :damage(nth) => if stored_file(nth) is some(path) { write_file(path, "noise") }
   }
+}
+
+fn stored_file(nth: u8) -> Text? {
+  slots = main_host().run_function(() => io.list_names("game/.modpack/store"))
+  if slots.is_empty() { none } else { "game/.modpack/store/{slots[Int(nth) % slots.size]}" }
 }
 
 // It also checks that no file or folder has two spellings.

@@ -98,6 +98,13 @@ None.
 ### After a kill
 - Whatever has been written at a path of the switch stays there, as a change to the previous setup. The
   file that the switch had taken from that path goes to .modpack/kept, with a warning.
+- A file that's been deleted from the game stays deleted, if the other files show that it was in the
+  game at the kill. If they don't, it may have been lost from .modpack/store. Every command is then
+  refused and changes nothing, as it is if a file that has to go back is missing or damaged.
+- Such a refusal ends when each path has a file in the game again, or the stored file is put back.
+  `status --anyway` ends it too: a missing file then counts as deleted, and a damaged one goes back.
+- A backup that had gone back, and was then overwritten or deleted, is missing. So the next switch that
+  needs it is refused, and says to use `--updated`.
 - A file or a folder whose letter case has changed is the same one, and keeps its new spelling. A second
   spelling that was there before the switch is left alone.
 - If a path of the switch is behind a link or in an unreadable folder, every command is refused until

@@ -184,8 +184,8 @@ fn altered_in_store(held: Game, plan: Plan) -> Set<Text> {
   altered
 }
 
-pub fn status(game_folder: Path) -> Text {
-  game.with_game(game_folder, held => {
+pub fn status(game_folder: Path, accepts_losses: Bool = false) -> Text {
+  game.with_game(game_folder, accepts_losses, held => {
     altered = altered_files(held, scan_past_twins(held))
     report.of(held.state.setups.last(), Set.of(altered.keys()))
   })

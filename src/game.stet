@@ -15,19 +15,25 @@ import ./kept
 import ./plan { Plan }
 import ./state { Journal, Move, State }
 import ./store { Slot }
+import ./tree { Conflict }
 
 const state_file: Text = "{own_folder}/state.json"
 const journal_file: Text = "{own_folder}/journal.json"
 
 pub type Game { pub readonly folder: io.Folder, pub readonly state: State }
 
-pub type Trouble = in_use | damaged(Text)
+pub type Trouble = in_use | damaged(Text) | missing_backups(Text) | cannot_undo(Text)
 
-// Calls `work` with a game that no other run is using, and that has one whole setup in it.
-pub fn with_game<T: Owned, E>(path: Path, work: fn(Game) -> T fails E) -> T {
+// Calls `work` with a game that no other run is using, and that has one whole setup in it, but for
+// any losses that are accepted.
+pub fn with_game<T: Owned, E>(
+  path: Path,
+  accepts_losses: Bool = false,
+  work: fn(Game) -> T fails E,
+) -> T {
   folder = io.Folder.open_to_edit(path)
   _lock = folder.lock(wait: 0s) catch io.Error { reason: :busy, .. } { fail Trouble.in_use }
-  game = Game { state: tasks.uncanceled(forever, () => settle(folder)), folder }
+  game = Game { state: tasks.uncanceled(forever, () => settle(folder, accepts_losses)), folder }
   outcome = work(game) catch failure {
     settle_or_warn(path)
     fail failure
@@ -75,7 +81,7 @@ fn Game.check_stored(self, moves: [Move]) {
     .filter(move => not store.has(@folder, move.slot))
     .map(move => "{store.path_of(move.slot)} is missing, and should hold {move.path}")
 
-  if not missing.is_empty() { fail Trouble.damaged(missing.join("; ")) }
+  if not missing.is_empty() { fail Trouble.missing_backups(missing.join("; ")) }
 }
 
 // Reads every file that the switch moves, but for the downloads.
@@ -197,7 +203,10 @@ fn load_state(folder: io.Folder) -> State {
 
   folder.sync(own_folder)
   if not folder.exists(state_file) {
-    if folder.exists(store.folder) { fail Trouble.damaged("{state_file} is missing") }
+    if folder.exists(store.folder) or folder.exists(journal_file) {
+      fail Trouble.damaged("{state_file} is missing")
+    }
+
     return State {}
   }
 
@@ -206,9 +215,9 @@ fn load_state(folder: io.Folder) -> State {
 }
 
 // Undoes a switch that didn't complete, and removes whatever is no longer needed.
-fn settle(folder: io.Folder) -> State {
+fn settle(folder: io.Folder, accepts_losses: Bool = false) -> State {
   // A switch that was recorded is never undone.
-  claim before journal.undo(_, steps, _) {
+  claim before journal.undo(_, steps, _, _) {
     load_journal returned steps and last load_state returned state and steps.run > state.run
   }
 
@@ -230,7 +239,14 @@ fn settle(folder: io.Folder) -> State {
   if folder.exists(journal_file) {
     steps = load_journal(folder)
     if steps.run > state.run {
-      journal.undo(folder, steps, state.backup_digests)
+      journal.undo(folder, steps, state.backup_digests, accepts_losses) catch e {
+        match e {
+          journal.Losses(losses) => fail losses
+          io.Error(failure) => fail Trouble.cannot_undo("{failure}")
+          Conflict(conflict) => fail Trouble.cannot_undo(conflict.reason)
+        }
+      }
+
       kept.rescue_edited(folder, steps.ins)
       Log.line("modpack: an unfinished switch was undone, and the previous setup is back")
     }
@@ -245,7 +261,7 @@ fn settle(folder: io.Folder) -> State {
 spec fn is_recovered() -> Bool {
   every load_journal returned steps {
     (last load_state returned state and steps.run <= state.run)
-      or journal.undo(_, steps, _) returned _
+      or journal.undo(_, steps, _, _) returned _
   }
 }
 
@@ -329,9 +345,15 @@ fn remove_records(folder: io.Folder) {
 
 pub Trouble is Shown {
   fn text(self) -> LogLine {
-    match self {
+    system.unquoted_line(match self {
       :in_use => "another run is working on this game"
-      :damaged(what) => "the installer's records are damaged: {system.unquoted_line(what)}"
-    }
+      :damaged(what) => "the installer's records are damaged: {what}. Put that right, or else move "
+        + "{own_folder} out of the game, and install the game afresh"
+      :missing_backups(what) =>
+        "the installer's records are damaged: {what}. Put each back. Or use "
+          + "--updated, which needs no earlier pack's file, nor the backup of a file that has changed"
+      :cannot_undo(why) =>
+        "an unfinished switch can't be undone: {why}. Put that right, and try again"
+    })
   }
 }

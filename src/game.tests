@@ -96,7 +96,9 @@ test "a rollback whose backup is missing changes nothing" {
   set_up()
   install_sky("blue")
   io.remove("game/.modpack/store/1-out-0")
-  expect roll_back() fails Trouble.damaged(".modpack/store/1-out-0 is missing, and should hold sky")
+  expect roll_back() fails Trouble.missing_backups(
+    ".modpack/store/1-out-0 is missing, and should hold sky"
+  )
   expect io.read_text("game/sky") == "blue"
 }
 

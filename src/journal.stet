@@ -9,7 +9,7 @@ import ./game_path
 import ./kept
 import ./state { Journal, Move }
 import ./store { Slot }
-import ./survey { View }
+import ./survey { Survey, View }
 
 pub fn carry_out(game: io.Folder, journal: Journal) {
   // Every move is made.
@@ -41,17 +41,45 @@ pub fn carry_out(game: io.Folder, journal: Journal) {
   sync_moves_in(game, journal.ins)
 }
 
-// Puts the previous setup back, except where something else has been written since. That may be an
-// update, so it stays. It's safe to run this again if it's interrupted.
-pub fn undo(game: io.Folder, journal: Journal, backup_digests: Map<Slot, Digest> = Map()) {
-  view = View.new(game, journal)
-  found = survey.of(game, view, journal, backup_digests)
-  for path in found.replaced {
-    Log.line(
-      "modpack: {system.unquoted_line(path)} has changed since the interruption, so it stays"
+pub data Losses { reasons: List<Text> }
+
+pub Losses is Shown {
+  fn text(self) -> LogLine {
+    system.unquoted_line(
+      "an unfinished switch can't be undone: {@reasons.join("; ")}. Put a good copy of each file "
+        + "in the game or at that place in the store, and try again. Or run `modpack status` with "
+        + "--anyway, to go on without them"
     )
   }
+}
 
+// Puts the previous setup back, except where a file has been written or deleted since. That may be
+// an update, so it stays that way. It's safe to run this again if it's interrupted.
+pub fn undo(
+  game: io.Folder,
+  journal: Journal,
+  backup_digests: Map<Slot, Digest> = Map(),
+  accepts_losses: Bool = false,
+) {
+  // A loss is never passed over unless the player has said so, and a refusal changes nothing.
+  claim if succeeds {
+    any survey.of returned found { accepts_losses or found.losses.is_empty() }
+  }
+
+  claim if fails Losses(_) { restore never called }
+  claim never uses files except [files.read, restore]
+
+  view = View.new(game, journal)
+  found = survey.of(game, view, journal, backup_digests)
+  if not accepts_losses and not found.losses.is_empty() { fail Losses { reasons: found.losses } }
+  notices = found.changed.map(path => "{path} has changed since the interruption, and stays so")
+  for notice in found.losses + notices { Log.line("modpack: {system.unquoted_line(notice)}") }
+  restore(game, journal, view, found)
+}
+
+fn restore(game: io.Folder, journal: Journal, view: View, found: Survey) {
+  // These go first, since it's the later moves that show why their paths are empty.
+  for move in found.displaced { kept.rescue_displaced(game, move) }
   for _, move in reverse found.arrived { undo_move_in(game, move) }
   sync_moves_out(game, as_spelled(view, journal.ins))
   remove_folders(game, journal.made_folders.filter_map(folder => view.spell_folder(folder)))

@@ -36,6 +36,7 @@ data Rollback {
 
 data Target {
   game: cli.File,  // the game's folder
+  anyway: Bool,    // undo an unfinished switch though files that it needs are missing or damaged
 }
 
 Command is cli.Cli
@@ -58,7 +59,7 @@ fn run(command: Command) -> Outcome {
     :rollback(options) => {
       return commands.roll_back(options.game.path(), after_update(options.updated, options.mine))
     }
-    :status(target) => commands.status(target.game.path())
+    :status(target) => commands.status(target.game.path(), target.anyway)
     :make_patch(before, after) => {
       patch.between(io.read(before.path()), io.read(after.path())).encode()
     }

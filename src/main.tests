@@ -908,7 +908,8 @@ test "a rollback names every missing backup" with scenarios {
     expect roll_back() == refusal(
       "the installer's records are damaged: "
         + ".modpack/store/1-out-0 is missing, and should hold Data/Sky; "
-        + ".modpack/store/1-out-1 is missing, and should hold Config.ini"
+        + ".modpack/store/1-out-1 is missing, and should hold Config.ini. Put each back. Or use "
+        + "--updated, which needs no earlier pack's file, nor the backup of a file that has changed"
     )
     expect game_contents() == with_a
   })
@@ -1909,6 +1910,63 @@ test "a backup that's lost after a kill is named, and the mod's files don't pass
     write_file(each("game/a", "game/.modpack/store/1-out-0"), "own a")
     expect status().stdout == "no pack is installed\n"
     expect game_contents() == ["a=own a", "b=own b"] and not has_own_folder()
+  })
+}
+
+test "a deletion after a kill is refused only where it can't be told from a lost backup"
+    with scenarios {
+  // The file that's deleted hasn't left yet, or is back and isn't the last one that is.
+  (point, as_killed, deleted) = each((2, "b=mod c=mod", "c"), (8, "a=v1 b=v1", "a"))
+  with_abc(() => {
+    _ = install("p")
+    expect scene.kill_after("rollback", point) and game_contents().join(" ") == as_killed
+    remove_file("game/{deleted}")
+    expect roll_back_updated().stdout == "gone {deleted}\nno pack is installed\n"
+    expect game_contents() == abc.filter(name => name != deleted).map(name => "{name}=v1")
+  })
+}
+
+test "where a deletion can't be told from a lost backup, the refusal's way on works"
+    with scenarios {
+  with_abc(() => {
+    _ = install("p")
+    expect scene.kill_after("rollback", 7) and game_contents() == ["a=v1"]
+    remove_file("game/a")
+    expect roll_back_updated() == refusal(
+      "an unfinished switch can't be undone: either a has been deleted, or the file that was to go "
+        + "there is missing from .modpack/store/1-out-0. Put a good copy of each file in the game or "
+        + "at that place in the store, and try again. Or run `modpack status` with --anyway, to go "
+        + "on without them"
+    )
+
+    expect run_command("status --game game --anyway").exit_code == 0
+    expect roll_back().stderr.contains("Or use --updated")
+    expect roll_back_updated().stdout == "gone a\nno pack is installed\n"
+    expect game_contents() == ["b=v1", "c=v1"]
+  })
+}
+
+test "a download that's lost after a kill stops nothing, if it clearly hadn't gone in"
+    with scenarios {
+  with_abc(() => {
+    expect scene.kill_after("install p", 7) and game_contents() == ["a=mod"]
+    remove_file("game/.modpack/store/1-0-2")
+    expect status().exit_code == 0 and game_contents() == ["a=v1", "b=v1", "c=v1"]
+  })
+}
+
+test "records that are lost after a kill are refused, and the way on works" with scenarios {
+  with_abc(() => {
+    expect scene.kill_after("install p", 7) and game_contents() == ["a=mod"]
+    for name in each(["journal.json"], ["state.json"], ["state.json", "store"]) {
+      main_host().run_function(() => io.Folder.open_to_edit("game/.modpack").remove_tree(name))
+    }
+
+    ran = status()
+    expect ran.exit_code == 1 and ran.stderr.contains("move .modpack out of the game")
+    main_host().run_function(() => io.rename("game/.modpack", "saved"))
+    for name in abc { write_file("game/{name}", "v1") }
+    expect install("p").exit_code == 0
   })
 }
 

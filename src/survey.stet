@@ -5,7 +5,7 @@
 import io
 import ./changes { Found }
 import ./digest { Digest }
-import ./game_path
+import ./game_path { PathKey }
 import ./state { Journal, Move }
 import ./store { Slot }
 import ./tree { Conflict, Node, Tree }
@@ -57,10 +57,28 @@ pub fn View.spell(self, path: Str) -> Text? {
   "{try @spell_folder(folder)}/{game_path.name(path)}"
 }
 
-// The paths are spelled as they are now.
 pub data Survey {
-  arrived: List<Move> = [],   // the files that the switch put in the game, and that are still there
-  replaced: List<Text> = [],  // where something else has been put in such a file's place
+  arrived: List<Move> = [],    // the switch's files that are in the game, as they're spelled now
+  displaced: List<Move> = [],  // the outs whose paths it had filled again, and that are now empty
+  changed: List<Text> = [],    // the other paths where the previous setup won't be as it was
+  losses: List<Text> = [],     // why the right file for a path can't be told or restored
+}
+
+type MoveStatus = made | not_made | unknown
+
+// Moves are made in order and undone in reverse, so the others can tell whether one was made, when
+// its own file is gone. Positions count the outs, and then the ins.
+data Reach { last_made: Int, first_not_made: Int }
+
+fn Reach.new(seen: [MoveStatus]) -> Reach {
+  Reach {
+    last_made: seen.find_last_where(status => status is :made) else -1,
+    first_not_made: seen.find_where(status => status is :not_made) else seen.size,
+  }
+}
+
+fn Reach.status_of(self, at: Int) -> MoveStatus {
+  if at <= @last_made { :made } else if at >= @first_not_made { :not_made } else { :unknown }
 }
 
 type Surveyor { game: read io.Folder, view: read View, contents: Map<Slot, Found> }
@@ -80,13 +98,61 @@ pub fn of(
 
   surveyor = Surveyor { game, view, contents }
   outs = Map.of(journal.outs, move => (game_path.key(move.path), move))
-  var survey = Survey {}
-  for move in journal.ins {
-    out = outs.get(game_path.key(move.path))
-    if surveyor.find_arrived(move, out) is some(path) {
+  var survey = Survey {}, ins_seen = List<MoveStatus>()
+  var strayed = Map<PathKey, Size>()  // the ins whose files are nowhere, by their positions
+  for at, move in journal.ins {
+    key = game_path.key(move.path)
+    if surveyor.find_arrived(move, outs.get(key)) is some(path) {
       survey.arrived.push(Move { ..move, path })
-    } else if out is none and not store.has(game, move.slot) {
-      survey.replaced += view.at(move.path).map(node => node.path)
+      ins_seen.push(:made)
+    } else if store.has(game, move.slot) {
+      ins_seen.push(:not_made)
+    } else {
+      if not outs.has(key) and view.at(move.path).any(node => node.kind is not :folder) {
+        survey.changed.push(move.path)
+      }
+
+      strayed[key] = at
+      ins_seen.push(:unknown)
+    }
+  }
+
+  outs_seen = journal.outs.map(move => {
+    if store.has(game, move.slot) { return MoveStatus.made }
+
+    // What's in the game could otherwise be an incoming file with the same bytes.
+    is_unmoved = not strayed.has(game_path.key(move.path)) and surveyor.is_in_game(move)
+    if is_unmoved { :not_made } else { :unknown }
+  })
+
+  reach = Reach.new(outs_seen + ins_seen)
+  arrived = Set.of(survey.arrived.map(move => move.path))
+  made_folders = Set.of(journal.made_folders.map(folder => game_path.key(folder)))
+  for at, move in journal.outs {
+    (key, backup) = (game_path.key(move.path), store.path_of(move.slot))
+    is_taken = view.at(move.path).any(node => {
+      if node.kind is :folder { not made_folders.has(key) } else { not arrived.has(node.path) }
+    })
+
+    if is_taken { continue }
+    if outs_seen[at] is not :made {
+      missing = "the backup of {move.path} is missing from {backup}"
+      match reach.status_of(at) {
+        :not_made => survey.changed.push(move.path)
+        :made => survey.losses.push(missing)
+        :unknown => survey.losses.push("either {move.path} has been deleted, or {missing}")
+      }
+    } else if strayed.get(key) is some(nth)
+        and reach.status_of(journal.outs.size + nth) is not :not_made {
+      survey.displaced.push(move)
+      if reach.status_of(journal.outs.size + nth) is :unknown {
+        survey.losses.push(
+          "either {move.path} has been deleted, or the file that was to go there is missing from "
+            + store.path_of(journal.ins[nth].slot)
+        )
+      }
+    } else if surveyor.holds(backup, move.slot) == false {
+      survey.losses.push("the backup of {move.path} is damaged in {backup}")
     }
   }
 

@@ -1365,6 +1365,38 @@ test "a file that appears during the downloads isn't taken for the installed pac
   })
 }
 
+test "a rollback doesn't cover an update with an earlier pack's patch of the old version"
+    with scenarios {
+  files: [(Str, [u8])] = [("game/Sky.txt", "v1"), ("game/Trees.txt", "oak")]
+  scenarios.run(main, autostart: false, files: files, () => {
+    write_pack("Winter", ["snow"])
+    write_patch("Winter/snow", "Sky.txt", "v1", "v1+snow")
+    write_pack("Spring", ["bloom"])
+    write_file("Spring/bloom/files/Trees.txt", "cherry")
+    winter = CommandResult {
+      stdout: "Winter: 1 of 1 mod, 1 file\nSky.txt  (game), patched by snow\n",
+    }
+
+    spring = CommandResult { stdout: "Spring: 1 of 1 mod, 1 file\nTrees.txt  bloom\n" }
+    expect install("Winter") == winter and install("Spring") == spring
+
+    write_file("game/Sky.txt", "v2")
+    expect roll_back() == refusal(
+      "Winter has patched copies of files that have since changed or gone: Sky.txt. "
+        + "The way on is `rollback --updated`, or a new install"
+    )
+    expect status() == spring and game_contents() == ["Sky.txt=v2", "Trees.txt=cherry"]
+
+    if each(true, false) {
+      write_file("game/Sky.txt", "v1")
+      expect roll_back() == winter
+    } else {
+      expect roll_back_updated().exit_code == 0
+      expect game_contents() == ["Sky.txt=v2", "Trees.txt=oak"]
+    }
+  })
+}
+
 fn roll_back_updated(options: Str = "") -> CommandResult {
   run_command("rollback --game game --updated {options}")
 }

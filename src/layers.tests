@@ -2,7 +2,8 @@
 // It has no backups or journal, and calls nothing of the program's. Its paths are in lower case.
 
 // `now` is what the player has made of the file, and is none if they deleted it.
-pub data PackFile { installed: Text, now: Text? }
+// `made_from` is the game's own file, if this one is a patched copy of that.
+pub data PackFile { installed: Text, now: Text?, made_from: Text? = none }
 pub data Layer { pack: Text, files: Map<Text, PackFile> }
 
 pub data Layers {
@@ -26,8 +27,27 @@ pub fn Layer.new(pack: Str, paths: [Text]) -> Layer {
   Layer { pack, files }
 }
 
+pub fn Layer.as_installed(self) -> Layer {
+  var fresh = self
+  for _, edit file in fresh.files { file.now = file.installed }
+  fresh
+}
+
 pub fn Layer.altered(self) -> List<Text> {
   @files.filter((_, file) => file.now != file.installed).keys().sorted()
+}
+
+// The paths where the game no longer has the file that a pack's was made from.
+fn Layers.outdated_in(self, files: Map<Text, PackFile>) -> List<Text> {
+  files
+    .filter((path, file) => file.made_from is not none and file.made_from != @own.get(path))
+    .keys()
+}
+
+// The paths that a plain rollback is refused for.
+pub fn Layers.outdated(self) -> List<Text> {
+  (some(top), some(returning)) = (@stack.last(), @stack.get(@stack.size - 2)) else return []
+  @outdated_in(returning.files).filter(path => not top.files.has(path))
 }
 
 fn Layers.uncovered(self) -> Map<Text, Text> {
@@ -77,6 +97,7 @@ fn Layers.set(edit self, path: Str, take text: Text?) {
 
 // Here and below, false means that the switch is refused, and nothing has changed.
 pub fn Layers.install(edit self, layer: Layer) -> Bool {
+  if not @outdated_in(layer.files).is_empty() { return false }
   if @stack.last() == layer { return true }
   if not @make_room_for(layer.files.keys()) { return false }
   @stack.push(layer)
@@ -85,6 +106,7 @@ pub fn Layers.install(edit self, layer: Layer) -> Bool {
 
 pub fn Layers.roll_back(edit self) -> Bool {
   top = copy @stack.last() else return false
+  if not @outdated().is_empty() { return false }
   returning = @stack.get(@stack.size - 2)?.files else Map()
   if not @make_room_for(returning.filter((_, file) => file.now is not none).keys()) { return false }
   @kept += top.altered().filter_map(path => top.files[path].now)

@@ -1064,6 +1064,18 @@ test "any change under one pack, and any under the next, go as the model says" w
   scenarios.run(main, autostart: false, () => player.play(steps))
 }
 
+test "any changes after a pack of patches has been replaced go as the model says" with scenarios {
+  steps: List<Step> = [
+    :install(Set.of([Spot.sky])),
+    :install_patches(Set.of([Spot.config, :sky, :sea, :beside_own])),
+    :install(Set.of([Spot.sea])),
+    each_change(),
+    each(Step.write(:config), Step.roll_back, Step.install(Set.of([Spot.config, :sky]))),
+  ]
+
+  scenarios.run(main, autostart: false, () => player.play(steps))
+}
+
 test "any change under two packs is carried across an update as the model says" with scenarios {
   mine: Spot? = each(none, some(Spot.sky))
   steps: List<Step> = [

@@ -4,7 +4,7 @@
 import io
 import server/scenarios { main_host, run_command, write_file }
 import ./layers { Layer, Layers }
-import ./scene { game_contents, has_own_folder, make_folder, write_pack }
+import ./scene { game_contents, has_own_folder, make_folder, write_pack, write_patch }
 
 const own_paths: List<Text> = ["Config.ini", "Data/Sky", "Data/Sea"]
 
@@ -22,6 +22,7 @@ pub table Spot | path: Str    | in_packs: Str {
 
 pub type Step =
   | install(Pick)
+  | install_patches(Pick)  // to those of the files that the game has
   | install_again
   | roll_back
   | write(Spot)
@@ -50,15 +51,22 @@ fn take_step(edit model: Layers, step: Step, number: Int) {
       layer = write_layer("p{number}", spots)
       run("install {layer.pack}", model.install(layer))
     }
+    :install_patches(spots) => {
+      layer = write_layer("p{number}", spots, model.own)
+      run("install {layer.pack}", model.install(layer))
+    }
     :install_updated(spots, mine) => {
       layer = write_layer("p{number}", spots)
       run_updated(edit model, "install {layer.pack}", layer, mine)
     }
     :roll_back_updated(mine) => run_updated(edit model, "rollback", none, mine)
     :install_again => if copy model.stack.last() is some(top) {
-      run("install {top.pack}", model.install(Layer(top.pack, top.files.keys())))
+      run("install {top.pack}", model.install(top.as_installed()))
     }
-    :roll_back => run("rollback", model.roll_back())
+    :roll_back => {
+      outdated = model.outdated()
+      run("rollback", model.roll_back(), named: outdated)
+    }
     :write(spot) => if model.write(spot.path, "mine {number}") {
       write_file("game/{spelling(spot.path)}", "mine {number}")
     }
@@ -83,14 +91,20 @@ fn take_step(edit model: Layers, step: Step, number: Int) {
   expect marked_by_status() == (model.stack.last()?.altered() else [])
 }
 
-fn write_layer(pack: Str, spots: Pick) -> Layer {
+fn write_layer(pack: Str, spots: Pick, to_patch: Map<Text, Text> = Map()) -> Layer {
   write_pack(pack, ["m"])
   make_folder("{pack}/m/files")
+  var layer = Layer(pack, spots.map(spot => copy spot.path))
   for spot in spots {
-    write_file("{pack}/m/files/{spot.in_packs}", "{pack} {spot.path}")
+    if to_patch.get(spot.path) is some(own) {
+      write_patch("{pack}/m", spot.in_packs, own, "{pack} {spot.path}")
+      layer.files[spot.path].made_from = own
+    } else {
+      write_file("{pack}/m/files/{spot.in_packs}", "{pack} {spot.path}")
+    }
   }
 
-  Layer(pack, spots.map(spot => copy spot.path))
+  layer
 }
 
 fn run_updated(edit model: Layers, command: Str, next: Layer?, mine: Spot?) {
@@ -100,7 +114,7 @@ fn run_updated(edit model: Layers, command: Str, next: Layer?, mine: Spot?) {
   run("{command} {options}", model.carry(next, paths), lines)
 }
 
-fn run(command: Str, should_succeed: Bool, first_lines: [Text] = []) {
+fn run(command: Str, should_succeed: Bool, first_lines: [Text] = [], named: [Text] = []) {
   before = texts_below("game")
   ran = run_command("{command} --game game")
   expect ran.exit_code == if should_succeed { 0 } else { 1 }
@@ -111,7 +125,7 @@ fn run(command: Str, should_succeed: Bool, first_lines: [Text] = []) {
     expect printed.map(line => line.trim().lower_ascii()) == first_lines
     expect ran.stdout == printed.join("") + run_command("status --game game").stdout
   } else {
-    expect ran.stdout == ""
+    expect ran.stdout == "" and named.all(path => ran.stderr.lower_ascii().contains(path))
   }
 
   // Whatever the model says, no command destroys a file of the game's or the player's.

@@ -1,7 +1,10 @@
 # Notes
 
 ## Open questions about the spec
-None.
+- **Should a plain rollback also be refused where the installed pack covers the path?** Say that pack 1
+  patches a file, pack 2 supplies it and pack 3 leaves it alone. If it's updated under pack 3, two
+  rollbacks put pack 1's patched old version over the update. The ticket refuses only where the installed
+  pack doesn't cover the path, so for now this one succeeds, with a warning.
 
 ## Rules that must always hold
 1. The files that I get depend only on the pack's order and on which mods succeeded, never on which
@@ -76,6 +79,9 @@ None.
   rollback still restores the backup, and moves the changed file to .modpack/kept. A new install sets
   it aside with the previous pack, and works from the backup.
 - A pack that a rollback brings back is as the player left it, and the report marks what they changed.
+- A plain rollback is refused if the returning pack has a patched copy of one of the game's files, the
+  installed pack doesn't cover that path, and the game's file has other bytes or is gone. That goes even
+  for a copy that the player had changed or deleted. One that an earlier version installed isn't checked.
 - A folder that a pack added stays if the player has put something in it.
 - A rollback is refused if a backup is missing, or something else is in a restored file's way. Every
   missing backup is named.

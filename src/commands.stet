@@ -145,20 +145,41 @@ pub fn roll_back(game_folder: Path, after_update: AfterUpdate? = none) -> Outcom
     last Game.switch returned damaged and result.has_damaged_backup == not damaged.is_empty()
   }
 
+  // No earlier pack comes back until it's been checked against the game.
+  claim before Game.switch(held, _) {
+    if after_update is none and held.state.setups is [.., returning, present] {
+      updates.check_returning(returning, present) returned _
+    }
+  }
+
   game.with_game(game_folder, held => {
     check_mine(held, after_update)
     if held.state.setups.is_empty() { fail NothingToRollBack {} }
     on_disk = scan_past_twins(held)
+    var outdated = List<Text>()
+    if after_update is none and held.state.setups is [.., returning, present] {
+      updates.check_returning(returning, present, held.folder, on_disk)
+      outdated = updates.outdated_under(returning, present, held.state)
+    }
+
     update = after_update.map(said => changes.without(altered_files(held, on_disk), said.mine))
     draft = draft_for(on_disk, held, update)
     plan = if update is none { draft.roll_back() } else { draft.finish() }
     altered = altered_in_store(held, plan)
     damaged = held.switch(plan)
+    warn_outdated(outdated)
     Outcome {
       output: report.of_update(update else Map()) + report.of(plan.after.setups.last(), altered),
       has_damaged_backup: not damaged.is_empty(),
     }
   })
+}
+
+fn warn_outdated(paths: [Text]) {
+  for path in paths {
+    notice = "{path} was made from an older version of the game's file, so install a pack afresh"
+    Log.line("modpack: {system.unquoted_line(notice)}")
+  }
 }
 
 fn check_mine(held: Game, after_update: AfterUpdate?) {

@@ -6,6 +6,7 @@ import server/scenarios {
   CommandResult, check_all_or_nothing, check_concurrent, power_loss, main_host, read_file,
   remove_file, run_command, start_command, wait, write_file,
 }
+import ./digest
 import ./game_path
 import ./model { Change, ModSketch, Sketch, Touch }
 import ./player { Spot, Step, Steps }
@@ -1406,6 +1407,35 @@ test "a rollback doesn't cover an update with an earlier pack's patch of the old
       expect roll_back_updated().exit_code == 0
       expect game_contents() == ["Sky.txt=v2", "Trees.txt=oak"]
     }
+  })
+}
+
+test "an old patch's result that takes the place of the installed pack's file gets a warning"
+    with scenarios {
+  with_two_packs(() => {
+    for pack in ["whole", "empty"] { write_pack(pack, ["m?"]) }
+    write_file("whole/m/files/config.ini", "whole config")
+    for pack in ["a", "whole", "empty"] { _ = install(pack) }
+    update = each(Update.write_the_same, Update.write, Update.delete)
+    update.make("Config.ini")
+    expect roll_back() == status()
+
+    ran = roll_back()
+    expect ran.exit_code == 0 and game_contents() == with_a
+    expect ran.stderr.contains("Config.ini was made from an older version")
+      == (update is not :write_the_same)
+  })
+}
+
+test "a setup that an earlier version recorded still comes back" with scenarios {
+  with_two_packs(() => {
+    write_pack("empty", [])
+    for pack in ["a", "empty"] { _ = install(pack) }
+    saved = read_file("game/.modpack/state.json") else panic("a pack is installed")
+    older = saved.replace(`,"made_from":"` + digest.of("own config") + `"`, "")
+    expect older != saved
+    write_file("game/.modpack/state.json", older)
+    expect roll_back() == status() and game_contents() == with_a
   })
 }
 

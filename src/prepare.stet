@@ -48,7 +48,7 @@ shared port Board = Resolver {
   outcome,
 }
 
-shared port Watched = Watch { knows, add_scanned, add_applied, so_far }
+shared port Watched = Watch { knows, add_scanned, add_applied, add_base, so_far }
 
 const news = tasks.Notify.new()
 
@@ -69,7 +69,8 @@ pub fn Job.run(self) -> (Setup, Watch) {
       }),
     )
 
-    (Board.outcome(), Watched.so_far())
+    watch = Watched.so_far()
+    (watch.with_bases(Board.outcome()), watch)
   }
 }
 
@@ -175,8 +176,10 @@ fn Job.apply(self, job: PatchJob, suffix: Str) -> Content {
   }
 
   (patched, digest) = computed else fail Interrupted {}
+  mod = @pack.mods[pending.mod].name
+  if job.base is :games_own { Watched.add_base(mod, pending.key, digest) }
   if not game_path.is_in_own_folder(location) {
-    Watched.add_applied(Applied { mod: @pack.mods[pending.mod].name, path: location, digest })
+    Watched.add_applied(Applied { mod, path: location, digest })
   }
 
   content = store.write(@game.folder, "{pending.patch.slot}-{suffix}", add => add(patched))

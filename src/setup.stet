@@ -17,6 +17,8 @@ pub data File {
   digest: Digest,
   slot: Slot? = none,  // none while it's in the game, or if the player deleted it from there
   credit: Credit,
+  // The game's own file, if this is a patched copy of that. An earlier version didn't record it.
+  made_from: Digest? = none,
 }
 
 pub data Credit {

@@ -1,10 +1,12 @@
-// Notices that the game was updated during the downloads, in a way that the pack would bury.
+// Notices that the game was updated in a way that a pack would bury, during its downloads or while
+// it was set aside.
 import io
 import system
 import ./changes { Changes }
 import ./digest { Digest }
-import ./game_path
-import ./setup { Setup }
+import ./game_path { PathKey }
+import ./setup { File, Setup }
+import ./state { State }
 import ./tree { Node, Tree }
 
 pub type Updated = changed(path: Text) | appeared(path: Text)
@@ -25,6 +27,7 @@ pub data Applied { mod: Text, path: Text, digest: Digest }
 pub type Watch {
   scanned: Map<Text, Digest> = Map(),  // what each held before the downloads, if that's known
   applied: List<Applied> = [],
+  bases: Map<(Text, PathKey), Digest> = Map(),  // what each mod patched, in the game or as a backup
 }
 
 pub fn Watch.new() -> Watch { Watch {} }
@@ -32,6 +35,21 @@ pub fn Watch.so_far(self) -> Watch { self }
 pub fn Watch.knows(self, path: Str) -> Bool { @scanned.has(path) }
 pub fn Watch.add_scanned(edit self, path: Str, take found: Digest) { @scanned[path] = found }
 pub fn Watch.add_applied(edit self, take applied: Applied) { @applied.push(applied) }
+
+pub fn Watch.add_base(edit self, mod: Text, key: PathKey, take base: Digest) {
+  @bases[(mod, key)] = base
+}
+
+// Records what each patched copy of one of the game's files was made from.
+pub fn Watch.with_bases(self, take prepared: Setup) -> Setup {
+  for edit file in prepared.files {
+    if file.credit.supplier is none {
+      file.made_from = @bases[(file.credit.patched_by[0], file.key())]
+    }
+  }
+
+  prepared
+}
 
 // Returns the digest that a file had when it was scanned, or none if it's too late to tell.
 pub fn digest_as_scanned(game: io.Folder, node: Node) -> Digest? {
@@ -89,4 +107,60 @@ pub fn check_installed(before: Changes, now: Changes) {
   if before == now { return }
   paths = Set.of(before.keys() + now.keys()).keys()
   fail Updated.changed(paths.filter(path => before.get(path) != now.get(path)).join(", "))
+}
+
+pub data Outdated { pack: Text, paths: List<Text> }
+
+pub Outdated is Shown {
+  fn text(self) -> LogLine {
+    system.unquoted_line(
+      "{@pack} has patched copies of files that have since changed or gone: {@paths.join(", ")}. "
+        + "The way on is `rollback --updated`, or a new install"
+    )
+  }
+}
+
+// Fails, and names each one, if the returning pack was made from files of the game's that are no
+// longer there. Those that the present pack covers are left out.
+pub fn check_returning(returning: Setup, present: Setup, game: io.Folder, on_disk: Tree) {
+  claim if succeeds {
+    every file in returning.files { may_return(file, present) }
+  }
+
+  covered = Set.of(present.files.map(file => file.key()))
+  var paths = List<Text>()
+  for at, file in returning.files {
+    invariant if paths.is_empty() {
+      every done in returning.files[..at] { may_return(done, present) }
+    }
+
+    if file.made_from is none or covered.has(file.key()) { continue }
+    is_unchanged =
+      on_disk.find(file.path) is some(node) and digest.of_file(game, node.path) == file.made_from
+
+    if not is_unchanged { paths.push(file.path) }
+  }
+
+  if not paths.is_empty() { fail Outdated { pack: returning.pack, paths } }
+}
+
+spec fn may_return(file: File, present: Setup) -> Bool {
+  file.made_from is none
+    or any other in present.files { other.key() == file.key() }
+    or any digest.of_file(_, path) returned found {
+      game_path.is_same_file(path, file.path) and found == file.made_from
+    }
+}
+
+// Returns the returning pack's files that weren't made from what the present pack covers.
+pub fn outdated_under(returning: Setup, present: Setup, state: State) -> List<Text> {
+  backups = Map.of(state.backups, backup => (game_path.key(backup.path), backup.slot))
+  covered = Set.of(present.files.map(file => file.key()))
+  outdated = returning.files.filter(file => {
+    if file.made_from is none or not covered.has(file.key()) { return false }
+    slot = backups.get(file.key()) else return true
+    state.backup_digests.get(slot) is some(own) and own != file.made_from
+  })
+
+  outdated.map(file => file.path)
 }

@@ -902,6 +902,57 @@ test "an install exits with 4 just if it puts a damaged backup back in the game"
   })
 }
 
+test "a damaged backup that a patch needs stops the install, and no mod is blamed" with scenarios {
+  scenarios.run(main, autostart: false, files: [("game/Sky.txt", "v1")], () => {
+    write_pack("Fixes", [each("fix?", "fix"), "top"])
+    write_patch("Fixes/fix", "Sky.txt", "v1", "v1+fix")
+    write_file("Fixes/fix/files/New.txt", "new")
+    write_file("Fixes/top/files/Sky.txt", "top")
+    report = CommandResult {
+      stdout: "Fixes: 2 of 2 mods, 2 files\nNew.txt  fix\nSky.txt  top (wins over fix)\n",
+    }
+
+    expect install("Fixes") == report
+    write_file("game/.modpack/store/1-out-0", "")
+    expect install("Fixes") == refusal("the backup of Sky.txt is damaged, and a patch needs it")
+    expect status() == report and game_contents() == ["New.txt=new", "Sky.txt=top"]
+
+    write_file("game/Sky.txt", "v1")
+    expect install("Fixes --updated").stdout == "updated Sky.txt\n{report.stdout}"
+  })
+}
+
+test "an unreadable file stops no install for an add-on that's left out, however slow its base"
+    with scenarios {
+  with_winter(["snow?", "sleds? needs snow", "huskies"], () => {
+    write_patch("Winter/sleds", "Settings.ini", "v1", "v1+sleds")
+    (base_ms, add_on_ms) = each((0, 400), (400, 0))
+    write_delays("Winter/snow", 0, base_ms, breaks: true)
+    write_delays("Winter/sleds", 0, add_on_ms)
+    set_mode("Settings.ini", 0)
+    expect install("Winter").exit_code == 0
+  })
+}
+
+test "a file that's damaged in the store during the downloads isn't blamed on a mod"
+    with scenarios {
+  with_two_packs(() => {
+    _ = install("a")
+    write_file("p/base/files/map", "base map")
+    write_file("p/gate/files/map", "gate map")
+    write_file("p/gate/files/config.ini", "gate config")
+    write_delays("p/gate", 0, 45_000, breaks: true)
+    write_patch("p/m", "map", "base map", "tweaked map")
+    write_patch("p/m", "config.ini", "own config", "tweaked config")
+    ran = install_during(["base", "gate?", "m?"], () => {
+      for path in backup_files(each("own config", "base map", "\{")) { write_file(path, "") }
+    })
+
+    expect ran.exit_code == 1 and ran.stderr.contains(" is damaged, and a patch needs it")
+    expect game_contents() == with_a
+  })
+}
+
 test "a rollback names every missing backup" with scenarios {
   with_two_packs(() => {
     _ = install("a")

@@ -8,7 +8,7 @@ import server/scenarios {
 }
 import ./digest
 import ./game_path
-import ./model { Change, ModSketch, Sketch, Touch }
+import ./model { Change, ModSketch, Sketch, Touch, World }
 import ./player { Spot, Step, Steps }
 import ./scene { game_contents, has_own_folder, write_delays, write_pack, write_patch }
 import ./upsets { KillPoint, Killed, Victim, Upset, Upsets, WayOn }
@@ -65,29 +65,32 @@ test "a pack is installed, and the report says who supplied each file" with scen
   })
 }
 
+fn write_world(world: World, delays: [u8; 12]) {
+  lines = world.mods.map(mod => {
+    "{mod.name}{if mod.is_optional { "?" } else { "" }} needs {mod.needs.join(" ")}"
+  })
+
+  write_pack("p", lines.map(line => line[..]))
+  for at, mod in world.mods {
+    if mod.outage is :no_index { continue }
+    source = "p/{mod.name}"
+    write_delays(source, delays[2 * at], delays[2 * at + 1], mod.outage is :no_files)
+    scene.make_folder("{source}/files")
+    if mod.stray is some(path) { write_file("{source}/files/{path}", "stray") }
+    for item in mod.items {
+      if item.expects is some(before) {
+        write_patch(source, item.path, before, item.leaves)
+      } else {
+        write_file("{source}/files/{item.path}", item.leaves)
+      }
+    }
+  }
+}
+
 fn compare_with_model(sketch: [ModSketch], delays: [u8; 12], jobs: u8) {
   world = model.world_of(sketch)
   with_plain_game(() => {
-    lines = world.mods.map(mod => {
-      "{mod.name}{if mod.is_optional { "?" } else { "" }} needs {mod.needs.join(" ")}"
-    })
-
-    write_pack("p", lines.map(line => line[..]))
-    for at, mod in world.mods {
-      if mod.outage is :no_index { continue }
-      source = "p/{mod.name}"
-      write_delays(source, delays[2 * at], delays[2 * at + 1], mod.outage is :no_files)
-      scene.make_folder("{source}/files")
-      if mod.stray is some(path) { write_file("{source}/files/{path}", "stray") }
-      for item in mod.items {
-        if item.expects is some(before) {
-          write_patch(source, item.path, before, item.leaves)
-        } else {
-          write_file("{source}/files/{item.path}", item.leaves)
-        }
-      }
-    }
-
+    write_world(world, delays)
     ran = run_command("install p --game game --jobs {1 + jobs % 6}")
     if not world.succeeds {
       expect ran.exit_code == 1 and ran.stderr.starts_with("modpack: the required mod")
@@ -149,6 +152,94 @@ test "every pile of three mods above a slow base goes as the model says" with sc
   })
 
   compare_with_model([base] + pile, [0, 255, 0, 0, 0, 0, 0, 0, 0, 0, 0, 0], 5)
+}
+
+// What's wrong with the game's own Data/Sky, which is a backup in all but the last.
+table Harm          | message: Str {
+  damaged_backup    | "the backup of Data/Sky is damaged, and a patch needs it"
+  missing_backup    | "the backup of Data/Sky is missing, and a patch needs it"
+  unreadable_backup | "\"game/.modpack/store/1-out-0\": access is denied"
+  unreadable_file   | "\"game/Data/Sky\": access is denied"
+}
+
+fn compare_harmed_with_model(sketch: [ModSketch], delays: [u8; 12], harm: Harm) {
+  world = model.world_of(sketch)
+  with_plain_game(() => {
+    write_world(world, delays)
+    write_pack("cover", ["m"])
+    write_file("cover/m/files/data/sky", "cover")
+    if harm is not :unreadable_file { _ = install("cover") }
+    before = (game_contents(), status())
+    match harm {
+      :damaged_backup => write_file("game/.modpack/store/1-out-0", "")
+      :missing_backup => remove_file("game/.modpack/store/1-out-0")
+      :unreadable_backup => set_mode(".modpack/store/1-out-0", 0)
+      :unreadable_file => set_mode("Data/Sky", 0)
+    }
+
+    ran = install("p")
+    if harm is :unreadable_file { set_mode("Data/Sky", 0o600) }
+    is_covered = world.files.has(:sky)
+    if not world.succeeds {
+      expect ran.exit_code == 1
+    } else if world.needed.has(:sky) {
+      expect ran == refusal(harm.message)
+    } else {
+      // No patch needs it, so all that matters is whether the switch has to move it.
+      expect ran.exit_code == match harm {
+        :damaged_backup => if is_covered { 0 } else { 4 }
+        :missing_backup => if is_covered { 0 } else { 1 }
+        :unreadable_backup => 1
+        :unreadable_file => if is_covered { 1 } else { 0 }
+      }
+    }
+
+    if ran.exit_code == 1 {
+      expect ran.stdout == "" and (game_contents(), status()) == before
+    } else {
+      (printed, expected) = (ran.stdout.lines(), world.report())
+      expect printed.size == expected.size
+      for at, line in printed { expect expected[at].has(line) }
+    }
+  })
+}
+
+test "trouble with a file of the game's stops just the installs that the model says" (
+  sketch: Sketch,
+  delays: [u8; 12],
+  harm: Harm,
+) with scenarios {
+  compare_harmed_with_model(sketch.map(mod => ModSketch { ..mod, is_optional: true }), delays, harm)
+}
+
+test "whichever mod is slow, trouble with a file stops just the installs that the model says"
+    with scenarios {
+  patch_for_game = Touch { change: :patch_for_game, is_mixed_case: false }
+  first = ModSketch {
+    is_optional: true,
+    config: Touch { ..patch_for_game, change: :supply },
+    sky: each(none, some(Touch { ..patch_for_game, change: :supply })),
+    map: none,
+    luck: each(0, 5),
+  }
+
+  // Its patch to the config is a fault of its own, if the first mod stays in.
+  second = ModSketch {
+    is_optional: each(true, false),
+    config: each(none, some(patch_for_game)),
+    sky: patch_for_game,
+    map: none,
+    luck: each(0, 5),
+    needs: each(0, 1),
+  }
+
+  var delays: [u8; 12] = [0; 12]
+  delays[each(1, 3)] = 255
+  compare_harmed_with_model(
+    [first, second],
+    delays,
+    each(Harm.damaged_backup, Harm.unreadable_file),
+  )
 }
 
 // Each path in a source is spelled with the next of `capitals`.

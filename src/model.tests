@@ -51,6 +51,8 @@ pub data World {
   succeeds: Bool,
   left_out: Map<Text, List<Text>>,  // with all of its faults, since any one may be reported
   files: Map<Place, Outcome>,       // those that the pack touches
+  // The game's own files that a patch needs, so that trouble with one stops the install.
+  needed: Set<Place> = Set(),
 }
 
 pub fn games_own(place: Place) -> Text? {
@@ -160,6 +162,12 @@ fn World.installed_with(self, place: Place) -> List<Mod> {
 
 fn World.install(edit self, mod: Mod) {
   lacking = mod.needs.filter(name => @left_out.has(name))
+  if mod.outage is :reliable and mod.stray is none and lacking.is_empty() {
+    for item in mod.items {
+      if item.expects is not none and not @files.has(item.place) { @needed.add(item.place) }
+    }
+  }
+
   faults = @faults_of(mod) + lacking.map(name => "it needs {name}, which was left out")
   if not faults.is_empty() {
     if mod.is_optional { @left_out[mod.name] = faults } else { @succeeds = false }

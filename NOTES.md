@@ -25,6 +25,8 @@
     rollback would do. Whatever changes between a kill and the next command, that command leaves one
     whole setup or says that it couldn't, and destroys no file.
 12. No mod is ever installed without every mod that it needs.
+13. Trouble in my game's folder is never blamed on a mod, and download order never decides whether it
+    stops an install.
 
 ## Other rules
 - A later mod wins over an earlier one.
@@ -56,7 +58,10 @@
   like one made before them.
 - Saving the same bytes again isn't a change, once the index of a mod that patches the file has
   arrived. Until then, the file is judged by its size, time and identity.
-- Trouble in the game's folder, such as a full disk, stops the install. It never leaves a mod out.
+- Trouble in the game's folder, such as a full disk or a download that's damaged there, stops the install.
+- So does a file of the game's, or its backup, that's damaged, missing or unreadable, if a patch needs it.
+  A patch does if its mod was downloaded, has every mod that it needs, and no earlier mod that succeeded
+  has that path. That goes even if another of the mod's patches doesn't fit.
 - A mod fails with "PATH doesn't fit the game" if a file or a patch of its is where the plain game has
   a folder, is below a file, or is at or behind a link, a pipe or a device, in any spelling. The plain
   game is the game without the installed pack, as it was before the downloads.

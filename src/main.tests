@@ -1085,7 +1085,7 @@ test "whichever switch returns a file of the game's, it's intact or the player i
     }
 
     for (path, own) in [("Config.ini", "own config"), ("Data/Sky", "own sky")] {
-      expect told.count("the backup of {path} ")
+      expect told.count("the backup of {path} has been changed or damaged")
         == if read_file("game/{path}") == own { 0 } else { 1 }
     }
   })

@@ -17,7 +17,15 @@ import ./store { Content }
 pub type Fetch = index(mod: Size) | files(mod: Size, Index)
 
 // A patch that has been downloaded.
-pub data Pending { mod: Size, key: PathKey, path: Text, patch: Content, trial: Trial? = none }
+pub data Pending {
+  mod: Size,
+  key: PathKey,
+  path: Text,
+  patch: Content,
+  trial: Trial? = none,
+  trouble: Text? = none,  // why the game's own file at its path can't be used
+}
+
 pub data PatchJob { pending: Pending, base: Base }
 
 // `made` is none if the patch refused that base.
@@ -50,6 +58,7 @@ pub type Resolver {
   runnable: Deque<PatchJob> = Deque(),
   trials: Deque<TrialJob> = Deque(),
   parked: List<Map<PathKey, List<Pending>>>,  // for each mod, the patches that wait for it
+  troubled: List<Pending> = [],  // those that may yet need a file of the game's that can't be used
 }
   claim every job in @runnable { has_its_base(job, @mods) }
   claim every job in @runnable { is_listed(job.pending, @mods) }
@@ -164,8 +173,28 @@ pub fn Resolver.next_fetch(edit self) -> Fetch? {
 pub fn Resolver.next_patch(edit self) -> PatchJob? {
   claim if result is some(job) { is_listed(job.pending, @mods) and has_its_base(job, @mods) }
 
+  // No patch is judged by a file of the game's that's known to be bad.
+  claim if result is some(job) and job.base is :games_own { job.pending.trouble is none }
+
   while @runnable.pop_front() is some(job) {
+    if job.base is :games_own and job.pending.trouble is not none { continue }
     if not @is_left_out(job.pending.mod) { return job }
+  }
+
+  none
+}
+
+// Says why the install has to stop, once a patch is sure to need a file of the game's that can't be
+// used. Its mod's other patches make no difference, since which of them ran first mustn't decide.
+pub fn Resolver.trouble(edit self) -> Text? {
+  for pending in replace(edit @troubled, []) {
+    match progress.underlying(@mods[..pending.mod], pending.key) {
+      :certain(:from_mod(_)) => continue
+      :certain(:games_own) => if @has_its_needs(pending.mod) { return pending.trouble }
+      :depends_on(_) => {}
+    }
+
+    @troubled.push(pending)
   }
 
   none
@@ -188,8 +217,14 @@ pub fn Resolver.index_arrived(edit self, mod: Size, take index: Index) {
   @rethink(mod)
 }
 
-// `contents` has a file or a patch for each entry of the mod's index.
-pub fn Resolver.files_arrived(edit self, mod: Size, contents: Map<PathKey, Content>) {
+// `contents` has a file or a patch for each entry of the mod's index. `troubles` has the patched
+// paths where the game's own file can't be used, and why.
+pub fn Resolver.files_arrived(
+  edit self,
+  mod: Size,
+  contents: Map<PathKey, Content>,
+  troubles: Map<PathKey, Text> = Map(),
+) {
   // A whole file is recorded as it came, and a patch is never taken for the file that it makes.
   claim (old self).is_left_out(mod) or every key, entry in @mods[mod].index.entries {
     @mods[mod].contents.get(key) == if entry.action is :supply { contents.get(key) } else { none }
@@ -218,11 +253,18 @@ pub fn Resolver.files_arrived(edit self, mod: Size, contents: Map<PathKey, Conte
     content = contents.get(key) else panic("a download has all that its index lists")
     match entry.action {
       :supply => supplied[key] = content
-      :patch => patches.push(Pending { mod, key, path: entry.path, patch: content })
+      :patch => patches.push(Pending {
+        mod,
+        key,
+        path: entry.path,
+        patch: content,
+        trouble: troubles.get(key),
+      })
     }
   }
 
   @mods[mod].add_files(supplied)
+  @troubled += patches.filter(pending => pending.trouble is not none)
   for pending in take patches { @schedule(pending) }
   @end_waits(mod)
   @rethink(mod)
@@ -290,12 +332,16 @@ fn Resolver.leave_out(edit self, failed: Failed) {
 fn Resolver.end_waits(edit self, mod: Size) {
   var to_check: List<Size> = if @mods[mod].stage is :ready { copy @add_ons[mod] } else { [mod] }
   while to_check.pop() is some(at) {
-    if @mods[at].stage is :waiting and @mods[at].needs.all(needed => @mods[needed].is_sure()) {
+    if @mods[at].stage is :waiting and @has_its_needs(at) {
       @mods[at].stop_waiting()
       @rethink(at)
       to_check += @add_ons[at]
     }
   }
+}
+
+fn Resolver.has_its_needs(self, mod: Size) -> Bool {
+  @mods[mod].needs.all(needed => @mods[needed].is_sure())
 }
 
 fn Resolver.is_left_out(self, mod: Size) -> Bool { @mods[mod].stage is :left_out(_) }

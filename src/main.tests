@@ -274,6 +274,20 @@ test "the letter case of any name in a source makes no difference" (capitals: [u
   })
 }
 
+test "stray files in patches/ are ignored" with scenarios {
+  scenarios.run(main, autostart: false, files: [("game/Data/Sky.txt", "v1")], () => {
+    write_pack("Strays", ["snow"])
+    write_file("Strays/snow/patches/Data/Sky.txt.PATCH", patch.between("v1", "v1+snow").encode())
+    for name in [".DS_Store", "README.txt", "Data/Sky.txt.patch.bak", "Data/.patch"] {
+      write_file("Strays/snow/patches/{name}", "x")
+    }
+
+    expect install("Strays") == CommandResult {
+      stdout: "Strays: 1 of 1 mod, 1 file\nData/Sky.txt  (game), patched by snow\n",
+    }
+  })
+}
+
 test "a patch waits for the mods that could change its file, and for no others" with scenarios {
   with_plain_game(() => {
     write_pack("p", ["huge", "flaky?", "tweak", "later"])

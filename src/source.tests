@@ -29,6 +29,56 @@ test "a source's files and patches are indexed and stored" {
   expect io.read_text("game/.modpack/store/s-1") == "B"
 }
 
+// A file's name in a source, and the name that it patches if it's in patches/.
+table Name     | text: Str       | patches: Text? {
+  plain        | "a.patch"       | "a"
+  capitals     | "B.ini.PaTcH"   | "B.ini"
+  hidden       | ".c.patch"      | ".c"
+  twice        | "d.patch.patch" | "d.patch"
+  clutter      | ".DS_Store"     | none
+  readme       | "README.txt"    | none
+  spare_copy   | "a.patch.bak"   | none
+  no_dot       | "patch"         | none
+  longer       | "e.patches"     | none
+  nameless     | ".patch"        | none
+  this_folder  | "..patch"       | none
+  folder_above | "...patch"      | none
+}
+
+table Shelf   | path: Str {
+  top         | ""
+  elsewhere   | "docs/"
+  patches     | "patches/"
+  deep        | "patches/x/y/"
+  like_a_file | "patches/z.patch/"
+  files       | "files/whole/"
+}
+
+test "a source's index has its files and its patches, and nothing else in it counts" (
+  placed: Set<(Shelf, Name)>,
+) {
+  io.make_folders("pack/m/patches")
+  var expected = Set<(Text, index.Action)>()
+  for (shelf, name) in placed {
+    Fs.files["pack/m/{shelf.path}{name.text}"] = []
+    folder = shelf.path.cut('/').1 else ""
+    if shelf is :files {
+      expected.add(("{folder}{name.text}", :supply))
+    } else if shelf is not :top | :elsewhere and name.patches is some(patched) {
+      expected.add(("{folder}{patched}", :patch))
+    }
+  }
+
+  entries = fetch_index(io.Folder.open_to_read("pack"), "m").entries.values()
+  expect Set.of(entries.map(entry => (entry.path, entry.action))) == expected
+}
+
+test "a link in patches/ fails its mod, whatever its name" {
+  set_up([("m/patches/good.patch", "")])
+  file_details.make_symlink("good.patch", "pack/m/patches/{each(Name.all).text}")
+  expect fetch("m") fails ModFailure { .. }
+}
+
 test "a source's patches aren't passed over because their folder has a capital" {
   set_up([("m/files/a", "A"), ("m/Patches/b.patch", "B")])
   expect fetch("m").map(content => content.digest) == [digest.of("A"), digest.of("B")]

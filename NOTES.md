@@ -37,7 +37,8 @@
 - A mod fails if its source is missing, malformed, unreadable or breaks off, or if a patch of its is
   damaged, has no file or finds other content. If it has several faults, any one may be reported.
 - A mod also fails if it has a link, a path in any .modpack, however deep, or two entries for one
-  path, such as a file and a patch. Empty folders in a mod are ignored.
+  path, such as a file and a patch. Empty folders in a mod are ignored. So is a file in patches/ that's
+  named just .patch, ..patch or ...patch, since that names no file.
 - A pack.json is refused if a mod is named (game), in any letter case and with any spaces around it.
 - A pack.json is refused if a name in `needs` isn't exactly an earlier mod's. The first such name is
   given, with the mod that lists it.

@@ -4,7 +4,7 @@
 //   patches/PATH.patch  a patch to the file at PATH
 //   source.json         how slow or unreliable the server is, if at all
 //
-// Letter case is irrelevant in all of those names.
+// Letter case is irrelevant in all of those names, and any other file is ignored.
 import io
 import json { Json }
 import tasks
@@ -40,7 +40,8 @@ pub fn fetch_index(pack: io.Folder, source: Str) -> Index {
 
   for folder in patches {
     for name in files_below(pack, folder) {
-      entries.push(Entry { path: patched_path(name), action: :patch, location: "{folder}/{name}" })
+      path = patched_path(name) else continue
+      entries.push(Entry { path, action: :patch, location: "{folder}/{name}" })
     }
   }
 
@@ -53,14 +54,15 @@ fn find(pack: io.Folder, source: Str, wanted: Str) -> List<Text> {
   names.filter(name => name.equals_no_case_ascii(wanted)).map(name => "{source}/{name}")
 }
 
-fn patched_path(name: Str) -> Text {
+// Returns none unless it's a file's name followed by .patch.
+fn patched_path(name: Str) -> Text? {
   if name.cut_last('.') is (path, some(extension))
       and extension.equals_no_case_ascii("patch")
       and game_path.name(path) is not ("" | "." | "..") {
     return path
   }
 
-  fail ModFailure { reason: "patches/{name} isn't a file's name followed by .patch" }
+  none
 }
 
 // Copies a mod's files and patches into the store, in slots whose names begin with `slot_prefix`.

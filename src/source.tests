@@ -110,13 +110,13 @@ test "a download can break off" {
 }
 
 test "a source that's missing or malformed fails its mod" {
-  set_up([(each("other/files/a", "m/a", "m/files", "m/source.json", "m/patches/a"), "")])
+  set_up([(each("other/files/a", "m/a", "m/files", "m/source.json", "m/patches"), "")])
   expect fetch("m") fails ModFailure { .. }
 }
 
 test "a patch's name can't lead out of the game" {
   set_up([(each("m/patches/.patch", "m/patches/..patch", "m/patches/a/...patch"), "")])
-  expect fetch("m") fails ModFailure { .. }
+  expect fetch("m").is_empty()
 }
 
 test "a source can't lead out of the pack" {

@@ -2200,6 +2200,17 @@ test "records that are lost after a kill are refused, and the way on works" with
   })
 }
 
+test "an update after a kill survives a second failure during the recovery" with scenarios {
+  with_abc(() => {
+    _ = install("p")
+    expect scene.kill_after("rollback", 8) and game_contents() == ["a=v1", "b=v1"]
+    for name in ["a", "c"] { write_file("game/{name}", "v2") }
+    main_host().run_function(() => io.sync_tree("game"))  // Or a power cut could take that back.
+    _ = simulate(() => status())
+    expect roll_back_updated().exit_code == 0 and game_contents() == ["a=v2", "b=v1", "c=v2"]
+  })
+}
+
 test "an earlier version's journal is undone past an update too" with scenarios {
   with_abc(() => {
     _ = install("p")

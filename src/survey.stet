@@ -90,16 +90,12 @@ pub fn of(
   journal: Journal,
   backup_digests: Map<Slot, Digest>,
 ) -> Survey {
-  var contents = journal.contents
-  for move in journal.ins {
-    recorded = move.digest else (backup_digests.get(move.slot) else continue)
-    _ = contents.get_or_insert(move.slot, :file(recorded))
-  }
-
-  surveyor = Surveyor { game, view, contents }
+  surveyor = Surveyor { game, view, contents: recorded_contents(journal, backup_digests) }
   outs = Map.of(journal.outs, move => (game_path.key(move.path), move))
   var survey = Survey {}, ins_seen = List<MoveStatus>()
-  var strayed = Map<PathKey, Size>()  // the ins whose files are nowhere, by their positions
+
+  // the ins whose files are nowhere, with their positions
+  var strayed = Map<PathKey, (Int, Slot)>()
   for at, move in journal.ins {
     key = game_path.key(move.path)
     if surveyor.find_arrived(move, outs.get(key)) is some(path) {
@@ -112,7 +108,7 @@ pub fn of(
         survey.changed.push(move.path)
       }
 
-      strayed[key] = at
+      strayed[key] = (journal.outs.size + at, move.slot)
       ins_seen.push(:unknown)
     }
   }
@@ -129,34 +125,53 @@ pub fn of(
   arrived = Set.of(survey.arrived.map(move => move.path))
   made_folders = Set.of(journal.made_folders.map(folder => game_path.key(folder)))
   for at, move in journal.outs {
-    (key, backup) = (game_path.key(move.path), store.path_of(move.slot))
-    is_taken = view.at(move.path).any(node => {
+    key = game_path.key(move.path)
+    stays_filled = view.at(move.path).any(node => {
       if node.kind is :folder { not made_folders.has(key) } else { not arrived.has(node.path) }
     })
 
-    if is_taken { continue }
+    if stays_filled { continue }
     if outs_seen[at] is not :made {
-      missing = "the backup of {move.path} is missing from {backup}"
-      match reach.status_of(at) {
-        :not_made => survey.changed.push(move.path)
-        :made => survey.losses.push(missing)
-        :unknown => survey.losses.push("either {move.path} has been deleted, or {missing}")
-      }
-    } else if strayed.get(key) is some(nth)
-        and reach.status_of(journal.outs.size + nth) is not :not_made {
-      survey.displaced.push(move)
-      if reach.status_of(journal.outs.size + nth) is :unknown {
-        survey.losses.push(
-          "either {move.path} has been deleted, or the file that was to go there is missing from "
-            + store.path_of(journal.ins[nth].slot)
-        )
-      }
-    } else if surveyor.holds(backup, move.slot) == false {
-      survey.losses.push("the backup of {move.path} is damaged in {backup}")
+      survey.add_missing(move, reach.status_of(at))
+    } else if strayed.get(key) is some((nth, slot)) and reach.status_of(nth) is not :not_made {
+      survey.add_displaced(move, slot, reach.status_of(nth))
+    } else if surveyor.holds(store.path_of(move.slot), move.slot) == false {
+      survey.losses.push("the backup of {move.path} is damaged in {store.path_of(move.slot)}")
     }
   }
 
   survey
+}
+
+fn recorded_contents(journal: Journal, backup_digests: Map<Slot, Digest>) -> Map<Slot, Found> {
+  var contents = journal.contents
+  for move in journal.ins {
+    recorded = move.digest else (backup_digests.get(move.slot) else continue)
+    _ = contents.get_or_insert(move.slot, :file(recorded))
+  }
+
+  contents
+}
+
+// The outgoing file is neither in the game nor in the store.
+fn Survey.add_missing(edit self, out: Move, status: MoveStatus) {
+  missing = "the backup of {out.path} is missing from {store.path_of(out.slot)}"
+  match status {
+    :not_made => @changed.push(out.path)
+    :made => @losses.push(missing)
+    :unknown => @losses.push("either {out.path} has been deleted, or {missing}")
+  }
+}
+
+// The file that was to take the outgoing one's place is nowhere, and may have been in the game.
+fn Survey.add_displaced(edit self, out: Move, incoming: Slot, status: MoveStatus) {
+  @displaced.push(out)
+  if status is :unknown {
+    @losses.push(
+      "either {out.path} has been deleted, or the file that was to go there is missing from "
+        + store.path_of(incoming)
+    )
+  }
 }
 
 // Returns where an incoming file is in the game. `out` is the move that made room for it.

@@ -2,6 +2,7 @@
 //
 // A switch saves its journal, carries it out, and then saves the new state. That last save is the
 // moment when it counts. A journal that's ahead of the state is undone.
+import cores
 import file_trees
 import io
 import json
@@ -86,20 +87,19 @@ fn Game.check_stored(self, moves: [Move]) {
 
 // Reads every file that the switch moves, but for the downloads.
 fn Game.read_contents(self, plan: Plan) -> Map<Slot, Found> {
-  in_use = plan.after.slots_in_use()
-  var contents = Map<Slot, Found>()
-  for move in plan.journal.outs {
-    contents[move.slot] = changes.content_at(@folder, move.path) catch e {
+  stored = plan.journal.ins.filter(move => move.digest is none)
+  files = plan.journal.outs + stored.map(move => Move { ..move, path: store.path_of(move.slot) })
+  discarded = Set.of(plan.after.discarded.map(move => move.slot))
+  found: List<Found?> = cores.map(files, file => {
+    some(changes.content_at(@folder, file.path)) catch e {
       // A discarded file that can't be read is kept.
-      if e.reason is :denied and not in_use.has(move.slot) { continue }
-      fail e
+      if e.reason is :denied and discarded.has(file.slot) { none } else { fail e }
     }
-  }
+  })
 
-  for move in plan.journal.ins {
-    if move.digest is none {
-      contents[move.slot] = changes.content_at(@folder, store.path_of(move.slot))
-    }
+  var contents = Map<Slot, Found>()
+  for at, file in files {
+    if found[at] is some(content) { contents[file.slot] = content }
   }
 
   contents

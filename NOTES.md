@@ -5,6 +5,9 @@
   patches a file, pack 2 supplies it and pack 3 leaves it alone. If it's updated under pack 3, two
   rollbacks put pack 1's patched old version over the update. The ticket refuses only where the installed
   pack doesn't cover the path, so for now this one succeeds, with a warning.
+- **How far does rule 13 reach?** An update during the downloads isn't counted as trouble, so its timing
+  still matters, as described below. And a disk that's nearly full may fill in one order of downloads but
+  not in another, since an add-on that's already left out isn't downloaded.
 
 ## Rules that must always hold
 1. The files that I get depend only on the pack's order and on which mods succeeded, never on which
@@ -17,7 +20,8 @@
 5. Paths that differ only in letter case are one file.
 6. The report names the mod that really supplied each file.
 7. A pack from a stranger can't read outside its own folder, write outside my game or touch my backups.
-8. A patch's result never covers a game file that changed during the downloads.
+8. A patch's result never covers a game file that changed during the downloads. But without `--updated`,
+   an installed file that changes then is set aside with a warning, like one that changed before.
 9. Once `--updated` has succeeded, no install or rollback brings back the old version of an updated
    file, or a patch's result made from it.
 10. No version of a file, the game's or mine, is destroyed.
@@ -55,8 +59,6 @@
   adds, in any letter case. Otherwise the switch is planned for the game as it is by then.
 - A patch that runs after such an update finds other content and fails its mod, so timing can decide
   whether the install is refused. It decides who's left out only if the update is taken back in time.
-- Without `--updated`, a change to an installed file during the downloads is set aside with a warning,
-  like one made before them.
 - Saving the same bytes again isn't a change, once the index of a mod that patches the file has
   arrived. Until then, the file is judged by its size, time and identity.
 - Trouble in the game's folder, such as a full disk or a download that's damaged there, stops the install.
@@ -108,13 +110,10 @@
   pack's too. An install needs every path in a mod's index, even if that mod would have gone on to fail.
 
 ### After a kill
-- Whatever has been written at a path of the switch stays there, as a change to the previous setup. The
-  file that the switch had taken from that path goes to .modpack/kept, with a warning.
 - A file that's been deleted from the game stays deleted, if the other files show that it was in the
   game at the kill. If they don't, it may have been lost from .modpack/store. Every command is then
-  refused and changes nothing, as it is if a file that has to go back is missing or damaged.
-- Such a refusal ends when each path has a file in the game again, or the stored file is put back.
-  `status --anyway` ends it too: a missing file then counts as deleted, and a damaged one goes back.
+  refused, even with `--updated`.
+- An earlier version's journal is undone in the same way, but damage to what it took out goes unseen.
 - A backup that had gone back, and was then overwritten or deleted, is missing. So the next switch that
   needs it is refused, and says to use `--updated`.
 - A file or a folder whose letter case has changed is the same one, and keeps its new spelling. A second

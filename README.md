@@ -28,7 +28,11 @@ the game's .modpack folder. **After a crash or a power cut, run `status` before 
 command on a game begins by undoing a switch that didn't finish.
 
 If the game is updated during the downloads, in a file that the pack patches or adds, `install` refuses
-and leaves the update alone.
+and leaves the update alone. The exception is a file of the pack that's already installed: without
+`--updated`, a change to that is set aside with a warning, and the install goes on.
+
+A plain `rollback` is refused if it would bring back a pack that patched a file which has since been
+updated or deleted, unless the installed pack covers that path. Use `rollback --updated`, or a new install.
 
 The exit code is 0 if the work is done, even with optional mods left out, 1 if it failed, 2 for a
 wrong command line, and 3 if it's done but its output was lost. It's 4 if an install or a rollback
@@ -58,6 +62,27 @@ There are two limits:
 - **An update with exactly the pack's bytes goes unseen.** That file still counts as the pack's, so a
   rollback puts the old version in its place, or removes it if the pack added it.
 
+## After a kill or a crash
+The next command undoes the unfinished switch. Whatever has been written or deleted in the game since then
+stays that way, as if the switch had never begun, and the file that it displaced goes to .modpack/kept.
+So if the game has updated itself, go on as above.
+
+If a file that has to go back is missing or damaged, or there's no telling whether one was deleted from
+the game or lost from .modpack, every command exits with 1, changes nothing and names the paths. Then either:
+- Put a good copy at each path in the game, or at the place in .modpack/store that's named, and try again.
+  For the game's own files, a launcher's repair does that.
+- Or run `status --anyway`, with your `--game`. A missing file then counts as deleted, and a damaged one
+  goes back as it is.
+
+The limits are:
+- **An edit can't be told from an update here either.** If you edit or delete a file that the killed switch
+  had put in, that counts as a change to the previous setup, even if that's the plain game.
+- **Some changes go unseen:** an update with exactly the switch's bytes, the deletion of a file that was out
+  of the game just then, and a rename that changes more than letter case, which takes the pack's files along.
+- **It needs its records.** If one is lost or damaged, commands are refused until you put it back, or move
+  .modpack out of the game and install the game afresh. But nothing notices if all of .modpack is deleted,
+  or the journal of a switch that had taken nothing out.
+
 ## Making a pack
 A pack is a folder with a pack.json, like [the demo's](demo/winter/pack.json). It lists the mods in
 priority order, and **a later mod wins**. Each has a `name`, a `source` and perhaps
@@ -84,7 +109,8 @@ A source is a folder inside the pack's, which stands in for a server:
 | patches/PATH.patch | A patch to what the game and the earlier mods leave at PATH |
 | source.json | Optional. `index_ms` and `download_ms` delay the list of paths and the files, and `breaks_after_files` makes the download fail |
 
-Letter case is irrelevant in all of those names, and anything else in a source is ignored.
+Letter case is irrelevant in all of those names, and anything else in a source is ignored, even in patches/.
+A link in files/ or patches/ fails its mod.
 
 A patch records the SHA-256 digests of the file before and after, and works on any bytes. To make one:
 
@@ -111,15 +137,18 @@ isn't refused. REVIEWS.md lists bugs that have been found outside the proofs.
   That file is never from an optional mod that could still fail, and no later download or failure changes
   the choice. A patch may be tried early, while a needed mod is undecided, but that try can't fail its mod.
   Its result is used only if it was noted as made from the same content. Noting that correctly, and
-  finding the game's own file, are only tested.
+  finding the game's own file, are only tested. No patch is run on a file of the game's that was noted as
+  damaged or unreadable. Noting those, and stopping the install for one, are only tested.
 - **Rollback.** The plan for a switch takes out every installed file that was found in the game, and
   puts in the other setup's. Whatever it takes out is recorded. Each backup goes back to its own path, or
   stays a backup if the other setup covers it, so the last rollback returns them all. That a name comes
   back in its old letter case, that the pack's file is told from a second spelling, and that no two
-  stored files share a name, are only tested.
+  stored files share a name, are only tested. A plain rollback goes ahead only if each file of the game's
+  that the returning pack is recorded as patching has been read again and is unchanged, or the installed pack
+  covers it. Recording those is only tested.
 - **Damaged backups.** A finished install or rollback exits with 4 if its switch found a damaged backup,
   and never otherwise, even if its output is lost. Finding the damage, and that Ctrl-C doesn't change the
-  code, are only tested. A backup isn't checked until it goes back.
+  code, are only tested. A backup is checked only when it goes back, or a mod patches its path.
 - **Updates during the downloads.** No pack is switched in until the checks for an update have passed.
   They pass only if each game file that was noted as patched by a successful mod is read again, and is
   unchanged. Noting those files, and noticing one that has appeared, are only tested. This leaves out the
@@ -138,8 +167,9 @@ isn't refused. REVIEWS.md lists bugs that have been found outside the proofs.
   Carrying them out makes all of their moves and no others, and never overwrites or deletes a file. Only
   then is the switch recorded as done, in .modpack/state.json. Both files read back as they were saved,
   if the disk keeps them. The next command never undoes a switch that's recorded as done, and undoes any
-  other whose journal is there before it tidies up. That the moves survive a power cut, and that undoing
-  puts everything back and loses nothing, are only tested.
+  other whose journal is there before it tidies up. If the undo finds a loss, it changes nothing, unless
+  it's been told to go on. Finding the losses, that the moves survive a power cut, and that undoing puts
+  everything back and loses nothing, are only tested.
 - **Paths.** Two paths that differ only in letter case count as one file. That goes by Unicode's usual
   pairs of letters, so ß isn't SS, and the Turkish ı isn't I. No mod can supply or patch anything named
   .modpack or inside one, at any depth. That this catches other spellings, such as .ModPack, is only tested.
@@ -165,11 +195,17 @@ isn't refused. REVIEWS.md lists bugs that have been found outside the proofs.
   files in between, are compared with a model after every step. No command in them may destroy a file
   of the game's or the player's.
 - A backup that has been changed or damaged is named when it goes back, and so is every missing one.
+- Trouble with a file that a patch needs is never blamed on a mod, and no order of downloads decides
+  whether it stops the install. Generated packs are compared with the model, with such a file damaged,
+  missing or unreadable.
 - Whether a mod fits depends only on the plain game, and no mod can be named (game).
 - An unreadable folder stops just the commands that need a path inside it. That's tried on a simulated disk.
 - A kill, a power cut, a failing disk, Ctrl-C or a second run leaves one whole setup, once the next
   command has recovered. These are tried at many points of a simulated run. With `--updated`, all but
   Ctrl-C are tried, and so are the rollbacks that follow a kill, a power cut or a failing disk.
+- After a kill, files are written, deleted and recased in the game, and lost or damaged in .modpack/store,
+  in generated mixes. The next command has to give the previous setup with just the game's changes, or a
+  refusal whose ways on work.
 - An accented letter is the same as one character or two, and a pack can't read outside its folder.
 
 test/large.py installs 200 mods on a real disk, kills one switch partway, and carries the pack across an

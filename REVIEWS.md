@@ -1,5 +1,7 @@
 # Reviews
 
+Of the bugs below, two are still open: the first review's bug 2, and the second's bug 4.
+
 ## 2027-01-08, at e1d1259
 Four bugs, none of them in `needs`. All of this was run through the built program, on a real disk.
 

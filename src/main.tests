@@ -185,11 +185,10 @@ fn compare_harmed_with_model(sketch: [ModSketch], delays: [u8; 12], harm: Harm) 
     } else if world.needed.has(:sky) {
       expect ran == refusal(harm.message)
     } else {
-      // No patch needs it, so all that matters is whether the switch has to move it.
+      // No patch needs it, so all that matters is whether the switch has to move or open it.
       expect ran.exit_code == match harm {
         :damaged_backup => if is_covered { 0 } else { 4 }
-        :missing_backup => if is_covered { 0 } else { 1 }
-        :unreadable_backup => 1
+        :missing_backup | :unreadable_backup => 1
         :unreadable_file => if is_covered { 1 } else { 0 }
       }
     }
@@ -2181,6 +2180,17 @@ test "a download that's lost after a kill stops nothing, if it clearly hadn't go
   with_abc(() => {
     expect scene.kill_after("install p", 7) and game_contents() == ["a=mod"]
     remove_file("game/.modpack/store/1-0-2")
+    expect status().exit_code == 0 and game_contents() == ["a=v1", "b=v1", "c=v1"]
+  })
+}
+
+test "a file with the same bytes stands in for a backup that's lost or damaged after a kill"
+    with scenarios {
+  with_abc(() => {
+    write_file("p/m/files/a", "v1")
+    expect scene.kill_after("install p", 7) and game_contents() == ["a=v1"]
+    backup = "game/.modpack/store/1-out-0"
+    if each(true, false) { remove_file(backup) } else { write_file(backup, "noise") }
     expect status().exit_code == 0 and game_contents() == ["a=v1", "b=v1", "c=v1"]
   })
 }

@@ -135,7 +135,7 @@ pub fn of(
       survey.add_missing(move, reach.status_of(at))
     } else if strayed.get(key) is some((nth, slot)) and reach.status_of(nth) is not :not_made {
       survey.add_displaced(move, slot, reach.status_of(nth))
-    } else if surveyor.holds(store.path_of(move.slot), move.slot) == false {
+    } else if surveyor.is_backup_damaged(move) {
       survey.losses.push("the backup of {move.path} is damaged in {store.path_of(move.slot)}")
     }
   }
@@ -176,9 +176,15 @@ fn Survey.add_displaced(edit self, out: Move, incoming: Slot, status: MoveStatus
 
 // Returns where an incoming file is in the game. `out` is the move that made room for it.
 fn Surveyor.find_arrived(self, move: Move, out: Move?) -> Text? {
-  // The two may have the same bytes.
+  // If the two have the same bytes, the one in the game stands in for a backup that's no good.
+  if out is some(earlier)
+      and @contents.get(earlier.slot) == @contents.get(move.slot)
+      and @is_in_game(earlier)
+      and (not store.has(@game, earlier.slot) or @is_backup_damaged(earlier)) {
+    return none
+  }
+
   is_out_stored = out is none or (out is some(earlier) and store.has(@game, earlier.slot))
-  if not is_out_stored and out is some(earlier) and @is_in_game(earlier) { return none }
 
   // After a power cut, a file that was being moved can have both of its names.
   in_store = @game.stat(store.path_of(move.slot))
@@ -196,6 +202,10 @@ fn Surveyor.find_arrived(self, move: Move, out: Move?) -> Text? {
 
 fn Surveyor.is_in_game(self, move: Move) -> Bool {
   @view.at(move.path).any(node => node.kind is not :folder and @holds(node.path, move.slot) == true)
+}
+
+fn Surveyor.is_backup_damaged(self, out: Move) -> Bool {
+  @holds(store.path_of(out.slot), out.slot) == false
 }
 
 // Says whether what's at `location` is the slot's file, or returns none if that wasn't recorded.

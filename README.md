@@ -69,10 +69,9 @@ So if the game has updated itself, go on as above.
 
 If a file that has to go back is missing or damaged, or there's no telling whether one was deleted from
 the game or lost from .modpack, every command exits with 1, changes nothing and names the paths. Then either:
-- Put a good copy at each path in the game, or at the place in .modpack/store that's named, and try again.
-  For the game's own files, a launcher's repair does that.
+- Put each file back at the place in .modpack/store that's named, and try again.
 - Or run `status --anyway`, with your `--game`. A missing file then counts as deleted, and a damaged one
-  goes back as it is.
+  goes back as it is. A launcher's repair can then replace the game's own.
 
 The limits are:
 - **An edit can't be told from an update here either.** If you edit or delete a file that the killed switch

@@ -46,9 +46,9 @@ pub data Losses { reasons: List<Text> }
 pub Losses is Shown {
   fn text(self) -> LogLine {
     system.unquoted_line(
-      "an unfinished switch can't be undone: {@reasons.join("; ")}. Put a good copy of each file "
-        + "in the game or at that place in the store, and try again. Or run `modpack status` with "
-        + "--anyway, to go on without them"
+      "an unfinished switch can't be undone: {@reasons.join("; ")}. Put each file back at that "
+        + "place in the store, and try again. Or run `modpack status` with --anyway, to go on "
+        + "without them"
     )
   }
 }

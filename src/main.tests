@@ -2163,9 +2163,8 @@ test "where a deletion can't be told from a lost backup, the refusal's way on wo
     remove_file("game/a")
     expect roll_back_updated() == refusal(
       "an unfinished switch can't be undone: either a has been deleted, or the file that was to go "
-        + "there is missing from .modpack/store/1-out-0. Put a good copy of each file in the game or "
-        + "at that place in the store, and try again. Or run `modpack status` with --anyway, to go "
-        + "on without them"
+        + "there is missing from .modpack/store/1-out-0. Put each file back at that place in "
+        + "the store, and try again. Or run `modpack status` with --anyway, to go on without them"
     )
 
     expect run_command("status --game game --anyway").exit_code == 0
@@ -2281,6 +2280,16 @@ test "an update of every file is safe, wherever a switch was killed" with scenar
   (killed, point) = (each(Killed.all), each(0..=upsets.longest_switch))
   changes: List<Upset> = each(Victim.all.map(victim => Upset.write(victim)), [Upset.recase_folders])
   scenarios.run(main, autostart: false, () => upsets.play(killed, point, changes))
+}
+
+test "a refusal names all that has to be put back, even two files for one path" with scenarios {
+  point = each(0..=upsets.longest_switch)
+  changes: List<Upset> = [:delete(:a), :delete(:b), :lose(u8(each(0..4)))]
+  scenarios.run(
+    main,
+    autostart: false,
+    () => upsets.play(:back_to_plain, point, changes, :put_back),
+  )
 }
 
 test "no one file's loss goes unnoticed, wherever a switch was killed" with scenarios {

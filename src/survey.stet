@@ -131,11 +131,18 @@ pub fn of(
     })
 
     if stays_filled { continue }
-    if outs_seen[at] is not :made {
-      survey.add_missing(move, reach.status_of(at))
-    } else if strayed.get(key) is some((nth, slot)) and reach.status_of(nth) is not :not_made {
-      survey.add_displaced(move, slot, reach.status_of(nth))
-    } else if surveyor.is_backup_damaged(move) {
+    is_stored = outs_seen[at] is :made
+    if not is_stored { survey.add_missing(move, reach.status_of(at)) }
+    if strayed.get(key) is some((nth, slot)) and reach.status_of(nth) is not :not_made {
+      if is_stored { survey.displaced.push(move) }
+      if reach.status_of(nth) is :made { continue }
+      survey.losses.push(
+        "either {move.path} has been deleted, or the file that was to go there is missing from "
+          + store.path_of(slot)
+      )
+    }
+
+    if is_stored and surveyor.is_backup_damaged(move) {
       survey.losses.push("the backup of {move.path} is damaged in {store.path_of(move.slot)}")
     }
   }
@@ -160,17 +167,6 @@ fn Survey.add_missing(edit self, out: Move, status: MoveStatus) {
     :not_made => @changed.push(out.path)
     :made => @losses.push(missing)
     :unknown => @losses.push("either {out.path} has been deleted, or {missing}")
-  }
-}
-
-// The file that was to take the outgoing one's place is nowhere, and may have been in the game.
-fn Survey.add_displaced(edit self, out: Move, incoming: Slot, status: MoveStatus) {
-  @displaced.push(out)
-  if status is :unknown {
-    @losses.push(
-      "either {out.path} has been deleted, or the file that was to go there is missing from "
-        + store.path_of(incoming)
-    )
   }
 }
 

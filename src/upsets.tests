@@ -60,7 +60,8 @@ fn set_up() {
 
 pub fn play(killed: Killed, point: KillPoint, upsets: [Upset], way_on: WayOn = :go_without) {
   set_up()
-  var plain = game_files()
+  own = game_files()
+  var plain = copy own
   for pack in killed.earlier { expect run("install {pack}").exit_code == 0 }
   var previous = game_files()
   (heading, intact) = (run("status").stdout.lines().first_items(1).join(""), game_files())
@@ -68,6 +69,7 @@ pub fn play(killed: Killed, point: KillPoint, upsets: [Upset], way_on: WayOn = :
   expect point < longest_switch
 
   as_killed = game_files()
+  stored = Map.of(stored_files(), path => (path, read_file(path) else panic("it was just listed")))
   for upset in upsets { upset.make() }
   for victim in Victim.all {
     now = copy game_files().get(victim.path)
@@ -77,26 +79,30 @@ pub fn play(killed: Killed, point: KillPoint, upsets: [Upset], way_on: WayOn = :
   }
 
   precious = texts_below("game").filter(text => text.starts_with("own") or text.starts_with("new"))
-  var is_store_sound = upsets.all(upset => upset is not :lose(_) | :damage(_))
+  is_store_sound = upsets.all(upset => upset is not :lose(_) | :damage(_))
   var ran = run("status")
   if ran.exit_code != 0 {
     expect not is_store_sound or upsets.any(upset => upset is :delete(_))
-    named = check_refusal(ran)
+    losses = check_refusal(ran)
     if way_on is :put_back {
-      for path in named {
-        write_file("game/{spelling(path)}", intact[path])
-        previous[path] = intact[path]
+      for loss in losses {
+        write_file(loss.location, stored.get(loss.location) else as_killed[loss.path])
+
+        // If it was in the game, that takes back its deletion.
+        if not stored.has(loss.location) {
+          previous[loss.path] = intact[loss.path]
+          set(edit plain, loss.path, own.get(loss.path))
+        }
       }
 
-      is_store_sound = false  // The file that was deleted may have been a backup.
       ran = run("status")
     } else {
       ran = run("status --anyway")
-      for path in named {
-        now = copy game_files().get(path)
+      for loss in losses {
+        now = copy game_files().get(loss.path)
         expect now is none or now == "noise"
-        set(edit previous, path, now)
-        set(edit plain, path, now)
+        set(edit previous, loss.path, now)
+        set(edit plain, loss.path, now)
       }
     }
   }
@@ -119,16 +125,20 @@ fn set(edit files: Files, path: Str, text: Text?) {
   if text is some(written) { files[path] = written } else { files.swap_remove(path) }
 }
 
-// Returns the paths that it names.
-fn check_refusal(ran: CommandResult) -> List<Text> {
+// A path that a refusal names, and where it says that the file belongs.
+data Loss { path: Text, location: Text }
+
+fn check_refusal(ran: CommandResult) -> List<Loss> {
   expect ran.exit_code == 1 and ran.stdout == "" and ran.stderr.contains("--anyway")
   everything = texts_below("game")
   expect run("rollback --updated") == ran and texts_below("game") == everything
 
-  paths = Victim.all.map(victim => copy victim.path)
-  named = paths.filter(path => ran.stderr.lower_ascii().contains(" {path} "))
-  expect not named.is_empty()
-  named
+  ran.stderr.cut_text(". Put").0.split(';').map(reason => {
+    victim = Victim.all.first_where(victim => reason.lower_ascii().contains(" {victim.path} "))
+      else panic("each reason names its path")
+
+    Loss { path: victim.path, location: "game/{reason.cut_last(' ').1 else ""}" }
+  })
 }
 
 fn Upset.make(self) {
@@ -156,9 +166,14 @@ fn Upset.make(self) {
   }
 }
 
-fn stored_file(nth: u8) -> Text? {
+fn stored_files() -> List<Text> {
   slots = main_host().run_function(() => io.list_names("game/.modpack/store"))
-  if slots.is_empty() { none } else { "game/.modpack/store/{slots[Int(nth) % slots.size]}" }
+  slots.map(slot => "game/.modpack/store/{slot}")
+}
+
+fn stored_file(nth: u8) -> Text? {
+  paths = stored_files()
+  if paths.is_empty() { none } else { paths[Int(nth) % paths.size] }
 }
 
 // It also checks that no file or folder has two spellings.

@@ -94,7 +94,7 @@ pub fn of(
   outs = Map.of(journal.outs, move => (game_path.key(move.path), move))
   var survey = Survey {}, ins_seen = List<MoveStatus>()
 
-  // the ins whose files are nowhere, with their positions
+  // The ins whose files are neither in the store nor in the game, with their positions.
   var strayed = Map<PathKey, (Int, Slot)>()
   for at, move in journal.ins {
     key = game_path.key(move.path)

@@ -10,7 +10,11 @@ import ./digest
 import ./game_path
 import ./model { Change, ModSketch, Sketch, Touch, World }
 import ./player { Spot, Step, Steps }
-import ./scene { game_contents, has_own_folder, write_delays, write_pack, write_patch }
+import ./scene {
+  game_contents, has_own_folder, install, install_during, mode_of, move_behind_link, refusal,
+  roll_all_the_way_back, roll_back, roll_back_updated, set_mode, status, stored_starting_with,
+  write_delays, write_pack, write_patch,
+}
 import ./upsets { KillPoint, Killed, Victim, Upset, Upsets, WayOn }
 
 const plain: List<Text> = ["Config.ini=own config", "Data/", "Data/Sky=own sky"]
@@ -18,15 +22,6 @@ const plain: List<Text> = ["Config.ini=own config", "Data/", "Data/Sky=own sky"]
 fn with_plain_game(test_it: fn()) {
   files: [(Str, [u8])] = [("game/Config.ini", "own config"), ("game/Data/Sky", "own sky")]
   scenarios.run(main, autostart: false, files: files, test_it)
-}
-
-fn install(pack: Str) -> CommandResult { run_command("install {pack} --game game") }
-
-fn roll_back() -> CommandResult { run_command("rollback --game game") }
-fn status() -> CommandResult { run_command("status --game game") }
-
-fn refusal(message: Str) -> CommandResult {
-  CommandResult { exit_code: 1, stderr: "modpack: {message}\n" }
 }
 
 test "a pack is installed, and the report says who supplied each file" with scenarios {
@@ -87,6 +82,12 @@ fn write_world(world: World, delays: [u8; 12]) {
   }
 }
 
+fn check_report(ran: CommandResult, world: World) {
+  (printed, expected) = (ran.stdout.lines(), world.report())
+  expect printed.size == expected.size
+  for at, line in printed { expect expected[at].has(line) }
+}
+
 fn compare_with_model(sketch: [ModSketch], delays: [u8; 12], jobs: u8) {
   world = model.world_of(sketch)
   with_plain_game(() => {
@@ -100,9 +101,7 @@ fn compare_with_model(sketch: [ModSketch], delays: [u8; 12], jobs: u8) {
 
     expect ran.exit_code == 0
     expect game_contents() == world.contents()
-    (printed, expected) = (ran.stdout.lines(), world.report())
-    expect printed.size == expected.size
-    for at, line in printed { expect expected[at].has(line) }
+    check_report(ran, world)
 
     expect status().stdout == ran.stdout
     expect roll_back() == CommandResult { stdout: "no pack is installed\n" }
@@ -196,9 +195,7 @@ fn compare_harmed_with_model(sketch: [ModSketch], delays: [u8; 12], harm: Harm) 
     if ran.exit_code == 1 {
       expect ran.stdout == "" and (game_contents(), status()) == before
     } else {
-      (printed, expected) = (ran.stdout.lines(), world.report())
-      expect printed.size == expected.size
-      for at, line in printed { expect expected[at].has(line) }
+      check_report(ran, world)
     }
   })
 }
@@ -820,11 +817,7 @@ test "the previous pack comes back though the player has taken its spelling" wit
 test "nothing is moved through a link, and status still reports" with scenarios {
   with_two_packs(() => {
     _ = install("a")
-    main_host().run_function(() => {
-      io.rename("game/Maps", "elsewhere")
-      file_details.make_symlink("/here/elsewhere", "game/Maps")
-    })
-
+    move_behind_link("Maps")
     expect status().stdout.lines().last() == "Maps/Isle/hut  m [changed or deleted since]"
     expect roll_back() == refusal("Maps/Isle/hut is behind Maps, which isn't a real folder")
     expect read_file("elsewhere/Isle/hut") == "a hut" and read_file("game/Data/Sky") == "a sky"
@@ -845,12 +838,6 @@ test "a link in the game is neither replaced nor patched, and nor is a folder" w
     expect install("q").stdout.lines().get(1) == "left out m: {path} doesn't fit the game"
     expect game_contents() == before
   })
-}
-
-fn set_mode(folder: Str, mode: u16) {
-  top: Path = "game"
-  path = top.inside(folder) else panic("it's in the game")
-  main_host().run_function(() => file_details.chmod(path, mode))
 }
 
 test "an unreadable lost+found stops no command" with scenarios {
@@ -1049,7 +1036,9 @@ test "a file that's damaged in the store during the downloads isn't blamed on a 
     write_patch("p/m", "map", "base map", "tweaked map")
     write_patch("p/m", "config.ini", "own config", "tweaked config")
     ran = install_during(["base", "gate?", "m?"], () => {
-      for path in backup_files(each("own config", "base map", "\{")) { write_file(path, "") }
+      for path in stored_starting_with(each("own config", "base map", "\{")) {
+        write_file(path, "")
+      }
     })
 
     expect ran.exit_code == 1 and ran.stderr.contains(" is damaged, and a patch needs it")
@@ -1060,7 +1049,7 @@ test "a file that's damaged in the store during the downloads isn't blamed on a 
 test "a rollback names every missing backup" with scenarios {
   with_two_packs(() => {
     _ = install("a")
-    for path in backup_files() { remove_file(path) }
+    for path in stored_starting_with("own") { remove_file(path) }
     expect roll_back() == refusal(
       "the installer's records are damaged: "
         + ".modpack/store/1-out-0 is missing, and should hold Data/Sky; "
@@ -1071,21 +1060,12 @@ test "a rollback names every missing backup" with scenarios {
   })
 }
 
-// Returns the stored files whose texts begin with this word.
-fn backup_files(owner: Str = "own") -> List<Text> {
-  main_host().run_function(() => {
-    game = io.Folder.open_to_read("game")
-    stored = game.list_names(".modpack/store").map(slot => ".modpack/store/{slot}")
-    stored.filter(path => game.read_text(path).starts_with(owner)).map(path => "game/{path}")
-  })
-}
-
 test "whichever switch returns a file of the game's, it's intact or the player is told"
     with scenarios {
   with_two_packs(() => {
     (first, second) = each(("a", "b"), ("b", "a"))
     _ = install(first)
-    damaged = each(backup_files())
+    damaged = each(stored_starting_with("own"))
     was = read_file(damaged) else panic("it was just listed")
     write_file(damaged, each("", was.upper_ascii(), was + "!", was))
 
@@ -1119,7 +1099,7 @@ test "a rollback exits with 0 just if every backup, the game's or a pack's, is a
     _ = install(if has_earlier_pack { "b" } else { "a" })
     installed = game_contents()
     var missing = List<Text>()
-    for path in backup_files(if has_earlier_pack { "a" } else { "own" }) {
+    for path in stored_starting_with(if has_earlier_pack { "a" } else { "own" }) {
       match each(Fate.all) {
         :intact => {}
         :damaged => write_file(path, "noise")
@@ -1373,18 +1353,6 @@ test "a file has the permissions of the one that it covers" with scenarios {
   })
 }
 
-// Installs p, which has these mods and one that takes a minute. The update comes halfway through.
-fn install_during(mods: [Str], options: Str = "", update: fn()) -> CommandResult {
-  write_pack("p", mods + ["slow"])
-  scene.make_folder("p/slow/files")
-  write_delays("p/slow", 0, 60_000)
-  process = start_command("install p --game game {options}")
-  wait(30s)
-  update()
-  exit_code = process.wait_for_exit(2m) else panic("the downloads take a minute")
-  CommandResult { exit_code, stdout: process.stdout(), stderr: process.stderr() }
-}
-
 test "an update during the downloads isn't buried by a patch of the old version" with scenarios {
   with_plain_game(() => {
     write_patch("p/m", "config.ini", "own config", "tweaked config")
@@ -1594,10 +1562,6 @@ test "a setup that an earlier version recorded still comes back" with scenarios 
   })
 }
 
-fn roll_back_updated(options: Str = "") -> CommandResult {
-  run_command("rollback --game game --updated {options}")
-}
-
 // Returns a line for each kept file, and checks that the command named each one.
 fn kept_by(ran: CommandResult) -> List<Text> {
   kept = scene.kept_files()
@@ -1690,7 +1654,7 @@ test "after an update, only the backups that are still needed have to be sound" 
     for pack in ["b", "a"] { _ = install(pack) }
     write_file("game/Data/Sky", "new sky")
     text = each("own sky", "b isle", "own config")
-    [path] = backup_files(text) else panic("one stored file has that text")
+    [path] = stored_starting_with(text) else panic("one stored file has that text")
     fate = each(Fate.damaged, Fate.missing)
     if fate is :damaged { write_file(path, "noise") } else { remove_file(path) }
 
@@ -1712,7 +1676,7 @@ test "a dropped file that can't be read is kept" with scenarios {
   with_two_packs(() => {
     for pack in ["b", "a"] { _ = install(pack) }
     write_file("game/Data/Sky", "new sky")
-    for path in backup_files("own sky") + backup_files("b isle") {
+    for path in stored_starting_with("own sky") + stored_starting_with("b isle") {
       set_mode(path.trim_prefix("game/"), 0)
     }
 
@@ -1726,11 +1690,7 @@ test "an update is judged by the installed spelling, and not at all through a li
   with_two_packs(() => {
     _ = install("a")
     for path in ["CONFIG.INI", "Data/SKY", "Data/Sky"] { write_file("game/{path}", "new") }
-    main_host().run_function(() => {
-      io.rename("game/Maps", "elsewhere")
-      file_details.make_symlink("/here/elsewhere", "game/Maps")
-    })
-
+    move_behind_link("Maps")
     expect roll_back_updated() == refusal("Maps/Isle/hut is behind Maps, which isn't a real folder")
     main_host().run_function(() => io.remove("game/Maps"))
     expect roll_back_updated().stdout
@@ -1835,13 +1795,6 @@ test "with no pack installed, --updated makes no difference" with scenarios {
     expect ran == status() and game_contents() == with_a
     expect roll_back().exit_code == 0 and game_contents() == plain and not has_own_folder()
   })
-}
-
-fn mode_of(path: Str) -> Int? {
-  top: Path = "game"
-  inside = top.inside(path) else panic("it's in the game")
-  main_host()
-    .run_function(() => file_details.metadata(inside, false).map(found => found.mode & 0o777))
 }
 
 test "an updated file and its folder keep their permissions, though the pack added them"
@@ -2046,7 +1999,7 @@ test "after a kill, a power cut or a failing disk, the game has one whole setup"
     expect game_contents() == contents
 
     // No backup has been lost or mixed up on the way.
-    while status().stdout != "no pack is installed\n" { expect roll_back().exit_code == 0 }
+    _ = roll_all_the_way_back()
     expect game_contents() == plain and not has_own_folder()
   })
 }
@@ -2071,7 +2024,7 @@ test "whatever fails, a chain of add-ons is installed with its base or not at al
     }
 
     expect configs.has(read_file("game/Config.ini"))
-    while status().stdout != "no pack is installed\n" { expect roll_back().exit_code == 0 }
+    _ = roll_all_the_way_back()
     expect game_contents() == plain and not has_own_folder()
   })
 }
@@ -2251,11 +2204,7 @@ test "what was odd before a kill isn't taken for an update" with scenarios {
 test "a killed switch isn't undone through a link" with scenarios {
   with_two_packs(() => {
     expect scene.kill_after("install a", 12) and read_file("game/Data/Sky") == "a sky"
-    main_host().run_function(() => {
-      io.rename("game/Data", "elsewhere")
-      file_details.make_symlink("/here/elsewhere", "game/Data")
-    })
-
+    move_behind_link("Data")
     ran = status()
     expect ran.exit_code == 1 and ran.stderr.contains("Data/Sky is behind Data")
     main_host().run_function(() => {
@@ -2320,17 +2269,6 @@ fn with_updated_game(test_it: fn()) {
   })
 }
 
-// Rolls back as far as it can. Returns the game as it is now, and after each rollback.
-fn history() -> List<List<Text>> {
-  var games: List<List<Text>> = [game_contents()]
-  while status().stdout != "no pack is installed\n" {
-    expect roll_back().exit_code == 0
-    games.push(game_contents())
-  }
-
-  games
-}
-
 test "whatever fails, --updated does all of its work or none, down to what rollbacks would do"
     with scenarios {
   command = each("rollback", "install c")
@@ -2345,12 +2283,14 @@ test "whatever fails, --updated does all of its work or none, down to what rollb
     kept = Set.of(scene.kept_files().map(((_, text)) => text))
     if recovery.stdout.starts_with("b: ") {
       expect ran.exit_code != 0 and kept.is_empty()
-      expect history() == [before, with_a.map(line => line.replace("a sky", "my sky")), plain]
+      expect roll_all_the_way_back()
+        == [before, with_a.map(line => line.replace("a sky", "my sky")), plain]
     } else {
       updated: List<Text> = ["Config.ini=new config", "Data/", "Data/Sky=own sky"]
       with_c = updated.map(line => line.replace("new", "c"))
       expect kept == Set.of(["own config", "my sky", "my isle"])
-      expect history() == if command == "rollback" { [updated] } else { [with_c, updated] }
+      expect roll_all_the_way_back()
+        == if command == "rollback" { [updated] } else { [with_c, updated] }
     }
   })
 }

@@ -1,8 +1,11 @@
-// Helpers for tests that run the real main on a simulated machine.
+// Helpers for tests that run the real main on a simulated machine, where the game is in game/.
+import file_details
 import io
 import json
 import tasks
-import server/scenarios { main_host, read_file, start_command, write_file }
+import server/scenarios {
+  CommandResult, main_host, read_file, run_command, start_command, wait, write_file,
+}
 import ./game_path
 import ./pack { Mod, Pack }
 import ./patch
@@ -77,6 +80,73 @@ pub fn has_own_folder() -> Bool { main_host().run_function(() => io.exists("game
 
 pub fn make_folder(path: Str) {
   main_host().run_function(() => io.Folder.open_to_edit(".").make_folders(path))
+}
+
+// Returns the path of each file in .modpack/store.
+pub fn stored_files() -> List<Text> {
+  slots = main_host().run_function(() => io.list_names("game/.modpack/store"))
+  slots.map(slot => "game/.modpack/store/{slot}")
+}
+
+// The same, for the files whose texts begin this way.
+pub fn stored_starting_with(start: Str) -> List<Text> {
+  stored_files().filter(path => read_file(path) is some(text) and text.starts_with(start))
+}
+
+fn in_game(path: Str) -> Path {
+  top: Path = "game"
+  top.inside(path) else panic("it's in the game")
+}
+
+pub fn set_mode(path: Str, mode: u16) {
+  main_host().run_function(() => file_details.chmod(in_game(path), mode))
+}
+
+pub fn mode_of(path: Str) -> Int? {
+  main_host().run_function(
+    () => file_details.metadata(in_game(path), false).map(found => found.mode & 0o777)
+  )
+}
+
+// Moves one of the game's folders to elsewhere/, and leaves a link to that in its place.
+pub fn move_behind_link(folder: Str) {
+  main_host().run_function(() => {
+    io.rename(in_game(folder), "elsewhere")
+    file_details.make_symlink("/here/elsewhere", in_game(folder))
+  })
+}
+
+pub fn run(command: Str) -> CommandResult { run_command("{command} --game game") }
+pub fn install(pack: Str) -> CommandResult { run("install {pack}") }
+pub fn roll_back() -> CommandResult { run("rollback") }
+pub fn roll_back_updated(options: Str = "") -> CommandResult { run("rollback --updated {options}") }
+pub fn status() -> CommandResult { run("status") }
+
+pub fn refusal(message: Str) -> CommandResult {
+  CommandResult { exit_code: 1, stderr: "modpack: {message}\n" }
+}
+
+// Returns the game as it is now, and after each rollback.
+pub fn roll_all_the_way_back() -> List<List<Text>> {
+  var games: List<List<Text>> = [game_contents()]
+  while status().stdout != "no pack is installed\n" {
+    expect roll_back().exit_code == 0
+    games.push(game_contents())
+  }
+
+  games
+}
+
+// Installs p, which has these mods and one that takes a minute. The update comes halfway through.
+pub fn install_during(mods: [Str], options: Str = "", update: fn()) -> CommandResult {
+  write_pack("p", mods + ["slow"])
+  make_folder("p/slow/files")
+  write_delays("p/slow", 0, 60_000)
+  process = start_command("install p --game game {options}")
+  wait(30s)
+  update()
+  exit_code = process.wait_for_exit(2m) else panic("the downloads take a minute")
+  CommandResult { exit_code, stdout: process.stdout(), stderr: process.stderr() }
 }
 
 // Leaves the disk as if a command on the game had been killed, this many moves, syncs or other

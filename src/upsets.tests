@@ -5,7 +5,7 @@ import server/scenarios {
   CommandResult, main_host, read_file, remove_file, run_command, write_file,
 }
 import ./player { spelling, texts_below }
-import ./scene { game_contents, write_pack, write_patch }
+import ./scene { game_contents, run, stored_files, write_pack, write_patch }
 
 // The game starts with the first three.
 pub table Victim | path: Str {
@@ -119,8 +119,6 @@ pub fn play(killed: Killed, point: KillPoint, upsets: [Upset], way_on: WayOn = :
   expect precious.all(text => remaining.has(text))
 }
 
-fn run(command: Str) -> CommandResult { run_command("{command} --game game") }
-
 fn set(edit files: Files, path: Str, text: Text?) {
   if text is some(written) { files[path] = written } else { files.swap_remove(path) }
 }
@@ -164,11 +162,6 @@ fn Upset.make(self) {
     :lose(nth) => if stored_file(nth) is some(path) { remove_file(path) }
     :damage(nth) => if stored_file(nth) is some(path) { write_file(path, "noise") }
   }
-}
-
-fn stored_files() -> List<Text> {
-  slots = main_host().run_function(() => io.list_names("game/.modpack/store"))
-  slots.map(slot => "game/.modpack/store/{slot}")
 }
 
 fn stored_file(nth: u8) -> Text? {

@@ -19,6 +19,11 @@ import ./upsets { KillPoint, Killed, Victim, Upset, Upsets, WayOn }
 
 const plain: List<Text> = ["Config.ini=own config", "Data/", "Data/Sky=own sky"]
 
+// A backup is named for the switch that took it out, and its place among that switch's files. These
+// are what a first install makes, if it covers the sky and then the config, as the pack a does.
+const sky_backup: Str = ".modpack/store/1-out-0"
+const config_backup: Str = ".modpack/store/1-out-1"
+
 fn with_plain_game(test_it: fn()) {
   files: [(Str, [u8])] = [("game/Config.ini", "own config"), ("game/Data/Sky", "own sky")]
   scenarios.run(main, autostart: false, files: files, test_it)
@@ -154,10 +159,10 @@ test "every pile of three mods above a slow base goes as the model says" with sc
 }
 
 // What's wrong with the game's own Data/Sky, which is a backup in all but the last.
-table Harm          | message: Str {
+table Harm          | message: Text {
   damaged_backup    | "the backup of Data/Sky is damaged, and a patch needs it"
   missing_backup    | "the backup of Data/Sky is missing, and a patch needs it"
-  unreadable_backup | "\"game/.modpack/store/1-out-0\": access is denied"
+  unreadable_backup | "\"game/{sky_backup}\": access is denied"
   unreadable_file   | "\"game/Data/Sky\": access is denied"
 }
 
@@ -170,9 +175,9 @@ fn compare_harmed_with_model(sketch: [ModSketch], delays: [u8; 12], harm: Harm) 
     if harm is not :unreadable_file { _ = install("cover") }
     before = (game_contents(), status())
     match harm {
-      :damaged_backup => write_file("game/.modpack/store/1-out-0", "")
-      :missing_backup => remove_file("game/.modpack/store/1-out-0")
-      :unreadable_backup => set_mode(".modpack/store/1-out-0", 0)
+      :damaged_backup => write_file("game/{sky_backup}", "")
+      :missing_backup => remove_file("game/{sky_backup}")
+      :unreadable_backup => set_mode(sky_backup, 0)
       :unreadable_file => set_mode("Data/Sky", 0)
     }
 
@@ -448,8 +453,8 @@ test "two mods that don't fit each other are both named, unless one of them fail
 test "a pack can't replace, patch or add to the backups" with scenarios {
   with_two_packs(() => {
     _ = install("a")
-    path =
-      each(".modpack", ".MODPACK", ".modpac\u{212a}") + each("", "/store/1-out-0", "/store/new")
+    path = each(".modpack", ".MODPACK", ".modpac\u{212a}")
+      + each("", sky_backup.trim_prefix(".modpack"), "/store/new")
     write_pack("evil", ["m"])
     if each(true, false) {
       write_file("evil/m/files/{path}", "evil")
@@ -459,7 +464,7 @@ test "a pack can't replace, patch or add to the backups" with scenarios {
 
     expect install("evil")
       == refusal("the required mod m failed: {path} is reserved for the installer")
-    expect read_file("game/.modpack/store/1-out-0") == "own sky" and game_contents() == with_a
+    expect read_file("game/{sky_backup}") == "own sky" and game_contents() == with_a
   })
 }
 
@@ -470,10 +475,9 @@ test "a pack can't replace the backups of a game that's inside this one" with sc
     expect run_command("install inner --game game/Data").exit_code == 0
 
     write_pack("evil", ["m"])
-    write_file("evil/m/files/data/.modpack/store/1-out-0", "evil")
-    expect install("evil") == refusal(
-      "the required mod m failed: data/.modpack/store/1-out-0 is reserved for the installer"
-    )
+    write_file("evil/m/files/data/{sky_backup}", "evil")
+    expect install("evil")
+      == refusal("the required mod m failed: data/{sky_backup} is reserved for the installer")
     expect run_command("rollback --game game/Data").exit_code == 0 and game_contents() == plain
   })
 }
@@ -963,7 +967,7 @@ test "a rollback restores every file, and destroys nothing of the player's" with
 test "a backup that has been cut short doesn't go back without a warning" with scenarios {
   with_two_packs(() => {
     _ = install("a")
-    write_file("game/.modpack/store/1-out-0", "own")
+    write_file("game/{sky_backup}", "own")
     expect roll_back() == CommandResult {
       exit_code: 4,
       stdout: "no pack is installed\n",
@@ -977,7 +981,7 @@ test "a backup that has been cut short doesn't go back without a warning" with s
 test "an install exits with 4 just if it puts a damaged backup back in the game" with scenarios {
   with_two_packs(() => {
     _ = install("a")
-    write_file("game/.modpack/store/1-out-0", "own")
+    write_file("game/{sky_backup}", "own")
     write_pack("c", ["m"])
     write_file("c/m/files/data/sky", "c sky")
     expect install("c") == status()
@@ -1004,7 +1008,7 @@ test "a damaged backup that a patch needs stops the install, and no mod is blame
     }
 
     expect install("Fixes") == report
-    write_file("game/.modpack/store/1-out-0", "")
+    write_file("game/{sky_backup}", "")
     expect install("Fixes") == refusal("the backup of Sky.txt is damaged, and a patch needs it")
     expect status() == report and game_contents() == ["New.txt=new", "Sky.txt=top"]
 
@@ -1052,8 +1056,8 @@ test "a rollback names every missing backup" with scenarios {
     for path in stored_starting_with("own") { remove_file(path) }
     expect roll_back() == refusal(
       "the installer's records are damaged: "
-        + ".modpack/store/1-out-0 is missing, and should hold Data/Sky; "
-        + ".modpack/store/1-out-1 is missing, and should hold Config.ini. Put each back. Or use "
+        + "{sky_backup} is missing, and should hold Data/Sky; "
+        + "{config_backup} is missing, and should hold Config.ini. Put each back. Or use "
         + "--updated, which needs no earlier pack's file, nor the backup of a file that has changed"
     )
     expect game_contents() == with_a
@@ -1126,7 +1130,7 @@ test "a rollback exits with 0 just if every backup, the game's or a pack's, is a
 test "neither lost output nor Ctrl-C hides that a damaged backup went back" with scenarios {
   with_two_packs(() => {
     _ = install("a")
-    write_file("game/.modpack/store/1-out-0", "noise")
+    write_file("game/{sky_backup}", "noise")
     process = start_command("{each("rollback", "install b")} --game game", has_piped_output: true)
     if each(true, false) {
       process.close_output()
@@ -2053,10 +2057,26 @@ fn with_abc(test_it: fn()) {
   })
 }
 
+// A switch of a, b and c changes the disk in this order: it syncs its journal (1), takes the three
+// files out (2 to 4), syncs the store and the game (5 and 6), and puts the others in (7 to 9).
+const taking_a_out = 2
+const taking_b_out = 3
+const putting_a_in = 7
+const putting_b_in = 8
+
+// Such a switch has been recorded within this many changes.
+const whole_switch = 16
+
+// The first install numbers its backups as they leave the game, and its one mod's downloads
+// likewise.
+const backup_of_a: Str = ".modpack/store/1-out-0"
+const backup_of_c: Str = ".modpack/store/1-out-2"
+const download_of_c: Str = ".modpack/store/1-0-2"
+
 test "an update after a killed rollback leaves no old version" with scenarios {
   with_abc(() => {
     _ = install("p")
-    expect scene.kill_after("rollback", 3) and game_contents() == ["c=mod"]
+    expect scene.kill_after("rollback", taking_b_out) and game_contents() == ["c=mod"]
     for name in abc { write_file("game/{name}", "v2") }
     if each(false, true) { expect status().exit_code == 0 }
     ran = roll_back_updated()
@@ -2068,7 +2088,7 @@ test "an update after a killed rollback leaves no old version" with scenarios {
 
 test "an update after a killed install leaves no old version" with scenarios {
   with_abc(() => {
-    expect scene.kill_after("install p", 3) and game_contents() == ["c=v1"]
+    expect scene.kill_after("install p", taking_b_out) and game_contents() == ["c=v1"]
     for name in abc { write_file("game/{name}", "v2") }
     if each(false, true) { expect status().exit_code == 0 }
     expect install("p --updated").exit_code == 0 and roll_back().exit_code == 0
@@ -2081,15 +2101,17 @@ test "a backup that's lost after a kill is named, and the mod's files don't pass
   scenarios.run(main, autostart: false, files: [("game/a", "own a"), ("game/b", "own b")], () => {
     write_pack("p", ["m"])
     for name in ["a", "b", "n", "z"] { write_file("p/m/files/{name}", "mod") }
-    expect scene.kill_after("install p", 8) and game_contents() == ["a=mod", "b=mod", "n=mod"]
-    remove_file("game/.modpack/store/1-out-0")
+    putting_n_in = 8  // Only two files go out here, so the third is in by then.
+    expect scene.kill_after("install p", putting_n_in)
+      and game_contents() == ["a=mod", "b=mod", "n=mod"]
+    remove_file("game/{backup_of_a}")
     for command in ["status", "status", "rollback", "rollback --updated", "install p --updated"] {
       ran = run_command("{command} --game game")
       expect ran.exit_code == 1 and ran.stdout == ""
       expect ran.stderr.contains("the backup of a is missing")
     }
 
-    write_file(each("game/a", "game/.modpack/store/1-out-0"), "own a")
+    write_file(each("game/a", "game/{backup_of_a}"), "own a")
     expect status().stdout == "no pack is installed\n"
     expect game_contents() == ["a=own a", "b=own b"] and not has_own_folder()
   })
@@ -2098,7 +2120,8 @@ test "a backup that's lost after a kill is named, and the mod's files don't pass
 test "a deletion after a kill is refused only where it can't be told from a lost backup"
     with scenarios {
   // The file that's deleted hasn't left yet, or is back and isn't the last one that is.
-  (point, as_killed, deleted) = each((2, "b=mod c=mod", "c"), (8, "a=v1 b=v1", "a"))
+  (point, as_killed, deleted) =
+    each((taking_a_out, "b=mod c=mod", "c"), (putting_b_in, "a=v1 b=v1", "a"))
   with_abc(() => {
     _ = install("p")
     expect scene.kill_after("rollback", point) and game_contents().join(" ") == as_killed
@@ -2112,11 +2135,11 @@ test "where a deletion can't be told from a lost backup, the refusal's way on wo
     with scenarios {
   with_abc(() => {
     _ = install("p")
-    expect scene.kill_after("rollback", 7) and game_contents() == ["a=v1"]
+    expect scene.kill_after("rollback", putting_a_in) and game_contents() == ["a=v1"]
     remove_file("game/a")
     expect roll_back_updated() == refusal(
       "an unfinished switch can't be undone: either a has been deleted, or the file that was to go "
-        + "there is missing from .modpack/store/1-out-0. Put each file back at that place in "
+        + "there is missing from {backup_of_a}. Put each file back at that place in "
         + "the store, and try again. Or run `modpack status` with --anyway, to go on without them"
     )
 
@@ -2130,8 +2153,8 @@ test "where a deletion can't be told from a lost backup, the refusal's way on wo
 test "a download that's lost after a kill stops nothing, if it clearly hadn't gone in"
     with scenarios {
   with_abc(() => {
-    expect scene.kill_after("install p", 7) and game_contents() == ["a=mod"]
-    remove_file("game/.modpack/store/1-0-2")
+    expect scene.kill_after("install p", putting_a_in) and game_contents() == ["a=mod"]
+    remove_file("game/{download_of_c}")
     expect status().exit_code == 0 and game_contents() == ["a=v1", "b=v1", "c=v1"]
   })
 }
@@ -2140,8 +2163,8 @@ test "a file with the same bytes stands in for a backup that's lost or damaged a
     with scenarios {
   with_abc(() => {
     write_file("p/m/files/a", "v1")
-    expect scene.kill_after("install p", 7) and game_contents() == ["a=v1"]
-    backup = "game/.modpack/store/1-out-0"
+    expect scene.kill_after("install p", putting_a_in) and game_contents() == ["a=v1"]
+    backup = "game/{backup_of_a}"
     if each(true, false) { remove_file(backup) } else { write_file(backup, "noise") }
     expect status().exit_code == 0 and game_contents() == ["a=v1", "b=v1", "c=v1"]
   })
@@ -2149,7 +2172,7 @@ test "a file with the same bytes stands in for a backup that's lost or damaged a
 
 test "records that are lost after a kill are refused, and the way on works" with scenarios {
   with_abc(() => {
-    expect scene.kill_after("install p", 7) and game_contents() == ["a=mod"]
+    expect scene.kill_after("install p", putting_a_in) and game_contents() == ["a=mod"]
     for name in each(["journal.json"], ["state.json"], ["state.json", "store"]) {
       main_host().run_function(() => io.Folder.open_to_edit("game/.modpack").remove_tree(name))
     }
@@ -2165,7 +2188,7 @@ test "records that are lost after a kill are refused, and the way on works" with
 test "an update after a kill survives a second failure during the recovery" with scenarios {
   with_abc(() => {
     _ = install("p")
-    expect scene.kill_after("rollback", 8) and game_contents() == ["a=v1", "b=v1"]
+    expect scene.kill_after("rollback", putting_b_in) and game_contents() == ["a=v1", "b=v1"]
     for name in ["a", "c"] { write_file("game/{name}", "v2") }
     main_host().run_function(() => io.sync_tree("game"))  // Or a power cut could take that back.
     _ = simulate(() => status())
@@ -2176,7 +2199,7 @@ test "an update after a kill survives a second failure during the recovery" with
 test "an earlier version's journal is undone past an update too" with scenarios {
   with_abc(() => {
     _ = install("p")
-    if not scene.kill_after("rollback", each(0..16)) { return }
+    if not scene.kill_after("rollback", each(0..whole_switch)) { return }
     saved = read_file("game/.modpack/journal.json") else panic("the switch is unfinished")
     (older, some(_)) = saved.cut_text(`,"contents":`) else panic("this version saves that")
     write_file("game/.modpack/journal.json", older + "}")
@@ -2191,9 +2214,9 @@ test "what was odd before a kill isn't taken for an update" with scenarios {
     _ = install("p")
     write_file("game/A", "my twin")
     write_file("game/b", "my edit")
-    write_file("game/.modpack/store/1-out-2", "damaged")
+    write_file("game/{backup_of_c}", "damaged")
     before = (game_contents(), status().stdout)
-    if not scene.kill_after("rollback", each(0..16)) { return }
+    if not scene.kill_after("rollback", each(0..whole_switch)) { return }
     report = status().stdout
     expect (game_contents(), report) == before and scene.kept_files().is_empty()
     expect roll_back().exit_code == 4
@@ -2203,7 +2226,9 @@ test "what was odd before a kill isn't taken for an update" with scenarios {
 
 test "a killed switch isn't undone through a link" with scenarios {
   with_two_packs(() => {
-    expect scene.kill_after("install a", 12) and read_file("game/Data/Sky") == "a sky"
+    // Two moves out, two new folders and six syncs come first, and the sky is the second file in.
+    putting_sky_in = 12
+    expect scene.kill_after("install a", putting_sky_in) and read_file("game/Data/Sky") == "a sky"
     move_behind_link("Data")
     ran = status()
     expect ran.exit_code == 1 and ran.stderr.contains("Data/Sky is behind Data")

@@ -1,9 +1,10 @@
-// These tests run the real main on a simulated machine.
+// Runs the real main on a simulated machine. The tests of the commands on a game are in
+// end_to_end/, which has a file for each subject.
 import file_details
 import io
 import tasks
 import server/scenarios {
-  CommandResult, check_all_or_nothing, check_concurrent, power_loss, main_host, read_file,
+  CommandResult, check_all_or_nothing, check_concurrent, main_host, power_loss, read_file,
   remove_file, run_command, start_command, wait, write_file,
 }
 import ./digest
@@ -16,16 +17,12 @@ import ./scene {
   write_delays, write_pack, write_patch,
 }
 import ./upsets { KillPoint, Killed, Victim, Upset, Upsets, WayOn }
+import ./end_to_end/fixtures {
+  Update, config_backup, plain, sky_backup, with_a, with_b, with_plain_game, with_two_packs,
+  with_winter, write_recased_pack,
+}
 
-const plain: List<Text> = ["Config.ini=own config", "Data/", "Data/Sky=own sky"]
-
-// A backup is named for the switch that took it out, and its place among that switch's files. These
-// are what a first install makes, if it covers the sky and then the config, as the pack a does.
-const sky_backup: Str = ".modpack/store/1-out-0"
-const config_backup: Str = ".modpack/store/1-out-1"
-
-fn with_plain_game(test_it: fn()) {
-  files: [(Str, [u8])] = [("game/Config.ini", "own config"), ("game/Data/Sky", "own sky")]
+pub fn with_machine(files: [(Str, [u8])] = [], test_it: fn()) {
   scenarios.run(main, autostart: false, files: files, test_it)
 }
 
@@ -243,21 +240,6 @@ test "whichever mod is slow, trouble with a file stops just the installs that th
   )
 }
 
-// Each path in a source is spelled with the next of `capitals`.
-fn write_recased_pack(capitals: [u32; 6]) {
-  files: List<(Str, Text)> = [
-    ("files/data/sky", "new sky"),
-    ("files/maps/isle", "isle"),
-    ("files/maps/bay", "bay"),
-    ("patches/config.ini.patch", patch.between("own config", "new config").encode()),
-  ]
-
-  write_pack("p", ["m", "broken?"])
-  for at, (path, text) in files { write_file("p/m/{scene.recase(path, capitals[at])}", text) }
-  write_file("p/broken/{scene.recase("files/x", capitals[4])}", "x")
-  write_file("p/broken/{scene.recase("source.json", capitals[5])}", `{"breaks_after_files": 0}`)
-}
-
 test "the letter case of any name in a source makes no difference" (capitals: [u32; 6])
     with scenarios {
   with_plain_game(() => {
@@ -276,7 +258,7 @@ test "the letter case of any name in a source makes no difference" (capitals: [u
 }
 
 test "stray files in patches/ are ignored" with scenarios {
-  scenarios.run(main, autostart: false, files: [("game/Data/Sky.txt", "v1")], () => {
+  with_machine([("game/Data/Sky.txt", "v1")], () => {
     write_pack("Strays", ["snow"])
     write_file("Strays/snow/patches/Data/Sky.txt.PATCH", patch.between("v1", "v1+snow").encode())
     for name in [".DS_Store", "README.txt", "Data/Sky.txt.patch.bak", "Data/.patch"] {
@@ -359,7 +341,7 @@ test "a pack that can't be laid over the game is refused" with scenarios {
 test "an optional mod that doesn't fit is left out, and later patches see none of its files"
     with scenarios {
   files: [(Str, [u8])] = [("game/Docs/manual.txt", "manual"), ("game/a.txt", "plain")]
-  scenarios.run(main, autostart: false, files: files, () => {
+  with_machine(files, () => {
     write_pack("Misfit", ["base", "extra?", "polish"])
     write_file("Misfit/base/files/a.txt", "base")
     for path in ["a.txt", "docs"] { write_file("Misfit/extra/files/{path}", "extra") }
@@ -376,7 +358,7 @@ test "an optional mod that doesn't fit is left out, and later patches see none o
 }
 
 test "a mod that needs a folder where the game has a file doesn't fit" with scenarios {
-  scenarios.run(main, autostart: false, files: [("game/Docs", "a file")], () => {
+  with_machine([("game/Docs", "a file")], () => {
     write_pack("Reverse", ["guide?", "base"])
     write_file("Reverse/guide/files/docs/guide.txt", "guide")
     write_file("Reverse/base/files/a.txt", "base")
@@ -510,21 +492,6 @@ test "a pack is refused if a mod needs a later one, or misspells a name" with sc
   })
 }
 
-fn with_winter(mods: [Str], test_it: fn()) {
-  files: [(Str, [u8])] = [
-    ("game/Data/Sky.txt", "sky"),
-    ("game/Settings.ini", "v1"),
-    ("Winter/snow/files/data/sky.txt", "snow"),
-    ("Winter/sleds/files/Sled.txt", "sled"),
-    ("Winter/huskies/files/Dog.txt", "husky"),
-  ]
-
-  scenarios.run(main, autostart: false, files: files, () => {
-    write_pack("Winter", mods)
-    test_it()
-  })
-}
-
 test "a needed mod counts though all of its files are replaced" with scenarios {
   with_winter(["snow?", "sleds? needs snow snow", "aurora"], () => {
     write_delays("Winter/snow", 0, 150)
@@ -646,38 +613,6 @@ test "a later patch is judged by an add-on's file only if the add-on stays in" w
   })
 }
 
-// Both packs patch the game's own config. Between them, they also replace a file, spell a folder in
-// two ways, and have a file where the other has a folder.
-fn with_two_packs(test_it: fn()) {
-  with_plain_game(() => {
-    write_pack("a", ["m"])
-    write_patch("a/m", "config.ini", "own config", "a config")
-    write_file("a/m/files/data/sky", "a sky")
-    write_file("a/m/files/Maps/Isle/hut", "a hut")
-    write_pack("b", ["m", "gone?"])
-    write_patch("b/m", "config.ini", "own config", "b config")
-    write_file("b/m/files/maps/isle", "b isle")
-    test_it()
-  })
-}
-
-const with_a: List<Text> = [
-  "Config.ini=a config",
-  "Data/",
-  "Data/Sky=a sky",
-  "Maps/",
-  "Maps/Isle/",
-  "Maps/Isle/hut=a hut",
-]
-
-const with_b: List<Text> = [
-  "Config.ini=b config",
-  "Data/",
-  "Data/Sky=own sky",
-  "maps/",
-  "maps/isle=b isle",
-]
-
 test "a second pack takes the place of the first, and rollbacks go back through both"
     with scenarios {
   with_two_packs(() => {
@@ -726,7 +661,7 @@ test "a file that the game spells in two ways is neither patched nor replaced" w
 
 test "a second spelling of an installed file is the player's, and doesn't block a rollback"
     with scenarios {
-  scenarios.run(main, autostart: false, files: [("game/A.INI", "plain")], () => {
+  with_machine([("game/A.INI", "plain")], () => {
     write_pack("Twins", ["tweak"])
     for name in ["a.ini", "new.INI"] { write_file("Twins/tweak/files/{name}", "tweak") }
     report = CommandResult {
@@ -998,7 +933,7 @@ test "an install exits with 4 just if it puts a damaged backup back in the game"
 }
 
 test "a damaged backup that a patch needs stops the install, and no mod is blamed" with scenarios {
-  scenarios.run(main, autostart: false, files: [("game/Sky.txt", "v1")], () => {
+  with_machine([("game/Sky.txt", "v1")], () => {
     write_pack("Fixes", [each("fix?", "fix"), "top"])
     write_patch("Fixes/fix", "Sky.txt", "v1", "v1+fix")
     write_file("Fixes/fix/files/New.txt", "new")
@@ -1185,7 +1120,7 @@ test "a rollback's report doesn't credit a mod with what the player changed or d
 
 test "installs, rollbacks and a player's changes in any order go as the model says" (steps: Steps)
     with scenarios {
-  scenarios.run(main, autostart: false, () => player.play(steps))
+  with_machine(() => player.play(steps))
 }
 
 fn each_change() -> Step {
@@ -1201,7 +1136,7 @@ test "any change under one pack, and any under the next, go as the model says" w
     each_change(),
   ]
 
-  scenarios.run(main, autostart: false, () => player.play(steps))
+  with_machine(() => player.play(steps))
 }
 
 test "any changes after a pack of patches has been replaced go as the model says" with scenarios {
@@ -1213,7 +1148,7 @@ test "any changes after a pack of patches has been replaced go as the model says
     each(Step.write(:config), Step.roll_back, Step.install(Set.of([Spot.config, :sky]))),
   ]
 
-  scenarios.run(main, autostart: false, () => player.play(steps))
+  with_machine(() => player.play(steps))
 }
 
 test "any change under two packs is carried across an update as the model says" with scenarios {
@@ -1227,7 +1162,7 @@ test "any change under two packs is carried across an update as the model says" 
     each(Step.roll_back_updated(mine), Step.install_updated(Set.of([Spot.sky, :deep]), mine)),
   ]
 
-  scenarios.run(main, autostart: false, () => player.play(steps))
+  with_machine(() => player.play(steps))
 }
 
 test "a file that the player puts in place of a folder, or the reverse, is safe" with scenarios {
@@ -1248,7 +1183,7 @@ test "a file that the player puts in place of a folder, or the reverse, is safe"
     :delete(:shallow),
   ]
 
-  scenarios.run(main, autostart: false, () => player.play(steps))
+  with_machine(() => player.play(steps))
 }
 
 test "installing the same again adds no rollback, unless it has something to repair"
@@ -1277,7 +1212,7 @@ test "installing the same again adds no rollback, though a folder would now be s
     :install_again,
   ]
 
-  scenarios.run(main, autostart: false, () => player.play(steps))
+  with_machine(() => player.play(steps))
 }
 
 test "installing the same again adds no rollback, though a capital changes its files' order"
@@ -1404,19 +1339,6 @@ fn Use.write(self) {
   if self is :patched_and_failed | :added_and_failed { write_patch("p/a", "nothing", "x", "y") }
 }
 
-type Update = write | write_the_same | delete | write_in_capitals
-
-fn Update.make(self, path: Str) {
-  was = read_file("game/{path}")
-  if was is not none and self is :delete | :write_in_capitals { remove_file("game/{path}") }
-  match self {
-    :write => write_file("game/{path}", "new config")
-    :write_the_same => if was is some(text) { write_file("game/{path}", text) }
-    :write_in_capitals => write_file("game/{path.upper_ascii()}", "new config")
-    :delete => {}
-  }
-}
-
 test "an update during the downloads refuses just the installs that rest on what it changed"
     with scenarios {
   (use, update) = (each(Use.all), each(Update.all))
@@ -1508,7 +1430,7 @@ test "a file that appears during the downloads isn't taken for the installed pac
 test "a rollback doesn't cover an update with an earlier pack's patch of the old version"
     with scenarios {
   files: [(Str, [u8])] = [("game/Sky.txt", "v1"), ("game/Trees.txt", "oak")]
-  scenarios.run(main, autostart: false, files: files, () => {
+  with_machine(files, () => {
     write_pack("Winter", ["snow"])
     write_patch("Winter/snow", "Sky.txt", "v1", "v1+snow")
     write_pack("Spring", ["bloom"])
@@ -1868,7 +1790,7 @@ test "a pack is carried across two updates, and no old version comes back" with 
     ("game/Settings.ini", "v1"),
     ("game/keys.cfg", "k1"),
   ]
-  scenarios.run(main, autostart: false, files: files, () => {
+  with_machine(files, () => {
     write_pack("Winter", ["snow", "tweak?", "wasd"])
     write_file("Winter/snow/files/data/sky.txt", "snow")
     write_file("Winter/snow/files/Maps/Glacier.txt", "ice")
@@ -2046,7 +1968,7 @@ const abc: List<Text> = ["a", "b", "c"]
 
 // The game's a, b and c hold v1, and the pack p covers them.
 fn with_abc(test_it: fn()) {
-  scenarios.run(main, autostart: false, () => {
+  with_machine(() => {
     write_pack("p", ["m"])
     for name in abc {
       write_file("game/{name}", "v1")
@@ -2098,7 +2020,7 @@ test "an update after a killed install leaves no old version" with scenarios {
 
 test "a backup that's lost after a kill is named, and the mod's files don't pass for the game"
     with scenarios {
-  scenarios.run(main, autostart: false, files: [("game/a", "own a"), ("game/b", "own b")], () => {
+  with_machine([("game/a", "own a"), ("game/b", "own b")], () => {
     write_pack("p", ["m"])
     for name in ["a", "b", "n", "z"] { write_file("p/m/files/{name}", "mod") }
     putting_n_in = 8  // Only two files go out here, so the third is in by then.
@@ -2247,23 +2169,19 @@ test "whatever changes after a kill is a change to the previous setup, or is nam
   changes: Upsets,
   way_on: WayOn,
 ) with scenarios {
-  scenarios.run(main, autostart: false, () => upsets.play(killed, point, changes, way_on))
+  with_machine(() => upsets.play(killed, point, changes, way_on))
 }
 
 test "an update of every file is safe, wherever a switch was killed" with scenarios {
   (killed, point) = (each(Killed.all), each(0..=upsets.longest_switch))
   changes: List<Upset> = each(Victim.all.map(victim => Upset.write(victim)), [Upset.recase_folders])
-  scenarios.run(main, autostart: false, () => upsets.play(killed, point, changes))
+  with_machine(() => upsets.play(killed, point, changes))
 }
 
 test "a refusal names all that has to be put back, even two files for one path" with scenarios {
   point = each(0..=upsets.longest_switch)
   changes: List<Upset> = [:delete(:a), :delete(:b), :lose(u8(each(0..4)))]
-  scenarios.run(
-    main,
-    autostart: false,
-    () => upsets.play(:back_to_plain, point, changes, :put_back),
-  )
+  with_machine(() => upsets.play(:back_to_plain, point, changes, :put_back))
 }
 
 test "no one file's loss goes unnoticed, wherever a switch was killed" with scenarios {
@@ -2276,7 +2194,7 @@ test "no one file's loss goes unnoticed, wherever a switch was killed" with scen
     Upset.lose(u8(each(0..8)))
   }
 
-  scenarios.run(main, autostart: false, () => upsets.play(killed, point, [change]))
+  with_machine(() => upsets.play(killed, point, [change]))
 }
 
 // Under a and then b, the player has changed a file of each, and an update has rewritten another.
@@ -2345,7 +2263,7 @@ test "two commands at once act as if one ran after the other" with scenarios {
 }
 
 test "make-patch prints a patch that applies" with scenarios {
-  scenarios.run(main, autostart: false, files: [("a", "x\ny\n"), ("b", "x\nz\n")], () => {
+  with_machine([("a", "x\ny\n"), ("b", "x\nz\n")], () => {
     expect patch.decode(run_command("make-patch a b").stdout).apply("x\ny\n") == "x\nz\n".bytes
     expect run_command("make-patch a c") == refusal("\"c\": no such file or folder")
     expect run_command("make-patch a").exit_code == 2

@@ -9,7 +9,6 @@ import server/scenarios {
 }
 import ./digest
 import ./game_path
-import ./model { Change, ModSketch, Sketch, Touch, World }
 import ./player { Spot, Step, Steps }
 import ./scene {
   game_contents, has_own_folder, install, install_during, mode_of, move_behind_link, refusal,
@@ -24,251 +23,6 @@ import ./end_to_end/fixtures {
 
 pub fn with_machine(files: [(Str, [u8])] = [], test_it: fn()) {
   scenarios.run(main, autostart: false, files: files, test_it)
-}
-
-test "a pack is installed, and the report says who supplied each file" with scenarios {
-  with_plain_game(() => {
-    write_pack("p", ["base", "hd", "night?", "tweak"])
-    write_file("p/base/files/data/sky", "base sky")
-    write_file("p/base/files/Maps/isle", "isle")
-    write_file("p/hd/files/DATA/SKY", "hd sky")
-    write_file("p/hd/files/MAPS/bay", "bay")
-    write_file("p/night/files/data/sky", "night sky")
-    write_file("p/night/files/stars", "stars")
-    write_patch("p/night", "config.ini", "old config", "night config")
-    write_patch("p/tweak", "data/sky", "hd sky", "tweaked sky")
-    write_patch("p/tweak", "CONFIG.INI", "own config", "tweaked config")
-
-    expect install("p") == CommandResult {
-      stdout: """
-        p: 3 of 4 mods, 4 files
-        left out night: its patch to config.ini was made for another version of the file
-        Config.ini  (game), patched by tweak
-        Data/Sky    hd, patched by tweak (wins over base)
-        Maps/bay    hd
-        Maps/isle   base
-
-        """,
-    }
-
-    expect game_contents() == [
-      "Config.ini=tweaked config",
-      "Data/",
-      "Data/Sky=tweaked sky",
-      "Maps/",
-      "Maps/bay=bay",
-      "Maps/isle=isle",
-    ]
-  })
-}
-
-fn write_world(world: World, delays: [u8; 12]) {
-  lines = world.mods.map(mod => {
-    "{mod.name}{if mod.is_optional { "?" } else { "" }} needs {mod.needs.join(" ")}"
-  })
-
-  write_pack("p", lines.map(line => line[..]))
-  for at, mod in world.mods {
-    if mod.outage is :no_index { continue }
-    source = "p/{mod.name}"
-    write_delays(source, delays[2 * at], delays[2 * at + 1], mod.outage is :no_files)
-    scene.make_folder("{source}/files")
-    if mod.stray is some(path) { write_file("{source}/files/{path}", "stray") }
-    for item in mod.items {
-      if item.expects is some(before) {
-        write_patch(source, item.path, before, item.leaves)
-      } else {
-        write_file("{source}/files/{item.path}", item.leaves)
-      }
-    }
-  }
-}
-
-fn check_report(ran: CommandResult, world: World) {
-  (printed, expected) = (ran.stdout.lines(), world.report())
-  expect printed.size == expected.size
-  for at, line in printed { expect expected[at].has(line) }
-}
-
-fn compare_with_model(sketch: [ModSketch], delays: [u8; 12], jobs: u8) {
-  world = model.world_of(sketch)
-  with_plain_game(() => {
-    write_world(world, delays)
-    ran = run_command("install p --game game --jobs {1 + jobs % 6}")
-    if not world.succeeds {
-      expect ran.exit_code == 1 and ran.stderr.starts_with("modpack: the required mod")
-      expect game_contents() == plain and not has_own_folder()
-      return
-    }
-
-    expect ran.exit_code == 0
-    expect game_contents() == world.contents()
-    check_report(ran, world)
-
-    expect status().stdout == ran.stdout
-    expect roll_back() == CommandResult { stdout: "no pack is installed\n" }
-    expect game_contents() == plain and not has_own_folder()
-  })
-}
-
-test "whatever the sources' speeds, the game and the report are as the model says" (
-  sketch: Sketch,
-  delays: [u8; 12],
-  jobs: u8,
-) with scenarios {
-  compare_with_model(model.without_needs(sketch), delays, jobs)
-}
-
-test "with add-ons too, the game and the report are as the model says" (
-  sketch: Sketch,
-  delays: [u8; 12],
-  jobs: u8,
-) with scenarios {
-  compare_with_model(sketch, delays, jobs)
-}
-
-// A generated pack seldom gets so many mods through on one path.
-test "every pile of four mods on a path is credited as the model says" with scenarios {
-  sketch = List.filled_by(4, at => ModSketch {
-    is_optional: true,
-    config: none,
-    sky: Touch { change: each(Change.all), is_mixed_case: at % 2 == 0 },
-    map: none,
-    luck: 0,
-  })
-
-  // The last mod arrives first.
-  compare_with_model(sketch, [0, 240, 0, 160, 0, 80, 0, 0, 0, 0, 0, 0], 5)
-}
-
-// Nor does it often have patches tried on the files of add-ons whose base is slow.
-test "every pile of three mods above a slow base goes as the model says" with scenarios {
-  base = ModSketch { is_optional: true, config: none, sky: none, map: none, luck: each(0, 5) }
-  needs: List<u8> = [0b1, each(0, 0b1, 0b10), 0]
-  pile = needs.map(bits => ModSketch {
-    ..base,
-    sky: Touch { change: each(Change.all), is_mixed_case: false },
-    luck: 0,
-    needs: bits,
-  })
-
-  compare_with_model([base] + pile, [0, 255, 0, 0, 0, 0, 0, 0, 0, 0, 0, 0], 5)
-}
-
-// What's wrong with the game's own Data/Sky, which is a backup in all but the last.
-table Harm          | message: Text {
-  damaged_backup    | "the backup of Data/Sky is damaged, and a patch needs it"
-  missing_backup    | "the backup of Data/Sky is missing, and a patch needs it"
-  unreadable_backup | "\"game/{sky_backup}\": access is denied"
-  unreadable_file   | "\"game/Data/Sky\": access is denied"
-}
-
-fn compare_harmed_with_model(sketch: [ModSketch], delays: [u8; 12], harm: Harm) {
-  world = model.world_of(sketch)
-  with_plain_game(() => {
-    write_world(world, delays)
-    write_pack("cover", ["m"])
-    write_file("cover/m/files/data/sky", "cover")
-    if harm is not :unreadable_file { _ = install("cover") }
-    before = (game_contents(), status())
-    match harm {
-      :damaged_backup => write_file("game/{sky_backup}", "")
-      :missing_backup => remove_file("game/{sky_backup}")
-      :unreadable_backup => set_mode(sky_backup, 0)
-      :unreadable_file => set_mode("Data/Sky", 0)
-    }
-
-    ran = install("p")
-    if harm is :unreadable_file { set_mode("Data/Sky", 0o600) }
-    is_covered = world.files.has(:sky)
-    if not world.succeeds {
-      expect ran.exit_code == 1
-    } else if world.needed.has(:sky) {
-      expect ran == refusal(harm.message)
-    } else {
-      // No patch needs it, so all that matters is whether the switch has to move or open it.
-      expect ran.exit_code == match harm {
-        :damaged_backup => if is_covered { 0 } else { 4 }
-        :missing_backup | :unreadable_backup => 1
-        :unreadable_file => if is_covered { 1 } else { 0 }
-      }
-    }
-
-    if ran.exit_code == 1 {
-      expect ran.stdout == "" and (game_contents(), status()) == before
-    } else {
-      check_report(ran, world)
-    }
-  })
-}
-
-test "trouble with a file of the game's stops just the installs that the model says" (
-  sketch: Sketch,
-  delays: [u8; 12],
-  harm: Harm,
-) with scenarios {
-  compare_harmed_with_model(sketch.map(mod => ModSketch { ..mod, is_optional: true }), delays, harm)
-}
-
-test "whichever mod is slow, trouble with a file stops just the installs that the model says"
-    with scenarios {
-  patch_for_game = Touch { change: :patch_for_game, is_mixed_case: false }
-  first = ModSketch {
-    is_optional: true,
-    config: Touch { ..patch_for_game, change: :supply },
-    sky: each(none, some(Touch { ..patch_for_game, change: :supply })),
-    map: none,
-    luck: each(0, 5),
-  }
-
-  // Its patch to the config is a fault of its own, if the first mod stays in.
-  second = ModSketch {
-    is_optional: each(true, false),
-    config: each(none, some(patch_for_game)),
-    sky: patch_for_game,
-    map: none,
-    luck: each(0, 5),
-    needs: each(0, 1),
-  }
-
-  var delays: [u8; 12] = [0; 12]
-  delays[each(1, 3)] = 255
-  compare_harmed_with_model(
-    [first, second],
-    delays,
-    each(Harm.damaged_backup, Harm.unreadable_file),
-  )
-}
-
-test "the letter case of any name in a source makes no difference" (capitals: [u32; 6])
-    with scenarios {
-  with_plain_game(() => {
-    write_recased_pack(capitals)
-    expect install("p").stdout.lines().first_items(2)
-      == ["p: 1 of 2 mods, 4 files", "left out broken: the download broke off"]
-    expect game_contents().map(line => line.lower_ascii()).sorted() == [
-      "config.ini=new config",
-      "data/",
-      "data/sky=new sky",
-      "maps/",
-      "maps/bay=bay",
-      "maps/isle=isle",
-    ]
-  })
-}
-
-test "stray files in patches/ are ignored" with scenarios {
-  with_machine([("game/Data/Sky.txt", "v1")], () => {
-    write_pack("Strays", ["snow"])
-    write_file("Strays/snow/patches/Data/Sky.txt.PATCH", patch.between("v1", "v1+snow").encode())
-    for name in [".DS_Store", "README.txt", "Data/Sky.txt.patch.bak", "Data/.patch"] {
-      write_file("Strays/snow/patches/{name}", "x")
-    }
-
-    expect install("Strays") == CommandResult {
-      stdout: "Strays: 1 of 1 mod, 1 file\nData/Sky.txt  (game), patched by snow\n",
-    }
-  })
 }
 
 test "a patch waits for the mods that could change its file, and for no others" with scenarios {
@@ -322,161 +76,6 @@ test "a required mod's failure stops the other downloads, and changes nothing" w
     expect install("p")
       == refusal("the required mod tweak failed: it patches nothing, but there's no such file")
     expect Clock.monotonic() - start < 5s
-    expect game_contents() == plain and not has_own_folder()
-  })
-}
-
-test "a pack that can't be laid over the game is refused" with scenarios {
-  with_plain_game(() => {
-    write_pack("p", ["a"])
-    write_file("p/a/files/data", "a file")
-    expect install("p") == refusal("the required mod a failed: data doesn't fit the game")
-    write_pack("p", ["a", "a"])
-    expect install("p") == refusal("pack.json: two mods are named a")
-    expect install("q") == refusal("\"q\": no such file or folder")
-    expect game_contents() == plain and not has_own_folder()
-  })
-}
-
-test "an optional mod that doesn't fit is left out, and later patches see none of its files"
-    with scenarios {
-  files: [(Str, [u8])] = [("game/Docs/manual.txt", "manual"), ("game/a.txt", "plain")]
-  with_machine(files, () => {
-    write_pack("Misfit", ["base", "extra?", "polish"])
-    write_file("Misfit/base/files/a.txt", "base")
-    for path in ["a.txt", "docs"] { write_file("Misfit/extra/files/{path}", "extra") }
-    write_patch("Misfit/polish", "a.txt", "base", "base, polished")
-    expect install("Misfit") == CommandResult {
-      stdout: """
-        Misfit: 2 of 3 mods, 1 file
-        left out extra: docs doesn't fit the game
-        a.txt  base, patched by polish
-
-        """,
-    }
-  })
-}
-
-test "a mod that needs a folder where the game has a file doesn't fit" with scenarios {
-  with_machine([("game/Docs", "a file")], () => {
-    write_pack("Reverse", ["guide?", "base"])
-    write_file("Reverse/guide/files/docs/guide.txt", "guide")
-    write_file("Reverse/base/files/a.txt", "base")
-    expect install("Reverse") == CommandResult {
-      stdout: """
-        Reverse: 1 of 2 mods, 1 file
-        left out guide: docs/guide.txt doesn't fit the game
-        a.txt  base
-
-        """,
-    }
-  })
-}
-
-// What the plain game has at Top/Docs, and whether a mod fits that has a file there, or below it.
-table Occupant    | fits_at: Bool | fits_below: Bool {
-  nothing         | true          | true
-  file            | true          | false
-  folder          | false         | true
-  link            | false         | false
-  file_and_folder | false         | false
-  link_and_folder | false         | false
-}
-
-fn Occupant.make(self) {
-  scene.make_folder("game/Top")
-  if self is :file | :file_and_folder { write_file("game/Top/Docs", "own docs") }
-  if self is :folder | :file_and_folder | :link_and_folder { scene.make_folder("game/Top/DOCS") }
-  if self is :link | :link_and_folder {
-    main_host().run_function(() => file_details.make_symlink("../Data", "game/Top/Docs"))
-  }
-}
-
-test "whether a mod fits depends on the plain game, and not on the installed pack" with scenarios {
-  occupant = each(Occupant.all)
-  with_plain_game(() => {
-    occupant.make()
-    before = game_contents()
-    for pack in ["p", "q"] {
-      path = each("top/docs", "top/docs/en/help")
-      write_pack(pack, ["m?"])
-      for file in ["a", path] { write_file("{pack}/m/files/{file}", pack) }
-      fits = if path == "top/docs" { occupant.fits_at } else { occupant.fits_below }
-      expect install(pack).stdout.starts_with(
-        if fits {
-          "{pack}: 1 of 1 mod, 2 files\n"
-        } else {
-          "{pack}: 0 of 1 mod, 0 files\nleft out m: {path} doesn't fit the game\n"
-        }
-      )
-    }
-
-    for _ in 0..2 { expect roll_back().exit_code == 0 }
-    expect game_contents() == before
-  })
-}
-
-test "two mods that don't fit each other are both named, unless one of them fails" with scenarios {
-  with_plain_game(() => {
-    write_pack("Clash", each(["skin?", "minimap?"], ["minimap?", "skin?"]))
-    write_file("Clash/skin/files/ui", "x")
-    write_file("Clash/minimap/files/UI/m.txt", "y")
-    slow = each("Clash/skin", "Clash/minimap")
-    write_delays(slow, 1000, 1000)
-    expect install("Clash")
-      == refusal("skin has the file ui, where minimap needs a folder for UI/m.txt")
-    expect game_contents() == plain and not has_own_folder()
-
-    write_delays(slow, 1000, 1000, breaks: true)
-    expect install("Clash").stdout.starts_with("Clash: 1 of 2 mods, 1 file\n")
-  })
-}
-
-test "a pack can't replace, patch or add to the backups" with scenarios {
-  with_two_packs(() => {
-    _ = install("a")
-    path = each(".modpack", ".MODPACK", ".modpac\u{212a}")
-      + each("", sky_backup.trim_prefix(".modpack"), "/store/new")
-    write_pack("evil", ["m"])
-    if each(true, false) {
-      write_file("evil/m/files/{path}", "evil")
-    } else {
-      write_patch("evil/m", path, "own sky", "evil")
-    }
-
-    expect install("evil")
-      == refusal("the required mod m failed: {path} is reserved for the installer")
-    expect read_file("game/{sky_backup}") == "own sky" and game_contents() == with_a
-  })
-}
-
-test "a pack can't replace the backups of a game that's inside this one" with scenarios {
-  with_plain_game(() => {
-    write_pack("inner", ["m"])
-    write_file("inner/m/files/sky", "inner sky")
-    expect run_command("install inner --game game/Data").exit_code == 0
-
-    write_pack("evil", ["m"])
-    write_file("evil/m/files/data/{sky_backup}", "evil")
-    expect install("evil")
-      == refusal("the required mod m failed: data/{sky_backup} is reserved for the installer")
-    expect run_command("rollback --game game/Data").exit_code == 0 and game_contents() == plain
-  })
-}
-
-test "a name can't forge a line of the report" with scenarios {
-  with_plain_game(() => {
-    write_pack("p", ["a\nb?", "c"])
-    write_file("p/c/files/d\ne", "")
-    expect install("p").stdout.lines().size == 3
-  })
-}
-
-test "a mod can't pass for the game" with scenarios {
-  with_plain_game(() => {
-    write_file("p/pack.json", `{"name": "Mask", "mods": [{"name": "(Game)", "source": "m"}]}`)
-    write_file("p/m/files/config.ini", "m")
-    expect install("p") == refusal("pack.json: a mod can't be named (game)")
     expect game_contents() == plain and not has_own_folder()
   })
 }

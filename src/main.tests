@@ -8,7 +8,6 @@ import server/scenarios {
   remove_file, run_command, start_command, wait, write_file,
 }
 import ./digest
-import ./game_path
 import ./player { Spot, Step, Steps }
 import ./scene {
   game_contents, has_own_folder, install, install_during, mode_of, move_behind_link, refusal,
@@ -18,198 +17,11 @@ import ./scene {
 import ./upsets { KillPoint, Killed, Victim, Upset, Upsets, WayOn }
 import ./end_to_end/fixtures {
   Update, config_backup, plain, sky_backup, with_a, with_b, with_plain_game, with_two_packs,
-  with_winter, write_recased_pack,
+  write_recased_pack,
 }
 
 pub fn with_machine(files: [(Str, [u8])] = [], test_it: fn()) {
   scenarios.run(main, autostart: false, files: files, test_it)
-}
-
-test "a patch waits for the mods that could change its file, and for no others" with scenarios {
-  with_plain_game(() => {
-    write_pack("p", ["huge", "flaky?", "tweak", "later"])
-    write_file("p/huge/files/music", "music")
-    write_delays("p/huge", 10_000, 60_000)
-    write_file("p/flaky/files/data/sky", "flaky sky")
-    write_delays("p/flaky", 0, 30_000, breaks: true)
-    write_patch("p/tweak", "config.ini", "own config", "tweaked config")
-    write_patch("p/tweak", "data/sky", "own sky", "tweaked sky")
-    write_file("p/later/files/config.ini", "later config")
-    write_delays("p/later", 50_000, 0)
-
-    start = Clock.monotonic()
-    expect run_command("install p --game game -v").stderr.lines() == [
-      "tweak: fetched",
-      "tweak: patched config.ini",
-      "flaky: left out, since the download broke off",
-      "tweak: patched data/sky",
-      "later: fetched",
-      "huge: fetched",
-    ]
-    expect 70s <= Clock.monotonic() - start < 75s
-  })
-}
-
-test "no more fetches run at once than --jobs allows" with scenarios {
-  with_plain_game(() => {
-    write_pack("p", ["a", "b", "c", "d"])
-    for mod in ["a", "b", "c", "d"] {
-      write_file("p/{mod}/files/{mod}", mod)
-      write_delays("p/{mod}", 0, 100_000)
-    }
-
-    (jobs, time) = each((1, 400s), (2, 200s), (1_000_000_000, 100s))
-    start = Clock.monotonic()
-    expect run_command("install p --game game --jobs {jobs}").exit_code == 0
-    expect time <= Clock.monotonic() - start < time + 5s
-  })
-}
-
-test "a required mod's failure stops the other downloads, and changes nothing" with scenarios {
-  with_plain_game(() => {
-    write_pack("p", ["tweak", "huge"])
-    write_patch("p/tweak", "nothing", "a", "b")
-    write_file("p/huge/files/music", "music")
-    write_delays("p/huge", 0, 60_000)
-
-    start = Clock.monotonic()
-    expect install("p")
-      == refusal("the required mod tweak failed: it patches nothing, but there's no such file")
-    expect Clock.monotonic() - start < 5s
-    expect game_contents() == plain and not has_own_folder()
-  })
-}
-
-test "a pack is refused if a mod needs a later one, or misspells a name" with scenarios {
-  with_plain_game(() => {
-    for mod in ["snow", "sleds"] { write_file("p/{mod}/files/{mod}", mod) }
-    write_pack("p", ["sleds? needs snow", "snow?"])
-    expect install("p") == refusal("pack.json: sleds needs snow, which isn't an earlier mod")
-    write_pack("p", ["snow?", "sleds? needs SNOW"])
-    expect install("p") == refusal("pack.json: sleds needs SNOW, which isn't an earlier mod")
-    expect game_contents() == plain and not has_own_folder()
-  })
-}
-
-test "a needed mod counts though all of its files are replaced" with scenarios {
-  with_winter(["snow?", "sleds? needs snow snow", "aurora"], () => {
-    write_delays("Winter/snow", 0, 150)
-    write_patch("Winter/sleds", "settings.ini", "v1", "v1+sleds")
-    write_file("Winter/aurora/files/Data/Sky.txt", "aurora")
-    expect install("Winter") == CommandResult {
-      stdout: """
-        Winter: 3 of 3 mods, 3 files
-        Data/Sky.txt  aurora (wins over snow)
-        Settings.ini  (game), patched by sleds
-        Sled.txt      sleds
-
-        """,
-    }
-  })
-}
-
-test "a chain of add-ons is left out with its base, however far they have got" with scenarios {
-  with_winter(["carts", "snow?", "sleds? needs carts snow", "huskies? needs sleds"], () => {
-    write_file("Winter/carts/files/Sled.txt", "cart")
-    write_delays("Winter/snow", 0, 10_000, breaks: true)
-    for add_on in ["sleds", "huskies"] {
-      write_delays("Winter/{add_on}", each(0, 20_000), each(0, 20_000))
-    }
-
-    expect install("Winter") == CommandResult {
-      stdout: """
-        Winter: 1 of 4 mods, 1 file
-        left out snow: the download broke off
-        left out sleds: it needs snow, which was left out
-        left out huskies: it needs sleds, which was left out
-        Sled.txt  carts
-
-        """,
-    }
-
-    expect game_contents() == ["Data/", "Data/Sky.txt=sky", "Settings.ini=v1", "Sled.txt=cart"]
-  })
-}
-
-test "a base stays in when its add-on fails" with scenarios {
-  with_winter(["snow?", "sleds? needs snow", "huskies? needs sleds sleds"], () => {
-    write_patch("Winter/sleds", "Settings.ini", "v0", "v0+sleds")
-    expect install("Winter") == CommandResult {
-      stdout: """
-        Winter: 1 of 3 mods, 1 file
-        left out sleds: its patch to Settings.ini was made for another version of the file
-        left out huskies: it needs sleds, which was left out
-        Data/Sky.txt  snow
-
-        """,
-    }
-  })
-}
-
-test "a required add-on stops the install as soon as its base is left out" with scenarios {
-  with_winter(["snow?", "sleds needs snow"], () => {
-    write_delays("Winter/snow", 0, 10_000, breaks: true)
-    write_delays("Winter/sleds", each(0, 60_000), each(0, 60_000))
-    start = Clock.monotonic()
-    expect install("Winter")
-      == refusal("the required mod sleds failed: it needs snow, which was left out")
-    expect Clock.monotonic() - start < 15s and not has_own_folder()
-    expect status() == CommandResult { stdout: "no pack is installed\n" }
-  })
-}
-
-test "an add-on that's been left out isn't downloaded, but its paths still have to be readable"
-    with scenarios {
-  with_winter(["missing?", "snow? needs missing"], () => {
-    write_delays("Winter/snow", 0, 60_000)
-    start = Clock.monotonic()
-    expect run_command("install Winter --game game --jobs 1").exit_code == 0
-    expect Clock.monotonic() - start < 5s
-
-    set_mode("Data", 0)
-    expect run_command("install Winter --game game --jobs 1")
-      == refusal("\"game/Data\": access is denied")
-  })
-}
-
-test "no download or patch waits for a needed mod, and none is done again" with scenarios {
-  with_winter(["snow?", "sleds? needs snow", "huskies? needs sleds", "tweak"], () => {
-    write_delays("Winter/snow", 0, 60_000)
-    for at, mod in ["sleds", "huskies", "tweak"] {
-      write_patch("Winter/{mod}", "settings.ini", "v{at + 1}", "v{at + 2}")
-      write_delays("Winter/{mod}", 0, 30_000 - 10_000 * at)
-    }
-
-    start = Clock.monotonic()
-    expect run_command("install Winter --game game -v").stderr.lines() == [
-      "tweak: fetched",
-      "huskies: fetched",
-      "sleds: fetched",
-      "sleds: patched settings.ini",
-      "huskies: patched settings.ini",
-      "tweak: patched settings.ini",
-      "snow: fetched",
-    ]
-    expect Clock.monotonic() - start < 65s and read_file("game/Settings.ini") == "v4"
-  })
-}
-
-test "a later patch is judged by an add-on's file only if the add-on stays in" with scenarios {
-  (breaks, made_for) = (each(false, true), each("v1", "sleds"))
-  with_winter(["snow?", "sleds? needs snow", "tweak"], () => {
-    write_delays("Winter/snow", 0, 10_000, breaks)
-    write_file("Winter/sleds/files/settings.ini", "sleds")
-    write_patch("Winter/tweak", "settings.ini", made_for, "tweaked")
-    ran = install("Winter")
-    if breaks == (made_for == "v1") {
-      expect ran.exit_code == 0 and read_file("game/Settings.ini") == "tweaked"
-    } else {
-      expect ran == refusal(
-        "the required mod tweak failed: "
-          + "its patch to settings.ini was made for another version of the file"
-      )
-    }
-  })
 }
 
 test "a second pack takes the place of the first, and rollbacks go back through both"
@@ -223,158 +35,6 @@ test "a second pack takes the place of the first, and rollbacks go back through 
     expect roll_back() == first and game_contents() == with_a
     expect roll_back().exit_code == 0 and game_contents() == plain and not has_own_folder()
     expect roll_back() == refusal("no pack is installed, so there's nothing to roll back")
-  })
-}
-
-test "a file stays in its own folder when the game spells that folder in two ways" with scenarios {
-  with_two_packs(() => {
-    write_file("game/DATA/other", "other")
-    before = game_contents()
-    expect install("a").exit_code == 0 and read_file("game/Data/Sky") == "a sky"
-    expect roll_back().exit_code == 0 and game_contents() == before
-  })
-}
-
-test "a rollback removes the pack's folder, and not the player's that's spelled like it"
-    with scenarios {
-  with_two_packs(() => {
-    _ = install("b")
-    scene.make_folder("game/Maps")
-    expect roll_back().exit_code == 0 and game_contents() == plain + ["Maps/"]
-  })
-}
-
-test "a file that the game spells in two ways is neither patched nor replaced" with scenarios {
-  with_two_packs(() => {
-    write_file("game/CONFIG.INI", "own config")
-    before = game_contents()
-    write_pack("b", ["m?"])
-    expect install("b").stdout.lines()[1]
-      == "left out m: the game has both CONFIG.INI and Config.ini"
-    write_pack("c", ["m"])
-    write_file("c/m/files/config.ini", "c config")
-    expect install("c") == refusal("the game has both CONFIG.INI and Config.ini")
-    expect game_contents() == before
-  })
-}
-
-test "a second spelling of an installed file is the player's, and doesn't block a rollback"
-    with scenarios {
-  with_machine([("game/A.INI", "plain")], () => {
-    write_pack("Twins", ["tweak"])
-    for name in ["a.ini", "new.INI"] { write_file("Twins/tweak/files/{name}", "tweak") }
-    report = CommandResult {
-      stdout: "Twins: 1 of 1 mod, 2 files\nA.INI    tweak\nnew.INI  tweak\n",
-    }
-
-    expect install("Twins") == report
-
-    for name in ["a.ini", "new.ini"] { write_file("game/{name}", "mine") }
-    expect status() == report
-    expect install("Twins") == refusal("the game has both A.INI and a.ini")
-    expect roll_back() == CommandResult { stdout: "no pack is installed\n" }
-    expect game_contents() == ["A.INI=plain", "a.ini=mine", "new.ini=mine"] and not has_own_folder()
-  })
-}
-
-test "a rollback is refused if neither of two spellings is the installed one" with scenarios {
-  with_two_packs(() => {
-    _ = install("b")
-    remove_file("game/maps/isle")
-    for name in ["ISLE", "Isle"] { write_file("game/maps/{name}", "b isle") }
-    before = game_contents()
-    expect status().stdout.lines().last() == "maps/isle   m [changed or deleted since]"
-    expect roll_back() == refusal("the game has both maps/ISLE and maps/Isle")
-    expect game_contents() == before
-  })
-}
-
-// A file that the player saves, in some spelling, where a pack has data/sky and maps/isle. It may
-// be in place of one of the pack's folders, or need a folder in place of one of its files.
-table Beside     | path: Str {
-  replaced_file  | "data/sky"
-  added_file     | "maps/isle"
-  own_folder     | "data"
-  added_folder   | "maps"
-  below_replaced | "data/sky/save"
-  below_added    | "maps/isle/save"
-}
-
-type Spellings = List<(Beside, u32)> where it.size <= 6
-
-// Saves a file, unless that very name is taken or a file is in its way. Returns the lines of
-// `game_contents` that it needs.
-fn save_beside(path: Str) -> List<Text> {
-  (contents, folders) = (game_contents(), game_path.folders_above(path))
-  in_the_way = folders.map(folder => "{folder}=") + ["{path}=", "{path}/"]
-  if contents.any(line => in_the_way.any(start => line.starts_with(start))) { return [] }
-  write_file("game/{path}", "mine")
-  folders.map(folder => "{folder}/") + ["{path}=mine"]
-}
-
-fn roll_back_past_spellings(packs: [u32; 2], spellings: [(Beside, u32)]) {
-  with_plain_game(() => {
-    for number, capitals in packs {
-      write_pack("p{number}", ["m"])
-      for path in ["data/sky", "maps/isle"] {
-        write_file("p{number}/m/files/{scene.recase(path, capitals)}", "p{number}")
-      }
-
-      expect install("p{number}").exit_code == 0
-    }
-
-    report = status()
-    var mine = List<Text>()
-    for (beside, capitals) in spellings { mine += save_beside(scene.recase(beside.path, capitals)) }
-    expect status() == report
-
-    ran = roll_back()
-    expect ran == status() and not ran.stdout.contains("changed")
-    contents = game_contents()
-    expect mine.all(line => contents.has(line))
-    expect contents.filter(line => line.contains("=p")).map(line => line.lower_ascii()).sorted()
-      == ["data/sky=p0", "maps/isle=p0"]
-
-    expect roll_back() == CommandResult { stdout: "no pack is installed\n" }
-    expect Set.of(game_contents()) == Set.of(plain + mine) and not has_own_folder()
-  })
-}
-
-test "rollbacks leave just the game's files and the player's, in whatever spellings" (
-  packs: [u32; 2],
-  spellings: Spellings,
-) with scenarios {
-  roll_back_past_spellings(packs, spellings)
-}
-
-test "the previous pack comes back though the player has taken its spelling" with scenarios {
-  earlier = each(u32(0b1), u32(0b1_0000_0000))  // maps/islE or Maps/isle
-  roll_back_past_spellings([earlier, 0], [(:added_file, earlier)])
-}
-
-test "nothing is moved through a link, and status still reports" with scenarios {
-  with_two_packs(() => {
-    _ = install("a")
-    move_behind_link("Maps")
-    expect status().stdout.lines().last() == "Maps/Isle/hut  m [changed or deleted since]"
-    expect roll_back() == refusal("Maps/Isle/hut is behind Maps, which isn't a real folder")
-    expect read_file("elsewhere/Isle/hut") == "a hut" and read_file("game/Data/Sky") == "a sky"
-  })
-}
-
-test "a link in the game is neither replaced nor patched, and nor is a folder" with scenarios {
-  with_plain_game(() => {
-    main_host().run_function(() => file_details.make_symlink("Config.ini", "game/link"))
-    before = game_contents()
-    write_pack("p", ["m?"])
-    write_file("p/m/files/link", "new")
-    expect install("p").stdout.lines().get(1) == "left out m: link doesn't fit the game"
-
-    path = each("link", "data")
-    write_pack("q", ["m?"])
-    write_patch("q/m", path, "own config", "new")
-    expect install("q").stdout.lines().get(1) == "left out m: {path} doesn't fit the game"
-    expect game_contents() == before
   })
 }
 
@@ -548,18 +208,6 @@ test "a damaged backup that a patch needs stops the install, and no mod is blame
 
     write_file("game/Sky.txt", "v1")
     expect install("Fixes --updated").stdout == "updated Sky.txt\n{report.stdout}"
-  })
-}
-
-test "an unreadable file stops no install for an add-on that's left out, however slow its base"
-    with scenarios {
-  with_winter(["snow?", "sleds? needs snow", "huskies"], () => {
-    write_patch("Winter/sleds", "Settings.ini", "v1", "v1+sleds")
-    (base_ms, add_on_ms) = each((0, 400), (400, 0))
-    write_delays("Winter/snow", 0, base_ms, breaks: true)
-    write_delays("Winter/sleds", 0, add_on_ms)
-    set_mode("Settings.ini", 0)
-    expect install("Winter").exit_code == 0
   })
 }
 

@@ -16,8 +16,7 @@ import ./scene {
 }
 import ./upsets { KillPoint, Killed, Victim, Upset, Upsets, WayOn }
 import ./end_to_end/fixtures {
-  Update, config_backup, plain, sky_backup, with_a, with_b, with_plain_game, with_two_packs,
-  write_recased_pack,
+  Fate, Update, plain, with_a, with_b, with_plain_game, with_two_packs, write_recased_pack,
 }
 
 pub fn with_machine(files: [(Str, [u8])] = [], test_it: fn()) {
@@ -35,98 +34,6 @@ test "a second pack takes the place of the first, and rollbacks go back through 
     expect roll_back() == first and game_contents() == with_a
     expect roll_back().exit_code == 0 and game_contents() == plain and not has_own_folder()
     expect roll_back() == refusal("no pack is installed, so there's nothing to roll back")
-  })
-}
-
-test "an unreadable lost+found stops no command" with scenarios {
-  with_two_packs(() => {
-    scene.make_folder("game/lost+found")
-    set_mode("lost+found", 0)
-    ran = install("a")
-    expect ran.exit_code == 0 and status() == ran
-    expect roll_back() == CommandResult { stdout: "no pack is installed\n" }
-  })
-}
-
-test "an unreadable .modpack/kept stops no command that has nothing to keep" with scenarios {
-  with_two_packs(() => {
-    scene.make_folder("game/.modpack/kept")
-    set_mode(".modpack/kept", 0)
-    ran = install("a")
-    expect ran.exit_code == 0 and status() == ran
-    expect roll_back() == CommandResult { stdout: "no pack is installed\n" }
-  })
-}
-
-// The paths that each command needs, and the file that it leaves, where the last pack has data/sky
-// and the one before it had music/theme.
-table Need  | command: Str   | paths: List<Text>            | leaves: Str {
-  to_report | "status"       | ["data/sky"]                 | "data/sky=last"
-  to_undo   | "rollback"     | ["data/sky", "music/theme"]  | "music/theme=first"
-  to_switch | "install next" | ["data/sky", "docs/en/help"] | "docs/en/help=next"
-}
-
-test "an unreadable folder stops just the commands that need a path inside it" with scenarios {
-  need = each(Need.all)
-  folder = each("Data", "DATA", "Data/Deep", "music", "Music", "Docs", "DOCS/EN", "Doc")
-  with_plain_game(() => {
-    write_file("game/Docs/en/help", "own help")
-    for pack in ["first", "last", "next"] { write_pack(pack, ["m?"]) }
-    write_file("first/m/files/music/theme", "first")
-    write_file("last/m/files/data/sky", "last")
-    if need is :to_switch and each(true, false) {
-      write_patch("next/m", "docs/en/help", "own help", "next")
-    } else {
-      write_file("next/m/files/docs/en/help", "next")
-    }
-
-    _ = install("first")
-    write_file("game/{folder}/save", "mine")
-    _ = install("last")
-    before = (game_contents(), status())
-
-    // The names in a folder can be hidden, or what they name, or both.
-    set_mode(folder, each(0o300, 0o600, 0))
-    ran = run_command("{need.command} --game game")
-    set_mode(folder, 0o700)
-
-    if need.paths.any(path => path.starts_with("{folder.lower_ascii()}/")) {
-      expect ran.exit_code == 1 and ran.stderr.starts_with("modpack: \"game/{folder}")
-      expect ran.stderr.ends_with("access is denied\n") and (game_contents(), status()) == before
-    } else {
-      expect ran == status() and read_file("game/{folder}/save") == "mine"
-      expect game_contents().any(line => line.lower_ascii() == need.leaves)
-    }
-  })
-}
-
-test "a path in an unreadable folder stops the install, whichever download ends first"
-    with scenarios {
-  with_plain_game(() => {
-    write_pack("p", ["a", "b", "bad?"])
-    for mod in ["a", "b"] { write_file("p/{mod}/files/{mod}", mod) }
-    write_patch("p/bad", "b", "other", "patched")
-    write_patch("p/bad", "data/sky", "own sky", "patched")
-    write_delays(each("p/a", "p/b"), 10_000, 10_000)
-    set_mode("Data", 0)
-    expect install("p") == refusal("\"game/Data\": access is denied")
-  })
-}
-
-test "a pack's folder that was unreadable for a while is still removed in the end" with scenarios {
-  with_two_packs(() => {
-    _ = install("a")
-    write_file("game/Maps/save", "mine")
-    for pack in ["c", "d"] {
-      write_pack(pack, [])
-      expect install(pack).exit_code == 0
-      set_mode("Maps", 0)
-    }
-
-    set_mode("Maps", 0o700)
-    remove_file("game/Maps/save")
-    for _ in 0..3 { expect roll_back().exit_code == 0 }
-    expect game_contents() == plain
   })
 }
 
@@ -155,174 +62,6 @@ test "a rollback restores every file, and destroys nothing of the player's" with
       == "modpack: Config.ini had been changed, so it's kept as game/.modpack/kept/1-Config.ini\n"
     expect game_contents() == plain + ["Maps/", "Maps/save=my save"]
     expect read_file("game/.modpack/kept/1-Config.ini") == "my config"
-  })
-}
-
-test "a backup that has been cut short doesn't go back without a warning" with scenarios {
-  with_two_packs(() => {
-    _ = install("a")
-    write_file("game/{sky_backup}", "own")
-    expect roll_back() == CommandResult {
-      exit_code: 4,
-      stdout: "no pack is installed\n",
-      stderr: "modpack: the backup of Data/Sky has been changed or damaged, so check that file\n",
-    }
-
-    expect game_contents() == ["Config.ini=own config", "Data/", "Data/Sky=own"]
-  })
-}
-
-test "an install exits with 4 just if it puts a damaged backup back in the game" with scenarios {
-  with_two_packs(() => {
-    _ = install("a")
-    write_file("game/{sky_backup}", "own")
-    write_pack("c", ["m"])
-    write_file("c/m/files/data/sky", "c sky")
-    expect install("c") == status()
-
-    ran = install("b")
-    expect ran == CommandResult {
-      exit_code: 4,
-      stdout: status().stdout,
-      stderr: "modpack: the backup of Data/Sky has been changed or damaged, so check that file\n",
-    }
-
-    expect read_file("game/Data/Sky") == "own" and read_file("game/Config.ini") == "b config"
-  })
-}
-
-test "a damaged backup that a patch needs stops the install, and no mod is blamed" with scenarios {
-  with_machine([("game/Sky.txt", "v1")], () => {
-    write_pack("Fixes", [each("fix?", "fix"), "top"])
-    write_patch("Fixes/fix", "Sky.txt", "v1", "v1+fix")
-    write_file("Fixes/fix/files/New.txt", "new")
-    write_file("Fixes/top/files/Sky.txt", "top")
-    report = CommandResult {
-      stdout: "Fixes: 2 of 2 mods, 2 files\nNew.txt  fix\nSky.txt  top (wins over fix)\n",
-    }
-
-    expect install("Fixes") == report
-    write_file("game/{sky_backup}", "")
-    expect install("Fixes") == refusal("the backup of Sky.txt is damaged, and a patch needs it")
-    expect status() == report and game_contents() == ["New.txt=new", "Sky.txt=top"]
-
-    write_file("game/Sky.txt", "v1")
-    expect install("Fixes --updated").stdout == "updated Sky.txt\n{report.stdout}"
-  })
-}
-
-test "a file that's damaged in the store during the downloads isn't blamed on a mod"
-    with scenarios {
-  with_two_packs(() => {
-    _ = install("a")
-    write_file("p/base/files/map", "base map")
-    write_file("p/gate/files/map", "gate map")
-    write_file("p/gate/files/config.ini", "gate config")
-    write_delays("p/gate", 0, 45_000, breaks: true)
-    write_patch("p/m", "map", "base map", "tweaked map")
-    write_patch("p/m", "config.ini", "own config", "tweaked config")
-    ran = install_during(["base", "gate?", "m?"], () => {
-      for path in stored_starting_with(each("own config", "base map", "\{")) {
-        write_file(path, "")
-      }
-    })
-
-    expect ran.exit_code == 1 and ran.stderr.contains(" is damaged, and a patch needs it")
-    expect game_contents() == with_a
-  })
-}
-
-test "a rollback names every missing backup" with scenarios {
-  with_two_packs(() => {
-    _ = install("a")
-    for path in stored_starting_with("own") { remove_file(path) }
-    expect roll_back() == refusal(
-      "the installer's records are damaged: "
-        + "{sky_backup} is missing, and should hold Data/Sky; "
-        + "{config_backup} is missing, and should hold Config.ini. Put each back. Or use "
-        + "--updated, which needs no earlier pack's file, nor the backup of a file that has changed"
-    )
-    expect game_contents() == with_a
-  })
-}
-
-test "whichever switch returns a file of the game's, it's intact or the player is told"
-    with scenarios {
-  with_two_packs(() => {
-    (first, second) = each(("a", "b"), ("b", "a"))
-    _ = install(first)
-    damaged = each(stored_starting_with("own"))
-    was = read_file(damaged) else panic("it was just listed")
-    write_file(damaged, each("", was.upper_ascii(), was + "!", was))
-
-    // A pack that patches the damaged file is refused, and the rollbacks then return it.
-    var told = if each(true, false) { install(second).stderr } else { "" }
-    while has_own_folder() {
-      ran = roll_back()
-      expect ran.exit_code == if ran.stderr.contains("the backup of ") { 4 } else { 0 }
-      told += ran.stderr
-    }
-
-    for (path, own) in [("Config.ini", "own config"), ("Data/Sky", "own sky")] {
-      expect told.count("the backup of {path} has been changed or damaged")
-        == if read_file("game/{path}") == own { 0 } else { 1 }
-    }
-  })
-}
-
-type Fate = intact | damaged | missing
-
-test "a rollback exits with 0 just if every backup, the game's or a pack's, is as it was"
-    with scenarios {
-  with_two_packs(() => {
-    has_earlier_pack = each(false, true)
-    if has_earlier_pack {
-      _ = install("a")
-      write_file("game/Data/Sky", "a sky, as I edited it")
-    }
-
-    earlier = game_contents()
-    _ = install(if has_earlier_pack { "b" } else { "a" })
-    installed = game_contents()
-    var missing = List<Text>()
-    for path in stored_starting_with(if has_earlier_pack { "a" } else { "own" }) {
-      match each(Fate.all) {
-        :intact => {}
-        :damaged => write_file(path, "noise")
-        :missing => {
-          remove_file(path)
-          missing.push(path.trim_prefix("game/"))
-        }
-      }
-    }
-
-    ran = roll_back()
-    if missing.is_empty() {
-      wrong = game_contents().filter(line => not earlier.has(line))
-      expect ran.exit_code == if game_contents() == earlier { 0 } else { 4 }
-      expect ran.stdout == status().stdout and ran.stderr.lines().size == wrong.size
-      expect wrong.all(line => ran.stderr.contains("the backup of {line.cut('=').0} "))
-    } else {
-      expect ran.exit_code == 1 and game_contents() == installed
-      expect missing.all(path => ran.stderr.contains("{path} is missing"))
-    }
-  })
-}
-
-test "neither lost output nor Ctrl-C hides that a damaged backup went back" with scenarios {
-  with_two_packs(() => {
-    _ = install("a")
-    write_file("game/{sky_backup}", "noise")
-    process = start_command("{each("rollback", "install b")} --game game", has_piped_output: true)
-    if each(true, false) {
-      process.close_output()
-    } else {
-      _ = tasks.sleep(5ms * each(0..20))
-      process.signal(:int)
-    }
-
-    exit_code = process.wait_for_exit(1m)
-    expect exit_code == if game_contents() == with_a { 130 } else { 4 }
   })
 }
 
@@ -525,17 +264,6 @@ test "a pack that has changed in any one way is installed again" with scenarios 
     }
 
     expect install("p").exit_code == 0 and roll_back() == first
-  })
-}
-
-test "a file has the permissions of the one that it covers" with scenarios {
-  with_two_packs(() => {
-    main_host().run_function(() => file_details.chmod("game/Config.ini", 0o500))
-    for command in ["install a", "install b", "rollback", "rollback"] {
-      expect run_command("{command} --game game").exit_code == 0
-      mode = main_host().run_function(() => file_details.metadata("game/Config.ini", false)?.mode)
-      expect mode is some(bits) and (bits & 0o777) == 0o500
-    }
   })
 }
 

@@ -91,3 +91,6 @@ pub fn Update.make(self, path: Str) {
     :delete => {}
   }
 }
+
+// What has become of a stored file.
+pub type Fate = intact | damaged | missing

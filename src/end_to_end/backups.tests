@@ -1,7 +1,9 @@
 // Stored files that are damaged or missing.
 import tasks
 import server/scenarios { CommandResult, read_file, remove_file, start_command, write_file }
+import /src/digest
 import /src/main { with_machine }
+import /src/patch
 import /src/scene {
   game_contents, has_own_folder, install, install_during, refusal, roll_back, status,
   stored_starting_with, write_delays, write_pack, write_patch,
@@ -171,5 +173,40 @@ test "neither lost output nor Ctrl-C hides that a damaged backup went back" with
 
     exit_code = process.wait_for_exit(1m)
     expect exit_code == if game_contents() == with_a { 130 } else { 4 }
+  })
+}
+
+test "one rollback names a damaged backup and keeps the player's edit" with scenarios {
+  with_machine([("game/Sky.txt", "v1")], () => {
+    write_pack("Dusk", ["torn?", "lost?", "glow"])
+    torn = patch.Patch { ..patch.between("v1", "v1+torn!"), after: digest.of("v1+torn") }
+    write_file("Dusk/torn/patches/Sky.txt.patch", torn.encode())
+    write_patch("Dusk/lost", "Moon.txt", "new", "full")
+    write_file("Dusk/glow/files/Sky.txt", "glow")
+    write_file("Dusk/glow/files/Stars.txt", "stars")
+    report = """
+      Dusk: 1 of 3 mods, 2 files
+      left out torn: its patch to Sky.txt is damaged
+      left out lost: it patches Moon.txt, but there's no such file
+      Sky.txt    glow
+      Stars.txt  glow
+      """
+
+    expect install("Dusk") == CommandResult { stdout: "{report}\n" }
+    write_file("game/Stars.txt", "my stars")
+    expect status() == CommandResult { stdout: "{report} [changed or deleted since]\n" }
+
+    write_file("game/{sky_backup}", "v")
+    expect roll_back() == CommandResult {
+      exit_code: 4,
+      stdout: "no pack is installed\n",
+      stderr: """
+        modpack: the backup of Sky.txt has been changed or damaged, so check that file
+        modpack: Stars.txt had been changed, so it's kept as game/.modpack/kept/1-Stars.txt
+
+        """,
+    }
+
+    expect game_contents() == ["Sky.txt=v"] and scene.kept_files() == [("1-Stars.txt", "my stars")]
   })
 }

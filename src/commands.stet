@@ -14,6 +14,7 @@ import ./setup { Setup }
 import ./store
 import ./tree { Tree }
 import ./updates
+import ./warning { warn }
 
 pub data Outcome { output: Text, has_damaged_backup: Bool = false }
 
@@ -119,9 +120,7 @@ fn draft_for(on_disk: Tree, held: Game, update: Changes?) -> Draft {
 
 fn warn_set_aside(altered: Changes) {
   for path, _ in altered {
-    Log.line(
-      "modpack: {system.unquoted_line(path)} had been changed, and a rollback brings that back"
-    )
+    warn("{path} had been changed, and a rollback brings that back")
   }
 }
 
@@ -177,8 +176,7 @@ pub fn roll_back(game_folder: Path, after_update: AfterUpdate? = none) -> Outcom
 
 fn warn_outdated(paths: [Text]) {
   for path in paths {
-    notice = "{path} was made from an older version of the game's file, so install a pack afresh"
-    Log.line("modpack: {system.unquoted_line(notice)}")
+    warn("{path} was made from an older version of the game's file, so install a pack afresh")
   }
 }
 

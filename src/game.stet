@@ -17,6 +17,7 @@ import ./plan { Plan }
 import ./state { Journal, Move, State }
 import ./store { Slot }
 import ./tree { Conflict }
+import ./warning { warn }
 
 const state_file: Text = "{own_folder}/state.json"
 const journal_file: Text = "{own_folder}/journal.json"
@@ -68,8 +69,7 @@ pub fn Game.switch(self, take plan: Plan) -> List<Text> {
     .map(move => move.path)
 
   for path in damaged {
-    notice = "the backup of {path} has been changed or damaged, so check that file"
-    Log.line("modpack: {system.unquoted_line(notice)}")
+    warn("the backup of {path} has been changed or damaged, so check that file")
   }
 
   plan.after.backup_digests = @digests_of_backups(plan)
@@ -248,7 +248,7 @@ fn settle(folder: io.Folder, accepts_losses: Bool = false) -> State {
       }
 
       kept.rescue_edited(folder, steps.ins)
-      Log.line("modpack: an unfinished switch was undone, and the previous setup is back")
+      warn("an unfinished switch was undone, and the previous setup is back")
     }
 
     remove_journal(folder)
@@ -271,7 +271,7 @@ fn remove_journal(folder: io.Folder) { folder.remove(journal_file) }
 fn settle_or_warn(path: Path) {
   // The folder is opened afresh, because once a handle has failed to sync, it keeps failing.
   _ = tasks.uncanceled(forever, () => settle(io.Folder.open_to_edit(path))) catch e {
-    Log.line("modpack: couldn't clean up, so run `modpack status` before you play: {e}")
+    warn("couldn't clean up, so run `modpack status` before you play: {e}")
   }
 }
 

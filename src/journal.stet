@@ -10,6 +10,7 @@ import ./kept
 import ./state { Journal, Move }
 import ./store { Slot }
 import ./survey { Survey, View }
+import ./warning { warn }
 
 pub fn carry_out(game: io.Folder, journal: Journal) {
   // Every move is made.
@@ -72,8 +73,11 @@ pub fn undo(
   view = View.new(game, journal)
   found = survey.of(game, view, journal, backup_digests)
   if not accepts_losses and not found.losses.is_empty() { fail Losses { reasons: found.losses } }
-  notices = found.changed.map(path => "{path} has changed since the interruption, and stays so")
-  for notice in found.losses + notices { Log.line("modpack: {system.unquoted_line(notice)}") }
+  for loss in found.losses { warn(loss) }
+  for path in found.changed {
+    warn("{path} has changed since the interruption, and stays so")
+  }
+
   restore(game, journal, view, found)
 }
 

@@ -1,35 +1,32 @@
-// Rescues files that the installer would otherwise destroy, but didn't put there itself.
+// Rescues stored files that would otherwise be destroyed, by moving them to .modpack/kept: a pack's
+// file that has been edited, a backup that an update has superseded, and any file, the game's or a
+// pack's, that an undone switch can't put back.
 import io
-import system
 import ./digest { Digest }
 import ./game_path
 import ./state { Move }
 import ./store { Slot }
+import ./warning { warn }
 
 pub const folder: Text = "{game_path.own_folder}/kept"
 
 // This leaves room for a number in the 255 bytes that a name may have.
 const max_name_bytes = 200
 
-fn rescue(game: io.Folder, location: Str, path: Str) {
-  keep_file(game, location, path, "{path} had been changed, so it's")
-}
-
 // Rescues a file that an undone switch can't put back.
 pub fn rescue_displaced(game: io.Folder, move: Move) {
   subject = "{move.path} has changed since the interruption, so its earlier version is"
-  keep_file(game, store.path_of(move.slot), move.path, subject)
+  keep_file(game, move.slot, move.path, subject)
 }
 
-// Moves the file that's at `location`, and that the player knows as `path`, to the kept folder.
-fn keep_file(game: io.Folder, location: Str, path: Str, subject: Str) {
+// `path` is what the player knows the file as, and `subject` begins the warning that they get.
+fn keep_file(game: io.Folder, slot: Slot, path: Str, subject: Str) {
   name = game_path.name(path).last_bytes(max_name_bytes)
   game.make_folders(folder)
   number = free_number(tried => game.exists("{folder}/{tried}-{name}"))
   new_place = "{folder}/{number}-{name}"
-  game.rename_new(location, new_place)
-  notice = "{subject} kept as {game.name_of(new_place)}"
-  Log.line("modpack: {system.unquoted_line(notice)}")
+  game.rename_new(store.path_of(slot), new_place)
+  warn("{subject} kept as {game.name_of(new_place)}")
 }
 
 // An earlier run may have stopped between keeping a file and syncing its new name. The folder is
@@ -61,7 +58,7 @@ pub fn rescue_edited(game: io.Folder, moves: [Move]) {
   for move in moves {
     installed = move.digest else continue
     if holds_other_than(game, move.slot, installed) {
-      rescue(game, store.path_of(move.slot), move.path)
+      keep_file(game, move.slot, move.path, "{move.path} had been changed, so it's")
     }
   }
 }
@@ -72,7 +69,7 @@ pub fn rescue_superseded(game: io.Folder, backups: [Move]) {
 
   for backup in backups {
     if holds_other_than(game, backup.slot, backup.digest) {
-      keep_file(game, store.path_of(backup.slot), backup.path, "the old backup of {backup.path} is")
+      keep_file(game, backup.slot, backup.path, "the old backup of {backup.path} is")
     }
   }
 }

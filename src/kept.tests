@@ -3,12 +3,12 @@ import system { FakeDisk }
 with Fs, Disk, FileInfo, FileControl = FakeDisk.new()
 
 fn keep(game: io.Folder, text: Str) {
-  game.save("meta.json", text)
-  rescue(game, "meta.json", "meta.json")
+  game.save(store.path_of("slot"), text)
+  keep_file(game, "slot", "meta.json", "it's")
 }
 
 test "keeping one more file doesn't look at every kept file with its name" {
-  io.make_folders("game")
+  io.make_folders("game/.modpack/store")
   game = io.Folder.open_to_edit("game")
   for number in 1..=200 {
     earlier = FileInfo.stat.calls.size

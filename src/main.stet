@@ -15,7 +15,7 @@ claim never uses journal.carry_out except [game.commit]
 type Command =
   | install(pack: cli.File, Install)               // switch a pack in, in place of any other
   | rollback(Rollback)                             // go back to the setup before the last install
-  | status(Target)                                 // report who supplied each installed file
+  | status(Status)                                 // report who supplied each installed file
   | make_patch(before: cli.File, after: cli.File)  // print a patch that turns one file into another
 
 type Jobs = Int where it >= 1
@@ -34,14 +34,14 @@ data Rollback {
   mine: List<Text>,  // an installed file that you changed yourself, and the update didn't
 }
 
-data Target {
+data Status {
   game: cli.File,  // the game's folder
   anyway: Bool,    // undo an unfinished switch though files that it needs are missing or damaged
 }
 
 Command is cli.Cli
 Rollback is cli.Cli { game as "--game DIR", mine as "--mine PATH" }
-Target is cli.Cli { game as "--game DIR" }
+Status is cli.Cli { game as "--game DIR" }
 
 Install is cli.Cli {
   game as "--game DIR", jobs as "-j --jobs N", verbose as "-v --verbose", mine as "--mine PATH"
@@ -59,7 +59,7 @@ fn run(command: Command) -> Outcome {
     :rollback(options) => {
       return commands.roll_back(options.game.path(), after_update(options.updated, options.mine))
     }
-    :status(target) => commands.status(target.game.path(), target.anyway)
+    :status(options) => commands.status(options.game.path(), options.anyway)
     :make_patch(before, after) => {
       patch.between(io.read(before.path()), io.read(after.path())).encode()
     }

@@ -24,7 +24,8 @@ const journal_file: Text = "{own_folder}/journal.json"
 
 pub type Game { pub readonly folder: io.Folder, pub readonly state: State }
 
-pub type Trouble = in_use | damaged(Text) | missing_backups(Text) | cannot_undo(Text)
+// Why a game can't be opened or switched.
+pub type Obstacle = in_use | damaged(Text) | missing_backups(Text) | cannot_undo(Text)
 
 // Calls `work` with a game that no other run is using, and that has one whole setup in it, but for
 // any losses that are accepted.
@@ -34,7 +35,7 @@ pub fn with_game<T: Owned, E>(
   work: fn(Game) -> T fails E,
 ) -> T {
   folder = io.Folder.open_to_edit(path)
-  _lock = folder.lock(wait: 0s) catch io.Error { reason: :busy, .. } { fail Trouble.in_use }
+  _lock = folder.lock(wait: 0s) catch io.Error { reason: :busy, .. } { fail Obstacle.in_use }
   game = Game { state: tasks.uncanceled(forever, () => settle(folder, accepts_losses)), folder }
   outcome = work(game) catch failure {
     settle_or_warn(path)
@@ -82,7 +83,7 @@ fn Game.check_stored(self, moves: [Move]) {
     .filter(move => not store.has(@folder, move.slot))
     .map(move => "{store.path_of(move.slot)} is missing, and should hold {move.path}")
 
-  if not missing.is_empty() { fail Trouble.missing_backups(missing.join("; ")) }
+  if not missing.is_empty() { fail Obstacle.missing_backups(missing.join("; ")) }
 }
 
 // Reads every file that the switch moves, but for the downloads.
@@ -188,7 +189,7 @@ fn load_journal(folder: io.Folder) -> Journal {
   }
 
   saved = folder.read(journal_file)
-  json.decode_saved<Journal>(saved) catch e { fail Trouble.damaged("{journal_file}: {e}") }
+  json.decode_saved<Journal>(saved) catch e { fail Obstacle.damaged("{journal_file}: {e}") }
 }
 
 fn load_state(folder: io.Folder) -> State {
@@ -204,14 +205,14 @@ fn load_state(folder: io.Folder) -> State {
   folder.sync(own_folder)
   if not folder.exists(state_file) {
     if folder.exists(store.folder) or folder.exists(journal_file) {
-      fail Trouble.damaged("{state_file} is missing")
+      fail Obstacle.damaged("{state_file} is missing")
     }
 
     return State {}
   }
 
   saved = folder.read(state_file)
-  json.decode_saved<State>(saved) catch e { fail Trouble.damaged("{state_file}: {e}") }
+  json.decode_saved<State>(saved) catch e { fail Obstacle.damaged("{state_file}: {e}") }
 }
 
 // Undoes a switch that didn't complete, and removes whatever is no longer needed.
@@ -242,8 +243,8 @@ fn settle(folder: io.Folder, accepts_losses: Bool = false) -> State {
       journal.undo(folder, steps, state.backup_digests, accepts_losses) catch e {
         match e {
           journal.Losses(losses) => fail losses
-          io.Error(failure) => fail Trouble.cannot_undo("{failure}")
-          Conflict(conflict) => fail Trouble.cannot_undo(conflict.reason)
+          io.Error(failure) => fail Obstacle.cannot_undo("{failure}")
+          Conflict(conflict) => fail Obstacle.cannot_undo(conflict.reason)
         }
       }
 
@@ -322,7 +323,7 @@ fn spare_slots(state: State, stored: [Slot]) -> List<Slot> {
   dropped = Set.of((state.discarded + state.superseded).map(move => move.slot))
   spare = stored.filter(slot => not in_use.has(slot))
   if spare.first_where(slot => store.is_from_game(slot) and not dropped.has(slot)) is some(slot) {
-    fail Trouble.damaged("{store.path_of(slot)} came from the game, but there's no record of it")
+    fail Obstacle.damaged("{store.path_of(slot)} came from the game, but there's no record of it")
   }
 
   spare
@@ -343,7 +344,7 @@ fn remove_records(folder: io.Folder) {
   _ = folder.remove_folder_if_empty(own_folder)
 }
 
-pub Trouble is Shown {
+pub Obstacle is Shown {
   fn text(self) -> LogLine {
     system.unquoted_line(match self {
       :in_use => "another run is working on this game"

@@ -76,7 +76,7 @@ test "the installer needs none of its empty folders, wherever a switch has stopp
 
 test "a second run is refused" {
   set_up()
-  with_game("game", _ => { expect install_sky("blue") fails Trouble.in_use })
+  with_game("game", _ => { expect install_sky("blue") fails Obstacle.in_use })
 }
 
 test "damaged records are refused, and the backup stays" {
@@ -88,7 +88,7 @@ test "damaged records are refused, and the backup stays" {
     io.save("game/.modpack/state.json", "")
   }
 
-  expect roll_back() fails Trouble.damaged(_)
+  expect roll_back() fails Obstacle.damaged(_)
   expect io.read_text("game/.modpack/store/1-out-0") == "grey"
 }
 
@@ -96,7 +96,7 @@ test "a rollback whose backup is missing changes nothing" {
   set_up()
   install_sky("blue")
   io.remove("game/.modpack/store/1-out-0")
-  expect roll_back() fails Trouble.missing_backups(
+  expect roll_back() fails Obstacle.missing_backups(
     ".modpack/store/1-out-0 is missing, and should hold sky"
   )
   expect io.read_text("game/sky") == "blue"
@@ -121,7 +121,7 @@ test "a damaged journal is refused, and nothing is cleaned up" {
   install_sky("blue")
   io.rename("game/sky", "game/.modpack/store/2-out-0")
   io.save("game/.modpack/journal.json", `{"run": 2, "outs": [`)
-  expect roll_back() fails Trouble.damaged(_)
+  expect roll_back() fails Obstacle.damaged(_)
   expect io.list_names("game/.modpack/store") == ["1-out-0", "2-out-0"]
 }
 
@@ -131,7 +131,7 @@ test "a backup isn't cleaned up because its journal has been deleted" {
     journal.carry_out(game.folder, plan_sky(game, "blue").journal)
   })
 
-  expect with_game("game", _ => {}) fails Trouble.damaged(
+  expect with_game("game", _ => {}) fails Obstacle.damaged(
     ".modpack/store/1-out-0 came from the game, but there's no record of it"
   )
   expect Fs.files.get("game/.modpack/store/1-out-0") == copy "grey".bytes

@@ -6,16 +6,16 @@ import cores
 import io
 import system
 import tasks
-import ./digest { Digest }
 import ./game { Game }
-import ./game_path { PathKey }
+import ./game_path
 import ./index { Index, ModFailure }
 import ./pack { Pack }
 import ./patch
+import ./patch_inputs { Sound, SoundSlots, Trouble }
 import ./resolver { Fetch, PatchJob, Resolver, TrialJob }
 import ./setup { Setup }
 import ./source { Interrupted }
-import ./store { Content, Slot }
+import ./store { Content }
 import ./tree { Conflict, Node, Tree }
 import ./updates { Applied, Watch }
 
@@ -36,13 +36,6 @@ pub RequiredModFailed is Shown {
   }
 }
 
-// A file that a patch needs can't be used, through no fault of the mod's.
-pub data GameTrouble { reason: Text }
-
-pub GameTrouble is Shown {
-  fn text(self) -> LogLine { system.unquoted_line(@reason) }
-}
-
 shared port Board = Resolver {
   next_fetch,
   next_patch,
@@ -57,21 +50,13 @@ shared port Board = Resolver {
   outcome,
 }
 
-shared port Watched = Watch {
-  knows,
-  add_scanned,
-  add_applied,
-  add_base,
-  is_sound,
-  add_sound,
-  so_far,
-}
+shared port Watched = Watch { knows, add_scanned, add_applied, add_base, so_far }
 
 const news = tasks.Notify.new()
 
 pub fn Job.run(self) -> (Setup, Watch) {
   @game.make_store()
-  with Board = Resolver.new(@pack), Watched = Watch.new() {
+  with Board = Resolver.new(@pack), Watched = Watch.new(), Sound = SoundSlots.new() {
     _ = tasks.all(
       () => tasks.each_index(min(@max_fetches, @pack.mods.size), _ => {
         while wait_for_work(() => Board.next_fetch()) is some(fetch) { @fetch(fetch) }
@@ -121,7 +106,7 @@ fn Job.fetch(self, fetch: Fetch) {
       prefix = "{@game.state.next_run()}-{mod}"
       contents = source.download(@sources, @pack.mods[mod].source, index, @game.folder, prefix)
       @tell(mod, "fetched")
-      Board.files_arrived(mod, contents, @find_troubles(index))
+      Board.files_arrived(mod, contents, patch_inputs.find_troubles(@game, @plain_game, index))
     })
   }
 }
@@ -148,55 +133,6 @@ fn Job.watch(self, listed: Index) {
         and updates.digest_as_scanned(@game.folder, node) is some(found) {
       Watched.add_scanned(node.path, found)
     }
-  }
-}
-
-// Returns the paths that a mod patches where the game's own file can't be used, and why. It's too
-// early to tell whether those files are needed.
-fn Job.find_troubles(self, listed: Index) -> Map<PathKey, Text> {
-  var troubles = Map<PathKey, Text>()
-  for key, entry in listed.entries {
-    if entry.action is :patch and @plain_game.nodes.get(key) is some(node) {
-      @check_own(node) catch e {
-        if tasks.is_canceled() { fail Interrupted {} }
-        troubles[key] = "{e}"
-      }
-    }
-  }
-
-  troubles
-}
-
-fn Job.check_own(self, node: Node) {
-  if node.kind is :file { _ = @game.folder.open(node.path) }
-  if node.kind is :stored(slot) and not Watched.is_sound(slot) {
-    @check_backup(node.path, slot)
-    Watched.add_sound(slot)
-  }
-}
-
-fn Job.check_backup(self, path: Str, slot: Slot) {
-  @check_stored("the backup of {path}", slot, @game.state.backup_digests.get(slot))
-}
-
-// A backup that an earlier version of this program stored may have no digest.
-fn Job.check_stored(self, subject: Str, slot: Slot, recorded: Digest?) {
-  found = digest.of_file(@game.folder, store.path_of(slot))
-    else fail GameTrouble { reason: "{subject} is missing, and a patch needs it" }
-
-  if recorded is not none and found != recorded {
-    fail GameTrouble { reason: "{subject} is damaged, and a patch needs it" }
-  }
-}
-
-// Fails if the patch, or the stored file that it was applied to, isn't as it was stored.
-fn Job.check_inputs(self, job: PatchJob) {
-  (pending, subject) = (job.pending, "a download for {job.pending.path} in {store.folder}")
-  @check_stored(subject, pending.patch.slot, pending.patch.digest)
-  if job.base is :from_mod(content) {
-    @check_stored(subject, content.slot, content.digest)
-  } else if @plain_game.nodes.get(pending.key) is some(Node { kind: :stored(slot), path, .. }) {
-    @check_backup(path, slot)
   }
 }
 
@@ -232,7 +168,7 @@ fn Job.try_patch(self, job: TrialJob) {
 fn Job.apply(self, job: PatchJob, suffix: Str) -> Content {
   // A patch that was read fails its mod only if what it was given is as it was stored.
   claim if fails ModFailure(_) {
-    after Job.locate_base(_, _) returned _ { Job.check_inputs(_, job) returned _ }
+    after Job.locate_base(_, _) returned _ { patch_inputs.check(_, _, job) returned _ }
   }
 
   pending = job.pending
@@ -243,7 +179,7 @@ fn Job.apply(self, job: PatchJob, suffix: Str) -> Content {
     decoded = patch.decode(saved)
     (Frozen.of(decoded.apply(base)), decoded.before)
   }) catch refusal {
-    @check_inputs(job)
+    patch_inputs.check(@game, @plain_game, job)
     fail ModFailure { reason: "its patch to {pending.path} {refusal.message}" }
   }
 
@@ -290,7 +226,7 @@ fn Job.for_mod<E>(self, mod: Size, work: fn() fails E | ModFailure) {
     }
   }
 
-  if Board.trouble() is some(reason) { fail GameTrouble { reason } }
+  if Board.trouble() is some(reason) { fail Trouble { reason } }
   news.wake_all()
 }
 

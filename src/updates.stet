@@ -7,7 +7,6 @@ import ./digest { Digest }
 import ./game_path { PathKey }
 import ./setup { File, Setup }
 import ./state { State }
-import ./store { Slot }
 import ./tree { Node, Tree }
 
 pub type Updated = changed(path: Text) | appeared(path: Text)
@@ -29,15 +28,12 @@ pub type Watch {
   scanned: Map<Text, Digest> = Map(),  // what each held before the downloads, if that's known
   applied: List<Applied> = [],
   bases: Map<(Text, PathKey), Digest> = Map(),  // what each mod patched, in the game or as a backup
-  sound: Set<Slot> = Set(),                     // the backups that have been checked
 }
 
 pub fn Watch.new() -> Watch { Watch {} }
 pub fn Watch.so_far(self) -> Watch { self }
 pub fn Watch.knows(self, path: Str) -> Bool { @scanned.has(path) }
 pub fn Watch.add_scanned(edit self, path: Str, take found: Digest) { @scanned[path] = found }
-pub fn Watch.is_sound(self, slot: Slot) -> Bool { @sound.has(slot) }
-pub fn Watch.add_sound(edit self, slot: Slot) { @sound.add(slot) }
 pub fn Watch.add_applied(edit self, take applied: Applied) { @applied.push(applied) }
 
 pub fn Watch.add_base(edit self, mod: Text, key: PathKey, take base: Digest) {

@@ -50,7 +50,7 @@ shared port Board = Resolver {
   outcome,
 }
 
-shared port Watched = Watch { knows, add_scanned, add_applied, add_base, so_far }
+shared port Watched = Watch { knows, add_scanned, add_applied, so_far }
 
 const news = tasks.Notify.new()
 
@@ -184,10 +184,13 @@ fn Job.apply(self, job: PatchJob, suffix: Str) -> Content {
   }
 
   (patched, before) = computed else fail Interrupted {}
-  mod = @pack.mods[pending.mod].name
-  if job.base is :games_own { Watched.add_base(mod, pending.key, before) }
-  if not game_path.is_in_own_folder(location) {
-    Watched.add_applied(Applied { mod, path: location, digest: before })
+  if job.base is :games_own {
+    Watched.add_applied(Applied {
+      mod: @pack.mods[pending.mod].name,
+      key: pending.key,
+      digest: before,
+      path_in_game: if game_path.is_in_own_folder(location) { none } else { location },
+    })
   }
 
   content = store.write(@game.folder, "{pending.patch.slot}-{suffix}", add => add(patched))

@@ -20,14 +20,18 @@ pub Updated is Shown {
   }
 }
 
-// A mod's patch was applied to a file in the game, which then had this digest.
-pub data Applied { mod: Text, path: Text, digest: Digest }
+// A mod's patch was applied to the game's own file, which then had this digest.
+pub data Applied {
+  mod: Text,
+  key: PathKey,
+  digest: Digest,
+  path_in_game: Text?,  // none if it was a backup, which no update can reach
+}
 
 // What has been seen of the game's files that have patches. The paths are spelled as in the scan.
 pub type Watch {
   scanned: Map<Text, Digest> = Map(),  // what each held before the downloads, if that's known
   applied: List<Applied> = [],
-  bases: Map<(Text, PathKey), Digest> = Map(),  // what each mod patched, in the game or as a backup
 }
 
 pub fn Watch.new() -> Watch { Watch {} }
@@ -36,15 +40,12 @@ pub fn Watch.knows(self, path: Str) -> Bool { @scanned.has(path) }
 pub fn Watch.add_scanned(edit self, path: Str, take found: Digest) { @scanned[path] = found }
 pub fn Watch.add_applied(edit self, take applied: Applied) { @applied.push(applied) }
 
-pub fn Watch.add_base(edit self, mod: Text, key: PathKey, take base: Digest) {
-  @bases[(mod, key)] = base
-}
-
 // Records what each patched copy of one of the game's files was made from.
 pub fn Watch.with_bases(self, take prepared: Setup) -> Setup {
+  bases = Map.of(@applied, applied => ((applied.mod, applied.key), applied.digest))
   for edit file in prepared.files {
     if file.credit.supplier is none {
-      file.made_from = @bases[(file.credit.patched_by[0], file.key())]
+      file.made_from = bases[(file.credit.patched_by[0], file.key())]
     }
   }
 
@@ -68,11 +69,10 @@ pub fn digest_as_scanned(game: io.Folder, node: Node) -> Digest? {
 pub fn Watch.check_patched(self, prepared: Setup, game: io.Folder, now: Tree) {
   claim if succeeds {
     every applied in @applied {
-      if prepared.mods.has(applied.mod) {
-        @scanned.get(applied.path) == applied.digest
-          and any digest.of_file(_, path) returned found {
-            game_path.is_same_file(path, applied.path) and found == applied.digest
-          }
+      if prepared.mods.has(applied.mod) and applied.path_in_game is some(patched) {
+        @scanned.get(patched) == applied.digest and any digest.of_file(_, path) returned found {
+          game_path.is_same_file(path, patched) and found == applied.digest
+        }
       }
     }
   }
@@ -80,11 +80,12 @@ pub fn Watch.check_patched(self, prepared: Setup, game: io.Folder, now: Tree) {
   succeeded = Set.of(prepared.mods)
   for applied in @applied {
     if not succeeded.has(applied.mod) { continue }
-    is_unchanged = @scanned.get(applied.path) == applied.digest
-      and now.find(applied.path) is some(node)
+    patched = applied.path_in_game else continue
+    is_unchanged = @scanned.get(patched) == applied.digest
+      and now.find(patched) is some(node)
       and digest.of_file(game, node.path) == applied.digest
 
-    if not is_unchanged { fail Updated.changed(applied.path) }
+    if not is_unchanged { fail Updated.changed(patched) }
   }
 }
 

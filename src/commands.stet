@@ -6,14 +6,14 @@ import ./changes { Changes }
 import ./digest
 import ./game { Game }
 import ./game_path
-import ./pack
+import ./pack { Pack }
 import ./plan { Draft, Plan }
 import ./prepare
 import ./report
 import ./setup { Setup }
 import ./store
 import ./tree { Tree }
-import ./updates
+import ./updates { Watch }
 import ./warning { warn }
 
 pub data Outcome { output: Text, has_damaged_backup: Bool = false }
@@ -58,70 +58,117 @@ pub fn install(
   }
 
   sources = io.Folder.open_to_read(pack_path)
-  wanted = pack.load(sources)
+  request = Request { pack: pack.load(sources), sources, max_fetches, is_verbose }
   game.with_game(game_folder, held => {
     check_mine(held, after_update)
-    at_start = tree.scan(held.folder)
-    altered_at_start = altered_files(held, at_start)
-    update = if held.state.setups.is_empty() {
-      none
+    if after_update is some(said) and not held.state.setups.is_empty() {
+      install_on_updated_game(held, request, said.mine)
     } else {
-      after_update.map(said => changes.without(altered_at_start, said.mine))
-    }
-
-    plain_game = draft_for(at_start, held, update).game
-    job = prepare.Job { pack: wanted, sources, game: held, plain_game, max_fetches, is_verbose }
-    (prepared, watch) = job.run() catch prepare.RequiredModFailed(failure) {
-      // A patch may have failed only because its file changed, which is then the thing to name.
-      if update is not none {
-        updates.check_installed(altered_at_start, altered_files(held, tree.scan(held.folder)))
-      }
-
-      fail failure
-    }
-
-    prepared.check_no_clash()
-
-    // The downloads may have taken long, so the switch is planned for the game as it is now.
-    on_disk = tree.scan(held.folder)
-    is_as_scanned = update is none and on_disk == at_start  // An updater can keep a file's time.
-    altered = if is_as_scanned { copy altered_at_start } else { altered_files(held, on_disk) }
-    if update is not none { updates.check_installed(altered_at_start, altered) }
-    watch.check_patched(prepared, held.folder, on_disk)
-    updates.check_added(prepared, plain_game, at_start, on_disk)
-
-    // Installing the same again would only make the next rollback seem to do nothing. What has
-    // changed during the downloads isn't repaired, since that would bury an update.
-    if update is none
-        and altered_at_start.is_empty()
-        and held.state.setups.last() is some(present)
-        and prepared.is_same_as(present) {
-      return Outcome {
-        output: report.of(Setup { ..present, left_out: prepared.left_out }, Set.of(altered.keys())),
-      }
-    }
-
-    plan = draft_for(on_disk, held, update).install(prepared)
-    inherit_permissions(held, plan)
-    damaged = held.switch(plan)
-    if update is none { warn_set_aside(altered) }
-
-    Outcome {
-      output: report.of_update(update else Map()) + report.of(plan.after.setups.last()),
-      has_damaged_backup: not damaged.is_empty(),
+      install_as_usual(held, request)
     }
   })
+}
+
+// The pack to install, and how to fetch it.
+data Request { pack: Pack, sources: io.Folder, max_fetches: Int, is_verbose: Bool }
+
+fn Request.prepare(self, held: Game, plain_game: Tree) -> (Setup, Watch) {
+  job = prepare.Job {
+    pack: @pack,
+    sources: @sources,
+    game: held,
+    plain_game,
+    max_fetches: @max_fetches,
+    is_verbose: @is_verbose,
+  }
+
+  (prepared, watch) = job.run()
+  prepared.check_no_clash()
+  (prepared, watch)
+}
+
+// The game at one moment. The downloads may take long, so an install looks before and after them,
+// and plans its switch for the game as it is then.
+data Snapshot { on_disk: Tree, altered: Changes }
+
+fn Snapshot.new(held: Game) -> Snapshot {
+  on_disk = tree.scan(held.folder)
+  Snapshot { altered: altered_files(held, on_disk), on_disk }
+}
+
+// Reads the installed files again only if the scan shows a change.
+fn Snapshot.refreshed(self, held: Game) -> Snapshot {
+  on_disk = tree.scan(held.folder)
+  altered = if on_disk == @on_disk { copy @altered } else { altered_files(held, on_disk) }
+  Snapshot { on_disk, altered }
+}
+
+// Any installed pack is set aside as it is, for a rollback to return to.
+fn install_as_usual(held: Game, request: Request) -> Outcome {
+  start = Snapshot.new(held)
+  plain_game = Draft.new(start.on_disk, held.state).game
+  (prepared, watch) = request.prepare(held, plain_game)
+
+  now = start.refreshed(held)
+  watch.check_patched(prepared, held.folder, now.on_disk)
+  updates.check_added(prepared, plain_game, start.on_disk, now.on_disk)
+
+  // Installing the same again would only make the next rollback seem to do nothing. What has
+  // changed during the downloads isn't repaired, since that would bury an update.
+  if start.altered.is_empty()
+      and held.state.setups.last() is some(present)
+      and prepared.is_same_as(present) {
+    same = Setup { ..present, left_out: prepared.left_out }
+    return Outcome { output: report.of(same, Set.of(now.altered.keys())) }
+  }
+
+  outcome = switch_in(held, Draft.new(take now.on_disk, held.state).install(prepared))
+  for path, _ in now.altered {
+    warn("{path} had been changed, and a rollback brings that back")
+  }
+
+  outcome
+}
+
+// The installed files that have changed become the game's own, unless they're among `mine`.
+fn install_on_updated_game(held: Game, request: Request, mine: [Text]) -> Outcome {
+  start = Snapshot.new(held)
+  update = changes.without(start.altered, mine)
+  plain_game = Draft.after_update(start.on_disk, held.state, update).game
+  (prepared, watch) = request.prepare(held, plain_game) catch prepare.RequiredModFailed(failure) {
+    // A patch may have failed only because its file changed, which is then the thing to name.
+    updates.check_installed(start.altered, Snapshot.new(held).altered)
+    fail failure
+  }
+
+  now = Snapshot.new(held)  // Refreshing isn't enough, since an updater can keep a file's time.
+  updates.check_installed(start.altered, now.altered)
+  watch.check_patched(prepared, held.folder, now.on_disk)
+  updates.check_added(prepared, plain_game, start.on_disk, now.on_disk)
+
+  draft = Draft.after_update(take now.on_disk, held.state, update)
+  switch_in(held, draft.install(prepared)).with_update(update)
+}
+
+fn switch_in(held: Game, take plan: Plan) -> Outcome {
+  inherit_permissions(held, plan)
+  switch_and_report(held, plan)
+}
+
+// `altered` has the new setup's files that the report marks as changed.
+fn switch_and_report(held: Game, take plan: Plan, altered: Set<Text> = Set()) -> Outcome {
+  output = report.of(plan.after.setups.last(), altered)
+  damaged = held.switch(plan)
+  Outcome { output, has_damaged_backup: not damaged.is_empty() }
+}
+
+fn Outcome.with_update(self, update: Changes) -> Outcome {
+  Outcome { ..self, output: report.of_update(update) + @output }
 }
 
 fn draft_for(on_disk: Tree, held: Game, update: Changes?) -> Draft {
   taken = update else return Draft.new(on_disk, held.state)
   Draft.after_update(on_disk, held.state, taken)
-}
-
-fn warn_set_aside(altered: Changes) {
-  for path, _ in altered {
-    warn("{path} had been changed, and a rollback brings that back")
-  }
 }
 
 // Gives each new file the permissions of the game's own that it covers, so that a program still

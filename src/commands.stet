@@ -166,11 +166,6 @@ fn Outcome.with_update(self, update: Changes) -> Outcome {
   Outcome { ..self, output: report.of_update(update) + @output }
 }
 
-fn draft_for(on_disk: Tree, held: Game, update: Changes?) -> Draft {
-  taken = update else return Draft.new(on_disk, held.state)
-  Draft.after_update(on_disk, held.state, taken)
-}
-
 // Gives each new file the permissions of the game's own that it covers, so that a program still
 // runs.
 fn inherit_permissions(held: Game, plan: Plan) {
@@ -201,30 +196,36 @@ pub fn roll_back(game_folder: Path, after_update: AfterUpdate? = none) -> Outcom
   game.with_game(game_folder, held => {
     check_mine(held, after_update)
     if held.state.setups.is_empty() { fail NothingToRollBack {} }
-    on_disk = scan_past_twins(held)
-    var outdated = List<Text>()
-    if after_update is none and held.state.setups is [.., returning, present] {
-      updates.check_returning(returning, present, held.folder, on_disk)
-      outdated = updates.outdated_under(returning, present, held.state)
-    }
-
-    update = after_update.map(said => changes.without(altered_files(held, on_disk), said.mine))
-    draft = draft_for(on_disk, held, update)
-    plan = if update is none { draft.roll_back() } else { draft.finish() }
-    altered = altered_in_store(held, plan)
-    damaged = held.switch(plan)
-    warn_outdated(outdated)
-    Outcome {
-      output: report.of_update(update else Map()) + report.of(plan.after.setups.last(), altered),
-      has_damaged_backup: not damaged.is_empty(),
+    if after_update is some(said) {
+      roll_back_to_updated_game(held, said.mine)
+    } else {
+      roll_back_one_setup(held)
     }
   })
 }
 
-fn warn_outdated(paths: [Text]) {
-  for path in paths {
+fn roll_back_one_setup(held: Game) -> Outcome {
+  on_disk = scan_past_twins(held)
+  outdated: List<Text> = match held.state.setups {
+    [.., returning, present] => updates.check_returning(returning, present, held, on_disk)
+    else => []
+  }
+
+  plan = Draft.new(on_disk, held.state).roll_back()
+  altered = altered_in_store(held, plan)
+  outcome = switch_and_report(held, plan, altered)
+  for path in outdated {
     warn("{path} was made from an older version of the game's file, so install a pack afresh")
   }
+
+  outcome
+}
+
+fn roll_back_to_updated_game(held: Game, mine: [Text]) -> Outcome {
+  on_disk = scan_past_twins(held)
+  update = changes.without(altered_files(held, on_disk), mine)
+  plan = Draft.after_update(on_disk, held.state, update).finish()
+  switch_and_report(held, plan).with_update(update)
 }
 
 fn check_mine(held: Game, after_update: AfterUpdate?) {

@@ -4,9 +4,9 @@ import io
 import system
 import ./changes { Changes }
 import ./digest { Digest }
+import ./game { Game }
 import ./game_path { PathKey }
 import ./setup { File, Setup }
-import ./state { State }
 import ./tree { Node, Tree }
 
 pub type Updated = changed(path: Text) | appeared(path: Text)
@@ -121,28 +121,38 @@ pub Outdated is Shown {
   }
 }
 
-// Fails, and names each one, if the returning pack was made from files of the game's that are no
-// longer there. Those that the present pack covers are left out.
-pub fn check_returning(returning: Setup, present: Setup, game: io.Folder, on_disk: Tree) {
+// Finds the returning pack's files that were made from a version that the game no longer has.
+// Returns those that the present pack covers, which only get a warning. Fails if there are others,
+// and names each one.
+pub fn check_returning(returning: Setup, present: Setup, held: Game, on_disk: Tree) -> List<Text> {
   claim if succeeds {
     every file in returning.files { may_return(file, present) }
   }
 
   covered = Set.of(present.files.map(file => file.key()))
-  var paths = List<Text>()
+  backups = Map.of(held.state.backups, backup => (game_path.key(backup.path), backup.slot))
+  var to_warn_of = List<Text>(), to_refuse = List<Text>()
   for at, file in returning.files {
-    invariant if paths.is_empty() {
+    invariant if to_refuse.is_empty() {
       every done in returning.files[..at] { may_return(done, present) }
     }
 
-    if file.made_from is none or covered.has(file.key()) { continue }
-    is_unchanged =
-      on_disk.find(file.path) is some(node) and digest.of_file(game, node.path) == file.made_from
+    base = file.made_from else continue
+    if covered.has(file.key()) {
+      is_unchanged = backups.get(file.key()) is some(slot)
+        and not (held.state.backup_digests.get(slot) is some(own) and own != base)
 
-    if not is_unchanged { paths.push(file.path) }
+      if not is_unchanged { to_warn_of.push(file.path) }
+    } else {
+      is_unchanged =
+        on_disk.find(file.path) is some(node) and digest.of_file(held.folder, node.path) == base
+
+      if not is_unchanged { to_refuse.push(file.path) }
+    }
   }
 
-  if not paths.is_empty() { fail Outdated { pack: returning.pack, paths } }
+  if not to_refuse.is_empty() { fail Outdated { pack: returning.pack, paths: to_refuse } }
+  to_warn_of
 }
 
 spec fn may_return(file: File, present: Setup) -> Bool {
@@ -151,17 +161,4 @@ spec fn may_return(file: File, present: Setup) -> Bool {
     or any digest.of_file(_, path) returned found {
       game_path.is_same_file(path, file.path) and found == file.made_from
     }
-}
-
-// Returns the returning pack's files that weren't made from what the present pack covers.
-pub fn outdated_under(returning: Setup, present: Setup, state: State) -> List<Text> {
-  backups = Map.of(state.backups, backup => (game_path.key(backup.path), backup.slot))
-  covered = Set.of(present.files.map(file => file.key()))
-  outdated = returning.files.filter(file => {
-    if file.made_from is none or not covered.has(file.key()) { return false }
-    slot = backups.get(file.key()) else return true
-    state.backup_digests.get(slot) is some(own) and own != file.made_from
-  })
-
-  outdated.map(file => file.path)
 }

@@ -320,7 +320,8 @@ fn spare_slots(state: State, stored: [Slot]) -> List<Slot> {
   }
 
   in_use = state.slots_in_use()
-  dropped = Set.of((state.discarded + state.superseded).map(move => move.slot))
+  dropped =
+    Set.of(state.discarded.map(file => file.slot) + state.superseded.map(backup => backup.slot))
   spare = stored.filter(slot => not in_use.has(slot))
   if spare.first_where(slot => store.is_from_game(slot) and not dropped.has(slot)) is some(slot) {
     fail Obstacle.damaged("{store.path_of(slot)} came from the game, but there's no record of it")

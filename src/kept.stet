@@ -4,7 +4,7 @@
 import io
 import ./digest { Digest }
 import ./game_path
-import ./state { Move }
+import ./state { Move, Superseded }
 import ./store { Slot }
 import ./warning { warn }
 
@@ -64,11 +64,11 @@ pub fn rescue_edited(game: io.Folder, moves: [Move]) {
 }
 
 // Rescues each backup that an update has superseded, unless the update's file has the same bytes.
-pub fn rescue_superseded(game: io.Folder, backups: [Move]) {
+pub fn rescue_superseded(game: io.Folder, backups: [Superseded]) {
   claim never uses files except [files.read, io.Folder.make_folders, io.Folder.rename_new]
 
   for backup in backups {
-    if holds_other_than(game, backup.slot, backup.digest) {
+    if holds_other_than(game, backup.slot, backup.update_digest) {
       keep_file(game, backup.slot, backup.path, "the old backup of {backup.path} is")
     }
   }

@@ -7,7 +7,7 @@ part proofs/plan
 import ./changes { Changes, Found }
 import ./game_path { PathKey }
 import ./setup { File, Setup }
-import ./state { Journal, Move, State }
+import ./state { Journal, Move, State, Superseded }
 import ./store { Slot }
 import ./tree { Conflict, Tree }
 
@@ -21,7 +21,7 @@ pub type Draft {
   uncovered: Map<PathKey, Move> = Map(),  // backups that go back into the game
   covered: List<Move> = [],               // backups that stay in the store, or go there
   discarded: List<Move> = [],
-  superseded: List<Move> = [],
+  superseded: List<Superseded> = [],
 }
   claim every key, move in @uncovered { game_path.has_key(move.path, key) }
 
@@ -94,7 +94,7 @@ pub fn Draft.after_update(take game: Tree, state: State, update: Changes) -> Dra
 }
 
 // Returns the backups that are still the game's own, and those that the update has superseded.
-fn split_backups(backups: [Move], update: Changes) -> (List<Move>, List<Move>) {
+fn split_backups(backups: [Move], update: Changes) -> (List<Move>, List<Superseded>) {
   claim every move in result.0 { backups.has(move) and not is_updated(update, move.path) }
   claim every backup in backups {
     result.0.has(backup) or is_superseded(update, backup, result.1)
@@ -113,16 +113,17 @@ fn split_backups(backups: [Move], update: Changes) -> (List<Move>, List<Move>) {
     taken[game_path.key(path)] = found
   }
 
-  var current = List<Move>(), superseded = List<Move>()
+  var current = List<Move>(), superseded = List<Superseded>()
   for at, backup in backups {
     invariant every done in backups[..at] {
       current.has(done) or is_superseded(update, done, superseded)
     }
 
-    match taken.get(game_path.key(backup.path)) {
+    (path, slot) = (backup.path, backup.slot)
+    match taken.get(game_path.key(path)) {
       none => current.push(backup)
-      some(:file(content)) => superseded.push(Move { ..backup, digest: content })
-      some(:nothing | :other) => superseded.push(Move { ..backup, digest: none })
+      some(:file(content)) => superseded.push(Superseded { path, slot, update_digest: content })
+      some(:nothing | :other) => superseded.push(Superseded { path, slot })
     }
   }
 

@@ -9,6 +9,12 @@ import ./store { Slot }
 // away has the digest that it was installed with, so that a player's edit can be rescued.
 pub data Move { path: Text, slot: Slot, digest: Digest? = none }
 
+// A backup whose path an update has taken. It's deleted if the update's file has the same bytes,
+// and otherwise kept. There's no digest if the update left no file there.
+pub data Superseded { path: Text, slot: Slot, update_digest: Digest? = none }
+
+pub Superseded is Json { update_digest as "digest" }
+
 pub data State {
   run: Size = 0,  // the number of the last switch that was completed
   setups: List<Setup> = [],  // the last is in the game, and a rollback returns to the one before
@@ -16,7 +22,7 @@ pub data State {
   backup_digests: Map<Slot, Digest> = Map(),  // of those and earlier packs' files, as they left
   made_folders: List<Text> = [],  // the folders that the game has only because of a pack
   discarded: List<Move> = [],  // the files of the setups that the last switch ended
-  superseded: List<Move> = [],  // the backups that it dropped, with their new files' digests
+  superseded: List<Superseded> = [],  // the backups that it dropped
 }
 
 pub State is Json { is_saved = true }
@@ -35,7 +41,7 @@ pub spec fn State.can_spare(self, slot: Slot) -> Bool {
   not @needs(slot)
     and (not store.is_from_game(slot)
       or @discarded.any(move => move.slot == slot)
-      or @superseded.any(move => move.slot == slot))
+      or @superseded.any(backup => backup.slot == slot))
 }
 
 // Returns the slots that a later rollback will need.

@@ -109,10 +109,10 @@ spec fn is_current(state: State, update: Changes, move: Move) -> Bool {
 }
 
 // The only digest that lets it be deleted is that of the update's file at the same path.
-spec fn is_superseded(update: Changes, backup: Move, superseded: [Move]) -> Bool {
+spec fn is_superseded(update: Changes, backup: Move, superseded: [Superseded]) -> Bool {
   is_updated(update, backup.path) and any marked in superseded {
     marked.slot == backup.slot
-      and if marked.digest is some(spare) {
+      and if marked.update_digest is some(spare) {
         any path, found in update {
           game_path.is_same_file(path, backup.path) and found == :file(spare)
         }

@@ -90,7 +90,7 @@ fn Game.check_stored(self, moves: [Move]) {
 fn Game.read_contents(self, plan: Plan) -> Map<Slot, Found> {
   stored = plan.journal.ins.filter(move => move.digest is none)
   files = plan.journal.outs + stored.map(move => Move { ..move, path: store.path_of(move.slot) })
-  discarded = Set.of(plan.after.discarded.map(move => move.slot))
+  discarded = Set.of(plan.after.discarded.map(file => file.slot))
   found: List<Found?> = cores.map(files, file => {
     some(changes.content_at(@folder, file.path)) catch e {
       // A discarded file that can't be read is kept.
@@ -248,7 +248,7 @@ fn settle(folder: io.Folder, accepts_losses: Bool = false) -> State {
         }
       }
 
-      kept.rescue_edited(folder, steps.ins)
+      kept.rescue_edited(folder, steps.discarded_by_undo())
       warn("an unfinished switch was undone, and the previous setup is back")
     }
 

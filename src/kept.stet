@@ -4,7 +4,7 @@
 import io
 import ./digest { Digest }
 import ./game_path
-import ./state { Move, Superseded }
+import ./state { Discarded, Move, Superseded }
 import ./store { Slot }
 import ./warning { warn }
 
@@ -54,11 +54,11 @@ fn free_number(is_taken: fn(Int) -> Bool fails io.Error) -> Int {
 }
 
 // Rescues each stored file that no longer has the digest that it was installed with.
-pub fn rescue_edited(game: io.Folder, moves: [Move]) {
-  for move in moves {
-    installed = move.digest else continue
-    if holds_other_than(game, move.slot, installed) {
-      keep_file(game, move.slot, move.path, "{move.path} had been changed, so it's")
+pub fn rescue_edited(game: io.Folder, discarded: [Discarded]) {
+  for file in discarded {
+    installed = file.installed_digest else continue
+    if holds_other_than(game, file.slot, installed) {
+      keep_file(game, file.slot, file.path, "{file.path} had been changed, so it's")
     }
   }
 }

@@ -7,7 +7,7 @@ part proofs/plan
 import ./changes { Changes, Found }
 import ./game_path { PathKey }
 import ./setup { File, Setup }
-import ./state { Journal, Move, State, Superseded }
+import ./state { Discarded, Journal, Move, State, Superseded }
 import ./store { Slot }
 import ./tree { Conflict, Tree }
 
@@ -20,7 +20,7 @@ pub type Draft {
   made_folders: List<Text> = [],
   uncovered: Map<PathKey, Move> = Map(),  // backups that go back into the game
   covered: List<Move> = [],               // backups that stay in the store, or go there
-  discarded: List<Move> = [],
+  discarded: List<Discarded> = [],
   superseded: List<Superseded> = [],
 }
   claim every key, move in @uncovered { game_path.has_key(move.path, key) }
@@ -246,25 +246,25 @@ pub fn Draft.roll_back(take self) -> Plan {
   @finish()
 }
 
-fn stored_files(setups: [Setup]) -> List<Move> {
+fn stored_files(setups: [Setup]) -> List<Discarded> {
   claim every setup in setups {
     every file in setup.files {
       if file.slot is some(slot) {
-        result.has(Move { path: file.path, slot, digest: file.digest })
+        result.has(Discarded { path: file.path, slot, installed_digest: file.digest })
       }
     }
   }
 
-  var moves = List<Move>()
+  var stored = List<Discarded>()
   for setup in setups {
-    moves += setup.files.filter_map(file => Move {
+    stored += setup.files.filter_map(file => Discarded {
       path: file.path,
       slot: try file.slot,
-      digest: file.digest,
+      installed_digest: file.digest,
     })
   }
 
-  moves
+  stored
 }
 
 // With nothing laid over it, the plan leaves the plain game.

@@ -5,14 +5,17 @@ import ./digest { Digest }
 import ./setup { Setup }
 import ./store { Slot }
 
-// A path in the game, and a slot that its file moves to or from. A file that's about to be thrown
-// away has the digest that it was installed with, so that a player's edit can be rescued.
+// A path in the game, and a slot that its file moves to or from. Only a download has a digest.
 pub data Move { path: Text, slot: Slot, digest: Digest? = none }
+
+// A pack's file that's finished with. It's deleted if it's still as installed, and otherwise kept.
+pub data Discarded { path: Text, slot: Slot, installed_digest: Digest? = none }
 
 // A backup whose path an update has taken. It's deleted if the update's file has the same bytes,
 // and otherwise kept. There's no digest if the update left no file there.
 pub data Superseded { path: Text, slot: Slot, update_digest: Digest? = none }
 
+pub Discarded is Json { installed_digest as "digest" }
 pub Superseded is Json { update_digest as "digest" }
 
 pub data State {
@@ -21,7 +24,7 @@ pub data State {
   backups: List<Move> = [],  // the game's own files that the last setup covers
   backup_digests: Map<Slot, Digest> = Map(),  // of those and earlier packs' files, as they left
   made_folders: List<Text> = [],  // the folders that the game has only because of a pack
-  discarded: List<Move> = [],  // the files of the setups that the last switch ended
+  discarded: List<Discarded> = [],  // the files of the setups that the last switch ended
   superseded: List<Superseded> = [],  // the backups that it dropped
 }
 
@@ -40,7 +43,7 @@ pub spec fn State.needs(self, slot: Slot) -> Bool {
 pub spec fn State.can_spare(self, slot: Slot) -> Bool {
   not @needs(slot)
     and (not store.is_from_game(slot)
-      or @discarded.any(move => move.slot == slot)
+      or @discarded.any(file => file.slot == slot)
       or @superseded.any(backup => backup.slot == slot))
 }
 
@@ -68,3 +71,12 @@ pub data Journal {
 }
 
 pub Journal is Json { is_saved = true }
+
+// Returns the downloads, since nothing needs them once the switch is undone.
+pub fn Journal.discarded_by_undo(self) -> List<Discarded> {
+  @ins.filter_map(file => Discarded {
+    path: file.path,
+    slot: file.slot,
+    installed_digest: try file.digest,
+  })
+}

@@ -39,7 +39,7 @@ pub proof fn rollback_restores(game: Tree, state: State, plan: Plan) {
   claim every move in plan.journal.outs {
     plan.after.backups.has(move) or any marked in plan.after.discarded {
       marked.slot == move.slot and any file in last_files(state.setups) {
-        game_path.is_same_file(move.path, file.path) and marked.digest == file.digest
+        game_path.is_same_file(move.path, file.path) and marked.installed_digest == file.digest
       }
     }
   }
@@ -121,21 +121,21 @@ spec fn is_superseded(update: Changes, backup: Move, superseded: [Superseded]) -
 }
 
 // It's an installed file that isn't the update's.
-spec fn is_discarded(state: State, update: Changes, move: Move, discarded: [Move]) -> Bool {
+spec fn is_discarded(state: State, update: Changes, move: Move, discarded: [Discarded]) -> Bool {
   any marked in discarded {
     marked.slot == move.slot and any file in last_files(state.setups) {
       not update.has(file.path)
         and game_path.is_same_file(move.path, file.path)
-        and marked.digest == file.digest
+        and marked.installed_digest == file.digest
     }
   }
 }
 
-spec fn are_earlier_discarded(state: State, discarded: [Move]) -> Bool {
+spec fn are_earlier_discarded(state: State, discarded: [Discarded]) -> Bool {
   every at in 0..state.setups.size - 1 {
     every file in state.setups[at].files {
       if file.slot is some(slot) {
-        discarded.has(Move { path: file.path, slot, digest: file.digest })
+        discarded.has(Discarded { path: file.path, slot, installed_digest: file.digest })
       }
     }
   }

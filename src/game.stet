@@ -14,7 +14,7 @@ import ./game_path { own_folder }
 import ./journal
 import ./kept
 import ./plan { Plan }
-import ./state { Journal, Move, State }
+import ./state { Incoming, Journal, Move, State }
 import ./store { Slot }
 import ./tree { Conflict }
 import ./warning { warn }
@@ -78,7 +78,7 @@ pub fn Game.switch(self, take plan: Plan) -> List<Text> {
   damaged
 }
 
-fn Game.check_stored(self, moves: [Move]) {
+fn Game.check_stored(self, moves: [Incoming]) {
   missing = moves
     .filter(move => not store.has(@folder, move.slot))
     .map(move => "{store.path_of(move.slot)} is missing, and should hold {move.path}")
@@ -88,8 +88,9 @@ fn Game.check_stored(self, moves: [Move]) {
 
 // Reads every file that the switch moves, but for the downloads.
 fn Game.read_contents(self, plan: Plan) -> Map<Slot, Found> {
-  stored = plan.journal.ins.filter(move => move.digest is none)
-  files = plan.journal.outs + stored.map(move => Move { ..move, path: store.path_of(move.slot) })
+  stored = plan.journal.ins.filter(move => not move.is_download())
+  files =
+    plan.journal.outs + stored.map(move => Move { path: store.path_of(move.slot), slot: move.slot })
   discarded = Set.of(plan.after.discarded.map(file => file.slot))
   found: List<Found?> = cores.map(files, file => {
     some(changes.content_at(@folder, file.path)) catch e {
@@ -137,8 +138,8 @@ fn commit(folder: io.Folder, plan: Plan) {
     save_state returned _ or (last load_state returned found and found.run == plan.after.run)
   }
 
-  new_files = plan.journal.ins.filter(move => move.digest is not none)
-  folder.sync_all(new_files.map(move => store.path_of(move.slot)) + [store.folder])
+  downloads = plan.journal.ins.filter(move => move.is_download())
+  folder.sync_all(downloads.map(move => store.path_of(move.slot)) + [store.folder])
   save_journal(folder, plan.journal)
   journal.carry_out(folder, plan.journal)
 

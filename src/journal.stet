@@ -19,12 +19,12 @@ pub fn carry_out(game: io.Folder, journal: Journal) {
   }
 
   claim if succeeds {
-    every move in journal.ins { move_in(_, move) returned _ }
+    every incoming in journal.ins { move_in(_, incoming.move()) returned _ }
   }
 
   // No other file is moved, and none is written to, replaced or deleted.
   claim before move_out(_, move) { journal.outs.has(move) }
-  claim before move_in(_, move) { journal.ins.has(move) }
+  claim before move_in(_, move) { journal.ins.any(incoming => incoming.move() == move) }
   claim never uses files except [
     move_out,
     move_in,
@@ -35,11 +35,11 @@ pub fn carry_out(game: io.Folder, journal: Journal) {
   ]
 
   for move in journal.outs { move_out(game, move) }
-  sync_moves_out(game, journal.outs)
+  sync_moves_out(game, journal.paths_out())
   remove_folders(game, journal.removed_folders)
   make_folders(game, journal.made_folders)
-  for move in journal.ins { move_in(game, move) }
-  sync_moves_in(game, journal.ins)
+  for incoming in journal.ins { move_in(game, incoming.move()) }
+  sync_moves_in(game, journal.paths_in())
 }
 
 pub data Losses { reasons: List<Text> }
@@ -85,18 +85,18 @@ fn restore(game: io.Folder, journal: Journal, view: View, found: Survey) {
   // These go first, since it's the later moves that show why their paths are empty.
   for move in found.displaced { kept.rescue_displaced(game, move) }
   for _, move in reverse found.arrived { undo_move_in(game, move) }
-  sync_moves_out(game, as_spelled(view, journal.ins))
+  sync_moves_out(game, as_spelled(view, journal.paths_in()))
   remove_folders(game, journal.made_folders.filter_map(folder => view.spell_folder(folder)))
 
   cleared = View.new(game, journal)
   make_folders(game, journal.removed_folders.filter_map(folder => cleared.spell_folder(folder)))
   for _, move in reverse journal.outs { undo_move_out(game, cleared, move) }
-  sync_moves_in(game, as_spelled(cleared, journal.outs))
+  sync_moves_in(game, as_spelled(cleared, journal.paths_out()))
 }
 
-// Leaves out the moves that a file above their paths is in the way of.
-fn as_spelled(view: View, moves: [Move]) -> List<Move> {
-  moves.filter_map(move => Move { ..move, path: try view.spell(move.path) })
+// Leaves out the paths that a file above them is in the way of.
+fn as_spelled(view: View, paths: [Text]) -> List<Text> {
+  paths.filter_map(path => view.spell(path))
 }
 
 // After a power cut, a file that was being moved can have both of its names. Here and below, the
@@ -156,13 +156,13 @@ fn make_folders(game: io.Folder, folders: [Text]) {
 }
 
 // A file's new name is made durable before the loss of its old one is.
-fn sync_moves_out(game: io.Folder, moves: [Move]) {
+fn sync_moves_out(game: io.Folder, paths: [Text]) {
   game.sync(store.folder)
-  game.sync_all(parents(moves.map(move => move.path)))
+  game.sync_all(parents(paths))
 }
 
-fn sync_moves_in(game: io.Folder, moves: [Move]) {
-  game.sync_all(parents(moves.map(move => move.path)))
+fn sync_moves_in(game: io.Folder, paths: [Text]) {
+  game.sync_all(parents(paths))
   game.sync(store.folder)
 }
 

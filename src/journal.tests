@@ -1,4 +1,5 @@
 import system { FakeDisk }
+import ./state { Incoming }
 
 with Fs, Disk, FileInfo, FileControl = FakeDisk.new()
 
@@ -13,9 +14,9 @@ const sample = Journal {
   removed_folders: ["Old", "Old/Deep"],
   made_folders: ["maps", "maps/new"],
   ins: [
-    Move { path: "Data/sky", slot: "i1" },
-    Move { path: "Old", slot: "i2" },
-    Move { path: "maps/new/isle", slot: "i3" },
+    Incoming { path: "Data/sky", slot: "i1" },
+    Incoming { path: "Old", slot: "i2" },
+    Incoming { path: "maps/new/isle", slot: "i3" },
   ],
 }
 
@@ -97,7 +98,7 @@ test "a file comes back even if its folder has been deleted since the interrupti
 test "a folder that has taken an added file's place since the interruption stays" {
   set_up()
   game = open_game()
-  adding = Journal { run: 1, ins: [Move { path: "new", slot: "i1" }] }
+  adding = Journal { run: 1, ins: [Incoming { path: "new", slot: "i1" }] }
   carry_out(game, adding)
   game.remove("new")
   game.make_folders("new")

@@ -7,7 +7,7 @@ part proofs/plan
 import ./changes { Changes, Found }
 import ./game_path { PathKey }
 import ./setup { File, Setup }
-import ./state { Discarded, Journal, Move, State, Superseded }
+import ./state { Discarded, Incoming, Journal, Move, State, Superseded }
 import ./store { Slot }
 import ./tree { Conflict, Tree }
 
@@ -196,7 +196,7 @@ fn Draft.move_out(edit self, path: Str) -> Slot {
 }
 
 // Lays a setup over the plain game, and makes it the present one. `is_new` says that its files are
-// thrown away if the switch is undone.
+// downloads.
 fn Draft.lay(edit self, take target: Setup, is_new: Bool) {
   claim if succeeds { is_laid(old self, self, (old target).files) }
   claim if succeeds {
@@ -218,7 +218,11 @@ fn Draft.place(edit self, edit file: File, is_new: Bool) {
   path = @clear(file.path)
   slot = file.slot.take() else return  // The player had deleted it, so the path stays empty.
   file.path = @game.add(path, slot, edit @journal.made_folders)
-  @journal.ins.push(Move { path: file.path, slot, digest: if is_new { file.digest } else { none } })
+  @journal.ins.push(Incoming {
+    path: file.path,
+    slot,
+    download_digest: if is_new { file.digest } else { none },
+  })
 }
 
 // Backs up the game's own file at a path, if it has one. Returns the spelling to use in its place.
@@ -270,6 +274,7 @@ fn stored_files(setups: [Setup]) -> List<Discarded> {
 // With nothing laid over it, the plan leaves the plain game.
 pub fn Draft.finish(take self) -> Plan {
   @journal.ins += @uncovered.values()
+    .map(backup => Incoming { path: backup.path, slot: backup.slot })
   after = State {
     run: @journal.run,
     setups: @setups,

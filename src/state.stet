@@ -5,8 +5,11 @@ import ./digest { Digest }
 import ./setup { Setup }
 import ./store { Slot }
 
-// A path in the game, and a slot that its file moves to or from. Only a download has a digest.
-pub data Move { path: Text, slot: Slot, digest: Digest? = none }
+// A path in the game, and a slot that its file moves to or from.
+pub data Move { path: Text, slot: Slot }
+
+// A move into the game. A download has a digest, and a backup or an earlier pack's file has none.
+pub data Incoming { path: Text, slot: Slot, download_digest: Digest? = none }
 
 // A pack's file that's finished with. It's deleted if it's still as installed, and otherwise kept.
 pub data Discarded { path: Text, slot: Slot, installed_digest: Digest? = none }
@@ -15,8 +18,19 @@ pub data Discarded { path: Text, slot: Slot, installed_digest: Digest? = none }
 // and otherwise kept. There's no digest if the update left no file there.
 pub data Superseded { path: Text, slot: Slot, update_digest: Digest? = none }
 
+pub Move is Json { removed = ["digest"] }  // No plain move was ever saved with one.
+pub Incoming is Json { download_digest as "digest" }
 pub Discarded is Json { installed_digest as "digest" }
 pub Superseded is Json { update_digest as "digest" }
+
+pub fn Incoming.move(self) -> Move {
+  // The claims about plans and journals call this, so a slip here would change them too.
+  claim result.path == @path and result.slot == @slot
+
+  Move { path: @path, slot: @slot }
+}
+
+pub fn Incoming.is_download(self) -> Bool { @download_digest is not none }
 
 pub data State {
   run: Size = 0,  // the number of the last switch that was completed
@@ -64,19 +78,22 @@ pub data Journal {
   outs: List<Move> = [],             // from the game to slots that are free
   removed_folders: List<Text> = [],  // outermost first, as are the next
   made_folders: List<Text> = [],
-  ins: List<Move> = [],                // from slots to paths that are free by then
+  ins: List<Incoming> = [],            // from slots to paths that are free by then
   // These tell an undo what has changed since. An earlier version saved neither.
-  contents: Map<Slot, Found> = Map(),  // what each file held, unless its move has a digest
+  contents: Map<Slot, Found> = Map(),  // what each file held, unless it's a download
   twins: List<Text> = [],              // the paths that the game spelled in more than one way
 }
 
 pub Journal is Json { is_saved = true }
+
+pub fn Journal.paths_out(self) -> List<Text> { @outs.map(move => move.path) }
+pub fn Journal.paths_in(self) -> List<Text> { @ins.map(incoming => incoming.path) }
 
 // Returns the downloads, since nothing needs them once the switch is undone.
 pub fn Journal.discarded_by_undo(self) -> List<Discarded> {
   @ins.filter_map(file => Discarded {
     path: file.path,
     slot: file.slot,
-    installed_digest: try file.digest,
+    installed_digest: try file.download_digest,
   })
 }

@@ -6,7 +6,7 @@ import io
 import ./changes { Found }
 import ./digest { Digest }
 import ./game_path { PathKey }
-import ./state { Journal, Move }
+import ./state { Incoming, Journal, Move }
 import ./store { Slot }
 import ./tree { Conflict, Node, Tree }
 
@@ -16,14 +16,14 @@ pub type View { tree: Tree, twins: Set<Text> }
 // Fails if there's no telling what's at one of the journal's paths.
 pub fn View.new(game: io.Folder, journal: Journal) -> View {
   view = View { tree: tree.scan(game), twins: Set.of(journal.twins) }
-  moves = journal.outs + journal.ins
-  moved = Set.of(moves.map(move => game_path.key(move.path)))
-  for move in moves {
-    view.tree.check_readable(move.path)
-    for folder in game_path.folders_above(move.path) {
+  paths = journal.paths_out() + journal.paths_in()
+  moved = Set.of(paths.map(path => game_path.key(path)))
+  for path in paths {
+    view.tree.check_readable(path)
+    for folder in game_path.folders_above(path) {
       if not moved.has(game_path.key(folder))
           and view.at(folder).any(node => node.kind is :special) {
-        fail Conflict { reason: "{move.path} is behind {folder}, which isn't a real folder" }
+        fail Conflict { reason: "{path} is behind {folder}, which isn't a real folder" }
       }
     }
   }
@@ -99,7 +99,7 @@ pub fn of(
   for at, move in journal.ins {
     key = game_path.key(move.path)
     if surveyor.find_arrived(move, outs.get(key)) is some(path) {
-      survey.arrived.push(Move { ..move, path })
+      survey.arrived.push(Move { path, slot: move.slot })
       ins_seen.push(:made)
     } else if store.has(game, move.slot) {
       ins_seen.push(:not_made)
@@ -153,7 +153,7 @@ pub fn of(
 fn recorded_contents(journal: Journal, backup_digests: Map<Slot, Digest>) -> Map<Slot, Found> {
   var contents = journal.contents
   for move in journal.ins {
-    recorded = move.digest else (backup_digests.get(move.slot) else continue)
+    recorded = move.download_digest else (backup_digests.get(move.slot) else continue)
     _ = contents.get_or_insert(move.slot, :file(recorded))
   }
 
@@ -171,7 +171,7 @@ fn Survey.add_missing(edit self, out: Move, status: MoveStatus) {
 }
 
 // Returns where an incoming file is in the game. `out` is the move that made room for it.
-fn Surveyor.find_arrived(self, move: Move, out: Move?) -> Text? {
+fn Surveyor.find_arrived(self, move: Incoming, out: Move?) -> Text? {
   // If the two have the same bytes, the one in the game stands in for a backup that's no good.
   if out is some(earlier)
       and @contents.get(earlier.slot) == @contents.get(move.slot)

@@ -32,7 +32,7 @@ pub proof fn rollback_restores(game: Tree, state: State, plan: Plan) {
   // The last rollback gives back every overwritten file, and leaves none in the store.
   claim if state.setups.size == 1 {
     plan.after.backups.is_empty()
-      and every backup in state.backups { has_move(plan.journal.ins, backup.path, backup.slot) }
+      and every backup in state.backups { goes_in(plan.journal.ins, backup.path, backup.slot) }
   }
 
   // Whatever leaves the game becomes a backup, or is marked to be checked for the player's edits.
@@ -74,7 +74,9 @@ pub proof fn rollback_carries_update(game: Tree, state: State, update: Changes, 
 // Of all that was in the store, only backups that the update hasn't superseded go into the game, or
 // wait for a later switch.
 spec fn revives_nothing(state: State, update: Changes, wanted: [File], plan: Plan) -> Bool {
-  every move in plan.journal.ins { has_file(wanted, move) or is_current(state, update, move) }
+  every incoming in plan.journal.ins {
+    has_file(wanted, incoming.move()) or is_current(state, update, incoming.move())
+  }
     and every move in plan.after.backups {
       plan.journal.outs.has(move) or is_current(state, update, move)
     }
@@ -85,7 +87,7 @@ spec fn loses_nothing(state: State, update: Changes, plan: Plan) -> Bool {
 
   // Each backup returns, stays a backup, or is marked to be kept.
   every backup in state.backups {
-    has_move(plan.journal.ins, backup.path, backup.slot)
+    goes_in(plan.journal.ins, backup.path, backup.slot)
       or has_move(after.backups, backup.path, backup.slot)
       or is_superseded(update, backup, after.superseded)
   }
@@ -151,12 +153,12 @@ spec fn is_switch(game: Tree, state: State, wanted: [File], plan: Plan) -> Bool 
     and is_same_files(wanted, last_files(plan.after.setups))
     // Each backup returns to its own path, unless a wanted file covers that. Then it's still kept.
     and every backup in state.backups {
-      has_move(ins, backup.path, backup.slot) or has_move(backups, backup.path, backup.slot)
+      goes_in(ins, backup.path, backup.slot) or has_move(backups, backup.path, backup.slot)
     }
     and every backup in backups { has_path(wanted, backup.path) }
     // Nothing else goes in.
-    and every move in ins {
-      has_file(wanted, move) or has_move(state.backups, move.path, move.slot)
+    and every incoming in ins {
+      has_file(wanted, incoming.move()) or has_move(state.backups, incoming.path, incoming.slot)
     }
     // The journal is ahead of the old state, and not of the new one.
     and state.run < plan.journal.run
@@ -171,6 +173,12 @@ spec fn last_files(setups: [Setup]) -> [File] {
 spec fn has_move(moves: [Move], path: Str, slot: Slot) -> Bool {
   any move in moves {
     move.slot == slot and game_path.is_same_file(move.path, path)
+  }
+}
+
+spec fn goes_in(ins: [Incoming], path: Str, slot: Slot) -> Bool {
+  any incoming in ins {
+    incoming.slot == slot and game_path.is_same_file(incoming.path, path)
   }
 }
 
@@ -196,9 +204,9 @@ spec fn has_left(game: Tree, files: [File], outs: [Move]) -> Bool {
 }
 
 // A file has no slot if the player deleted it.
-spec fn all_go_in(files: [File], ins: [Move]) -> Bool {
+spec fn all_go_in(files: [File], ins: [Incoming]) -> Bool {
   every file in files {
-    if file.slot is some(slot) { has_move(ins, file.path, slot) }
+    if file.slot is some(slot) { goes_in(ins, file.path, slot) }
   }
 }
 
@@ -233,8 +241,10 @@ spec fn is_uncovered(backups: [Move], moves: Map<PathKey, Move>) -> Bool {
 
 spec fn is_laid(before: Draft, after: Draft, files: [File]) -> Bool {
   all_go_in(files, after.journal.ins)
-    and every move in before.journal.ins { after.journal.ins.has(move) }
-    and every move in after.journal.ins { before.journal.ins.has(move) or has_file(files, move) }
+    and every incoming in before.journal.ins { after.journal.ins.has(incoming) }
+    and every incoming in after.journal.ins {
+      before.journal.ins.has(incoming) or has_file(files, incoming.move())
+    }
     and every move in before.journal.outs { after.journal.outs.has(move) }
     and every move in after.journal.outs {
       before.journal.outs.has(move) or after.covered.has(move)

@@ -13,6 +13,7 @@ import ./digest { Digest }
 import ./game_path { own_folder }
 import ./journal
 import ./kept
+import ./ledger { Ledger }
 import ./plan { Plan }
 import ./state { Incoming, Journal, Move, State }
 import ./store { Slot }
@@ -65,10 +66,7 @@ pub fn Game.switch(self, take plan: Plan) -> List<Text> {
 
   @check_stored(plan.journal.ins)
   plan.journal.contents = @read_contents(plan)
-  damaged = plan.journal.ins
-    .filter(move => @is_damaged(move.slot, plan.journal.contents))
-    .map(move => move.path)
-
+  damaged = @damaged_backups(plan.journal)
   for path in damaged {
     warn("the backup of {path} has been changed or damaged, so check that file")
   }
@@ -107,10 +105,14 @@ fn Game.read_contents(self, plan: Plan) -> Map<Slot, Found> {
   contents
 }
 
-// A file that an earlier version of this program stored may have no digest.
-fn Game.is_damaged(self, slot: Slot, contents: Map<Slot, Found>) -> Bool {
-  recorded = @state.backup_digests.get(slot) else return false
-  contents.get(slot) != :file(recorded)
+// Returns the paths of the incoming backups that aren't as they left the game.
+fn Game.damaged_backups(self, steps: Journal) -> List<Text> {
+  ledger = Ledger.new(@state)
+  steps.ins
+    .filter(
+      move => steps.contents.get(move.slot) is some(found) and not ledger.allows(move.slot, found)
+    )
+    .map(move => move.path)
 }
 
 // An earlier pack's files count too, since a rollback has to return them as the player left them.
@@ -241,7 +243,7 @@ fn settle(folder: io.Folder, accepts_losses: Bool = false) -> State {
   if folder.exists(journal_file) {
     steps = load_journal(folder)
     if steps.run > state.run {
-      journal.undo(folder, steps, state.backup_digests, accepts_losses) catch e {
+      journal.undo(folder, steps, state, accepts_losses) catch e {
         match e {
           journal.Losses(losses) => fail losses
           io.Error(failure) => fail Obstacle.cannot_undo("{failure}")

@@ -4,11 +4,10 @@
 // step is made durable before the next kind begins, so a power cut can't reorder them.
 import io
 import system
-import ./digest { Digest }
 import ./game_path
 import ./kept
-import ./state { Journal, Move }
-import ./store { Slot }
+import ./state { Journal, Move, State }
+import ./store
 import ./survey { Survey, View }
 import ./warning { warn }
 
@@ -59,7 +58,7 @@ pub Losses is Shown {
 pub fn undo(
   game: io.Folder,
   journal: Journal,
-  backup_digests: Map<Slot, Digest> = Map(),
+  before: State = State {},
   accepts_losses: Bool = false,
 ) {
   // A loss is never passed over unless the player has said so, and a refusal changes nothing.
@@ -71,7 +70,7 @@ pub fn undo(
   claim never uses files except [files.read, restore]
 
   view = View.new(game, journal)
-  found = survey.of(game, view, journal, backup_digests)
+  found = survey.of(game, view, journal, before)
   if not accepts_losses and not found.losses.is_empty() { fail Losses { reasons: found.losses } }
   for loss in found.losses { warn(loss) }
   for path in found.changed {

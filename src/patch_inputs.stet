@@ -2,10 +2,12 @@
 // a mod.
 import system
 import tasks
-import ./digest { Digest }
+import ./changes { Found }
+import ./digest
 import ./game { Game }
 import ./game_path { PathKey }
 import ./index { Index }
+import ./ledger { Ledger }
 import ./resolver { PatchJob }
 import ./source { Interrupted }
 import ./store { Slot }
@@ -46,9 +48,9 @@ pub fn find_troubles(held: Game, plain_game: Tree, listed: Index) -> Map<PathKey
 // Fails if the patch, or the stored file that it was applied to, isn't as it was stored.
 pub fn check(held: Game, plain_game: Tree, job: PatchJob) {
   (pending, subject) = (job.pending, "a download for {job.pending.path} in {store.folder}")
-  check_stored(held, subject, pending.patch.slot, pending.patch.digest)
+  check_stored(held, subject, pending.patch.slot, :file(pending.patch.digest))
   if job.base is :from_mod(content) {
-    check_stored(held, subject, content.slot, content.digest)
+    check_stored(held, subject, content.slot, :file(content.digest))
   } else if plain_game.nodes.get(pending.key) is some(Node { kind: :stored(slot), path, .. }) {
     check_backup(held, path, slot)
   }
@@ -63,15 +65,14 @@ fn check_own(held: Game, node: Node) {
 }
 
 fn check_backup(held: Game, path: Str, slot: Slot) {
-  check_stored(held, "the backup of {path}", slot, held.state.backup_digests.get(slot))
+  check_stored(held, "the backup of {path}", slot, Ledger.new(held.state).expected(slot))
 }
 
-// A backup that an earlier version of this program stored may have no digest.
-fn check_stored(held: Game, subject: Str, slot: Slot, recorded: Digest?) {
+fn check_stored(held: Game, subject: Str, slot: Slot, expected: Found?) {
   found = digest.of_file(held.folder, store.path_of(slot))
     else fail Trouble { reason: "{subject} is missing, and a patch needs it" }
 
-  if recorded is not none and found != recorded {
+  if expected is not none and expected != :file(found) {
     fail Trouble { reason: "{subject} is damaged, and a patch needs it" }
   }
 }

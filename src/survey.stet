@@ -3,10 +3,10 @@
 // An update or the player may have been at the game since, so a file is known by its bytes, and is
 // looked for in any letter case.
 import io
-import ./changes { Found }
-import ./digest { Digest }
+import ./changes
 import ./game_path { PathKey }
-import ./state { Incoming, Journal, Move }
+import ./ledger { Ledger }
+import ./state { Incoming, Journal, Move, State }
 import ./store { Slot }
 import ./tree { Conflict, Node, Tree }
 
@@ -81,16 +81,11 @@ fn Reach.status_of(self, at: Int) -> MoveStatus {
   if at <= @last_made { :made } else if at >= @first_not_made { :not_made } else { :unknown }
 }
 
-type Surveyor { game: read io.Folder, view: read View, contents: Map<Slot, Found> }
+type Surveyor { game: read io.Folder, view: read View, ledger: Ledger }
 
-// `backup_digests` stands in for what an earlier version left out of its journal.
-pub fn of(
-  game: io.Folder,
-  view: View,
-  journal: Journal,
-  backup_digests: Map<Slot, Digest>,
-) -> Survey {
-  surveyor = Surveyor { game, view, contents: recorded_contents(journal, backup_digests) }
+// `before` is the state that the switch began from.
+pub fn of(game: io.Folder, view: View, journal: Journal, before: State) -> Survey {
+  surveyor = Surveyor { game, view, ledger: Ledger.during(journal, before) }
   outs = Map.of(journal.outs, move => (game_path.key(move.path), move))
   var survey = Survey {}, ins_seen = List<MoveStatus>()
 
@@ -150,16 +145,6 @@ pub fn of(
   survey
 }
 
-fn recorded_contents(journal: Journal, backup_digests: Map<Slot, Digest>) -> Map<Slot, Found> {
-  var contents = journal.contents
-  for move in journal.ins {
-    recorded = move.download_digest else (backup_digests.get(move.slot) else continue)
-    _ = contents.get_or_insert(move.slot, :file(recorded))
-  }
-
-  contents
-}
-
 // The outgoing file is neither in the game nor in the store.
 fn Survey.add_missing(edit self, out: Move, status: MoveStatus) {
   missing = "the backup of {out.path} is missing from {store.path_of(out.slot)}"
@@ -174,7 +159,7 @@ fn Survey.add_missing(edit self, out: Move, status: MoveStatus) {
 fn Surveyor.find_arrived(self, move: Incoming, out: Move?) -> Text? {
   // If the two have the same bytes, the one in the game stands in for a backup that's no good.
   if out is some(earlier)
-      and @contents.get(earlier.slot) == @contents.get(move.slot)
+      and @ledger.expected(earlier.slot) == @ledger.expected(move.slot)
       and @is_in_game(earlier)
       and (not store.has(@game, earlier.slot) or @is_backup_damaged(earlier)) {
     return none
@@ -206,6 +191,6 @@ fn Surveyor.is_backup_damaged(self, out: Move) -> Bool {
 
 // Says whether what's at `location` is the slot's file, or returns none if that wasn't recorded.
 fn Surveyor.holds(self, location: Str, slot: Slot) -> Bool? {
-  recorded = try @contents.get(slot)
+  recorded = try @ledger.expected(slot)
   changes.content_at(@game, location) == recorded
 }

@@ -6,6 +6,7 @@ import ./changes { Changes }
 import ./digest { Digest }
 import ./game { Game }
 import ./game_path { PathKey }
+import ./ledger { Ledger }
 import ./setup { File, Setup }
 import ./tree { Node, Tree }
 
@@ -131,6 +132,7 @@ pub fn check_returning(returning: Setup, present: Setup, held: Game, on_disk: Tr
 
   covered = Set.of(present.files.map(file => file.key()))
   backups = Map.of(held.state.backups, backup => (game_path.key(backup.path), backup.slot))
+  ledger = Ledger.new(held.state)
   var to_warn_of = List<Text>(), to_refuse = List<Text>()
   for at, file in returning.files {
     invariant if to_refuse.is_empty() {
@@ -139,9 +141,7 @@ pub fn check_returning(returning: Setup, present: Setup, held: Game, on_disk: Tr
 
     base = file.made_from else continue
     if covered.has(file.key()) {
-      is_unchanged = backups.get(file.key()) is some(slot)
-        and not (held.state.backup_digests.get(slot) is some(own) and own != base)
-
+      is_unchanged = backups.get(file.key()) is some(slot) and ledger.allows(slot, :file(base))
       if not is_unchanged { to_warn_of.push(file.path) }
     } else {
       is_unchanged =

@@ -71,8 +71,9 @@ pub fn undo(
 
   view = View.new(game, journal)
   found = survey.of(game, view, journal, before)
-  if not accepts_losses and not found.losses.is_empty() { fail Losses { reasons: found.losses } }
-  for loss in found.losses { warn(loss) }
+  reasons = found.losses.map(loss => loss.reason())
+  if not accepts_losses and not reasons.is_empty() { fail Losses { reasons } }
+  for reason in reasons { warn(reason) }
   for path in found.changed {
     warn("{path} has changed since the interruption, and stays so")
   }

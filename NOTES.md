@@ -46,8 +46,6 @@ README.md's known limits say where the program falls short of these.
   that has begun runs to its end, but no more of its work is started.
 - A patch that doesn't fit an undecided add-on's file leaves its own mod undecided, and patches that
   depend on that mod wait.
-- If two mods that succeeded need one path as both a file and a folder, the whole pack is refused and
-  both are named, even if they're optional.
 
 ### Names, folders and permissions
 - A path keeps the game's spelling, or else takes that of the first mod that succeeded and has it.
@@ -83,16 +81,15 @@ README.md's known limits say where the program falls short of these.
 
 ### Changed files and backups
 - Without `--updated`, a changed or deleted installed file stays with its pack. An install sets it aside
-  with a warning, even if it changed during the downloads, and works from the backup. A rollback to that
-  pack brings it back as it was left, and the report marks it. A rollback of that pack restores the
-  backup, and moves the changed file to .modpack/kept.
+  with a warning, and works from the backup. A rollback to that pack brings it back as it was left, and
+  the report marks it. A rollback of that pack restores the backup, and moves the changed file to
+  .modpack/kept.
 - An earlier pack's stored files count as backups, as the player left them, until that pack is rolled
   back or dropped. The last rollback removes .modpack, unless something was kept.
 - A backup that has been changed or damaged still goes back, with a warning that names it, and one of the
   game's then counts as the game's own. If any is missing, or something is in its way, the switch is
   refused, and every missing one is named.
 - A rollback's refusal for an outdated patch goes even for a copy that the player had changed or deleted.
-  Where the installed pack covers the path, the rollback succeeds with a warning.
 - If the records don't account for a file that was taken out of the game, every command is refused and
   that file stays in .modpack/store.
 
@@ -125,12 +122,3 @@ README.md's known limits say where the program falls short of these.
   their bytes, so a change that's taken back in time doesn't count.
 - The `gone` and `updated` lines come in the order and spelling of the old pack's report, and only from
   the command that took them, if it succeeds.
-
-### Limits
-- A source has no checksums or time limit. A file that's cut short there is installed as it is.
-- A file that's patched is held in memory, about three times over. Each patch's result takes up room on
-  the disk until the install ends.
-- The whole game has to be on one disk, and the files that a switch moves have to be readable.
-- The game itself isn't locked out, so it shouldn't be running or updating during a switch.
-- What an earlier version stored without a digest, or took out by its journal, isn't checked for damage.
-  Nor is a patched copy that it installed checked for being outdated.

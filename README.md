@@ -1,16 +1,23 @@
 # modpack
 
-Installs a pack of game mods. It fetches the mods at the same time, works out which one supplies each
-file, applies their patches, and then switches the whole pack in or leaves the game as it was.
+modpack installs a pack of mods into a game, and takes it out again. A *mod* changes a game by adding
+files, replacing them or patching them, where a *patch* is an edit to one exact version of a file.
+A *pack* is a list of mods that players share.
 
-`stet build` writes the program to tmp/main. To try it on a copy of the demo's game:
+The program fetches a pack's mods at the same time, works out which one supplies each file, and applies
+their patches. Then it puts the whole pack in, or leaves the game as it was. It keeps a backup of every
+file that it covers, in a folder named .modpack inside the game. For now the mods are fetched from
+folders in the pack, which stand in for servers.
 
-    cp -r demo/game tmp/game
+## Installing a pack
+Run these examples in order, from the top of this project. They build the program as tmp/main, and
+install the demo's pack into a copy of the demo's game:
+
+    stet build
+    rm -rf tmp/game && cp -r demo/game tmp/game
     tmp/main install demo/winter --game tmp/game
-    tmp/main status --game tmp/game
-    tmp/main rollback --game tmp/game
 
-`install`, `status` and `rollback` all print who supplied every file:
+The report says who supplied each file. The mod aurora is optional, so the install goes on without it:
 
     Deep Winter: 3 of 4 mods, 4 files
     left out aurora: the download broke off
@@ -19,68 +26,74 @@ file, applies their patches, and then switches the whole pack in or leaves the g
     Maps/Glacier.txt  snow
     Settings.ini      (game), patched by snow, blizzard
 
+`status` prints that report again, and `rollback` takes the pack out:
+
+    tmp/main status --game tmp/game
+    tmp/main rollback --game tmp/game
+
+A *setup* is the game with one pack in it, or the *plain game* with none. A second pack takes the place
+of the first, and each `rollback` goes one setup back. Moving the files from one setup to another is
+called a *switch*. **After a crash or a power cut, run `status` before you play,** since every command on
+a game begins by undoing a switch that didn't finish.
+
 With `--verbose`, `install` shows the work as it happens. In the demo, blizzard's patch to the sky
 waits until aurora has failed, but not for the slow tall-pines. `--jobs N` sets how many fetches run
 at once, which is 8 by default.
 
-A second pack takes the place of the first, and each `rollback` goes one setup back. Backups are in
-the game's .modpack folder. **After a crash or a power cut, run `status` before you play:** every
-command on a game begins by undoing a switch that didn't finish.
-
-If the game is updated during the downloads, in a file that the pack patches or adds, `install` refuses
-and leaves the update alone. The exception is a file of the pack that's already installed: without
-`--updated`, a change to that is set aside with a warning, and the install goes on.
-
-A plain `rollback` is refused if it would bring back a pack that patched a file which has since been
-updated or deleted, unless the installed pack covers that path. Use `rollback --updated`, or a new install.
-
-The exit code is 0 if the work is done, even with optional mods left out, 1 if it failed, 2 for a
-wrong command line, and 3 if it's done but its output was lost. It's 4 if an install or a rollback
-is done but a backup went back damaged, even if the output was lost too.
+| Exit code | What it means |
+|-|-|
+| 0 | The work is done, even if optional mods were left out. |
+| 1 | The command failed. |
+| 2 | The command line was wrong. |
+| 3 | The work is done, but its output was lost. |
+| 4 | The switch is done, but a backup went back damaged. You get this even if the output was lost too. |
 
 ## After a game update
 If the game has updated itself while a pack is installed, **add `--updated` to your next `install` or
 `rollback`.** Without it, both go back to the old versions of the files that the pack covers.
 
-1. Run `status`, which marks each installed file that has been changed or deleted.
-2. Name any that you changed yourself with `--mine PATH`, once for each. The rest count as the update's.
-3. Install a pack, the same or another, or roll back to the updated game with no pack:
+To try it, install the pack again. Then rewrite the trees as an update would, and edit the settings yourself:
 
-       tmp/main install demo/winter --game tmp/game --updated --mine settings.ini
-       tmp/main rollback --game tmp/game --updated --mine settings.ini
+    tmp/main install demo/winter --game tmp/game
+    echo "birches" > tmp/game/Data/Trees.txt
+    echo "sleds = 2" >> tmp/game/Settings.ini
 
-Either prints `updated PATH` or `gone PATH` for each of the update's files, and then the usual report.
-A patch that was made for the old version fails its mod. Earlier setups were made for the old game, so
-they're all dropped, and after the install one rollback gives the updated plain game. Your own versions
-and the game's old ones go to .modpack/kept, and standard error says where. If the command fails,
-nothing is taken or dropped. Let the update finish first, since an install is refused if an installed
-file changes during the downloads.
+`status` marks each installed file that has been changed or deleted. Name your own changes with
+`--mine PATH`, once for each, and the rest count as the update's. You can install the same pack or another:
 
-There are two limits:
-- **An edit can't be told from an update.** A file of yours that `--mine` doesn't name becomes the
-  game's own, and the real one is then in .modpack/kept.
-- **An update with exactly the pack's bytes goes unseen.** That file still counts as the pack's, so a
-  rollback puts the old version in its place, or removes it if the pack added it.
+    tmp/main status --game tmp/game
+    tmp/main install demo/winter --game tmp/game --updated --mine settings.ini
+
+After the next update, you might prefer to go back to the updated game with no pack:
+
+    echo "birches and elms" > tmp/game/Data/Trees.txt
+    tmp/main rollback --game tmp/game --updated
+
+Either command prints `updated PATH` or `gone PATH` for each of the update's files, and then the usual
+report. A patch that was made for the old version fails its mod. Earlier setups were made for the old
+game, so they're all dropped, and after the install one rollback gives the updated plain game. Your own
+versions and the game's old ones go to .modpack/kept, and standard error says where. A command that's
+refused takes and drops nothing.
+
+Two refusals protect an update:
+- An install is refused if the game is updated during the downloads, in a file that the pack patches or
+  adds. The installed pack's files are different. With `--updated`, a change to any of them refuses the
+  install. Without it, the changed file is set aside with a warning, and the install goes on.
+- A plain rollback is refused if it would bring back a pack that patched a file which has since been
+  updated or deleted. Use `rollback --updated`, or a new install. Where the installed pack covers that
+  path, the rollback succeeds with a warning.
 
 ## After a kill or a crash
-The next command undoes the unfinished switch. Whatever has been written or deleted in the game since then
-stays that way, as if the switch had never begun, and the file that it displaced goes to .modpack/kept.
-So if the game has updated itself, go on as above.
+The next command undoes the unfinished switch, by the *journal* of moves that the switch saved first.
+Whatever has been written or deleted in the game since then stays that way, as if the switch had never
+begun, and the file that it displaced goes to .modpack/kept. So if the game has updated itself, go on as above.
 
 If a file that has to go back is missing or damaged, or there's no telling whether one was deleted from
-the game or lost from .modpack, every command exits with 1, changes nothing and names the paths. Then either:
+the game or lost from .modpack, every command exits with 1, changes nothing and names the paths.
+You then have two ways on:
 - Put each file back at the place in .modpack/store that's named, and try again.
-- Or run `status --anyway`, with your `--game`. A missing file then counts as deleted, and a damaged one
-  goes back as it is. A launcher's repair can then replace the game's own.
-
-The limits are:
-- **An edit can't be told from an update here either.** If you edit or delete a file that the killed switch
-  had put in, that counts as a change to the previous setup, even if that's the plain game.
-- **Some changes go unseen:** an update with exactly the switch's bytes, the deletion of a file that was out
-  of the game just then, and a rename that changes more than letter case, which takes the pack's files along.
-- **It needs its records.** If one is lost or damaged, commands are refused until you put it back, or move
-  .modpack out of the game and install the game afresh. But nothing notices if all of .modpack is deleted,
-  or the journal of a switch that had taken nothing out.
+- Or add `--anyway` to `status`. A missing file then counts as deleted, and a damaged one goes back as
+  it is. A launcher's repair can then replace the game's own.
 
 ## Making a pack
 A pack is a folder with a pack.json, like [the demo's](demo/winter/pack.json). It lists the mods in
@@ -88,7 +101,7 @@ priority order, and **a later mod wins**. Each has a `name`, a `source` and perh
 `"optional": true`. If an optional mod fails it's left out, and if any other does, nothing is installed.
 One way to fail is not to fit the game, as with a file where the game has a folder.
 
-An add-on lists the earlier mods that it can't do without in `needs`:
+An *add-on* is a mod that can't do without some earlier ones. It lists those in `needs`:
 
     {"name": "sleds", "source": "sleds", "optional": true, "needs": ["snow"]}
 
@@ -115,99 +128,96 @@ A patch records the SHA-256 digests of the file before and after, and works on a
 
     tmp/main make-patch demo/game/Data/Sky.txt demo/winter/snow/files/data/sky.txt
 
-## How sure it is
-NOTES.md has the rules that must always hold, and the finer points.
+## Known limits
+**Updates and your own edits**
+- If the game's whole folder is replaced during the downloads, the pack goes into the old folder, and
+  the install reports success.
+- `--updated` can't see an update that a plain install has already set aside. The old version stays the
+  game's own, and the new one goes to .modpack/kept.
+- An edit can't be told from an update. A file of yours that `--mine` doesn't name becomes the game's
+  own, and the real one goes to .modpack/kept.
+- An update with exactly the pack's bytes goes unseen. A rollback puts the old version in its place, or
+  removes it if the pack added it, and keeps no copy.
+- An update that writes A beside the pack's a goes unseen, and a rollback puts the old a beside it.
+  One that gives a folder a new name takes the pack's files along, and they stay in the game.
+- A rollback repeats an old deletion. If you deleted one of a pack's files, and made your own there
+  under the next pack, going back to the first takes yours out with no warning, until the next rollback.
+- The game itself isn't locked out, so it shouldn't be running or updating during a switch.
 
-**Proved, and where each proof stops**
+**Disks and crashes**
+- On a failing disk, a switch can exit with 1 though it's done, so run `status` before trying again.
+- A full disk blocks a rollback, which has to save its journal first. On a nearly full disk, as with an
+  update during the downloads, the order of the downloads can decide whether an install is stopped.
+- After a kill, an edit or a deletion of a file that the switch had put in counts as a change to the
+  previous setup, even if that's the plain game. The deletion of a file that was out of the game just
+  then goes unseen, and so do an update with the switch's own bytes and a rename beyond letter case.
+- If a record in .modpack is lost or damaged, commands are refused until you put it back, or move
+  .modpack out of the game and install the game afresh. But nothing notices if all of .modpack is
+  deleted, or the journal of a switch that had taken nothing out.
+- One missing backup, or one folder that's been moved behind a link, blocks the whole rollback.
+- Clutter in .modpack can block every command, and the message names it. Examples are a stray folder in
+  .modpack/store, and a link or a locked folder at .modpack/kept once there's a file to keep.
+- A backup is checked only when it goes back, or a mod patches its path. Records from earlier versions
+  of this program may lack the digests that show damage or an outdated patch.
+- The whole game has to be on one disk, and the files that a switch moves have to be readable.
+- A backup loses its folder's privacy, since .modpack/store has the usual permissions.
+- A game inside another has separate records. If both cover one file, roll them back in the reverse
+  order, or a mod's file stays in the game and the game's own goes to .modpack/kept.
 
-An install chooses each path's file, plans a *switch*, which moves files between the game and .modpack,
-and carries that out. A rollback does the last two. Each stage is proved by itself. That a command hands
-each stage the right things is only tested, and so are reading the game and the mods, making and removing
-folders, moving files to .modpack/kept, and all that's printed. So is that a sound pack, mod or switch
-isn't refused. REVIEWS.md lists bugs that have been found outside the proofs.
+**Packs**
+- A source has no checksums. A file that's cut short there is installed as it is, and one that's added
+  after its list of paths was fetched is missed. Nor is a download checked again before it goes in.
+- A download has no time limit, and the install waits for one that has begun, even if its mod is left out.
+- `needs` can hold up a patch, if an earlier patch to the same path doesn't fit an undecided add-on's file.
+- Two mods that succeeded stop the whole install if one has a file where the other needs a folder, even
+  if they're optional. Both are named.
+- A program or a script that a mod adds isn't executable.
+- A mod can pass for the game in the report, by a name such as `(game), patched by x`.
+- Letter case goes by Unicode's usual pairs of letters, so ß isn't SS, and the Turkish ı isn't I.
+- A file that's patched is held in memory, about three times over. Each patch's result takes up room on
+  the disk until the install ends.
 
-- **Winners.** Each path of a mod that succeeded gets one file, from the last such mod that has it.
-  A mod that's left out gives none. That the same mods succeed in any order of downloads is only tested.
-- **Credit.** A file's supplier is the last mod that succeeded and has it whole. It wins over the
-  earlier ones that have the path, and is patched by the later ones, in order.
-- **Needs.** No mod is chosen for an install without every mod that it needs. A pack.json is accepted
-  only if each name in `needs` is an earlier mod's. The exit codes are only tested.
-- **Patches.** A patch is judged by the file that the mods before its own leave, or else by the game's.
-  That file is never from an optional mod that could still fail, and no later download or failure changes
-  the choice. A patch may be tried early, while a needed mod is undecided, but that try can't fail its mod.
-  Its result is used only if it was noted as made from the same content. Noting that correctly, and
-  finding the game's own file, are only tested. No patch is run on a file of the game's that was noted as
-  damaged or unreadable. Noting those, and stopping the install for one, are only tested.
-- **Rollback.** The plan for a switch takes out every installed file that was found in the game, and
-  puts in the other setup's. Whatever it takes out is recorded. Each backup goes back to its own path, or
-  stays a backup if the other setup covers it, so the last rollback returns them all. That a name comes
-  back in its old letter case, that the pack's file is told from a second spelling, and that no two
-  stored files share a name, are only tested. A plain rollback goes ahead only if each file of the game's
-  that the returning pack is recorded as patching has been read again and is unchanged, or the installed pack
-  covers it. Recording those is only tested.
-- **Damaged backups.** A finished install or rollback exits with 4 if its switch found a damaged backup,
-  and never otherwise, even if its output is lost. Finding the damage, and that Ctrl-C doesn't change the
-  code, are only tested. A backup is checked only when it goes back, or a mod patches its path.
-- **Updates during the downloads.** No pack is switched in until the checks for an update have passed.
-  They pass only if each game file that was noted as patched by a successful mod is read again, and is
-  unchanged. Noting those files, and noticing one that has appeared, are only tested. This leaves out the
-  files that an installed pack already covers: without `--updated`, an update to one is set aside with a
-  warning, and the patch is applied to the old version.
-- **`--updated`.** Given the list of the update's files, the plan drops every earlier setup. It never puts
-  back the old backup of an updated path, or leaves it for a later rollback. That backup is marked for
-  .modpack/kept unless the update's file has the same bytes, and so is any changed file of a dropped
-  setup. Every other backup goes back or stays a backup. An install over a pack goes ahead only if the
-  lists of changed files from before and after the downloads are the same. Making all of those lists,
-  and `--mine`, are only tested.
-- **Tidying up.** Clearing out .modpack deletes no stored file that a pack on record needs. It deletes one
-  that came from the game only if the records say that it's finished with, so a lost record doesn't get a
-  backup cleared out. That a file you edited is noticed and kept first is only tested.
-- **The journal.** A switch's steps are saved durably in .modpack/journal.json before any is carried out.
-  Carrying them out makes all of their moves and no others, and never overwrites or deletes a file. Only
-  then is the switch recorded as done, in .modpack/state.json. Both files read back as they were saved,
-  if the disk keeps them. The next command never undoes a switch that's recorded as done, and undoes any
-  other whose journal is there before it tidies up. If the undo finds a loss, it changes nothing, unless
-  it's been told to go on. Finding the losses, that the moves survive a power cut, and that undoing puts
-  everything back and loses nothing, are only tested.
-- **Paths.** Two paths that differ only in letter case count as one file. That goes by Unicode's usual
-  pairs of letters, so ß isn't SS, and the Turkish ı isn't I. No mod can supply or patch anything named
-  .modpack or inside one, at any depth. That this catches other spellings, such as .ModPack, is only tested.
+## What is proved
+An install chooses each path's file, plans a switch and carries that out. A rollback does the last two.
+Each stage is proved by itself, for whatever it's given. NOTES.md has the rules in full.
 
-**Checked at run time**
-- Every time that a patch is applied, the digests of its input and its output are compared with the
-  ones that it records. It's proved that no patched file is stored until that check has passed. That
-  the stored bytes are the checked ones is only tested.
-- Every time that the winners are chosen, it's checked that each required mod has succeeded and no
-  optional one is undecided. The proofs about winners, credit and needs rely on that.
-- Every time that a path is respelled to match the game's folders, it's checked to be the same file
-  still. The proof about rollback relies on that.
-- The program can read only what its command line names, and write only below `--game`.
+- **Winners.** Each path gets one file, from the last mod that succeeded and has it, and is credited to
+  the right mods. A mod that's left out gives no file, and no mod is chosen without every mod that it needs.
+- **Paths.** Paths that differ only in letter case are one file, and no mod has a path in .modpack.
+- **Patches.** A patch's file is chosen from what the mods before its own leave, or else is the game's.
+  No later download or failure changes that choice.
+- **Plans.** A plan takes out every installed file that was found in the game, and puts in the other
+  setup's. Each backup goes back to its own path or stays a backup, and the last rollback returns them all.
+- **Updates.** A plan that's given an update's files drops every earlier setup, and never brings back
+  the old backup of an updated path.
+- **Switches.** The journal is saved before any of its moves, and the switch is recorded as done only
+  after all of them. No move overwrites a file. A switch that's recorded as done is never undone.
+- **Tidying up.** Clearing out .modpack deletes no stored file that the records say a rollback needs.
 
-**Only tested**
-- The installed files and the printed report don't depend on the order of downloads, apart from which
-  of a mod's faults is named. Generated packs, with random orders and delays, are compared with a
-  model that takes one mod after another.
-- A patch doesn't wait once its file is certain. In a pack whose mods all succeed, `needs` holds up no
-  download or patch, and has no patch applied twice.
-- On a disk, rolling back restores every file and removes every added one. Generated series of
-  installs and rollbacks, with and without `--updated`, and with a player who changes, deletes and adds
-  files in between, are compared with a model after every step. No command in them may destroy a file
-  of the game's or the player's.
-- A backup that has been changed or damaged is named when it goes back, and so is every missing one.
-- Trouble with a file that a patch needs is never blamed on a mod, and no order of downloads decides
-  whether it stops the install. Generated packs are compared with the model, with such a file damaged,
-  missing or unreadable.
-- Whether a mod fits depends only on the plain game, and no mod can be named (game).
-- An unreadable folder stops just the commands that need a path inside it. That's tried on a simulated disk.
+Three more things are checked on every call, and the proofs rely on that. A patch's input and output
+have the digests that it records. Every mod has succeeded or been left out before the winners are chosen.
+A path that's respelled to match the game is still the same file. As it runs, the program can also read
+only what its command line names, and write only below `--game`.
+
+## What is only tested
+Everything else is only tested. That includes handing each stage the right things, reading the game and
+the mods, making and removing folders, all that's printed, and that a sound pack isn't refused.
+These are the main promises that rest on tests:
+
+- The same mods succeed, and the same files are installed, in any order of downloads. Generated packs
+  are compared with a model that takes one mod after another.
+- A patch doesn't wait once its file is certain.
+- On a disk, rolling back restores every file, removes every added one and destroys none of yours.
+  Generated series of commands and edits, with and without `--updated`, are compared with a model.
+- Updates, your edits and damaged or missing backups are noticed, and the right files go to .modpack/kept.
+- Trouble with one of the game's files is never blamed on a mod.
 - A kill, a power cut, a failing disk, Ctrl-C or a second run leaves one whole setup, once the next
-  command has recovered. These are tried at many points of a simulated run. With `--updated`, all but
-  Ctrl-C are tried, and so are the rollbacks that follow a kill, a power cut or a failing disk.
-- After a kill, files are written, deleted and recased in the game, and lost or damaged in .modpack/store,
-  in generated mixes. The next command has to give the previous setup with just the game's changes, or a
-  refusal whose ways on work.
-- An accented letter is the same as one character or two, and a pack can't read outside its folder.
+  command has recovered. If files are changed or lost in between, it may give a refusal whose ways on
+  work. These are tried on a simulated machine, and a real power cut hasn't been tried.
+- A pack can't read outside its folder, or reach .modpack by another spelling.
 
-test/large.py installs 200 mods on a real disk, kills one switch partway, and carries the pack across an
-update. At 20 times that size (4,000 mods and 150,000 files) an install took about 30 seconds, and 40
-after an update of 29,000 files. Giving every mod `needs` made a plain install no slower. test/add_ons.py
-installs a chain of 1,000 add-ons, and then has their base break off.
+The tests in src/end_to_end/ run the whole program on that simulated machine, with a file for each
+subject. The scripts in test/ use a real disk. test/large.py installs 200 mods, kills one switch partway,
+and carries the pack across an update. At 20 times that size (4,000 mods and 150,000 files) an install
+took about 30 seconds, and 40 after an update of 29,000 files. test/add_ons.py installs a chain of 1,000
+add-ons, and then has their base break off.

@@ -21,6 +21,17 @@ printf 'a heavy grey sky\nwith driving snow\n' | cmp - game/Data/Sky.txt
 "$PROGRAM" rollback --game game > report
 diff -r "$demo/game" game
 
+# This is README.md's example of two updates.
+"$PROGRAM" install "$demo/winter" --game game > report
+echo "birches" > game/Data/Trees.txt
+echo "sleds = 2" >> game/Settings.ini
+"$PROGRAM" install "$demo/winter" --game game --updated --mine settings.ini > carried
+echo "updated Data/Trees.txt" | cat - report | diff - carried
+echo "birches and elms" > game/Data/Trees.txt
+"$PROGRAM" rollback --game game --updated > report
+echo "birches and elms" | cmp - game/Data/Trees.txt
+cmp "$demo/game/Settings.ini" game/Settings.ini
+
 # A patch's digests are the ones that other tools work out.
 printf 'a\nb\n' > before
 printf 'a\nc\n' > after

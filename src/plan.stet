@@ -273,8 +273,7 @@ fn stored_files(setups: [Setup]) -> List<Discarded> {
 
 // With nothing laid over it, the plan leaves the plain game.
 pub fn Draft.finish(take self) -> Plan {
-  @journal.ins += @uncovered.values()
-    .map(backup => Incoming { path: backup.path, slot: backup.slot })
+  @journal.ins += returning(@uncovered)
   after = State {
     run: @journal.run,
     setups: @setups,
@@ -285,4 +284,18 @@ pub fn Draft.finish(take self) -> Plan {
   }
 
   Plan { journal: @journal, after }
+}
+
+fn returning(backups: Map<PathKey, Move>) -> List<Incoming> {
+  claim every _, backup in backups {
+    result.has(Incoming { path: backup.path, slot: backup.slot })
+  }
+
+  claim every incoming in result {
+    any _, backup in backups {
+      backup.path == incoming.path and backup.slot == incoming.slot
+    }
+  }
+
+  backups.values().map(backup => Incoming { path: backup.path, slot: backup.slot })
 }

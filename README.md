@@ -187,11 +187,13 @@ Each stage is proved by itself, for whatever it's given. NOTES.md has the rules 
 - **Patches.** A patch's file is chosen from what the mods before its own leave, or else is the game's.
   No later download or failure changes that choice.
 - **Plans.** A plan takes out every installed file that was found in the game, and puts in the other
-  setup's. Each backup goes back to its own path or stays a backup, and the last rollback returns them all.
+  setup's. Each backup goes back to its own path or stays a backup, and the last rollback's plan returns
+  them all.
 - **Updates.** A plan that's given an update's files drops every earlier setup, and never brings back
   the old backup of an updated path.
 - **Switches.** The journal is saved before any of its moves, and the switch is recorded as done only
-  after all of them. No move overwrites a file. A switch that's recorded as done is never undone.
+  after all of them. None of those moves overwrites a file. Recovery never undoes a switch that's
+  recorded as done.
 - **Tidying up.** Clearing out .modpack deletes no stored file that the records say a rollback needs.
 
 Three more things are checked on every call, and the proofs rely on that. A patch's input and output
